@@ -17,7 +17,8 @@ pub type Y = Int where 0 <= it <= breadth
 pub type Distance = Int where 0 <= it <= diagonal
 
 // How far something may move in one tick, and the least progress that any step makes.
-pub type Pace = Int where 36 <= it <= 10 * knot
+pub type Pace = Int where slowest_pace <= it <= 10 * knot
+pub const slowest_pace = 36
 pub const least_progress = 25
 
 // How far a step strays to one side, in sixty-fourths of its length.
