@@ -40,17 +40,19 @@ pub fn Carpet.goal(self, number: TuftNumber, lures: [Point]) -> Point {
   @tufts[number].goal(@tufts[leader], @places[leader], lures)
 }
 
-// The same tufts are there afterward, and none has jumped.
-pub fn Carpet.step(edit self, lures: [Point]) {
-  claim @tufts == old @tufts
-  claim every number in 0..tuft_count {
-    floor.is_good_step(
-      old @places[number],
-      @places[number],
-      (old self).goal(number, lures),
-      @tufts[number].pace,
-    )
+// The same tufts are there as before, and each has taken one step of its own toward its goal.
+pub spec fn Carpet.is_one_step_from(self, before: Carpet, lures: [Point]) -> Bool {
+  @tufts == before.tufts and every number in 0..tuft_count {
+    (from, to) = (before.places[number], @places[number])
+    floor.is_good_step(from, to, before.goal(number, lures), @tufts[number].pace)
   }
+}
+
+pub fn Carpet.step(edit self, lures: [Point]) {
+  claim @is_one_step_from(old self, lures)
+
+  // No tuft can seem to vanish from one place and turn up in another.
+  claim every number in 0..tuft_count { distance(old @places[number], @places[number]) < 3 * knot }
 
   @places =
     List.filled_by(tuft_count, number => @tufts[number].step(@places[number], @goal(number, lures)))
