@@ -101,3 +101,13 @@ fn shuffle(from: Point, goal: Point) -> Point {
     y: goal.y.clamp(from.y - least_progress, from.y + least_progress),
   }
 }
+
+// The goal, or the place that's `limit` along the way to it if it's farther than that.
+pub fn toward(from: Point, goal: Point, limit: Distance) -> Point {
+  whole = distance(from, goal)
+  if whole <= limit { return goal }
+  Point.nearest(
+    from.x + (goal.x - from.x) * limit / whole,
+    from.y + (goal.y - from.y) * limit / whole,
+  )
+}

@@ -1,0 +1,60 @@
+// You: standing on a perch, dangling a foot from it, or running for the next.
+import ./floor { Point }
+import ./perch { Perch }
+
+// You're faster than most reds, but not than all of them.
+pub const pace = 210
+
+// Tufts go on hugging the place where a foot was dangled for this many ticks. It's your head start.
+pub const head_start = 18
+
+pub type Order = stay | reach(Point) | run(Point)
+
+// `perch` is the number of the last one that you stood on. `toe` is your leading foot, which is at
+// `at` unless you're stretching it out. The warm spot lures tufts until its `warmth` runs out.
+pub data Player {
+  at: Point,
+  toe: Point,
+  perch: Size,
+  is_on_floor: Bool = false,
+  warm_spot: Point,
+  warmth: Warmth = 0,
+}
+
+pub type Warmth = Int where 0 <= it <= head_start + 1
+
+pub fn Player.on(perches: [Perch], perch: Size) -> Player {
+  require perch < perches.size
+
+  at = perches[perch].centre
+  Player { at, toe: at, perch, warm_spot: at }
+}
+
+pub fn Player.is_dangling(self) -> Bool { @warmth > head_start }
+
+pub fn Player.obey(edit self, order: Order, perches: [Perch]) {
+  require @perch < perches.size
+  claim @perch < perches.size
+
+  @warmth = max(@warmth - 1, 0)
+  match order {
+    :run(goal) => @run(goal, perches)
+    :reach(aim) if not @is_on_floor => @reach(aim, perches[@perch])
+    else => @toe = floor.step(@toe, @at, pace)
+  }
+}
+
+// The foot leads, and the rest of you follows it as far as the edge.
+fn Player.reach(edit self, aim: Point, perch: Perch) {
+  @toe = floor.step(@toe, perch.reach_for(aim), pace)
+  @at = perch.stand_near(@toe)
+  if not perch.holds(@toe) { (@warm_spot, @warmth) = (@toe, head_start + 1) }
+}
+
+fn Player.run(edit self, goal: Point, perches: [Perch]) {
+  @at = floor.step(@at, goal, pace)
+  @toe = @at
+  underfoot = perch.find_underfoot(perches, @at)
+  @is_on_floor = underfoot is none
+  @perch = underfoot else @perch
+}
