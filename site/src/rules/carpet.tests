@@ -54,8 +54,8 @@ test "a heap holds the very tufts that left the floor bare, and they all walk ho
   lived_nearby = pattern.count(at => distance(at, middle) <= 90 * knot)
 
   run(edit carpet, [middle], 330)
-  expect not carpet.places.any(at => 24 * knot < distance(at, middle) <= 90 * knot)
-  expect carpet.places.count(at => distance(at, middle) <= 24 * knot) >= lived_nearby > 20_000
+  expect not carpet.places.any(at => 23 * knot < distance(at, middle) <= 90 * knot)
+  expect carpet.places.count(at => distance(at, middle) <= 23 * knot) >= lived_nearby > 20_000
 
   run(edit carpet, [], 360)
   expect carpet.places == pattern

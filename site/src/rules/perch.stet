@@ -18,7 +18,7 @@ pub table Kind | title: Str      | half_width: Knots | half_height: Knots | marg
 }
 
 // A dangled foot hangs this far beyond the edge.
-const leg = 15 * knot
+const leg = 17 * knot
 
 pub data Perch { kind: Kind, centre: Point }
 

@@ -6,7 +6,7 @@ import ./perch { Perch }
 pub const pace = 210
 
 // Tufts go on hugging the place where a foot was dangled for this many ticks. It's your head start.
-pub const head_start = 18
+pub const head_start = 20
 
 pub type Order = stay | reach(Point) | run(Point)
 

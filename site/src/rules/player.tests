@@ -14,7 +14,7 @@ fn keep_on(edit player: Player, order: Order, ticks: Int) {
 test "reaching past the edge dangles a foot, and leaves you on the perch" {
   var player = Player.on(perches, 0)
   keep_on(edit player, :reach(knots(100, 0)), 30)
-  expect player.at == knots(100, 84) and player.toe == knots(100, 68)
+  expect player.at == knots(100, 84) and player.toe == knots(100, 66)
   expect player.is_dangling() and not player.is_on_floor
 }
 
@@ -28,7 +28,7 @@ test "the spot stays warm for a moment after the foot is pulled in" {
   var player = Player.on(perches, 0)
   keep_on(edit player, :reach(knots(100, 0)), 30)
   keep_on(edit player, :stay, head_start)
-  expect player.toe == player.at and player.warm_spot == knots(100, 68) and player.warmth > 0
+  expect player.toe == player.at and player.warm_spot == knots(100, 66) and player.warmth > 0
   keep_on(edit player, :stay, 1)
   expect player.warmth == 0
 }

@@ -14,11 +14,11 @@ pub const dawdle = 60
 const stroll = 110
 
 // Every red and every blue hears at least this far. Most hear a little farther.
-pub const red_hearing = 175 * knot
-pub const blue_hearing = 100 * knot
+pub const red_hearing = 180 * knot
+pub const blue_hearing = 118 * knot
 
 // Tufts settle within this distance of whatever they're hugging.
-pub const heap_radius = 24 * knot
+pub const heap_radius = 23 * knot
 
 // Each tuft heeds the tuft whose number is `leader`, which for a red or a blue is itself. The
 // higher its `shyness`, the nearer to the edge of a heap it settles.

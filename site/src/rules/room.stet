@@ -1,0 +1,70 @@
+// A room is a chain of perches from the sofa to the kitchen, with a safe way from each to the next.
+// crossing.stet proves that what's called safe here really is.
+import ./carpet { leash }
+import ./floor { Point, distance, knot }
+import ./perch { Perch, find_underfoot }
+import ./player
+import ./tuft
+
+// A tuft touches you when its middle is this near to the middle of your feet.
+pub const touching = 4 * knot
+
+pub const longest_dash = 2 * floor.ticks_per_second
+pub type Ticks = Int where 0 <= it <= longest_dash
+
+// One way to the next perch: reach for `aim` until the carpet has settled, and run for `landing`.
+pub data Hop { aim: Point, landing: Point }
+
+pub type Room { pub readonly perches: List<Perch>, pub readonly hops: List<Hop> }
+  where hops.size >= 1 and perches.size == hops.size + 1
+  claim @perches[0].kind == :sofa and @perches[@hops.size] == perch.kitchen
+  claim every from in 0..@hops.size { is_safe_hop(@perches, from, @hops[from]) }
+
+pub fn Room.checked(take perches: List<Perch>, take hops: List<Hop>) -> Room? {
+  if hops.is_empty() or perches.size != hops.size + 1 { return none }
+  if perches[0].kind != :sofa or perches[hops.size] != perch.kitchen { return none }
+  for from, hop in hops {
+    if not is_safe_hop(perches, from, hop) { return none }
+  }
+
+  Room { perches, hops }
+}
+
+pub fn is_safe_hop(perches: [Perch], from: Size, hop: Hop) -> Bool {
+  require from < perches.size
+
+  lure = perches[from].reach_for(hop.aim)
+  not perches[from].holds(lure)
+    and is_safe_dash(
+      perches,
+      Dash { lure, landing: hop.landing, to: from + 1 },
+      perches[from].stand_near(lure),
+      0,
+    )
+}
+
+pub data Dash { lure: Point, landing: Point, to: Int }
+
+// Whether someone who has run to `at` in `ticks` will get to the next perch on clear floor.
+pub fn is_safe_dash(perches: [Perch], dash: Dash, at: Point, ticks: Ticks) -> Bool {
+  if ticks >= longest_dash { return false }
+  next = floor.step(at, dash.landing, player.pace)
+  underfoot = find_underfoot(perches, next)
+  if underfoot is some(number) and number == dash.to { return true }
+  (underfoot is not none or is_clear(distance(next, dash.lure), ticks + 1))
+    and is_safe_dash(perches, dash, next, ticks + 1)
+}
+
+// A settled carpet has a bare ring between the heap and the tufts that never heard the lure. Once
+// the foot is lifted, the ring closes from both sides.
+pub fn is_clear(from_lure: Int, ticks: Ticks) -> Bool {
+  heap_edge(ticks) + touching < from_lure < min(red_edge(ticks), blue_edge(ticks)) - touching
+}
+
+pub fn heap_edge(ticks: Ticks) -> Int {
+  tuft.heap_radius + max(ticks - player.head_start, 0) * tuft.sprint
+}
+
+pub fn red_edge(ticks: Ticks) -> Int { tuft.red_hearing - leash - ticks * tuft.sprint }
+
+pub fn blue_edge(ticks: Ticks) -> Int { tuft.blue_hearing - leash - ticks * tuft.dawdle }
