@@ -48,11 +48,17 @@ pub spec fn Carpet.is_one_step_from(self, before: Carpet, lures: [Point]) -> Boo
   }
 }
 
+// No tuft has come or gone, or seemed to by vanishing from one place and turning up in another.
+pub spec fn Carpet.follows(self, before: Carpet) -> Bool {
+  @tufts == before.tufts
+    and @places.size == 80_000
+    and every number in 0..80_000 { distance(before.places[number], @places[number]) < 3 * knot }
+}
+
 pub fn Carpet.step(edit self, lures: [Point]) {
   claim @is_one_step_from(old self, lures)
 
-  // No tuft can seem to vanish from one place and turn up in another.
-  claim every number in 0..tuft_count { distance(old @places[number], @places[number]) < 3 * knot }
+  claim @follows(old self)
 
   @places =
     List.filled_by(tuft_count, number => @tufts[number].step(@places[number], @goal(number, lures)))

@@ -48,14 +48,24 @@ pub proof fn detours_are_longer(from: Point, via: Point, to: Point) {
   claim distance(from, to) <= distance(from, via) + distance(via, to)
 }
 
-pub proof fn distance_is_never_understated(a: Point, b: Point) {
-  claim (a.x - b.x) * (a.x - b.x) + (a.y - b.y) * (a.y - b.y) <= distance(a, b) * distance(a, b)
+// This is what a ruler would say.
+pub spec fn is_within(a: Point, b: Point, radius: Int) -> Bool {
+  opaque
+  (a.x - b.x) * (a.x - b.x) + (a.y - b.y) * (a.y - b.y) <= radius * radius
+}
+
+pub proof fn distance_is_never_understated(a: Point, b: Point, radius: Int) {
+  about is_within(a, b, radius)
+
+  require distance(a, b) <= radius
+
+  claim is_within(a, b, radius)
 
   (across, down) = ((a.x - b.x).abs(), (a.y - b.y).abs())
   if across >= down {
-    polygon_is_inside_circle(across, down, distance(a, b))
+    polygon_is_inside_circle(across, down, radius)
   } else {
-    polygon_is_inside_circle(down, across, distance(a, b))
+    polygon_is_inside_circle(down, across, radius)
   }
 }
 

@@ -25,9 +25,7 @@ fn try_furnishing(edit rng: Rng, least_gap: Int) -> Room? {
   rng.shuffle(edit kinds[1..])
   for kind in kinds {
     perches.push(try find_place(edit rng, perches, kind, least_gap))
-    if find_hop(perches + [kitchen], perches.size - 1) is not none {
-      return connect(perches + [kitchen])
-    }
+    if can_hop_to(perches, kitchen) { return connect(perches + [kitchen]) }
   }
 
   none
@@ -40,10 +38,14 @@ fn find_place(edit rng: Rng, perches: [Perch], kind: Kind, least_gap: Int) -> Pe
     next = Perch { kind, centre }
     is_roomy =
       is_off_the_walls(next) and (perches + [kitchen]).all(other => gap(other, next) >= least_gap)
-    if is_roomy and find_hop(perches + [next], perches.size - 1) is not none { return next }
+    if is_roomy and can_hop_to(perches, next) { return next }
   }
 
   none
+}
+
+fn can_hop_to(perches: [Perch], next: Perch) -> Bool {
+  find_hop(perches + [next], perches.size - 1) is not none
 }
 
 fn is_off_the_walls(perch: Perch) -> Bool {

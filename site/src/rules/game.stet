@@ -1,0 +1,88 @@
+// One attempt at one room.
+import ./carpet { Carpet }
+import ./floor { Point, distance }
+import ./player { Order, Player }
+import ./room { Room, touching }
+import ./sock { Sock }
+
+pub const pair = 2
+pub const hug_length = 3 * floor.ticks_per_second
+
+pub type HugTicks = Int where 0 <= it <= hug_length
+
+// `socks` are the ones that have been thrown. `ticks` stops counting in the kitchen.
+pub type Game {
+  pub readonly room: Room,
+  pub readonly carpet: Carpet,
+  pub readonly player: Player,
+  pub readonly socks: List<Sock> = [],
+  pub readonly hug_left: HugTicks = 0,
+  pub readonly hugs: Int = 0,
+  pub readonly ticks: Int = 0,
+}
+  claim @player.perch < @room.perches.size
+  claim @socks.size <= pair
+
+pub fn Game.new(take room: Room, take carpet: Carpet) -> Game {
+  Game { player: Player.on(room.perches, 0), room, carpet }
+}
+
+pub fn Game.is_hugged(self) -> Bool { @hug_left > 0 }
+
+pub fn Game.has_arrived(self) -> Bool { @player.perch == @room.hops.size }
+
+pub fn Game.is_touched(self) -> Bool {
+  @player.is_on_floor and @carpet.places.any(at => distance(at, @player.at) <= touching)
+}
+
+// The most tempting comes first: the newest sock, then a warm spot, and then your running feet. But
+// once they have you, nothing else matters.
+pub fn Game.lures(self) -> List<Point> {
+  if @is_hugged() { return [@player.at] }
+
+  var lures = @socks.filter(sock => sock.is_tempting()).map(sock => sock.to)
+  if @player.warmth > 0 { lures.push(@player.warm_spot) }
+  if @player.is_on_floor { lures.push(@player.at) }
+  lures
+}
+
+pub fn Game.throw_sock(edit self, aim: Point) {
+  if @socks.size < pair and not @is_hugged() { @socks.insert(0, Sock.thrown(@player.at, aim)) }
+}
+
+pub fn Game.step(edit self, order: Order) {
+  // A hug starts exactly when a tuft touches you on the floor.
+  claim if not old @is_hugged() { @is_hugged() == @is_touched() }
+
+  // So it never starts while you're on a perch, or while a ruler would show a gap.
+  claim if @hugs != old @hugs {
+    @player.is_on_floor and any at in @carpet.places { floor.is_within(at, @player.at, touching) }
+  }
+
+  // When it ends, you're back on your last perch.
+  claim if old @hug_left == 1 { @player == Player.on(@room.perches, old @player.perch) }
+
+  // Nothing that happens to you moves a tuft by more than its own step, or replaces one.
+  claim @carpet.follows(old @carpet)
+
+  if @is_hugged() { @endure_hug() } else { @play(order) }
+  for edit sock in @socks { sock.step() }
+  if not @has_arrived() { @ticks += 1 }
+}
+
+fn Game.play(edit self, order: Order) {
+  // You can tease the carpet from the kitchen, but there's no going back.
+  allowed: Order = if @has_arrived() and order is :run(aim) { :reach(aim) } else { order }
+  @player.obey(allowed, @room.perches)
+  @carpet.step(@lures())
+  if @is_touched() {
+    @hug_left = hug_length
+    @hugs += 1
+  }
+}
+
+fn Game.endure_hug(edit self) {
+  @carpet.step(@lures())
+  @hug_left -= 1
+  if @hug_left == 0 { @player = Player.on(@room.perches, @player.perch) }
+}

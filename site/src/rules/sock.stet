@@ -1,0 +1,19 @@
+// A thrown sock. The tufts prefer it to you until they've loved it flat.
+import ./floor { Point, knot, ticks_per_second }
+
+pub const flight = ticks_per_second * 2 / 3
+pub const worn_out = flight + 9 * ticks_per_second
+pub const longest_throw = 150 * knot
+
+pub type Age = Int where 0 <= it <= worn_out
+pub data Sock { from: Point, to: Point, age: Age = 0 }
+
+// It falls short of an aim that's out of range, and never lands in the kitchen.
+pub fn Sock.thrown(from: Point, aim: Point) -> Sock {
+  to = floor.toward(from, aim, longest_throw)
+  Sock { from, to: Point { ..to, x: min(to.x, floor.carpet_length - 8 * knot) } }
+}
+
+pub fn Sock.is_tempting(self) -> Bool { flight <= @age < worn_out }
+
+pub fn Sock.step(edit self) { @age = min(@age + 1, worn_out) }
