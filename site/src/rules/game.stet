@@ -35,11 +35,8 @@ pub fn Game.is_touched(self) -> Bool {
   @player.is_on_floor and @carpet.places.any(at => distance(at, @player.at) <= touching)
 }
 
-// The most tempting comes first: the newest sock, then a warm spot, and then your running feet. But
-// once they have you, nothing else matters.
+// The most tempting comes first: the newest sock, then a warm spot, and then your running feet.
 pub fn Game.lures(self) -> List<Point> {
-  if @is_hugged() { return [@player.at] }
-
   var lures = @socks.filter(sock => sock.is_tempting()).map(sock => sock.to)
   if @player.warmth > 0 { lures.push(@player.warm_spot) }
   if @player.is_on_floor { lures.push(@player.at) }
@@ -64,9 +61,10 @@ pub fn Game.step(edit self, order: Order) {
 
   // Nothing that happens to you moves a tuft by more than its own step, or replaces one.
   claim @carpet.follows(old @carpet)
+  claim if not old @is_hugged() { @carpet.is_one_step_from(old @carpet, @lures()) }
 
-  if @is_hugged() { @endure_hug() } else { @play(order) }
   for edit sock in @socks { sock.step() }
+  if @is_hugged() { @endure_hug() } else { @play(order) }
   if not @has_arrived() { @ticks += 1 }
 }
 
@@ -81,8 +79,9 @@ fn Game.play(edit self, order: Order) {
   }
 }
 
+// Once they have you, nothing else matters to them.
 fn Game.endure_hug(edit self) {
-  @carpet.step(@lures())
+  @carpet.step([@player.at])
   @hug_left -= 1
   if @hug_left == 0 { @player = Player.on(@room.perches, @player.perch) }
 }

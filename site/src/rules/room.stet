@@ -37,22 +37,23 @@ pub fn is_safe_hop(perches: [Perch], from: Size, hop: Hop) -> Bool {
   not perches[from].holds(lure)
     and is_safe_dash(
       perches,
-      Dash { lure, landing: hop.landing, to: from + 1 },
+      Dash { lure, landing: hop.landing, from },
       perches[from].stand_near(lure),
       0,
     )
 }
 
-pub data Dash { lure: Point, landing: Point, to: Int }
+pub data Dash { lure: Point, landing: Point, from: Size }
 
 // Whether someone who has run to `at` in `ticks` will get to the next perch on clear floor.
 pub fn is_safe_dash(perches: [Perch], dash: Dash, at: Point, ticks: Ticks) -> Bool {
   if ticks >= longest_dash { return false }
   next = floor.step(at, dash.landing, player.pace)
-  underfoot = find_underfoot(perches, next)
-  if underfoot is some(number) and number == dash.to { return true }
-  (underfoot is not none or is_clear(distance(next, dash.lure), ticks + 1))
-    and is_safe_dash(perches, dash, next, ticks + 1)
+  match find_underfoot(perches, next) {
+    some(number) if number != dash.from => number == dash.from + 1
+    none if not is_clear(distance(next, dash.lure), ticks + 1) => false
+    else => is_safe_dash(perches, dash, next, ticks + 1)
+  }
 }
 
 // A settled carpet has a bare ring between the heap and the tufts that never heard the lure. Once
