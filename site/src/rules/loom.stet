@@ -77,9 +77,12 @@ fn tie_leader(yarn: Yarn, number: TuftNumber) -> Tuft {
     (between(38, tuft.dawdle, keenness), tuft.blue_hearing + between(0, 16 * knot, alertness))
   }
 
-  shyness = between(tuft.heap_radius / 2, tuft.heap_radius - 10, random(number + tuft_count))
+  shyness = between(0, tuft.heap_radius - 10, dome(random(number + tuft_count)))
   Tuft { yarn, home, leader: number, pace, hearing, shyness }
 }
+
+// This turns an even share into a distance from a heap's middle, so that the heap is a dome.
+fn dome(share: F32) -> F32 { (1 - share.sqrt()).sqrt() }
 
 fn between(low: Int, high: Int, share: F32) -> Int {
   require low <= high

@@ -56,10 +56,8 @@ pub fn Tuft.goal(self, leader: Tuft, leader_at: Point, lures: [Point]) -> Point 
 pub fn Tuft.seat(self, lure: Point) -> Point {
   claim distance(result, lure) <= heap_radius
 
-  seat = Point.nearest(
-    min(lure.x + (@home.x - lure.x) * @shyness / @hearing, floor.carpet_length),
-    lure.y + (@home.y - lure.y) * @shyness / @hearing,
-  )
+  side = floor.toward(lure, @home, @shyness)
+  seat = Point { ..side, x: min(side.x, floor.carpet_length) }
   if distance(seat, lure) <= heap_radius { seat } else { lure }
 }
 

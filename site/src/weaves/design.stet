@@ -70,7 +70,7 @@ fn Design.field(self, at: Vec2) -> Yarn {
 
 fn Design.tabriz(self, at: Vec2) -> Yarn {
   medallion(at * vec2(0.85, 1), 68 * @scale, @lobes, @scheme)
-    else medallion(at - vec2(108 * @scale, 0), 28, 4, @scheme)
+    else medallion(at - vec2(108 * @scale, 0), 30, 6, @scheme)
     else medallion(at - (half_size - border_width), 52, @lobes, @scheme)
     else @vines(at)
 }

@@ -1,6 +1,7 @@
 // The ornaments that every weave is made of. Each takes a place in knots from its own centre, and
 // gives the yarn there, or none outside it.
-import shading { Vec2, abs, cos, floor, modulo, random, vec2 }
+import math { tau }
+import shading { Vec2, abs, cos, direction, floor, modulo, random, vec2 }
 import ../rules/tuft { Colour, Yarn }
 
 pub const bronze = Yarn { colour: :gold, shade: :dark }
@@ -11,7 +12,11 @@ pub const cream = Yarn { colour: :gold, shade: :light }
 pub data Dye { dark: Yarn, middle: Yarn, light: Yarn }
 
 pub fn Dye.new(colour: Colour) -> Dye {
-  Dye { dark: Yarn { colour, shade: :dark }, middle: Yarn { colour }, light: Yarn { colour, shade: :light } }
+  Dye {
+    dark: Yarn { colour, shade: :dark },
+    middle: Yarn { colour },
+    light: Yarn { colour, shade: :light },
+  }
 }
 
 // A motif is mostly `main`, and is picked out in `trim` and in gold.
@@ -33,17 +38,51 @@ pub fn flower(at: Vec2, radius: F32, petals: F32, dye: Dye) -> Yarn? {
   if out < 0.22 { cream } else if out < 0.45 { dye.dark } else { dye.light }
 }
 
-pub fn medallion(at: Vec2, radius: F32, lobes: F32, scheme: Scheme) -> Yarn? {
-  rim = radius * (0.86 + 0.14 * petal(at, lobes * 2)) - at.length()
-  star = radius * (0.66 - 0.2 * petal(at, lobes)) - at.length()
-  heart = radius * (0.24 + 0.1 * petal(at, lobes)) - at.length()
-  if rim < 0 { return none }
-  if rim < 1.8 or abs(star) < 1.2 or abs(heart) < 0.9 { return gold }
-  if heart > 0 { return flower(at, radius * 0.2, 8, scheme.main) else scheme.main.dark }
-  if star > 0 { return if 3 < star < 4.6 { scheme.trim.light } else { scheme.trim.middle } }
+// The place within a slice of a circle, measured from the point that's `radius` along its middle.
+fn in_ring(at: Vec2, slices: F32, radius: F32, turn: F32 = 0) -> Vec2 {
+  slice = tau / slices
+  angle = modulo(at.y.atan2(at.x) + slice * (turn + 0.5), slice) - slice / 2
+  direction(angle) * at.length() - vec2(radius, 0)
+}
 
-  is_bud = vec2((1 - petal(at, lobes)) * 0.8, at.length() / radius - 0.68).length() < 0.09
-  if is_bud { cream } else if rim < radius * 0.14 { scheme.main.middle } else { scheme.main.dark }
+// A scalloped disc, around a star, around a rose.
+pub fn medallion(at: Vec2, radius: F32, lobes: F32, scheme: Scheme) -> Yarn? {
+  if at.length() > radius { return none }
+  Scheme { main, trim } = scheme
+  rim = radius * (0.88 + 0.12 * petal(at, lobes * 2)) - at.length()
+  star = radius * (0.7 - 0.2 * petal(at, lobes)) - at.length()
+  rose = radius * (0.22 + 0.1 * petal(at, lobes)) - at.length()
+  if rim < 0 { return none }
+  if rim < 1.6 or abs(star) < 1 or abs(rose) < 0.8 { return gold }
+  if rose > 0 { return flower(at, radius * 0.19, 8, main) else main.dark }
+  if star > 0 {
+    leaf = (in_ring(at, lobes, radius * 0.43, turn: 0.5) * vec2(1, 2.2)).length() / radius
+    return if leaf < 0.05 {
+      cream
+    } else if leaf < 0.11 {
+      main.dark
+    } else if star < 3.4 {
+      trim.dark
+    } else {
+      trim.middle
+    }
+  }
+
+  is_pearl = in_ring(at, lobes * 2, radius * 0.9).length() < radius * 0.026
+  is_tendril = abs(in_ring(at, lobes, radius * 0.67).length() - radius * 0.15) < 0.6
+  if flower(in_ring(at, lobes, radius * 0.67), radius * 0.105, 6, trim) is some(yarn) {
+    return yarn
+  }
+
+  if is_pearl {
+    cream
+  } else if is_tendril {
+    main.light
+  } else if rim < radius * 0.15 {
+    main.middle
+  } else {
+    main.dark
+  }
 }
 
 // An octagon that's filled with a random ornament, which is mirrored eight ways.
@@ -62,7 +101,17 @@ pub fn gul(at: Vec2, radius: F32, seed: Int, scheme: Scheme) -> Yarn? {
 // A diamond with stepped sides, in bands from its rim to its heart.
 pub fn lozenge(at: Vec2, radius: F32, scheme: Scheme) -> Yarn? {
   Scheme { main, trim } = scheme
-  bands = [gold, main.dark, main.middle, main.middle, main.light, main.dark, cream, trim.middle, trim.dark]
+  bands = [
+    gold,
+    main.dark,
+    main.middle,
+    main.middle,
+    main.light,
+    main.dark,
+    cream,
+    trim.middle,
+    trim.dark,
+  ]
   steps_in = floor(radius / 4) - floor(abs(at.x) / 3) - floor(abs(at.y) / 4)
   if steps_in < 0 { none } else { bands[steps_in.to_int_clamped(0, 999) % bands.size] }
 }
