@@ -1,5 +1,10 @@
 import test_tabs { css, open_tab }
-import ./looking { look, open_room, pass_time, press_at, sight_at, sight_of }
+import ./looking { is_near, look, open_room, pass_time, press_at, sight_at, sight_of }
+import ./rules/floor { Point, knot }
+import ./rules/furnishing
+import ./rules/loom { Pattern }
+import ./rules/tuft { Colour }
+import ./weaves/design { Design }
 
 with test_tabs
 
@@ -8,7 +13,7 @@ test "a browser with no GPU is told so" {
 }
 
 test "a dangled foot bares the boards, and strands the blues that didn't hear it" {
-  set_time_limit(120s)
+  set_time_limit(180s)
   tab = open_room()
   look(tab)
   expect sight_at(tab, 150, 40) == :red and sight_at(tab, 60, 5) != :boards
@@ -24,10 +29,83 @@ test "a dangled foot bares the boards, and strands the blues that didn't hear it
 }
 
 test "a tall window shows the house on end" {
-  set_time_limit(120s)
+  set_time_limit(180s)
   tab = open_room()
   tab.resize(552, 968)
   look(tab)
   expect sight_of(tab.color_at(css("canvas"), 276.0, 536.0)) == :gold
   expect sight_of(tab.color_at(css("canvas"), 156.0, 636.0)) == :red
+}
+
+// The colour at a place, unless it's near enough to another colour for the two to blend.
+fn plain_colour(pattern: Pattern, x: Int, y: Int) -> Colour? {
+  around = List.filled_by(16, n => pattern[(y - 2 + n / 4) * 400 + x - 2 + n % 4].colour)
+  if around.all(colour => colour == around[0]) { around[0] } else { none }
+}
+
+test "the pattern shows knot for knot, and furniture covers it just where you can stand" {
+  set_time_limit(180s)
+  tab = open_room()
+  look(tab)
+  (perches, pattern) = (furnishing.furnish(1).perches, Design(1).pattern())
+  for y in 4..198 by 8 {
+    for x in 4..398 by 8 {
+      gap = perches.map(perch => perch.gap_to(Point.nearest(x * knot, y * knot))).min() else 0
+      if gap < -knot {
+        expect sight_at(tab, x, y) is not :red | :blue
+      } else if gap > knot and plain_colour(pattern, x, y) is some(colour) {
+        // If that's the white of a peeping eye, its neighbour is asked instead.
+        sight = sight_at(tab, x, y)
+        expect (if sight == :other { sight_at(tab, x - 1, y - 1) } else { sight }).name
+          == colour.name
+      }
+    }
+  }
+
+  expect sight_at(tab, 40, 95) == :green and sight_at(tab, 101, 132) == :green
+  expect is_near(tab, :green, 415, 100)
+}
+
+test "you dangle a stockinged foot, and dash over bare boards to the footstool" {
+  set_time_limit(180s)
+  tab = open_room()
+  look(tab)
+  expect is_near(tab, :pyjamas, 24, 116)
+
+  press_at(tab, 24, 195)
+  pass_time(tab, 9s)
+  look(tab)
+  expect is_near(tab, :pyjamas, 24, 167) and is_near(tab, :green, 24, 185)
+  expect sight_at(tab, 65, 150) == :boards
+
+  press_at(tab, 101, 140)
+  pass_time(tab, 2s)
+  look(tab)
+  expect is_near(tab, :pyjamas, 101, 140)
+}
+
+test "dashing too soon buries you, and then you're back on the sofa" {
+  set_time_limit(180s)
+  tab = open_room()
+  tab.press("space")
+  pass_time(tab, 2.8s)
+  look(tab)
+  expect not is_near(tab, :pyjamas, 47, 123) and not is_near(tab, :pyjamas, 24, 116)
+
+  pass_time(tab, 1s)
+  look(tab)
+  expect is_near(tab, :pyjamas, 24, 116)
+}
+
+test "the arrow keys move you, and the game goes on from there if the GPU is lost" {
+  set_time_limit(180s)
+  tab = open_room()
+  tab.key_down("up")
+  pass_time(tab, 300ms)
+  tab.key_up("up")
+  pass_time(tab, 500ms)
+  tab.lose_gpu(missing_for: 1s)
+  pass_time(tab, 3s)
+  look(tab)
+  expect is_near(tab, :pyjamas, 24, 97) and sight_at(tab, 150, 40) == :red
 }

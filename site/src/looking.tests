@@ -1,7 +1,7 @@
 // Helpers for tests that look at the page. Places are in knots from the carpet's top left corner.
 import test_tabs { BrowserTab, TestColor, css, open_blank_tab, wait }
 
-pub type Sight = red | blue | gold | boards | other
+pub type Sight = red | blue | gold | boards | green | pyjamas | other
 
 // In a window of this size a knot is two pixels wide. Drawing is slow, so it's off until `look`.
 pub fn open_room(address: Str = "/") -> BrowserTab {
@@ -42,14 +42,42 @@ pub fn colour_at(tab: BrowserTab, x: Int, y: Int) -> TestColor {
 
 pub fn sight_at(tab: BrowserTab, x: Int, y: Int) -> Sight { sight_of(colour_at(tab, x, y)) }
 
+// Whether it shows anywhere within six knots.
+pub fn is_near(tab: BrowserTab, sight: Sight, x: Int, y: Int) -> Bool {
+  for down in -6..=6 by 2 {
+    for across in -6..=6 {
+      if sight_at(tab, x + across, y + down) == sight { return true }
+    }
+  }
+
+  false
+}
+
 // This goes by hue, so that a thing is known in sun or in shade.
 pub fn sight_of(colour: TestColor) -> Sight {
-  red = max(Int(colour.r), 1)
-  match (100 * Int(colour.g) / red, 100 * Int(colour.b) / red) {
-    (0..=50, 0..=42) => :red
-    (150..=260, 210..=480) => :blue
-    (64..=90, 10..=32) | (86..=100, 33..=62) => :gold
-    (74..=85, 45..=62) => :boards
-    else => :other
+  (r, g, b) = (Int(colour.r), Int(colour.g), Int(colour.b))
+  most = max(r, max(g, b))
+  range = most - min(r, min(g, b))
+  if range == 0 { return :other }
+
+  hue = if most == r {
+    60 * (g - b) / range
+  } else if most == g {
+    120 + 60 * (b - r) / range
+  } else {
+    240 + 60 * (r - g) / range
   }
+
+  sight_for(hue, 100 * range / most)
+}
+
+table sight_for(hue: Int, saturation: Int) -> Sight {
+  -12..=14  | 52..=100 => :red
+  195..=230 | 42..=100 => :blue
+  33..=60   | 62..=100 => :gold
+  40..=60   | 33..=61  => :gold
+  25..=39   | 36..=55  => :boards
+  90..=170  | 18..=100 => :green
+  -45..=-20 | 15..=50  => :pyjamas
+  _         | _        => :other
 }

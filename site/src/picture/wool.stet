@@ -54,8 +54,8 @@ pub fn Wool.heaps(self, edit frame: Frame) -> Heaps {
 
 const corners = [vec2(-1, -1), vec2(1, -1), vec2(-1, 1), vec2(-1, 1), vec2(1, -1), vec2(1, 1)]
 
-// This draws either the tufts that are up and about or those at home, so that things can go between
-// the two. They're all one instance, since a software GPU is very slow at many small ones.
+// This draws either the tufts that are up and about or those at home, so that the runners can go
+// on top. They're all one instance, since a software GPU is very slow at many small ones.
 pub fn Wool.draw(self, edit pass: RenderPass, heaps: Heaps, mood: Mood, roused: Bool) {
   view = pass.camera
   pass.draw(

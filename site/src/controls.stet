@@ -1,0 +1,77 @@
+// Turns what a person does into the order for each tick.
+import ./rules/floor { Point, knot }
+import ./rules/game { Game }
+import ./rules/perch { find_underfoot }
+import ./rules/player { Order }
+
+// You stop short of the kitchen counter.
+const counter = 428 * knot
+
+pub type Sign = Int where -1 <= it <= 1
+
+// The way that the arrow keys point. With `leaps`, they take you over a perch's edge.
+pub data Steering { across: Sign, down: Sign, leaps: Bool = false }
+
+// An order stands until the next, so a foot stays dangled while you line up your dash.
+pub type Controls { pub readonly order: Order = :stay, steering: Steering? = none }
+
+pub fn Controls.new() -> Controls { Controls {} }
+
+// Pressing on another perch runs for it, and pressing anywhere else dangles a foot that way.
+pub fn Controls.press(edit self, game: Game, at: Point) {
+  @order = match destination(game, at) {
+    some(goal) => :run(goal)
+    none => :reach(Point { ..at, x: min(at.x, counter) })
+  }
+}
+
+// Where a press would make you run to, if it would.
+pub fn destination(game: Game, at: Point) -> Point? {
+  if game.has_arrived() or game.is_hugged() { return none }
+  if find_underfoot(game.room.perches, at) is some(number) {
+    is_there_already = number == game.player.perch and not game.player.is_on_floor
+    return if is_there_already { none } else { game.room.perches[number].core_near(game.player.at) }
+  }
+
+  if game.player.is_on_floor { at } else { none }
+}
+
+// Dragging moves a dangled foot or steers a run, but never takes you off a perch.
+pub fn Controls.drag(edit self, game: Game, at: Point) {
+  if game.player.is_on_floor {
+    @press(game, at)
+  } else if @order is :reach(_) {
+    @order = :reach(Point { ..at, x: min(at.x, counter) })
+  }
+}
+
+pub fn Controls.dash(edit self, game: Game) {
+  next = game.room.perches.get(game.player.perch + 1) else return
+  @steering = none
+  @press(game, next.centre)
+}
+
+pub fn Controls.rest(edit self) { @order = :stay }
+
+pub fn Controls.steer(edit self, steering: Steering) {
+  @steering = if steering.across == 0 and steering.down == 0 { none } else { steering }
+}
+
+pub fn Controls.next_order(edit self, game: Game) -> Order {
+  if game.is_hugged() {
+    (@order, @steering) = (:stay, none)
+  } else if game.has_arrived() and @order is :run(_) {
+    @order = :reach(Point { ..game.player.at, x: counter - 8 * knot })
+  } else if @steering is some(steering) {
+    @order = steering.order(game)
+  }
+
+  @order
+}
+
+fn Steering.order(self, game: Game) -> Order {
+  runs = (game.player.is_on_floor or @leaps) and not game.has_arrived()
+  from = if runs { game.player.at } else { game.player.toe }
+  ahead = Point.nearest(min(from.x + @across * player.pace, counter), from.y + @down * player.pace)
+  if runs { :run(ahead) } else { :reach(ahead) }
+}

@@ -1,0 +1,61 @@
+// The pointer and the keyboard.
+import shading { vec2 }
+import ./controls { Sign, Steering }
+import ./rules/floor { Point }
+import ./session
+
+type Arrow = left | right | up | down
+
+var is_pressed = false
+var held: List<Arrow> = []
+
+fn under(event: PointerEvent) -> Point {
+  session.camera.point_under(
+    vec2(F32(event.x / max(event.width, 1.0)), F32(event.y / max(event.height, 1.0)))
+  )
+}
+
+pub fn press(event: PointerEvent) {
+  @is_pressed = true
+  session.send(:press(under(event)))
+}
+
+pub fn move(event: PointerEvent) {
+  if @is_pressed { session.send(:drag(under(event))) }
+}
+
+pub fn release() { @is_pressed = false }
+
+table arrow_for(code: Str) -> Arrow? {
+  "ArrowLeft" or "KeyA"  => :left
+  "ArrowRight" or "KeyD" => :right
+  "ArrowUp" or "KeyW"    => :up
+  "ArrowDown" or "KeyS"  => :down
+  else                   => none
+}
+
+pub fn hear_arrow(event: KeyEvent, is_down: Bool) {
+  arrow = arrow_for(event.code) else return
+  if is_down and (event.repeat or event.ctrl or event.meta or event.alt) { return }
+
+  @held.retain(other => other != arrow)
+  if is_down { @held.push(arrow) }
+  steer(leaps: event.shift)
+}
+
+fn steer(leaps: Bool) {
+  session.send(:steer(Steering { across: sign(:left, :right), down: sign(:up, :down), leaps }))
+}
+
+fn sign(less: Arrow, more: Arrow) -> Sign {
+  if @held.has(less) == @held.has(more) { 0 } else if @held.has(more) { 1 } else { -1 }
+}
+
+// A key that's let go in another window is never reported.
+task release_keys {
+  loop {
+    await Window.wait_for(["blur"])
+    @held.clear()
+    steer(leaps: false)
+  }
+}

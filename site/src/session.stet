@@ -1,0 +1,59 @@
+// Runs the game: it hears the page's input, ticks at a steady rate, and draws on every frame.
+import browser
+import gpu
+import ./picture/camera { Camera }
+import ./picture/scene { Scene }
+import ./rules/floor { ticks_per_second }
+import ./visit { Input, Visit }
+
+pub var has_gpu: Bool? = none
+pub var camera = Camera {}
+var inputs: List<Input> = []
+
+pub fn send(input: Input) { @inputs.push(input) }
+
+// A browser may take its GPU away, as after a long sleep, and then have none for a while.
+task find_gpu {
+  loop {
+    @has_gpu = await gpu.start()
+    if @has_gpu == true {
+      await gpu.lost()
+      @has_gpu = none
+    }
+
+    await sleep(2s)
+  }
+}
+
+// Only the scene is on the GPU, so if that's lost the game just waits.
+pub fn run(canvas: HTMLCanvasElement) {
+  var visit = Visit(1)
+  loop {
+    _ = await Window.next_frame()
+    if @has_gpu == true { await play(edit visit, canvas) }
+  }
+}
+
+fn play(edit visit: Visit, canvas: HTMLCanvasElement) {
+  var scene = Scene(visit.game), last_frame: F64? = none, ticks_due = 0.0
+  loop {
+    now = await Window.next_frame()
+    if @has_gpu != true { return }
+
+    // A hidden tab gets no frames, so the gap is limited.
+    seconds = min((now - (last_frame else now)) / 1000.0, 0.1)
+    last_frame = now
+    ticks_due += seconds * F64(ticks_per_second)
+
+    for input in replace(edit @inputs, []) { visit.hear(input) }
+    while ticks_due >= 1.0 {
+      visit.tick()
+      scene.track(visit.game)
+      ticks_due -= 1.0
+    }
+
+    scene.animate(visit.game, F32(ticks_due), F32(seconds))
+    scene.draw(visit.game, canvas)
+    @camera = scene.camera
+  }
+}
