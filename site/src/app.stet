@@ -1,34 +1,102 @@
-// The page: a canvas that fills the window.
+// The page: a canvas that fills the window, with words above and below the room.
 import browser
+import icons { Icon }
+import widgets/dialog
 import widgets/shortcuts { Command }
+import widgets/tooltips
 import ./hands
+import ./hud
 import ./session
-import ./visit { Input }
 
-const commands: List<Command<Input>> = [
+type Action = dash | rest | start_over | help
+
+const commands: List<Command<Action>> = [
   Command { id: :dash, label: "Dash for the next perch", keys: "space" },
   Command { id: :rest, label: "Pull your foot in", keys: "x" },
+  Command { id: :start_over, label: "Start over", keys: "r" },
+  Command { id: :help, label: "How to play", keys: "?" },
 ]
+
+var shows_help = false
+
+fn perform(action: Action) {
+  // If a button kept the focus, Space would press it again and not dash.
+  Window.focus("room")
+  match action {
+    :dash => session.send(:dash)
+    :rest => session.send(:rest)
+    :start_over => session.start_over()
+    :help => @shows_help = true
+  }
+}
 
 view Page() {
   var listener = shortcuts.Listener()
 
   <main
+    class="dark"
     on.keydown={
       hands.hear_arrow(event, is_down: true)
-      if @listener.press(event, commands) is some(input) { session.send(input) }
+      if @listener.press(event, commands) is some(action) { perform(action) }
     }
     on.keyup={hands.hear_arrow(event, is_down: false)}
   >
     <canvas
+      id="room"
+      tabindex="-1"
       role="img"
-      aria-label="A sitting room from above, with a patterned carpet."
+      aria-label="A sitting room from above. A patterned carpet lies between your sofa and the kitchen."
       on.mount={await session.run(element)}
       on.pointerdown={hands.press(event)}
       on.pointermove={hands.move(event)}
       on.pointerup={hands.release()}
       on.pointercancel={hands.release()}
     ></canvas>
-    if session.has_gpu == false { <p>"This page needs WebGPU."</p> }
+    <hud.Heading/>
+    if session.has_gpu == false {
+      <p class="apology">"This page needs WebGPU."</p>
+    } else {
+      <footer><hud.Advice/><Buttons/></footer>
+    }
+    if session.status.has_arrived { <hud.Arrival/> }
+    if @shows_help { <Help/> }
+    <tooltips.Tooltips/>
   </main>
+}
+
+view Buttons() {
+  <div class="row">
+    <IconButton action={:start_over} icon={icons.rotate_ccw}/>
+    <IconButton action={:help} icon={icons.circle_question_mark}/>
+  </div>
+}
+
+view IconButton(action: Action, icon: icons.Drawing, ...button) {
+  command = commands.first_where(command => command.id == action) else return
+  <button
+    class="ghost icon"
+    aria-label={command.label}
+    data-tip={command.label}
+    data-tip-keys={command.keys.upper_ascii()}
+    on.click={perform(action)}
+    ...
+  >
+    <Icon name={icon}/>
+  </button>
+}
+
+view Help() {
+  <dialog.Dialog aria-label="How to play" on.close={@shows_help = false}>
+    <h2>"How to play"</h2>
+    <p>"Get from the sofa to the kitchen without being touched by a tuft."</p>
+    <ul>
+      <li>"Press the carpet to dangle a foot that way, and your own perch to pull it in."</li>
+      <li>
+        "Press another perch to dash for it, and drag to steer. The heap takes a moment to notice that you've gone."
+      </li>
+      <li>"The arrow keys walk, dangle and steer too. With Shift, they step off the edge."</li>
+    </ul>
+    <shortcuts.Sheet commands={commands}/>
+    <button class="primary" on.click={@shows_help = false}>"Back to the carpet"</button>
+  </dialog.Dialog>
 }

@@ -1,14 +1,25 @@
 // Runs the game: it hears the page's input, ticks at a steady rate, and draws on every frame.
 import browser
 import gpu
+import router
 import ./picture/camera { Camera }
 import ./picture/scene { Scene }
 import ./rules/floor { ticks_per_second }
+import ./status { Status }
 import ./visit { Input, Visit }
 
 pub var has_gpu: Bool? = none
 pub var camera = Camera {}
+pub var status = Status {}
 var inputs: List<Input> = []
+var wants_fresh_start = false
+
+// The room's seed is kept in the address, so that a room can be shared.
+pub live seed: u32 = u32.of(router.query("room")?.to_int() else 1) else 1
+
+pub fn enter(seed: u32) { router.replace("?room={seed}") }
+
+pub fn start_over() { @wants_fresh_start = true }
 
 pub fn send(input: Input) { @inputs.push(input) }
 
@@ -27,9 +38,10 @@ task find_gpu {
 
 // Only the scene is on the GPU, so if that's lost the game just waits.
 pub fn run(canvas: HTMLCanvasElement) {
-  var visit = Visit(1)
+  var visit = Visit(@seed)
   loop {
     _ = await Window.next_frame()
+    if replace(edit @wants_fresh_start, false) or visit.seed != @seed { visit = Visit(@seed) }
     if @has_gpu == true { await play(edit visit, canvas) }
   }
 }
@@ -38,7 +50,7 @@ fn play(edit visit: Visit, canvas: HTMLCanvasElement) {
   var scene = Scene(visit.game), last_frame: F64? = none, ticks_due = 0.0
   loop {
     now = await Window.next_frame()
-    if @has_gpu != true { return }
+    if @has_gpu != true or @wants_fresh_start or visit.seed != @seed { return }
 
     // A hidden tab gets no frames, so the gap is limited.
     seconds = min((now - (last_frame else now)) / 1000.0, 0.1)
@@ -54,6 +66,6 @@ fn play(edit visit: Visit, canvas: HTMLCanvasElement) {
 
     scene.animate(visit.game, F32(ticks_due), F32(seconds))
     scene.draw(visit.game, canvas)
-    @camera = scene.camera
+    (@camera, @status) = (scene.camera, Status.of(visit.game))
   }
 }

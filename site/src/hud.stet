@@ -1,0 +1,71 @@
+// The words and buttons around the room.
+import icons { Icon }
+import widgets/dialog
+import ./session
+import ./weaves/design { Design }
+
+fn enter(seed: u32) {
+  Window.focus("room")
+  session.enter(seed)
+}
+
+pub view Heading() {
+  <header>
+    <h1>"The Carpet Loves You"</h1>
+    <nav aria-label="Rooms">
+      <button
+        class="ghost icon"
+        aria-label="Previous room"
+        disabled={session.seed <= 1}
+        on.click={enter(session.seed - 1)}
+      >
+        <Icon name={icons.chevron_left}/>
+      </button>
+      <h2>"Room {session.seed}" <small>{Design(session.seed).style.title}</small></h2>
+      <button class="ghost icon" aria-label="Skip this room" on.click={enter(session.seed +% 1)}>
+        <Icon name={icons.chevron_right}/>
+      </button>
+    </nav>
+    <ul class="tally">
+      <li><Icon name={icons.footprints}/>{session.status.socks_left.with_noun("sock", "socks")}</li>
+      <li><Icon name={icons.heart}/>{session.status.hugs.with_noun("hug", "hugs")}</li>
+      <li><Icon name={icons.timer}/>{session.status.clock()}</li>
+    </ul>
+  </header>
+}
+
+pub view Advice() {
+  <div class="advice">
+    <p role="status">{session.status.advice}</p>
+    <ul class="temperaments">
+      <li class="red">"Reds sprint, and hear from afar"</li>
+      <li class="blue">"Blues dawdle"</li>
+      <li class="gold">"Golds follow a neighbour"</li>
+    </ul>
+  </div>
+}
+
+pub view Arrival() {
+  var is_open = false
+
+  // There's a moment to watch the chase give up first.
+  task open {
+    await sleep(1.5s)
+    @is_open = true
+  }
+
+  if @is_open {
+    <dialog.Dialog aria-label="You reached the kitchen" on.close={@is_open = false}>
+      <h2>"You reached the kitchen!"</h2>
+      <dl class="stats">
+        <div><dt>"Time"</dt><dd>{session.status.clock()}</dd></div>
+        <div><dt>"Hugs"</dt><dd>{session.status.hugs}</dd></div>
+        <div><dt>"Socks still on"</dt><dd>{session.status.socks_left}</dd></div>
+      </dl>
+      <div class="row">
+        <button class="primary" autofocus on.click={enter(session.seed +% 1)}>"Next room"</button>
+        <button on.click={@is_open = false}>"Stay and tease the carpet"</button>
+      </div>
+    </dialog.Dialog>
+  }
+}

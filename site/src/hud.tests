@@ -1,0 +1,40 @@
+import test_tabs { css }
+import ./looking { open_room, pass_time, press_at }
+
+with test_tabs
+
+test "the page gives advice and counts hugs and time, until you start over" {
+  set_time_limit(180s)
+  tab = open_room()
+  expect tab.texts(css(".tally li")) == ["2 socks", "0 hugs", "0:00"]
+  expect tab.has_text(css(".advice p"), "Press the carpet to dangle a foot.")
+
+  press_at(tab, 70, 116)
+  pass_time(tab, 1s)
+  expect tab.is_visible("When the way is bare, press the footstool to dash for it.")
+
+  press_at(tab, 101, 140)
+  pass_time(tab, 1.5s)
+  expect tab.is_visible("Got you! The carpet loves you.")
+  expect tab.texts(css(".tally li")) == ["2 socks", "1 hug", "0:02"]
+
+  tab.click("Start over")
+  pass_time(tab, 500ms)
+  expect tab.texts(css(".tally li")) == ["2 socks", "0 hugs", "0:00"]
+}
+
+test "the address names the room, and one that makes no sense is the first" {
+  set_time_limit(180s)
+  tab = open_room("/?room=-3")
+  expect tab.has_text(css("nav h2"), "Room 1") and tab.is_disabled("Previous room")
+  tab.click("Skip this room")
+  expect tab.address() == "/?room=2" and tab.is_visible("Bokhara guls")
+}
+
+test "the help opens and closes" {
+  tab = test_tabs.open_tab("/")
+  tab.press("?")
+  expect tab.is_visible("Dash for the next perch")
+  tab.click("Back to the carpet")
+  expect not tab.is_visible("Dash for the next perch")
+}

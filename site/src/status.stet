@@ -1,0 +1,44 @@
+// What the page says about a game.
+import ./rules/floor { ticks_per_second }
+import ./rules/game { Game, pair }
+
+pub data Status {
+  socks_left: Int = pair,
+  hugs: Int = 0,
+  seconds: Int = 0,
+  has_arrived: Bool = false,
+  advice: Text = "",
+}
+
+pub fn Status.of(game: Game) -> Status {
+  Status {
+    socks_left: pair - game.socks.size,
+    hugs: game.hugs,
+    seconds: game.ticks / ticks_per_second,
+    has_arrived: game.has_arrived(),
+    advice: advice(game),
+  }
+}
+
+pub fn Status.clock(self) -> Text { "{@seconds / 60}:{(@seconds % 60).zero_pad(2)}" }
+
+const endearments = [
+  "Got you! The carpet loves you.",
+  "They missed you so much.",
+  "It only takes one, and it brought friends.",
+  "This is the best day of their lives.",
+]
+
+fn advice(game: Game) -> Text {
+  next = game.room.perches.get(game.player.perch + 1)
+    else return "You made it. The carpet misses you already."
+  if game.is_hugged() {
+    endearments[(game.hugs - 1) % endearments.size]
+  } else if game.player.is_on_floor {
+    "Run! Drag to steer."
+  } else if game.player.is_dangling() {
+    "When the way is bare, press the {next.kind.title} to dash for it."
+  } else {
+    "Press the carpet to dangle a foot. Lure the tufts aside from the way to the {next.kind.title}."
+  }
+}
