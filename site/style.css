@@ -38,9 +38,12 @@ nav small { display: block; font: 0.75rem var(--font-sans); color: #cdbcc9; }
 dialog .stats { margin-block: 1rem; }
 
 @media (orientation: portrait) {
-  main > header, main > footer, .temperaments { justify-content: center; text-align: center; }
+  canvas { top: 80px; height: calc(100% - 190px); }
+  main > footer, .temperaments { justify-content: center; text-align: center; }
+  main > header, main > footer { gap: 0.1rem; padding-block: 0.5rem; }
+  .temperaments { gap: 0 0.6rem; font-size: 0.65rem; }
   .advice { flex-basis: 100%; }
-  .tally { font-size: 0.85rem; }
+  .tally { flex-basis: 100%; justify-content: center; font-size: 0.85rem; }
 }
 
 @media (max-height: 480px) {

@@ -28,13 +28,19 @@ test "a dangled foot bares the boards, and strands the blues that didn't hear it
   expect sight_at(tab, 75, 100) != :boards
 }
 
-test "a tall window shows the house on end" {
+test "a tall window shows the house on end, and the arrow keys turn with it" {
   set_time_limit(180s)
   tab = open_room()
-  tab.resize(552, 968)
+  tab.resize(552, 968 + 190)
   look(tab)
   expect sight_of(tab.color_at(css("canvas"), 276.0, 536.0)) == :gold
   expect sight_of(tab.color_at(css("canvas"), 156.0, 636.0)) == :red
+
+  tab.key_down("up")
+  pass_time(tab, 2s)
+  look(tab)
+  expect sight_of(tab.color_at(css("canvas"), 156.0, 636.0)) == :boards
+  expect sight_of(tab.color_at(css("canvas"), 226.0, 536.0)) == :boards
 }
 
 // The colour at a place, unless it's near enough to another colour for the two to blend.

@@ -44,7 +44,8 @@ pub fn hear_arrow(event: KeyEvent, is_down: Bool) {
 }
 
 fn steer(leaps: Bool) {
-  session.send(:steer(Steering { across: sign(:left, :right), down: sign(:up, :down), leaps }))
+  (across, down) = if session.camera.is_turned() { (sign(:down, :up), sign(:left, :right)) } else { (sign(:left, :right), sign(:up, :down)) }
+  session.send(:steer(Steering { across, down, leaps }))
 }
 
 fn sign(less: Arrow, more: Arrow) -> Sign {

@@ -2,9 +2,7 @@
 import shading { Camera2d, Vec2, vec2 }
 import ../rules/floor { Point, knot }
 
-// The whole house, with room above and below it for the page's words.
 const middle = vec2(226, 100)
-const whole = vec2(484, 276)
 
 // `window` is in pixels.
 pub data Camera { window: Vec2 = vec2(16, 9), centre: Vec2 = middle, zoom: F32 = 1 }
@@ -20,7 +18,10 @@ pub fn Camera.picture_size(self) -> Vec2 {
 }
 
 // The width of one pixel, in knots.
-pub fn Camera.pixel(self) -> F32 { (whole / @picture_size()).max_abs_component() / @zoom }
+pub fn Camera.pixel(self) -> F32 { (@whole() / @picture_size()).max_abs_component() / @zoom }
+
+// The whole house. In a wide window the page's words lie over the canvas, and need room too.
+fn Camera.whole(self) -> Vec2 { vec2(484, if @is_turned() { 228 } else { 276 }) }
 
 pub fn Camera.view(self) -> Camera2d {
   size = @picture_size() * @pixel()
