@@ -8,11 +8,12 @@ import ./hands
 import ./hud
 import ./session
 
-type Action = dash | rest | start_over | help
+type Action = dash | rest | aim | throw | start_over | help
 
 const commands: List<Command<Action>> = [
   Command { id: :dash, label: "Dash for the next perch", keys: "space" },
   Command { id: :rest, label: "Pull your foot in", keys: "x" },
+  Command { id: :throw, label: "Throw a sock at the pointer", keys: "t" },
   Command { id: :start_over, label: "Start over", keys: "r" },
   Command { id: :help, label: "How to play", keys: "?" },
 ]
@@ -25,6 +26,8 @@ fn perform(action: Action) {
   match action {
     :dash => session.send(:dash)
     :rest => session.send(:rest)
+    :aim => hands.toggle_aiming()
+    :throw => hands.throw_now()
     :start_over => session.start_over()
     :help => @shows_help = true
   }
@@ -49,6 +52,7 @@ view Page() {
       on.mount={await session.run(element)}
       on.pointerdown={hands.press(event)}
       on.pointermove={hands.move(event)}
+      on.contextmenu={event.prevent_default()}
       on.pointerup={hands.release()}
       on.pointercancel={hands.release()}
     ></canvas>
@@ -66,6 +70,13 @@ view Page() {
 
 view Buttons() {
   <div class="row">
+    <button
+      aria-pressed={hands.is_aiming}
+      disabled={session.status.socks_left == 0}
+      on.click={perform(:aim)}
+    >
+      <Icon name={icons.footprints}/>"Throw a sock"
+    </button>
     <IconButton action={:start_over} icon={icons.rotate_ccw}/>
     <IconButton action={:help} icon={icons.circle_question_mark}/>
   </div>
@@ -93,6 +104,9 @@ view Help() {
       <li>"Press the carpet to dangle a foot that way, and your own perch to pull it in."</li>
       <li>
         "Press another perch to dash for it, and drag to steer. The heap takes a moment to notice that you've gone."
+      </li>
+      <li>
+        "A right click throws a sock. They prefer it to you for nine seconds, and you don't get it back."
       </li>
       <li>"The arrow keys walk, dangle and steer too. With Shift, they step off the edge."</li>
     </ul>

@@ -115,3 +115,21 @@ test "the arrow keys move you, and the game goes on from there if the GPU is los
   look(tab)
   expect is_near(tab, :pyjamas, 24, 97) and sight_at(tab, 150, 40) == :red
 }
+
+test "a thrown sock lies on top of the heap that it gathers" {
+  set_time_limit(180s)
+  tab = open_room()
+  tab.click("Throw a sock")
+  expect tab.is_visible("Press where the sock should land.")
+  press_at(tab, 140, 60)
+  pass_time(tab, 3s)
+  look(tab)
+  expect is_near(tab, :green, 140, 60) and sight_at(tab, 280, 150) == :boards
+  expect tab.is_visible("1 sock") and is_near(tab, :pyjamas, 24, 116)
+
+  looking.point_at(tab, 70, 30)
+  tab.press("t")
+  pass_time(tab, 1s)
+  look(tab)
+  expect is_near(tab, :green, 70, 30) and tab.is_disabled("Throw a sock")
+}

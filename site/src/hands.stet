@@ -4,8 +4,13 @@ import ./controls { Sign, Steering }
 import ./rules/floor { Point }
 import ./session
 
+const right_button = 2
+
 type Arrow = left | right | up | down
 
+// While this is true, the next press throws a sock.
+pub var is_aiming = false
+var pointer: Point? = none
 var is_pressed = false
 var held: List<Arrow> = []
 
@@ -16,11 +21,24 @@ fn under(event: PointerEvent) -> Point {
 }
 
 pub fn press(event: PointerEvent) {
-  @is_pressed = true
-  session.send(:press(under(event)))
+  if replace(edit @is_aiming, false) or event.button == right_button {
+    session.send(:throw(under(event)))
+  } else {
+    @is_pressed = true
+    session.send(:press(under(event)))
+  }
+}
+
+pub fn toggle_aiming() { @is_aiming = not @is_aiming }
+
+// Someone who has no pointer throws toward the middle of the room.
+pub fn throw_now() {
+  @is_aiming = false
+  session.send(:throw(@pointer else Point { x: floor.carpet_length / 2, y: floor.breadth / 2 }))
 }
 
 pub fn move(event: PointerEvent) {
+  @pointer = under(event)
   if @is_pressed { session.send(:drag(under(event))) }
 }
 
@@ -44,7 +62,12 @@ pub fn hear_arrow(event: KeyEvent, is_down: Bool) {
 }
 
 fn steer(leaps: Bool) {
-  (across, down) = if session.camera.is_turned() { (sign(:down, :up), sign(:left, :right)) } else { (sign(:left, :right), sign(:up, :down)) }
+  (across, down) = if session.camera.is_turned() {
+    (sign(:down, :up), sign(:left, :right))
+  } else {
+    (sign(:left, :right), sign(:up, :down))
+  }
+
   session.send(:steer(Steering { across, down, leaps }))
 }
 

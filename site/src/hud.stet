@@ -1,6 +1,7 @@
 // The words and buttons around the room.
 import icons { Icon }
 import widgets/dialog
+import ./hands
 import ./session
 import ./weaves/design { Design }
 
@@ -36,7 +37,9 @@ pub view Heading() {
 
 pub view Advice() {
   <div class="advice">
-    <p role="status">{session.status.advice}</p>
+    <p role="status">
+      if hands.is_aiming { "Press where the sock should land." } else { {session.status.advice} }
+    </p>
     <ul class="temperaments">
       <li class="red">"Reds sprint, and hear from afar"</li>
       <li class="blue">"Blues dawdle"</li>

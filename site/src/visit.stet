@@ -6,7 +6,7 @@ import ./rules/game { Game }
 import ./rules/loom
 import ./weaves/design { Design }
 
-pub type Input = press(Point) | drag(Point) | steer(Steering) | dash | rest
+pub type Input = press(Point) | drag(Point) | steer(Steering) | dash | rest | throw(Point)
 
 pub type Visit { pub readonly seed: u32, pub readonly game: Game, controls: Controls = Controls() }
 
@@ -21,6 +21,7 @@ pub fn Visit.hear(edit self, input: Input) {
     :steer(steering) => @controls.steer(steering)
     :dash => @controls.dash(@game)
     :rest => @controls.rest()
+    :throw(at) => @game.throw_sock(at)
   }
 }
 

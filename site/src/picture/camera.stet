@@ -21,7 +21,9 @@ pub fn Camera.picture_size(self) -> Vec2 {
 pub fn Camera.pixel(self) -> F32 { (@whole() / @picture_size()).max_abs_component() / @zoom }
 
 // The whole house. In a wide window the page's words lie over the canvas, and need room too.
-fn Camera.whole(self) -> Vec2 { vec2(484, if @is_turned() { 228 } else { 276 }) }
+fn Camera.whole(self) -> Vec2 {
+  vec2(484, if @is_turned() { 228 } else { 276 })
+}
 
 pub fn Camera.view(self) -> Camera2d {
   size = @picture_size() * @pixel()

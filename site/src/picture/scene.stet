@@ -11,6 +11,7 @@ import ./furniture
 import ./heaps { Heaps }
 import ./house
 import ./piece { Piece }
+import ./socks
 import ./wool { Wool }
 
 pub type Scene {
@@ -19,6 +20,7 @@ pub type Scene {
   furniture: gpu.Buffer<Piece>,
   figure: Figure,
   time: F32 = 0,
+  between: F32 = 0,
 }
 
 pub fn Scene.new(game: Game) -> Scene {
@@ -36,6 +38,7 @@ pub fn Scene.track(edit self, game: Game) { @wool.track(game.carpet) }
 pub fn Scene.animate(edit self, game: Game, between: F32, seconds: F32) {
   // The clock starts over each hour, before an F32 gets too coarse for smooth motion.
   @time = shading.modulo(@time + seconds, 3600)
+  @between = between
   @wool.animate(between, seconds)
   @figure.follow(game, seconds)
 }
@@ -70,5 +73,9 @@ fn Scene.draw_room(self, edit pass: RenderPass, game: Game, heaps: Heaps) {
   @wool.draw(edit pass, heaps, mood, roused: false)
   @wool.draw(edit pass, heaps, mood, roused: true)
   piece.draw(edit pass, @furniture, mood.pixel)
-  piece.draw(edit pass, gpu.Buffer.of(@figure.pieces(game, @time)), mood.pixel)
+  piece.draw(edit pass, gpu.Buffer.of(@moving_pieces(game)), mood.pixel)
+}
+
+fn Scene.moving_pieces(self, game: Game) -> List<Piece> {
+  game.socks.flat_map(sock => socks.pieces_of(sock, @between)) + @figure.pieces(game, @time)
 }
