@@ -8,12 +8,13 @@ import ./hands
 import ./hud
 import ./session
 
-type Action = dash | rest | aim | throw | start_over | help
+type Action = dash | rest | aim | throw | guide | start_over | help
 
 const commands: List<Command<Action>> = [
   Command { id: :dash, label: "Dash for the next perch", keys: "space" },
   Command { id: :rest, label: "Pull your foot in", keys: "x" },
   Command { id: :throw, label: "Throw a sock at the pointer", keys: "t" },
+  Command { id: :guide, label: "Show me", keys: "g" },
   Command { id: :start_over, label: "Start over", keys: "r" },
   Command { id: :help, label: "How to play", keys: "?" },
 ]
@@ -28,6 +29,7 @@ fn perform(action: Action) {
     :rest => session.send(:rest)
     :aim => hands.toggle_aiming()
     :throw => hands.throw_now()
+    :guide => session.send(:toggle_guide)
     :start_over => session.start_over()
     :help => @shows_help = true
   }
@@ -76,6 +78,13 @@ view Buttons() {
       on.click={perform(:aim)}
     >
       <Icon name={icons.footprints}/>"Throw a sock"
+    </button>
+    <button
+      aria-pressed={session.status.is_guided}
+      disabled={session.status.has_arrived}
+      on.click={perform(:guide)}
+    >
+      "Show me"
     </button>
     <IconButton action={:start_over} icon={icons.rotate_ccw}/>
     <IconButton action={:help} icon={icons.circle_question_mark}/>

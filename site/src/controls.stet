@@ -51,7 +51,7 @@ pub fn Controls.dash(edit self, game: Game) {
   @press(game, next.centre)
 }
 
-pub fn Controls.rest(edit self) { @order = :stay }
+pub fn Controls.give(edit self, order: Order) { (@order, @steering) = (order, none) }
 
 pub fn Controls.steer(edit self, steering: Steering) {
   @steering = if steering.across == 0 and steering.down == 0 { none } else { steering }
@@ -59,7 +59,7 @@ pub fn Controls.steer(edit self, steering: Steering) {
 
 pub fn Controls.next_order(edit self, game: Game) -> Order {
   if game.is_hugged() {
-    (@order, @steering) = (:stay, none)
+    @give(:stay)
   } else if game.has_arrived() and @order is :run(_) {
     @order = :reach(Point { ..game.player.at, x: counter - 8 * knot })
   } else if @steering is some(steering) {

@@ -79,6 +79,7 @@ fn sign(less: Arrow, more: Arrow) -> Sign {
 task release_keys {
   loop {
     await Window.wait_for(["blur"])
+    if @held.is_empty() { continue }
     @held.clear()
     steer(leaps: false)
   }

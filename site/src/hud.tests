@@ -1,5 +1,5 @@
-import test_tabs { css }
-import ./looking { open_room, pass_time, press_at }
+import test_tabs { becomes_true, css }
+import ./looking { look, open_room, pass_time, press_at, sight_at }
 
 with test_tabs
 
@@ -37,4 +37,18 @@ test "the help opens and closes" {
   expect tab.is_visible("Dash for the next perch")
   tab.click("Back to the carpet")
   expect not tab.is_visible("Dash for the next perch")
+}
+
+test "Show me reaches the kitchen, which leads on to the next room's carpet" {
+  set_time_limit(10m)
+  tab = open_room()
+  tab.click("Show me")
+  expect becomes_true(2m, () => tab.is_visible("You reached the kitchen!"))
+  expect tab.texts(css("dialog dd"))[1..] == ["0", "2"]
+
+  tab.click("Next room")
+  pass_time(tab, 500ms)
+  look(tab)
+  expect not tab.is_visible("You reached the kitchen!") and tab.is_visible("0:00")
+  expect sight_at(tab, 102, 80) == :green and sight_at(tab, 200, 125) == :red
 }

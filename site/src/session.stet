@@ -66,6 +66,6 @@ fn play(edit visit: Visit, canvas: HTMLCanvasElement) {
 
     scene.animate(visit.game, F32(ticks_due), F32(seconds))
     scene.draw(visit.game, canvas)
-    (@camera, @status) = (scene.camera, Status.of(visit.game))
+    (@camera, @status) = (scene.camera, Status.of(visit))
   }
 }

@@ -1,22 +1,26 @@
 // What the page says about a game.
 import ./rules/floor { ticks_per_second }
 import ./rules/game { Game, pair }
+import ./visit { Visit }
 
 pub data Status {
   socks_left: Int = pair,
   hugs: Int = 0,
   seconds: Int = 0,
   has_arrived: Bool = false,
+  is_guided: Bool = false,
   advice: Text = "",
 }
 
-pub fn Status.of(game: Game) -> Status {
+pub fn Status.of(visit: Visit) -> Status {
+  game = visit.game
   Status {
     socks_left: pair - game.socks.size,
     hugs: game.hugs,
     seconds: game.ticks / ticks_per_second,
     has_arrived: game.has_arrived(),
-    advice: advice(game),
+    is_guided: visit.guide is not none,
+    advice: advice(visit),
   }
 }
 
@@ -29,11 +33,14 @@ const endearments = [
   "This is the best day of their lives.",
 ]
 
-fn advice(game: Game) -> Text {
+fn advice(visit: Visit) -> Text {
+  game = visit.game
   next = game.room.perches.get(game.player.perch + 1)
     else return "You made it. The carpet misses you already."
   if game.is_hugged() {
     endearments[(game.hugs - 1) % endearments.size]
+  } else if visit.guide is not none {
+    "Dangle to one side, wait for the blues, and dash. Press anywhere to take over."
   } else if game.player.is_on_floor {
     "Run! Drag to steer."
   } else if game.player.is_dangling() {

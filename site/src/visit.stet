@@ -1,28 +1,48 @@
 // A visit to one room: its game, and what's in charge of the player.
 import ./controls { Controls, Steering }
+import ./guide { Guide }
 import ./rules/floor { Point }
 import ./rules/furnishing
 import ./rules/game { Game }
 import ./rules/loom
 import ./weaves/design { Design }
 
-pub type Input = press(Point) | drag(Point) | steer(Steering) | dash | rest | throw(Point)
+pub type Input =
+  | press(Point)
+  | drag(Point)
+  | steer(Steering)
+  | dash
+  | rest
+  | throw(Point)
+  | toggle_guide
 
-pub type Visit { pub readonly seed: u32, pub readonly game: Game, controls: Controls = Controls() }
+pub type Visit {
+  pub readonly seed: u32,
+  pub readonly game: Game,
+  controls: Controls = Controls(),
+  pub readonly guide: Guide? = none,
+}
 
 pub fn Visit.new(seed: u32) -> Visit {
   Visit { seed, game: Game(furnishing.furnish(seed), loom.weave(Design(seed).pattern())) }
 }
 
+// Any input takes over from the guide.
 pub fn Visit.hear(edit self, input: Input) {
+  was_guided = @guide.take() is not none
   match input {
     :press(at) => @controls.press(@game, at)
     :drag(at) => @controls.drag(@game, at)
     :steer(steering) => @controls.steer(steering)
     :dash => @controls.dash(@game)
-    :rest => @controls.rest()
+    :rest => @controls.give(:stay)
+    :toggle_guide => if not was_guided { @guide = Guide {} }
     :throw(at) => @game.throw_sock(at)
   }
 }
 
-pub fn Visit.tick(edit self) { @game.step(@controls.next_order(@game)) }
+pub fn Visit.tick(edit self) {
+  if @game.has_arrived() { @guide = none }
+  if edit @guide is some(guide) { @controls.give(guide.next_order(@game)) }
+  @game.step(@controls.next_order(@game))
+}

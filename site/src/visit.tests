@@ -36,3 +36,29 @@ test "the arrow keys stop at the edge with a foot out, unless they leap" {
   act(edit visit, :steer(Steering { across: 1, down: 0, leaps: true }), 5)
   expect visit.game.hugs == 1
 }
+
+test "the guide crosses a room of each style in under two minutes, unhugged and in both socks" {
+  set_time_limit(5m)
+  var visit = Visit(each(1, 2, 3, 4, 4_000_000_000))
+  visit.hear(:toggle_guide)
+  while not visit.game.has_arrived() and visit.game.ticks < 120 * 30 { visit.tick() }
+  expect visit.game.has_arrived() and visit.game.hugs == 0 and visit.game.socks.is_empty()
+
+  // The clock stops, and the carpet that's left behind mends itself.
+  ticks = visit.game.ticks
+  for _ in 0..20 * 30 { visit.tick() }
+  expect visit.game.ticks == ticks
+  expect visit.game.carpet.places == Visit(visit.seed).game.carpet.places
+}
+
+test "the guide can take over from a mess, and gives way to a press" {
+  set_time_limit(2m)
+  var visit = Visit(1)
+  act(edit visit, :throw(knots(70, 130)), 30)
+  act(edit visit, :dash, 30)
+  act(edit visit, :toggle_guide, 30 * 30)
+  expect visit.game.hugs == 1 and visit.game.player.perch >= 1
+
+  act(edit visit, :press(knots(100, 10)), 1)
+  expect visit.guide is none
+}
