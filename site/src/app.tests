@@ -1,6 +1,6 @@
 import test_tabs { css, open_tab }
 import ./looking { is_near, look, open_room, pass_time, press_at, sight_at, sight_of }
-import ./rules/floor { Point, knot }
+import ./rules/floor { Point, distance, knot }
 import ./rules/furnishing
 import ./rules/loom { Pattern }
 import ./rules/tuft { Colour }
@@ -49,6 +49,22 @@ fn plain_colour(pattern: Pattern, x: Int, y: Int) -> Colour? {
   if around.all(colour => colour == around[0]) { around[0] } else { none }
 }
 
+// The first screen has a target, a dotted line and a ring around the footstool.
+fn is_chalked(x: Int, y: Int) -> Bool {
+  at = Point.nearest(x * knot, y * knot)
+  distance(at, Point.nearest(24 * knot, 185 * knot)) < 12 * knot
+    or 17 * knot < distance(at, Point.nearest(101 * knot, 141 * knot)) < 23 * knot
+    or (46 < x < 85 and (y - 116 - (x - 24) * 25 / 77).abs() < 3)
+}
+
+test "chalk marks the target and the next perch" {
+  set_time_limit(180s)
+  tab = open_room()
+  look(tab)
+  expect sight_at(tab, 24, 185) == :white and is_near(tab, :white, 121, 141)
+  expect is_near(tab, :white, 62, 128) and not is_near(tab, :white, 209, 124)
+}
+
 test "the pattern shows knot for knot, and furniture covers it just where you can stand" {
   set_time_limit(180s)
   tab = open_room()
@@ -57,6 +73,7 @@ test "the pattern shows knot for knot, and furniture covers it just where you ca
   for y in 4..198 by 8 {
     for x in 4..398 by 8 {
       gap = perches.map(perch => perch.gap_to(Point.nearest(x * knot, y * knot))).min() else 0
+      if is_chalked(x, y) { continue }
       if gap < -knot {
         expect sight_at(tab, x, y) is not :red | :blue
       } else if gap > knot and plain_colour(pattern, x, y) is some(colour) {

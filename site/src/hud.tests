@@ -7,7 +7,7 @@ test "the page gives advice and counts hugs and time, until you start over" {
   set_time_limit(180s)
   tab = open_room()
   expect tab.texts(css(".tally li")) == ["2 socks", "0 hugs", "0:00"]
-  expect tab.has_text(css(".advice p"), "Press the carpet to dangle a foot.")
+  expect tab.has_text(css(".advice p"), "Press the white target to dangle a foot")
 
   press_at(tab, 70, 116)
   pass_time(tab, 1s)
@@ -29,6 +29,8 @@ test "the address names the room, and one that makes no sense is the first" {
   expect tab.has_text(css("nav h2"), "Room 1") and tab.is_disabled("Previous room")
   tab.click("Skip this room")
   expect tab.address() == "/?room=2" and tab.is_visible("Bokhara guls")
+  pass_time(tab, 500ms)
+  expect tab.has_text(css(".advice p"), "Press the carpet to dangle a foot.")
 }
 
 test "the help opens and closes" {

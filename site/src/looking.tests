@@ -1,7 +1,7 @@
 // Helpers for tests that look at the page. Places are in knots from the carpet's top left corner.
 import test_tabs { BrowserTab, TestColor, css, open_blank_tab, wait }
 
-pub type Sight = red | blue | gold | boards | green | pyjamas | other
+pub type Sight = red | blue | gold | boards | green | pyjamas | white | other
 
 // In a window of this size a knot is two pixels wide. Drawing is slow, so it's off until `look`.
 pub fn open_room(address: Str = "/") -> BrowserTab {
@@ -58,6 +58,7 @@ pub fn sight_of(colour: TestColor) -> Sight {
   (r, g, b) = (Int(colour.r), Int(colour.g), Int(colour.b))
   most = max(r, max(g, b))
   range = most - min(r, min(g, b))
+  if most > 220 and range < 16 { return :white }
   if range == 0 { return :other }
 
   hue = if most == r {

@@ -47,7 +47,7 @@ pub fn run(canvas: HTMLCanvasElement) {
 }
 
 fn play(edit visit: Visit, canvas: HTMLCanvasElement) {
-  var scene = Scene(visit.game), last_frame: F64? = none, ticks_due = 0.0
+  var scene = Scene(visit.game, visit.is_lesson()), last_frame: F64? = none, ticks_due = 0.0
   loop {
     now = await Window.next_frame()
     if @has_gpu != true or @wants_fresh_start or visit.seed != @seed { return }

@@ -45,6 +45,8 @@ fn advice(visit: Visit) -> Text {
     "Run! Drag to steer."
   } else if game.player.is_dangling() {
     "When the way is bare, press the {next.kind.title} to dash for it."
+  } else if visit.is_lesson() {
+    "Reach the kitchen without a hug. Press the white target to dangle a foot, and lure the carpet aside."
   } else {
     "Press the carpet to dangle a foot. Lure the tufts aside from the way to the {next.kind.title}."
   }

@@ -27,6 +27,8 @@ pub fn Visit.new(seed: u32) -> Visit {
   Visit { seed, game: Game(furnishing.furnish(seed), loom.weave(Design(seed).pattern())) }
 }
 
+pub fn Visit.is_lesson(self) -> Bool { @seed == 1 }
+
 // Any input takes over from the guide.
 pub fn Visit.hear(edit self, input: Input) {
   was_guided = @guide.take() is not none

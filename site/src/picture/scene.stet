@@ -10,6 +10,7 @@ import ./fluff { Mood }
 import ./furniture
 import ./heaps { Heaps }
 import ./house
+import ./marks
 import ./piece { Piece }
 import ./socks
 import ./wool { Wool }
@@ -19,15 +20,18 @@ pub type Scene {
   wool: Wool,
   furniture: gpu.Buffer<Piece>,
   figure: Figure,
+  is_lesson: Bool,
   time: F32 = 0,
   between: F32 = 0,
 }
 
-pub fn Scene.new(game: Game) -> Scene {
+// A lesson marks where to dangle a foot.
+pub fn Scene.new(game: Game, is_lesson: Bool) -> Scene {
   Scene {
     wool: Wool(game.carpet),
     furniture: gpu.Buffer.of(game.room.perches.flat_map(furniture.pieces_of)),
     figure: Figure(game),
+    is_lesson,
   }
 }
 
@@ -72,6 +76,7 @@ fn Scene.draw_room(self, edit pass: RenderPass, game: Game, heaps: Heaps) {
 
   @wool.draw(edit pass, heaps, mood, roused: false)
   @wool.draw(edit pass, heaps, mood, roused: true)
+  piece.draw(edit pass, gpu.Buffer.of(marks.pieces_of(game, @time, @is_lesson)), mood.pixel)
   piece.draw(edit pass, @furniture, mood.pixel)
   piece.draw(edit pass, gpu.Buffer.of(@moving_pieces(game)), mood.pixel)
 }
