@@ -8,13 +8,14 @@ import ./hands
 import ./hud
 import ./session
 
-type Action = dash | rest | aim | throw | guide | start_over | help
+type Action = dash | rest | aim | throw | guide | close_up | start_over | help
 
 const commands: List<Command<Action>> = [
   Command { id: :dash, label: "Dash for the next perch", keys: "space" },
   Command { id: :rest, label: "Pull your foot in", keys: "x" },
   Command { id: :throw, label: "Throw a sock at the pointer", keys: "t" },
   Command { id: :guide, label: "Show me", keys: "g" },
+  Command { id: :close_up, label: "Look closer", keys: "z" },
   Command { id: :start_over, label: "Start over", keys: "r" },
   Command { id: :help, label: "How to play", keys: "?" },
 ]
@@ -30,6 +31,7 @@ fn perform(action: Action) {
     :aim => hands.toggle_aiming()
     :throw => hands.throw_now()
     :guide => session.send(:toggle_guide)
+    :close_up => session.toggle_close_up()
     :start_over => session.start_over()
     :help => @shows_help = true
   }
@@ -86,6 +88,7 @@ view Buttons() {
     >
       "Show me"
     </button>
+    <IconButton action={:close_up} icon={icons.zoom_in} aria-pressed={session.is_close_up}/>
     <IconButton action={:start_over} icon={icons.rotate_ccw}/>
     <IconButton action={:help} icon={icons.circle_question_mark}/>
   </div>

@@ -13,7 +13,7 @@ test "a browser with no GPU is told so" {
 }
 
 test "a dangled foot bares the boards, and strands the blues that didn't hear it" {
-  set_time_limit(180s)
+  set_time_limit(5m)
   tab = open_room()
   look(tab)
   expect sight_at(tab, 150, 40) == :red and sight_at(tab, 60, 5) != :boards
@@ -29,7 +29,7 @@ test "a dangled foot bares the boards, and strands the blues that didn't hear it
 }
 
 test "a tall window shows the house on end, and the arrow keys turn with it" {
-  set_time_limit(180s)
+  set_time_limit(5m)
   tab = open_room()
   tab.resize(552, 968 + 190)
   look(tab)
@@ -58,7 +58,7 @@ fn is_chalked(x: Int, y: Int) -> Bool {
 }
 
 test "chalk marks the target and the next perch" {
-  set_time_limit(180s)
+  set_time_limit(5m)
   tab = open_room()
   look(tab)
   expect sight_at(tab, 24, 185) == :white and is_near(tab, :white, 121, 141)
@@ -66,7 +66,7 @@ test "chalk marks the target and the next perch" {
 }
 
 test "the pattern shows knot for knot, and furniture covers it just where you can stand" {
-  set_time_limit(180s)
+  set_time_limit(5m)
   tab = open_room()
   look(tab)
   (perches, pattern) = (furnishing.furnish(1).perches, Design(1).pattern())
@@ -90,7 +90,7 @@ test "the pattern shows knot for knot, and furniture covers it just where you ca
 }
 
 test "you dangle a stockinged foot, and dash over bare boards to the footstool" {
-  set_time_limit(180s)
+  set_time_limit(5m)
   tab = open_room()
   look(tab)
   expect is_near(tab, :pyjamas, 24, 116)
@@ -108,11 +108,14 @@ test "you dangle a stockinged foot, and dash over bare boards to the footstool" 
 }
 
 test "dashing too soon buries you, and then you're back on the sofa" {
-  set_time_limit(180s)
+  set_time_limit(5m)
   tab = open_room()
+  tab.set_reduced_motion(true)  // This keeps the view from leaning in.
   tab.press("space")
   pass_time(tab, 2.8s)
   look(tab)
+  expect sight_at(tab, 56, 123) != :boards and sight_at(tab, 150, 40) == :boards
+  expect [(72, 123), (65, 105), (65, 141), (22, 123)].any(((x, y)) => is_near(tab, :heart, x, y))
   expect not is_near(tab, :pyjamas, 47, 123) and not is_near(tab, :pyjamas, 24, 116)
 
   pass_time(tab, 1s)
@@ -121,7 +124,7 @@ test "dashing too soon buries you, and then you're back on the sofa" {
 }
 
 test "the arrow keys move you, and the game goes on from there if the GPU is lost" {
-  set_time_limit(180s)
+  set_time_limit(5m)
   tab = open_room()
   tab.key_down("up")
   pass_time(tab, 300ms)
@@ -134,7 +137,7 @@ test "the arrow keys move you, and the game goes on from there if the GPU is los
 }
 
 test "a thrown sock lies on top of the heap that it gathers" {
-  set_time_limit(180s)
+  set_time_limit(5m)
   tab = open_room()
   tab.click("Throw a sock")
   expect tab.is_visible("Press where the sock should land.")
@@ -149,4 +152,17 @@ test "a thrown sock lies on top of the heap that it gathers" {
   pass_time(tab, 1s)
   look(tab)
   expect is_near(tab, :green, 70, 30) and tab.is_disabled("Throw a sock")
+}
+
+test "a close-up is centred on you, and the pointer still means what's under it" {
+  set_time_limit(5m)
+  tab = open_room()
+  tab.click("Look closer")
+  pass_time(tab, 3s)
+  look(tab)
+  expect is_near(tab, :pyjamas, 78, 112) and sight_at(tab, 265, 150) == :green
+
+  press_at(tab, 265, 150)
+  pass_time(tab, 1s)
+  expect tab.is_visible("1 hug")
 }

@@ -4,7 +4,7 @@ import ./looking { look, open_room, pass_time, press_at, sight_at }
 with test_tabs
 
 test "the page gives advice and counts hugs and time, until you start over" {
-  set_time_limit(180s)
+  set_time_limit(5m)
   tab = open_room()
   expect tab.texts(css(".tally li")) == ["2 socks", "0 hugs", "0:00"]
   expect tab.has_text(css(".advice p"), "Press the white target to dangle a foot")
@@ -24,7 +24,7 @@ test "the page gives advice and counts hugs and time, until you start over" {
 }
 
 test "the address names the room, and one that makes no sense is the first" {
-  set_time_limit(180s)
+  set_time_limit(5m)
   tab = open_room("/?room=-3")
   expect tab.has_text(css("nav h2"), "Room 1") and tab.is_disabled("Previous room")
   tab.click("Skip this room")

@@ -1,7 +1,7 @@
 // Helpers for tests that look at the page. Places are in knots from the carpet's top left corner.
 import test_tabs { BrowserTab, TestColor, css, open_blank_tab, wait }
 
-pub type Sight = red | blue | gold | boards | green | pyjamas | white | other
+pub type Sight = red | blue | gold | boards | green | pyjamas | white | heart | other
 
 // In a window of this size a knot is two pixels wide. Drawing is slow, so it's off until `look`.
 pub fn open_room(address: Str = "/") -> BrowserTab {
@@ -79,6 +79,7 @@ table sight_for(hue: Int, saturation: Int) -> Sight {
   40..=60   | 33..=61  => :gold
   25..=39   | 36..=55  => :boards
   90..=170  | 18..=100 => :green
-  -45..=-20 | 15..=50  => :pyjamas
+  -50..=-35 | 55..=70  => :heart
+  -34..=-20 | 15..=50  => :pyjamas
   _         | _        => :other
 }

@@ -5,12 +5,14 @@ import router
 import ./picture/camera { Camera }
 import ./picture/scene { Scene }
 import ./rules/floor { ticks_per_second }
+import ./rules/game { Game }
 import ./status { Status }
 import ./visit { Input, Visit }
 
 pub var has_gpu: Bool? = none
 pub var camera = Camera {}
 pub var status = Status {}
+pub var is_close_up = false
 var inputs: List<Input> = []
 var wants_fresh_start = false
 
@@ -20,6 +22,8 @@ pub live seed: u32 = u32.of(router.query("room")?.to_int() else 1) else 1
 pub fn enter(seed: u32) { router.replace("?room={seed}") }
 
 pub fn start_over() { @wants_fresh_start = true }
+
+pub fn toggle_close_up() { @is_close_up = not @is_close_up }
 
 pub fn send(input: Input) { @inputs.push(input) }
 
@@ -64,8 +68,16 @@ fn play(edit visit: Visit, canvas: HTMLCanvasElement) {
       ticks_due -= 1.0
     }
 
-    scene.animate(visit.game, F32(ticks_due), F32(seconds))
+    scene.animate(visit.game, F32(ticks_due), F32(seconds), zoom_for(visit.game))
     scene.draw(visit.game, canvas)
     (@camera, @status) = (scene.camera, Status.of(visit))
   }
+}
+
+// The view leans in to watch a hug, and is on its way back out before you can move again.
+fn zoom_for(game: Game) -> F32 {
+  if @is_close_up { return 2.4 }
+  is_wanted =
+    game.hug_left > 15 and not window.match_media("(prefers-reduced-motion: reduce)").matches
+  if is_wanted { 2.2 } else { 1 }
 }

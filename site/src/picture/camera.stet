@@ -1,6 +1,7 @@
 // What the window shows. The picture is measured in knots, from the carpet's top left corner.
-import shading { Camera2d, Vec2, vec2 }
+import shading { Camera2d, Vec2, mix, vec2 }
 import ../rules/floor { Point, knot }
+import ./paint { ease }
 
 const middle = vec2(226, 100)
 
@@ -42,4 +43,16 @@ pub fn Camera.under(self, spot: Vec2) -> Vec2 {
 pub fn Camera.point_under(self, spot: Vec2) -> Point {
   at = @under(spot) * F32(knot)
   Point.nearest(at.x.to_int_clamped(), at.y.to_int_clamped())
+}
+
+// The direction in the picture that's to the viewer's right.
+pub fn Camera.upright(self) -> Vec2 {
+  if @is_turned() { vec2(0, 1) } else { vec2(1, 0) }
+}
+
+// Eases toward a subject, without showing more of the outdoors than the whole view does.
+pub fn Camera.close_in(edit self, subject: Vec2, zoom: F32, seconds: F32) {
+  leeway = @whole() / 2 * (1 - 1 / zoom)
+  @centre = @centre.mix(subject.max(middle - leeway).min(middle + leeway), ease(4, seconds))
+  @zoom = 1 / mix(1 / @zoom, 1 / zoom, ease(4, seconds))
 }

@@ -51,13 +51,15 @@ pub fn Fluff.move(edit self, from: Vec2, to: Vec2, between: F32, seconds: F32) {
 pub data Mood { time: F32, pixel: F32, darling: Vec2 }
 
 // What a pixel needs to know about its tuft. `at` is in radii from the tuft's middle.
-pub data Look { at: Vec2, coat: Rgb, quirk: F32, blur: F32, gaze: Vec2, eyes: F32 }
+pub data Look { at: Vec2, coat: Rgb, quirk: F32, blur: F32, gaze: Vec2, eyes: F32, whites: F32 }
 
 // Where one corner of the tuft's square goes. A runner is stretched out behind its place, and the
 // top of a heap is nearer to the eye.
 pub fn Fluff.corner(self, corner: Vec2, heaps: Heaps, mood: Mood) -> (Vec2, Look) {
   lift = smoothstep(2, 4.6, heaps.height_at(@at))
-  radius = 0.98 + @joy * (lift * 0.7 + @boldness() * (0.55 + lift * 0.9) - 0.1)
+  radius = 0.98
+    + @joy * (lift * (0.7 + @boldness() * 0.7) - 0.1)
+    + max(@joy, @peep(mood)) * @boldness() * 0.8
   bounce = direction(mood.time * (7 + @quirk * 6) + @quirk * 90) * (@joy * (0.12 + lift * 0.5))
   forward = (@velocity + direction(@quirk * tau) * 0.02).normalize_or_zero()
   stretch = @velocity.length() * 0.75 * (1 - 0.8 * @boldness())
@@ -68,7 +70,8 @@ pub fn Fluff.corner(self, corner: Vec2, heaps: Heaps, mood: Mood) -> (Vec2, Look
     quirk: @quirk,
     blur: mood.pixel / radius,
     gaze: ((mood.darling - @at).normalize_or_zero() + @velocity * 4).normalize_or_zero(),
-    eyes: if @is_looking(mood) { @boldness() } else { 0 },
+    eyes: @eyes(mood),
+    whites: @boldness(),
   }
 
   (@at + bounce + offset, look)
@@ -78,10 +81,15 @@ pub fn Fluff.corner(self, corner: Vec2, heaps: Heaps, mood: Mood) -> (Vec2, Look
 fn Fluff.boldness(self) -> F32 { smoothstep(0.984, 0.988, @rank) }
 
 // Tufts doze at home, though the nearer you are the more often they peep.
-fn Fluff.is_looking(self, mood: Mood) -> Bool {
-  is_peeping = sin(mood.time * 0.7 + @quirk * 600) > (mood.darling - @at).length() / 60 - 0.9
-  is_blinking = sin(mood.time * 1.9 + @quirk * 300) > 0.985
-  (@joy > 0.5 or is_peeping) and not is_blinking
+fn Fluff.peep(self, mood: Mood) -> F32 {
+  smoothstep(0, 0.2, sin(mood.time * 0.7 + @quirk * 600) + 0.5 - (mood.darling - @at).length() / 70)
+}
+
+// Every tuft has eyes, but the small ones would only be speckle unless they're seen from close up.
+fn Fluff.eyes(self, mood: Mood) -> F32 {
+  if sin(mood.time * 1.9 + @quirk * 300) > 0.985 { return 0 }
+  small = @joy * smoothstep(0.19, 0.15, mood.pixel)
+  max(max(@joy, @peep(mood)) * @boldness(), small)
 }
 
 pub fn Look.colour(self) -> Rgba {
@@ -89,7 +97,7 @@ pub fn Look.colour(self) -> Rgba {
   roundness = 1.12 - @at.dot(shadow_fall) * 0.35 - @at.length_squared() * (0.35 - fuzz * 0.12)
   eye = vec2(@at.dot(@gaze) - 0.26, @at.cross(@gaze).abs() - 0.26)
   (@coat * roundness)
-    .mix(rgb(1, 0.98, 0.92), cover(eye.length() - 0.23, @blur) * @eyes)
+    .mix(rgb(1, 0.98, 0.92), cover(eye.length() - 0.23, @blur) * @eyes * @whites)
     .mix(rgb(0.01, 0.005, 0.01), cover((eye - vec2(0.07, 0)).length() - 0.135, @blur) * @eyes)
     .with_alpha(cover(@at.length() - 0.84 - fuzz * 0.08, @blur))
 }

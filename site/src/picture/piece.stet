@@ -4,9 +4,10 @@ import graphics { RenderPass }
 import shading {
   Quad, Rgb, Rgba, Vec2, abs, direction, noise, saturate, sin, smoothstep, srgb, vec2,
 }
-import ./paint { cover, outside_box, shadow_fall }
+import ./paint { cover, outside_box, outside_heart, shadow_fall }
 
-pub type Finish = smooth | cloth | stripes | gingham | wood | knit | buttoned | ring
+// The last two also cut a shape out of the box.
+pub type Finish = smooth | cloth | stripes | gingham | wood | knit | buttoned | ring | heart
 
 pub data Material { finish: Finish, colour: Rgb, accent: Rgb }
 
@@ -90,7 +91,11 @@ fn Piece.local(self, at: Vec2) -> Vec2 { (at - @at).rotate(vec2(@facing.x, -@fac
 
 fn Piece.outside(self, at: Vec2) -> F32 {
   edge = outside_box(@local(at), @half_size, @rounding)
-  if @material.finish == :ring { abs(edge) - 0.45 } else { edge }
+  match @material.finish {
+    :ring => abs(edge) - 0.45
+    :heart => outside_heart(@local(at) / @half_size) * @half_size.x
+    else => edge
+  }
 }
 
 fn Piece.bulge(self, at: Vec2) -> F32 { 1 - saturate(1 + @outside(at) / @plumpness).powi(2) }
@@ -106,7 +111,7 @@ fn Piece.colour_at(self, at: Vec2, pixel: F32) -> Rgba {
 
 fn Material.colour_at(self, at: Vec2, pixel: F32) -> Rgb {
   accent: F32 = match @finish {
-    :smooth | :ring => 0
+    :smooth | :ring | :heart => 0
     :cloth => noise(at * 2) * 0.25 + noise(at * 0.15) * 0.35
     :stripes => stripe(at.x * 2.6, pixel * 2.6)
     :gingham => (stripe(at.x, pixel) + stripe(at.y, pixel)) / 2

@@ -9,6 +9,7 @@ import ./figure { Figure }
 import ./fluff { Mood }
 import ./furniture
 import ./heaps { Heaps }
+import ./hearts { Hearts }
 import ./house
 import ./marks
 import ./piece { Piece }
@@ -20,6 +21,7 @@ pub type Scene {
   wool: Wool,
   furniture: gpu.Buffer<Piece>,
   figure: Figure,
+  hearts: Hearts = Hearts(),
   is_lesson: Bool,
   time: F32 = 0,
   between: F32 = 0,
@@ -39,12 +41,14 @@ pub fn Scene.new(game: Game, is_lesson: Bool) -> Scene {
 pub fn Scene.track(edit self, game: Game) { @wool.track(game.carpet) }
 
 // `between` is how far this frame is from the tick before to the latest one.
-pub fn Scene.animate(edit self, game: Game, between: F32, seconds: F32) {
+pub fn Scene.animate(edit self, game: Game, between: F32, seconds: F32, zoom: F32) {
   // The clock starts over each hour, before an F32 gets too coarse for smooth motion.
   @time = shading.modulo(@time + seconds, 3600)
   @between = between
   @wool.animate(between, seconds)
   @figure.follow(game, seconds)
+  @hearts.animate(game, seconds)
+  @camera.close_in(@figure.at, zoom, seconds)
 }
 
 pub fn Scene.draw(edit self, game: Game, canvas: HTMLCanvasElement) {
@@ -82,5 +86,7 @@ fn Scene.draw_room(self, edit pass: RenderPass, game: Game, heaps: Heaps) {
 }
 
 fn Scene.moving_pieces(self, game: Game) -> List<Piece> {
-  game.socks.flat_map(sock => socks.pieces_of(sock, @between)) + @figure.pieces(game, @time)
+  game.socks.flat_map(sock => socks.pieces_of(sock, @between))
+    + @figure.pieces(game, @time)
+    + @hearts.pieces(@camera.upright())
 }
