@@ -120,6 +120,9 @@ view Help() {
       <li>
         "A right click throws a sock. They prefer it to you for nine seconds, and you don't get it back."
       </li>
+      <li>
+        "Three marbles are lost under the carpet. Press one that shows, and carry it to a perch."
+      </li>
       <li>"The arrow keys walk, dangle and steer too. With Shift, they step off the edge."</li>
     </ul>
     <shortcuts.Sheet commands={commands}/>

@@ -166,3 +166,20 @@ test "a close-up is centred on you, and the pointer still means what's under it"
   pass_time(tab, 1s)
   expect tab.is_visible("1 hug")
 }
+
+test "a marble shows once the carpet has left it, and is gone once you've fetched it" {
+  set_time_limit(5m)
+  tab = open_room()
+  look(tab)
+  expect not is_near(tab, :green, 77, 166)
+
+  press_at(tab, 0, 170)
+  pass_time(tab, 11s)
+  look(tab)
+  expect is_near(tab, :green, 77, 166)
+
+  press_at(tab, 77, 166)
+  pass_time(tab, 2s)
+  look(tab)
+  expect not is_near(tab, :green, 77, 166) and tab.is_visible("1 of 3 marbles")
+}

@@ -2,6 +2,7 @@
 import icons { Icon }
 import widgets/dialog
 import ./hands
+import ./rules/marbles { marble_count }
 import ./session
 import ./weaves/design { Design }
 
@@ -30,6 +31,7 @@ pub view Heading() {
     <ul class="tally">
       <li><Icon name={icons.footprints}/>{session.status.socks_left.with_noun("sock", "socks")}</li>
       <li><Icon name={icons.heart}/>{session.status.hugs.with_noun("hug", "hugs")}</li>
+      <li><Icon name={icons.circle_dot}/>"{session.status.marbles} of {marble_count} marbles"</li>
       <li><Icon name={icons.timer}/>{session.status.clock()}</li>
     </ul>
   </header>
@@ -64,6 +66,7 @@ pub view Arrival() {
         <div><dt>"Time"</dt><dd>{session.status.clock()}</dd></div>
         <div><dt>"Hugs"</dt><dd>{session.status.hugs}</dd></div>
         <div><dt>"Socks still on"</dt><dd>{session.status.socks_left}</dd></div>
+        <div><dt>"Marbles"</dt><dd>"{session.status.marbles} of {marble_count}"</dd></div>
       </dl>
       <div class="row">
         <button class="primary" autofocus on.click={enter(session.seed +% 1)}>"Next room"</button>

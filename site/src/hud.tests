@@ -6,21 +6,23 @@ with test_tabs
 test "the page gives advice and counts hugs and time, until you start over" {
   set_time_limit(5m)
   tab = open_room()
-  expect tab.texts(css(".tally li")) == ["2 socks", "0 hugs", "0:00"]
+  expect tab.texts(css(".tally li")) == ["2 socks", "0 hugs", "0 of 3 marbles", "0:00"]
   expect tab.has_text(css(".advice p"), "Press the white target to dangle a foot")
 
   press_at(tab, 70, 116)
   pass_time(tab, 1s)
-  expect tab.is_visible("When the way is bare, press the footstool to dash for it.")
+  expect tab.is_visible(
+    "When the way is bare, press the footstool to dash for it, or a marble to risk a detour."
+  )
 
   press_at(tab, 101, 140)
   pass_time(tab, 1.5s)
   expect tab.is_visible("Got you! The carpet loves you.")
-  expect tab.texts(css(".tally li")) == ["2 socks", "1 hug", "0:02"]
+  expect tab.texts(css(".tally li")) == ["2 socks", "1 hug", "0 of 3 marbles", "0:02"]
 
   tab.click("Start over")
   pass_time(tab, 500ms)
-  expect tab.texts(css(".tally li")) == ["2 socks", "0 hugs", "0:00"]
+  expect tab.texts(css(".tally li")) == ["2 socks", "0 hugs", "0 of 3 marbles", "0:00"]
 }
 
 test "the address names the room, and one that makes no sense is the first" {
@@ -46,7 +48,7 @@ test "Show me reaches the kitchen, which leads on to the next room's carpet" {
   tab = open_room()
   tab.click("Show me")
   expect becomes_true(2m, () => tab.is_visible("You reached the kitchen!"))
-  expect tab.texts(css("dialog dd"))[1..] == ["0", "2"]
+  expect tab.texts(css("dialog dd"))[1..] == ["0", "2", "0 of 3"]
 
   tab.click("Next room")
   pass_time(tab, 500ms)

@@ -69,7 +69,7 @@ fn play(edit visit: Visit, canvas: HTMLCanvasElement) {
     }
 
     scene.animate(visit.game, F32(ticks_due), F32(seconds), zoom_for(visit.game))
-    scene.draw(visit.game, canvas)
+    scene.draw(visit.game, visit.marbles, canvas)
     (@camera, @status) = (scene.camera, Status.of(visit))
   }
 }

@@ -6,6 +6,7 @@ import ./visit { Visit }
 pub data Status {
   socks_left: Int = pair,
   hugs: Int = 0,
+  marbles: Int = 0,
   seconds: Int = 0,
   has_arrived: Bool = false,
   is_guided: Bool = false,
@@ -17,6 +18,7 @@ pub fn Status.of(visit: Visit) -> Status {
   Status {
     socks_left: pair - game.socks.size,
     hugs: game.hugs,
+    marbles: visit.marbles.count(marble => marble.whereabouts == :pocketed),
     seconds: game.ticks / ticks_per_second,
     has_arrived: game.has_arrived(),
     is_guided: visit.guide is not none,
@@ -44,7 +46,7 @@ fn advice(visit: Visit) -> Text {
   } else if game.player.is_on_floor {
     "Run! Drag to steer."
   } else if game.player.is_dangling() {
-    "When the way is bare, press the {next.kind.title} to dash for it."
+    "When the way is bare, press the {next.kind.title} to dash for it, or a marble to risk a detour."
   } else if visit.is_lesson() {
     "Reach the kitchen without a hug. Press the white target to dangle a foot, and lure the carpet aside."
   } else {

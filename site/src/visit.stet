@@ -5,6 +5,7 @@ import ./rules/floor { Point }
 import ./rules/furnishing
 import ./rules/game { Game }
 import ./rules/loom
+import ./rules/marbles { Marble }
 import ./weaves/design { Design }
 
 pub type Input =
@@ -19,12 +20,18 @@ pub type Input =
 pub type Visit {
   pub readonly seed: u32,
   pub readonly game: Game,
+  pub readonly marbles: List<Marble>,
   controls: Controls = Controls(),
   pub readonly guide: Guide? = none,
 }
 
 pub fn Visit.new(seed: u32) -> Visit {
-  Visit { seed, game: Game(furnishing.furnish(seed), loom.weave(Design(seed).pattern())) }
+  room = furnishing.furnish(seed)
+  Visit {
+    seed,
+    marbles: marbles.lose(room, seed),
+    game: Game(room, loom.weave(Design(seed).pattern())),
+  }
 }
 
 pub fn Visit.is_lesson(self) -> Bool { @seed == 1 }
@@ -33,7 +40,7 @@ pub fn Visit.is_lesson(self) -> Bool { @seed == 1 }
 pub fn Visit.hear(edit self, input: Input) {
   was_guided = @guide.take() is not none
   match input {
-    :press(at) => @controls.press(@game, at)
+    :press(at) => @press(at)
     :drag(at) => @controls.drag(@game, at)
     :steer(steering) => @controls.steer(steering)
     :dash => @controls.dash(@game)
@@ -43,8 +50,21 @@ pub fn Visit.hear(edit self, input: Input) {
   }
 }
 
+fn Visit.press(edit self, at: Point) {
+  match @marbles.first_where(marble => marble.is_pressed(@game, at)) {
+    some(marble) => @controls.give(:run(marble.at))
+    none => @controls.press(@game, at)
+  }
+}
+
 pub fn Visit.tick(edit self) {
   if @game.has_arrived() { @guide = none }
   if edit @guide is some(guide) { @controls.give(guide.next_order(@game)) }
   @game.step(@controls.next_order(@game))
+  for edit marble in @marbles { marble.follow(@game) }
+
+  // Someone who ran for a marble and has got it runs on to the next perch.
+  if @marbles.any(marble => marble.whereabouts == :carried and @controls.order == :run(marble.at)) {
+    @controls.dash(@game)
+  }
 }

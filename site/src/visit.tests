@@ -62,3 +62,28 @@ test "the guide can take over from a mess, and gives way to a press" {
   act(edit visit, :press(knots(100, 10)), 1)
   expect visit.guide is none
 }
+
+test "a marble can't be pressed until it shows, and is then fetched on the way to the next perch" {
+  set_time_limit(2m)
+  var visit = Visit(1)
+  spot = visit.marbles[0].at
+  act(edit visit, :press(spot), 1)
+  expect visit.controls.order is :reach(_)
+
+  act(edit visit, :press(knots(0, 170)), 330)
+  act(edit visit, :press(spot), 90)
+  expect visit.marbles.map(marble => marble.whereabouts) == [:pocketed, :lying, :lying]
+  expect visit.game.player.perch == 1 and visit.game.hugs == 0
+}
+
+test "a hug makes you drop a marble" {
+  set_time_limit(2m)
+  var visit = Visit(1)
+  act(edit visit, :press(knots(0, 170)), 330)
+  visit.hear(:press(visit.marbles[0].at))
+  while visit.marbles[0].whereabouts == :lying and visit.game.ticks < 400 { visit.tick() }
+  expect visit.marbles[0].whereabouts == :carried
+
+  act(edit visit, :rest, 150)
+  expect visit.game.hugs == 1 and visit.marbles[0].whereabouts == :lying
+}

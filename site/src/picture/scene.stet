@@ -4,10 +4,12 @@ import gpu
 import graphics { Frame, RenderPass }
 import shading { black, transparent, vec2 }
 import ../rules/game { Game }
+import ../rules/marbles { Marble }
 import ./camera { Camera }
 import ./figure { Figure }
 import ./fluff { Mood }
 import ./furniture
+import ./glassware
 import ./heaps { Heaps }
 import ./hearts { Hearts }
 import ./house
@@ -51,7 +53,7 @@ pub fn Scene.animate(edit self, game: Game, between: F32, seconds: F32, zoom: F3
   @camera.close_in(@figure.at, zoom, seconds)
 }
 
-pub fn Scene.draw(edit self, game: Game, canvas: HTMLCanvasElement) {
+pub fn Scene.draw(edit self, game: Game, marbles: [Marble], canvas: HTMLCanvasElement) {
   graphics.resize_to_display(canvas)
   var frame = Frame(canvas)
   @camera.window = vec2(F32(frame.width), F32(frame.height))
@@ -62,7 +64,7 @@ pub fn Scene.draw(edit self, game: Game, canvas: HTMLCanvasElement) {
     long,
     short,
     transparent,
-    (edit pass) => @draw_room(edit pass, game, heaps),
+    (edit pass) => @draw_room(edit pass, game, marbles, heaps),
   )
 
   frame.render_to_screen(black, (edit pass) => pass.fill(pixel => {
@@ -70,7 +72,7 @@ pub fn Scene.draw(edit self, game: Game, canvas: HTMLCanvasElement) {
   }))
 }
 
-fn Scene.draw_room(self, edit pass: RenderPass, game: Game, heaps: Heaps) {
+fn Scene.draw_room(self, edit pass: RenderPass, game: Game, marbles: [Marble], heaps: Heaps) {
   mood = Mood { time: @time, pixel: @camera.pixel(), darling: @figure.toe }
   pass.camera = @camera.view()
   pass.fill(pixel => {
@@ -78,6 +80,8 @@ fn Scene.draw_room(self, edit pass: RenderPass, game: Game, heaps: Heaps) {
     house.colour_at(at, mood.pixel) * heaps.shade_at(at)
   })
 
+  lost = marbles.flat_map(marble => glassware.pieces_of(marble, @time))
+  piece.draw(edit pass, gpu.Buffer.of(lost), mood.pixel)
   @wool.draw(edit pass, heaps, mood, roused: false)
   @wool.draw(edit pass, heaps, mood, roused: true)
   piece.draw(edit pass, gpu.Buffer.of(marks.pieces_of(game, @time, @is_lesson)), mood.pixel)
