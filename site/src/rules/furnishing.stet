@@ -10,6 +10,8 @@ const movable: List<Kind> = [:footstool, :pouf, :table, :armchair, :cushion, :bo
 
 // The gaps widen over the first few rooms.
 pub fn furnish(seed: u32) -> Room {
+  claim terminates
+
   var rng = random.new(seed)
   least_gap = (34 + min(Int(seed), 8)) * knot
   for _ in 0..200 {

@@ -22,6 +22,10 @@ pub type Game {
 }
   claim @player.perch < @room.perches.size
   claim @socks.size <= pair
+  // You never count as being on the floor while you stand on a perch.
+  claim if @player.is_on_floor {
+    every perch in @room.perches { not perch.holds(@player.at) }
+  }
 
 pub fn Game.new(take room: Room, take carpet: Carpet) -> Game {
   Game { player: Player.on(room.perches, 0), room, carpet }
@@ -37,6 +41,12 @@ pub fn Game.is_touched(self) -> Bool {
 
 // The most tempting comes first: the newest sock, then a warm spot, and then your running feet.
 pub fn Game.lures(self) -> List<Point> {
+  // The carpet is being ignored exactly when you've left it nothing to love.
+  claim result.is_empty()
+    == (not @player.is_on_floor
+      and @player.warmth == 0
+      and every sock in @socks { not sock.is_tempting() })
+
   var lures = @socks.filter(sock => sock.is_tempting()).map(sock => sock.to)
   if @player.warmth > 0 { lures.push(@player.warm_spot) }
   if @player.is_on_floor { lures.push(@player.at) }
