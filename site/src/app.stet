@@ -26,7 +26,7 @@ fn perform(action: Action) {
   // If a button kept the focus, Space would press it again and not dash.
   Window.focus("room")
   match action {
-    :dash => session.send(:dash)
+    :dash => hands.dash()
     :rest => session.send(:rest)
     :aim => hands.toggle_aiming()
     :throw => hands.throw_now()

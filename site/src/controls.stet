@@ -21,12 +21,12 @@ pub fn Controls.new() -> Controls { Controls {} }
 pub fn Controls.press(edit self, game: Game, at: Point) {
   @order = match destination(game, at) {
     some(goal) => :run(goal)
-    none => :reach(Point { ..at, x: min(at.x, counter) })
+    none => reach_for(at)
   }
 }
 
 // Where a press would make you run to, if it would.
-pub fn destination(game: Game, at: Point) -> Point? {
+fn destination(game: Game, at: Point) -> Point? {
   if game.has_arrived() or game.is_hugged() { return none }
   if find_underfoot(game.room.perches, at) is some(number) {
     is_there_already = number == game.player.perch and not game.player.is_on_floor
@@ -36,14 +36,12 @@ pub fn destination(game: Game, at: Point) -> Point? {
   if game.player.is_on_floor { at } else { none }
 }
 
-// Dragging moves a dangled foot or steers a run, but never takes you off a perch.
-pub fn Controls.drag(edit self, game: Game, at: Point) {
-  if game.player.is_on_floor {
-    @press(game, at)
-  } else if @order is :reach(_) {
-    @order = :reach(Point { ..at, x: min(at.x, counter) })
-  }
+// Dragging moves a dangled foot, but never takes you off a perch.
+pub fn Controls.drag_foot(edit self, at: Point) {
+  if @order is :reach(_) { @order = reach_for(at) }
 }
+
+fn reach_for(at: Point) -> Order { :reach(Point { ..at, x: min(at.x, counter) }) }
 
 pub fn Controls.dash(edit self, game: Game) {
   next = game.room.perches.get(game.player.perch + 1) else return

@@ -55,10 +55,17 @@ table arrow_for(code: Str) -> Arrow? {
 pub fn hear_arrow(event: KeyEvent, is_down: Bool) {
   arrow = arrow_for(event.code) else return
   if is_down and (event.repeat or event.ctrl or event.meta or event.alt) { return }
+  if not is_down and not @held.has(arrow) { return }
 
   @held.retain(other => other != arrow)
   if is_down { @held.push(arrow) }
   steer(leaps: event.shift)
+}
+
+// Arrows that are still held from dangling a foot mustn't steer the dash into the heap.
+pub fn dash() {
+  @held.clear()
+  session.send(:dash)
 }
 
 fn steer(leaps: Bool) {

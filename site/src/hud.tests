@@ -56,3 +56,20 @@ test "Show me reaches the kitchen, which leads on to the next room's carpet" {
   expect not tab.is_visible("You reached the kitchen!") and tab.is_visible("0:00")
   expect sight_at(tab, 102, 80) == :green and sight_at(tab, 200, 125) == :red
 }
+
+test "letting go of the arrows one at a time doesn't spoil a dash" {
+  set_time_limit(5m)
+  tab = open_room()
+  tab.key_down("down")
+  tab.key_down("left")
+  pass_time(tab, 13s)
+  tab.press("space")
+  pass_time(tab, 200ms)
+  tab.key_up("left")
+  pass_time(tab, 200ms)
+  tab.key_up("down")
+  pass_time(tab, 2s)
+  press_at(tab, 101, 190)
+  pass_time(tab, 1s)
+  expect tab.is_visible("0 hugs") and tab.has_text(css(".advice p"), "press the steamer trunk")
+}

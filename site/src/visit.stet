@@ -41,7 +41,8 @@ pub fn Visit.hear(edit self, input: Input) {
   was_guided = @guide.take() is not none
   match input {
     :press(at) => @press(at)
-    :drag(at) => @controls.drag(@game, at)
+    :drag(at) if @game.player.is_on_floor => @press(at)
+    :drag(at) => @controls.drag_foot(at)
     :steer(steering) => @controls.steer(steering)
     :dash => @controls.dash(@game)
     :rest => @controls.give(:stay)

@@ -71,7 +71,9 @@ test "a marble can't be pressed until it shows, and is then fetched on the way t
   expect visit.controls.order is :reach(_)
 
   act(edit visit, :press(knots(0, 170)), 330)
-  act(edit visit, :press(spot), 90)
+  act(edit visit, :press(spot), 25)
+  expect visit.game.player.is_on_floor
+  act(edit visit, :drag(Point { ..spot, x: spot.x + 30 }), 65)  // A hand is never quite still.
   expect visit.marbles.map(marble => marble.whereabouts) == [:pocketed, :lying, :lying]
   expect visit.game.player.perch == 1 and visit.game.hugs == 0
 }
