@@ -2,6 +2,7 @@
 import math
 import shading { Vec2, direction, mix, sin, smoothstep, vec2 }
 import ../rules/game { Game, hug_length }
+import ../rules/player { Player }
 import ./camera { in_knots }
 import ./paint { ease }
 import ./piece { Material, Piece, disc, sausage }
@@ -11,33 +12,37 @@ const pyjamas = Material(:stripes, 0xffe9f3, accent: 0xff8fc4)
 const skin = Material(:smooth, 0xe8ac86)
 const hair = Material(:cloth, 0x4a2a1c)
 
-// The figure eases after the player, who only moves at each tick. `stride` is how far it has
-// walked.
+// The player only moves at each tick, so the figure glides from `before` to `now`, as the tufts do.
+// `stride` is the angle that its legs have reached in their cycle.
 pub type Figure {
   pub readonly at: Vec2,
   pub readonly toe: Vec2,
+  before: Player,
+  now: Player,
   heading: F32 = 0,
   stride: F32 = 0,
   hurry: F32 = 0,
   size: F32 = 1,
 }
 
-pub fn Figure.new(game: Game) -> Figure {
-  Figure { at: in_knots(game.player.at), toe: in_knots(game.player.toe) }
+pub fn Figure.new(player: Player) -> Figure {
+  Figure { at: in_knots(player.at), toe: in_knots(player.toe), before: player, now: player }
 }
 
-pub fn Figure.follow(edit self, game: Game, seconds: F32) {
+pub fn Figure.track(edit self, player: Player) { @before = replace(edit @now, player) }
+
+pub fn Figure.animate(edit self, game: Game, between: F32, seconds: F32) {
   // You sink out of sight partway through a hug, and pop up again on your perch.
   is_buried = 0 < game.hug_left < hug_length * 2 / 3
-  if @size < 0.05 {
-    (@at, @toe) = (in_knots(game.player.at), in_knots(game.player.toe))
-  }
+  @size = if is_buried { mix(@size, 0, ease(3, seconds)) } else { mix(@size, 1, ease(8, seconds)) }
 
-  @size = mix(@size, if is_buried { 0 } else { 1 }, ease(if is_buried { 3 } else { 12 }, seconds))
+  step = in_knots(@before.at).mix(in_knots(@now.at), between) - @at
+  @toe = in_knots(@before.toe).mix(in_knots(@now.toe), between)
+  @walk(step, seconds)
+}
 
-  step = (in_knots(game.player.at) - @at) * ease(40, seconds)
+fn Figure.walk(edit self, step: Vec2, seconds: F32) {
   @at += step
-  @toe = @toe.mix(in_knots(game.player.toe), ease(40, seconds))
   @stride = shading.modulo(@stride + step.length() * 0.3, math.tau)
   @hurry = mix(@hurry, if step.length() > seconds * 10 { 1 } else { 0 }, ease(14, seconds))
 

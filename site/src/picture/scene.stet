@@ -34,13 +34,16 @@ pub fn Scene.new(game: Game, is_lesson: Bool) -> Scene {
   Scene {
     wool: Wool(game.carpet),
     furniture: gpu.Buffer.of(game.room.perches.flat_map(furniture.pieces_of)),
-    figure: Figure(game),
+    figure: Figure(game.player),
     is_lesson,
   }
 }
 
 // Call this after each of the game's ticks.
-pub fn Scene.track(edit self, game: Game) { @wool.track(game.carpet) }
+pub fn Scene.track(edit self, game: Game) {
+  @wool.track(game.carpet)
+  @figure.track(game.player)
+}
 
 // `between` is how far this frame is from the tick before to the latest one.
 pub fn Scene.animate(edit self, game: Game, between: F32, seconds: F32, zoom: F32) {
@@ -48,7 +51,7 @@ pub fn Scene.animate(edit self, game: Game, between: F32, seconds: F32, zoom: F3
   @time = shading.modulo(@time + seconds, 3600)
   @between = between
   @wool.animate(between, seconds)
-  @figure.follow(game, seconds)
+  @figure.animate(game, between, seconds)
   @hearts.animate(game, seconds)
   @camera.close_in(@figure.at, zoom, seconds)
 }
