@@ -53,9 +53,29 @@ fn Design.border(self, inset: Vec2) -> Yarn {
   if abs(across) > 7.5 { return gold }
 
   at = vec2(along - border_width / 2, across)
+  match @style {
+    :tabriz | :suzani => @garland(at)
+    :bokhara | :garden => @chain(at)
+    :kilim => @sawtooth(at)
+  }
+}
+
+fn Design.chain(self, at: Vec2) -> Yarn {
+  link = tile(at, vec2(12.5, 50)).abs()
+  dye = if abs(tile(at, vec2(25, 50)).x) < 6.25 { @scheme.trim } else { @scheme.main }
+  bands = [cream, dye.dark, dye.light, dye.middle, bronze]
+  bands.get(((link.x * 1.15 + link.y) / 1.6).to_int_clamped(0, 99)) else @scheme.main.dark
+}
+
+fn Design.sawtooth(self, at: Vec2) -> Yarn {
+  above = at.y + abs(tile(at, vec2(12.5, 50)).x) * 1.6 - 5
+  if abs(above) < 1.3 { cream } else if above < 0 { @scheme.main.dark } else { @scheme.trim.dark }
+}
+
+fn Design.garland(self, at: Vec2) -> Yarn {
   if flower(tile(at, vec2(50, 50)), 6.8, 8, @scheme.trim) is some(yarn) { return yarn }
   if flower(tile(at + vec2(25, 0), vec2(50, 50)), 6, 4, @scheme.main) is some(yarn) { return yarn }
-  if abs(across - 4.5 * sin(at.x * tau / 25)) < 1.1 { bronze } else { @scheme.main.dark }
+  if abs(at.y - 4.5 * sin(at.x * tau / 25)) < 1.1 { bronze } else { @scheme.main.dark }
 }
 
 fn Design.field(self, at: Vec2) -> Yarn {
