@@ -15,6 +15,8 @@ main > header, main > footer {
 main > header { top: 0; background: linear-gradient(#241a2b, #241a2bd0 70%, transparent); }
 main > footer { bottom: 0; background: linear-gradient(transparent, #241a2bd0 30%, #241a2b); }
 button { pointer-events: auto; }
+footer button:not(.ghost) { background: #45334f; }
+footer button[aria-pressed="true"]:enabled { background: #f2b632; color: #241a2b; }
 
 h1 { margin: 0; font-size: clamp(1.1rem, 2.4vw, 2.2rem); font-style: italic; color: #ffd57a; }
 nav { display: flex; align-items: center; gap: 0.4rem; }
@@ -35,6 +37,8 @@ nav small { display: block; font: 0.75rem var(--font-sans); color: #cdbcc9; }
 .gold { --yarn: #f2b632; }
 
 .apology { position: fixed; inset: 45% 0 auto; text-align: center; font-size: 1.2rem; }
+dialog { background: #2f2238; }
+dialog h2 { font: italic bold 1.6rem var(--font-heading); color: #ffd57a; }
 dialog .stats { margin-block: 1rem; }
 
 @media (orientation: portrait) {
