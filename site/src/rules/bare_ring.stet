@@ -73,7 +73,6 @@ pub proof fn ring_is_safe(carpet: Carpet, lure: Point, ticks: Ticks, feet: Point
     prove every number in 0..tuft_count {
       distance(carpet.places[number], feet) > room.touching
     } by {
-      floor.detours_are_longer(feet, carpet.places[number], lure)
       floor.detours_are_longer(carpet.places[number], feet, lure)
     }
   }

@@ -15,6 +15,7 @@ pub fn cross(take room: Room, take carpet: Carpet) -> Game {
   var game = Game(room, carpet)
   spec start = game
   for from in 0..game.room.hops.size {
+    // Each hop starts from the perch that the last one reached, with no hug so far.
     invariant is_perched(game, start.room, from)
 
     stretch_out(edit game, from)
@@ -52,6 +53,7 @@ fn stretch_out(edit game: Game, from: Size) {
   claim is_perched(game, old game.room, from) and game.player.toe == lure
 
   for ticks in 0..longest_walk {
+    // You stay safely on the perch while your foot gets steadily nearer.
     invariant is_perched(game, old game.room, from)
     invariant distance(game.player.toe, lure) <= (longest_walk - ticks) * floor.least_progress
 
@@ -67,8 +69,11 @@ fn wait_for_heap(edit game: Game, from: Size) {
   claim has_bare_ring(game.carpet, lure, 0)
 
   for ticks in 0..2 * longest_walk {
+    // You hold still.
     invariant is_perched(game, old game.room, from)
     invariant game.player.toe == lure and (ticks == 0 or is_poised(game, from))
+
+    // Meanwhile every tuft closes in on its resting place.
     invariant is_settling(game.carpet, [lure], ticks)
 
     spec before = game.carpet
@@ -108,6 +113,7 @@ fn dash(edit game: Game, from: Size) {
       ticks,
     )
 
+    // The ring closes by one step, but the room was checked with that in mind.
     spec before = game.carpet
     run(edit game, landing)
     proof bare_ring.ring_closes_slowly(before, game.carpet, game.lures(), lure, ticks)

@@ -73,14 +73,6 @@ proof fn polygon_is_inside_circle(long: Int, short: Int, radius: Int) {
   require 0 <= short <= long
   require 5 * long + short <= 5 * radius and 51 * long + 34 * short <= 60 * radius
   claim long * long + short * short <= radius * radius
-
-  if 12 * short <= 5 * long {
-    prove (5 * long + short) * (5 * long + short) <= 25 * radius * radius
-    prove short * (5 * long - 12 * short) >= 0
-  } else {
-    prove (51 * long + 34 * short) * (51 * long + 34 * short) <= 3600 * radius * radius
-    prove (long - short) * (12 * short - 5 * long) >= 0
-  }
 }
 
 // A step is never longer than its pace, and it either arrives or gets nearer.

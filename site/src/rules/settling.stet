@@ -15,6 +15,8 @@ pub fn ignore(edit carpet: Carpet) {
 
     spec before = carpet
     carpet.step([])
+
+    // Each tick takes every tuft that's still out a step nearer to home.
     proof keeps_settling(before, carpet, [], ticks)
   }
 }
