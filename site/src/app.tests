@@ -25,7 +25,8 @@ test "a dangled foot bares the boards, and strands the blues that didn't hear it
   look(tab)
   expect sight_at(tab, 150, 40) == :boards and sight_at(tab, 60, 5) == :boards
   expect sight_at(tab, 210, 42) == :blue and sight_at(tab, 300, 40) == :red
-  expect sight_at(tab, 75, 100) != :boards
+  expect is_near(tab, :red, 72, 90) and is_near(tab, :blue, 72, 90)
+  expect [90, 100, 110].any(y => is_near(tab, :gold, 72, y))
 }
 
 test "a tall window shows the house on end, and the arrow keys turn with it" {
@@ -114,7 +115,7 @@ test "dashing too soon buries you, and then you're back on the sofa" {
   tab.press("space")
   pass_time(tab, 2.8s)
   look(tab)
-  expect sight_at(tab, 56, 123) != :boards and sight_at(tab, 150, 40) == :boards
+  expect is_near(tab, :red, 56, 123) and sight_at(tab, 150, 40) == :boards
   expect [(72, 123), (65, 105), (65, 141), (22, 123)].any(((x, y)) => is_near(tab, :heart, x, y))
   expect not is_near(tab, :pyjamas, 47, 123) and not is_near(tab, :pyjamas, 24, 116)
 
@@ -146,12 +147,14 @@ test "a thrown sock lies on top of the heap that it gathers" {
   look(tab)
   expect is_near(tab, :green, 140, 60) and sight_at(tab, 280, 150) == :boards
   expect tab.is_visible("1 sock") and is_near(tab, :pyjamas, 24, 116)
+  expect sight_at(tab, 29, 113) == :skin and sight_at(tab, 29, 118) != :skin
 
   looking.point_at(tab, 70, 30)
   tab.press("t")
   pass_time(tab, 1s)
   look(tab)
   expect is_near(tab, :green, 70, 30) and tab.is_disabled("Throw a sock")
+  expect sight_at(tab, 29, 118) == :skin
 }
 
 test "a close-up is centred on you, and the pointer still means what's under it" {
@@ -163,8 +166,12 @@ test "a close-up is centred on you, and the pointer still means what's under it"
   expect is_near(tab, :pyjamas, 78, 112) and sight_at(tab, 265, 150) == :green
 
   press_at(tab, 265, 150)
-  pass_time(tab, 1s)
+  pass_time(tab, 2.5s)
+  look(tab)
   expect tab.is_visible("1 hug")
+
+  // There's no chalk during a hug, so these are the whites of the heap's eyes.
+  expect [90, 100, 110].any(y => is_near(tab, :white, 155, y))
 }
 
 test "a marble shows once the carpet has left it, and is gone once you've fetched it" {

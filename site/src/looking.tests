@@ -1,7 +1,7 @@
 // Helpers for tests that look at the page. Places are in knots from the carpet's top left corner.
 import test_tabs { BrowserTab, TestColor, css, open_blank_tab, wait }
 
-pub type Sight = red | blue | gold | boards | green | pyjamas | white | heart | other
+pub type Sight = red | blue | gold | boards | green | pyjamas | skin | white | heart | other
 
 // In a window of this size a knot is two pixels wide. Drawing is slow, so it's off until `look`.
 pub fn open_room(address: Str = "/") -> BrowserTab {
@@ -77,6 +77,7 @@ table sight_for(hue: Int, saturation: Int) -> Sight {
   195..=230 | 42..=100 => :blue
   33..=60   | 62..=100 => :gold
   40..=60   | 33..=61  => :gold
+  18..=24   | 36..=50  => :skin
   25..=39   | 36..=55  => :boards
   90..=170  | 18..=100 => :green
   -50..=-35 | 55..=70  => :heart
