@@ -28,6 +28,38 @@ test "after a hug you stay on your perch, and don't run straight back in" {
   expect visit.game.hugs == 1 and visit.game.player.at == knots(24, 116)
 }
 
+// Dashes for the next perch, and returns how many ticks it takes to land there or be hugged.
+fn dash(edit visit: Visit) -> Int {
+  (from, start) = (visit.game.player.perch, visit.game.ticks)
+  visit.hear(:dash)
+  while visit.game.player.perch == from and not visit.game.is_hugged() { visit.tick() }
+  visit.game.ticks - start
+}
+
+test "a dash over bare boards lands, though tufts lie under the edge of the footstool or the sofa" {
+  set_time_limit(2m)
+  (seed, row, ticks) = each((50, 0, 600), (2, 194, 210), (3, 49, 210))
+  var visit = Visit(u32(seed))
+  act(edit visit, :press(knots(24, row)), ticks)
+  _ = dash(edit visit)
+  expect visit.game.hugs == 0 and visit.game.player.perch == 1
+}
+
+test "a dash that gets past the tufts under the sofa is still caught by one in the open" {
+  var visit = Visit(2)
+  act(edit visit, :press(knots(24, 194)), 180)
+  ticks = dash(edit visit)
+  expect ticks == 17 and visit.game.hugs == 1
+}
+
+test "you're hugged on your first step off the sofa, onto the resting carpet or into your own heap" {
+  var visit = Visit(1)
+  if each(false, true) { act(edit visit, :press(knots(70, 116)), 360) }
+  visit.hear(:dash)
+  while not visit.game.player.is_on_floor { visit.tick() }
+  expect visit.game.hugs == 1 and visit.game.player.perch == 0
+}
+
 test "the arrow keys stop at the edge with a foot out, unless they leap" {
   var visit = Visit(1)
   act(edit visit, :steer(Steering { across: 1, down: 0 }), 40)
