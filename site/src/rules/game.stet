@@ -57,13 +57,27 @@ pub fn Game.throw_sock(edit self, aim: Point) {
   if @socks.size < pair and not @is_hugged() { @socks.insert(0, Sock.thrown(@player.at, aim)) }
 }
 
-pub fn Game.step(edit self, order: Order) {
-  // A hug starts exactly when a tuft touches you on the floor.
-  claim if not old @is_hugged() { @is_hugged() == @is_touched() }
+// Someone who stood here would be on the floor or in the kitchen.
+spec fn Game.is_in_the_open(self, at: Point) -> Bool {
+  every perch in @room.perches {
+    if perch.holds(at) { perch.kind == :kitchen }
+  }
+}
 
-  // So it never starts while you're on a perch, or while a ruler would show a gap.
+pub fn Game.step(edit self, order: Order) {
+  // A hug starts exactly when you're on the floor and a tuft that's out in the open touches you.
+  claim if not old @is_hugged() {
+    @is_hugged()
+      == (@player.is_on_floor and any at in @carpet.places {
+        distance(at, @player.at) <= touching and @is_in_the_open(at)
+      })
+  }
+
+  // So you never lose on a perch, or while a ruler would show a gap to every tuft that you can see.
   claim if @hugs != old @hugs {
-    @player.is_on_floor and any at in @carpet.places { floor.is_within(at, @player.at, touching) }
+    @player.is_on_floor and any at in @carpet.places {
+      floor.is_within(at, @player.at, touching) and @is_in_the_open(at)
+    }
   }
 
   // When it ends, you're back on your last perch.
