@@ -17,7 +17,7 @@ Each room's number is its seed, as in `?room=7`, and gives it its furniture and 
 The rules are in site/src/rules, in whole numbers, and the page runs that same code on every tuft. A *knot* is the distance between two tufts at rest. These are proved, of calls that return:
 
 - **Tufts never appear or disappear.** After every tick there are the same 80,000, each with its own colour and home, and none has moved as much as three knots (carpet.stet).
-- **You lose only when one touches you.** A hug starts exactly when you're on the floor with a tuft's middle within four knots of your feet. The game's measure of distance is never less than a ruler's, and you never count as on the floor while you're on a perch. The hug ends with you on your last perch (game.stet).
+- **You lose only when one that's out in the open touches you.** A hug starts exactly when you're on the floor, and a tuft's middle is within four knots of your feet and under no piece of furniture. A piece covers just the places where you could stand on it. The kitchen isn't furniture, so a tuft on its threshold counts. The game's measure of distance is never less than a ruler's, and you never count as on the floor while you're on a perch. The hug ends with you on your last perch (game.stet).
 - **An ignored carpet restores its pattern perfectly.** However the tufts are scattered, after 67 seconds with nothing to lure them each is exactly on its own knot (settling.stet).
 - **Every room can be crossed without a sock.** crossing.stet plays the real game by dangling, waiting and dashing, and reaches the kitchen with no hug and no sock thrown, in any room and on any carpet. That holds because each arrangement of furniture is checked as it's made, and another is tried if it fails. The proof waits over three minutes on each perch.
 
@@ -30,7 +30,7 @@ These are only tested:
 
 ## Choices where the brief is silent
 
-- Tufts run under the furniture, so one can touch you from under the edge that you step off. A dangled foot is out of their reach.
+- Tufts run under the furniture, and can't touch you until the tick when they come out. A dangled foot is out of their reach.
 - A tuft hears what's near its home. It prefers the newest sock, then a dangled foot, then running feet. The heap takes two thirds of a second to notice that a foot has gone, which is your head start.
 - A thrown sock is gone until the next room, or until you start over. A hug doesn't reset the carpet.
 - A few tufts are drawn larger than the rest, so that their faces show, and those in a heap bounce. Neither changes who touches you.

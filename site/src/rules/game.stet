@@ -36,7 +36,9 @@ pub fn Game.is_hugged(self) -> Bool { @hug_left > 0 }
 pub fn Game.has_arrived(self) -> Bool { @player.perch == @room.hops.size }
 
 pub fn Game.is_touched(self) -> Bool {
-  @player.is_on_floor and @carpet.places.any(at => distance(at, @player.at) <= touching)
+  @player.is_on_floor and @carpet.places.any(at => {
+    distance(at, @player.at) <= touching and not @room.perches.any(perch => perch.covers(at))
+  })
 }
 
 // The most tempting comes first: the newest sock, then a warm spot, and then your running feet.

@@ -26,6 +26,9 @@ pub const kitchen = Perch { kind: :kitchen, centre: Point { x: 425 * knot, y: 10
 
 pub fn Perch.holds(self, at: Point) -> Bool { @gap_to(at) <= 0 }
 
+// Whether a tuft at this place is underneath. The kitchen isn't furniture, so it covers nothing.
+pub fn Perch.covers(self, at: Point) -> Bool { @kind != :kitchen and @holds(at) }
+
 pub fn Perch.gap_to(self, at: Point) -> Int { distance(at, @core_near(at)) - @kind.margin * knot }
 
 pub fn Perch.core_near(self, at: Point) -> Point {
