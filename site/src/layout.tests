@@ -33,20 +33,30 @@ fn depth_of_outdoors(tab: BrowserTab, spot_at: fn(F64) -> (F64, F64)) -> F64 {
   }
 }
 
-fn expect_clear_house(tab: BrowserTab, width: Int, height: Int) {
+fn is_clear_in(tab: BrowserTab, width: Int, height: Int) -> Bool {
   tab.resize(width, height)
   house = find_house(tab)
-  for words in tab.bounding_boxes(css("h1, h2, p, li, button")) {
-    expect not words.overlaps(house)
-    expect 0.0 <= words.x and words.x + words.width <= F64(width)
-    expect 0.0 <= words.y and words.y + words.height <= F64(height)
-  }
+  tab.bounding_boxes(css("h1, h2, p, li, button")).all(words => {
+    not words.overlaps(house)
+      and 0.0 <= words.x <= F64(width) - words.width
+      and 0.0 <= words.y <= F64(height) - words.height
+  })
 }
+
+const phones = [(667, 375), (780, 360), (844, 390), (390, 780)]
 
 test "on a phone, the whole house shows, and no word or button lies on it or is cut off" {
   set_time_limit(5m)
   tab = open_room("/?room=50")
-  for (width, height) in [(667, 375), (780, 360), (844, 390), (390, 780)] {
-    expect_clear_house(tab, width, height)
-  }
+  expect phones.filter(((width, height)) => not is_clear_in(tab, width, height)) == []
+}
+
+// The first room has the longest advice, and a touch screen gets larger buttons.
+test "the words and the house keep apart in a window of any shape, for a mouse or a finger" {
+  set_time_limit(10m)
+  tab = open_room(has_touch_screen: each(false, true))
+  windows = [320, 412, 568, 740, 1100].flat_map(
+    width => [260, 340, 481, 640].map(height => (width, height))
+  )
+  expect windows.filter(((width, height)) => not is_clear_in(tab, width, height)) == []
 }

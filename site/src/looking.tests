@@ -4,8 +4,9 @@ import test_tabs { BrowserTab, TestColor, css, open_blank_tab, wait }
 pub type Sight = red | blue | gold | boards | green | pyjamas | skin | white | heart | other
 
 // In a window of this size a knot is two pixels wide. Drawing is slow, so it's off until `look`.
-pub fn open_room(address: Str = "/") -> BrowserTab {
+pub fn open_room(address: Str = "/", has_touch_screen: Bool = false) -> BrowserTab {
   tab = open_blank_tab()
+  if has_touch_screen { tab.add_touch_screen() }
   tab.add_gpu()
   tab.resize(968, 552)
   tab.set_frame_rate(10)
