@@ -27,6 +27,7 @@ These are only tested:
 - Seeds give rooms without a panic, and without falling back on the one spare room.
 - How fast each colour really goes, what a sock does, the marbles, the controls and the weaves. Nothing says that every marble can be fetched.
 - The picture. Tests with a GPU compare it with the pattern and the furniture's places, and look for bare boards, the heap, you, socks, marbles, hearts and chalk. That GPU is software, so the frame rate on a real one hasn't been measured.
+- The layout. In the ordinary view, the whole house and every word and button are in the window, and none lies on the house. That's tried in 24 windows, from 320 by 260 up. In a much smaller one, the words leave no room for the house.
 
 ## Choices where the brief is silent
 
@@ -34,6 +35,7 @@ These are only tested:
 - A tuft hears what's near its home. It prefers the newest sock, then a dangled foot, then running feet. The heap takes two thirds of a second to notice that a foot has gone, which is your head start.
 - A thrown sock is gone until the next room, or until you start over. A hug doesn't reset the carpet.
 - A few tufts are drawn larger than the rest, so that their faces show, and those in a heap bounce. Neither changes who touches you.
+- The house moves and shrinks only as far as it must to clear the words, and holds still when the advice changes. The words may lie over a close-up or a hug.
 
 ## The code
 

@@ -6,7 +6,7 @@
 html, body { height: 100%; overflow: hidden; background: #241a2b; }
 canvas { position: fixed; inset: 0; width: 100%; height: 100%; touch-action: none; outline: none; }
 
-/* The words float over the canvas, and let presses through to it. */
+/* The words float over the canvas, and let presses through to it. The camera fits the house between them. */
 main > header, main > footer {
   position: fixed; inset-inline: 0; display: flex; flex-wrap: wrap; gap: 0.3rem 1.5rem;
   align-items: center; justify-content: space-between; padding: 1.6vh 2.4vw;
@@ -29,7 +29,12 @@ nav small { display: block; font: 0.75rem var(--font-sans); color: #cdbcc9; }
 .tally svg { color: #ff8fc4; }
 
 .advice { flex: 1 1 20rem; }
-.advice p { margin: 0; font-size: clamp(0.8rem, 1.25vw, 1.2rem); }
+.advice p { display: grid; align-items: center; margin: 0; font-size: clamp(0.8rem, 1.25vw, 1.2rem); }
+
+/* All advice takes as many lines as the longest, so that the house holds still when it changes. */
+.advice p::after { content: attr(data-longest); visibility: hidden; }
+.advice p::after, .advice span { grid-area: 1 / 1; }
+
 .temperaments { font-size: 0.8rem; color: #cdbcc9; }
 .temperaments li::before { content: ""; width: 0.8em; height: 0.8em; border-radius: 50%; background: var(--yarn); }
 .red { --yarn: #e0413f; }
@@ -51,6 +56,19 @@ dialog .stats { margin-block: 1rem; }
 }
 
 @media (max-height: 480px) {
-  main > header, main > footer { padding-block: 0; }
+  main > header, main > footer { padding-block: 2px; }
   .temperaments { display: none; }
+}
+
+/* The tally folds in two before it takes a row of its own from the house. */
+@media (max-height: 480px) and (orientation: landscape) {
+  .tally { flex: 1 1 12rem; max-width: max-content; justify-content: end; column-gap: 0.6rem; line-height: 1.2; }
+}
+
+/* So do the title and the buttons' labels, where buttons are large and the window is narrow. */
+@media (max-width: 440px) and (pointer: coarse) {
+  h1 { flex: 1 1 5.5rem; }
+  main > header, nav { column-gap: 0; }
+  footer .row { flex-wrap: nowrap; gap: 0.25rem; }
+  footer button:not(.ghost) { flex-shrink: 1; padding: 0 0.5rem; line-height: 1.1; white-space: normal; }
 }

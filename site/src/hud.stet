@@ -4,6 +4,7 @@ import widgets/dialog
 import ./hands
 import ./rules/marbles { marble_count }
 import ./session
+import ./status
 import ./weaves/design { Design }
 
 fn enter(seed: u32) {
@@ -39,8 +40,10 @@ pub view Heading() {
 
 pub view Advice() {
   <div class="advice">
-    <p role="status">
-      if hands.is_aiming { "Press where the sock should land." } else { {session.status.advice} }
+    <p role="status" data-longest={status.lesson}>
+      <span>
+        if hands.is_aiming { "Press where the sock should land." } else { {session.status.advice} }
+      </span>
     </p>
     <ul class="temperaments">
       <li class="red">"Reds sprint, and hear from afar"</li>

@@ -1,6 +1,6 @@
 // Where the words and buttons are, against where the house is really drawn.
 import test_tabs { BoundingBox, BrowserTab, css }
-import ./looking { look, open_room }
+import ./looking { look, open_room, pass_time }
 
 with test_tabs
 
@@ -8,11 +8,12 @@ with test_tabs
 fn find_house(tab: BrowserTab) -> BoundingBox {
   look(tab)
   canvas = tab.bounding_box(css("canvas"))
-  (x, y) = (canvas.width / 2.0, canvas.height / 2.0)
-  left = depth_of_outdoors(tab, depth => (depth, y))
-  right = depth_of_outdoors(tab, depth => (canvas.width - 1.0 - depth, y))
+  x = canvas.width / 2.0
   top = depth_of_outdoors(tab, depth => (x, depth))
   bottom = depth_of_outdoors(tab, depth => (x, canvas.height - 1.0 - depth))
+  y = (top + canvas.height - bottom) / 2.0
+  left = depth_of_outdoors(tab, depth => (depth, y))
+  right = depth_of_outdoors(tab, depth => (canvas.width - 1.0 - depth, y))
 
   // The whole house shows.
   expect [left, right, top, bottom].all(depth => depth > 0.0)
@@ -59,4 +60,31 @@ test "the words and the house keep apart in a window of any shape, for a mouse o
     width => [260, 340, 481, 640].map(height => (width, height))
   )
   expect windows.filter(((width, height)) => not is_clear_in(tab, width, height)) == []
+}
+
+test "a house that has made way for the words holds still, and a press means what's under it" {
+  set_time_limit(5m)
+  tab = open_room("/?room=50", has_touch_screen: true)
+  tab.resize(390, 780)
+  house = find_house(tab)
+
+  // It's no smaller than it has to be.
+  (above, below) = (tab.bounding_box(css("header")), tab.bounding_box(css("footer")))
+  expect house.height > below.y - above.height - 3.0
+
+  // This advice takes one line, where the first took two.
+  tab.click("Throw a sock")
+  expect tab.is_visible("Press where the sock should land.") and find_house(tab) == house
+  tab.click("Throw a sock")
+
+  // The house is 471 by 219 knots, and this is just inside the footstool's far edge.
+  tab.point_at(
+    css("canvas"),
+    house.x + house.width * 112.0 / 219.0,
+    house.y + house.height * (1.0 - 134.0 / 471.0) - tab.bounding_box(css("canvas")).y,
+  )
+  tab.pointer_down()
+  tab.pointer_up()
+  pass_time(tab, 1s)
+  expect tab.is_visible("1 hug")
 }

@@ -2,7 +2,7 @@
 import browser
 import gpu
 import router
-import ./picture/camera { Camera }
+import ./picture/camera { Camera, Clearing }
 import ./picture/scene { Scene }
 import ./rules/floor { ticks_per_second }
 import ./rules/game { Game }
@@ -69,8 +69,20 @@ fn play(edit visit: Visit, canvas: HTMLCanvasElement) {
     }
 
     scene.animate(visit.game, F32(ticks_due), F32(seconds), zoom_for(visit.game))
-    scene.draw(visit.game, visit.marbles, canvas)
+    scene.draw(visit.game, visit.marbles, canvas, measure_clearing(canvas))
     (@camera, @status) = (scene.camera, Status.of(visit))
+  }
+}
+
+// How the words wrap depends on the window, the font and the device, so only the browser knows.
+fn measure_clearing(canvas: HTMLCanvasElement) -> Clearing {
+  whole = canvas.get_bounding_client_rect()
+  above = document.element("main > header").get_bounding_client_rect()
+  below = document.element("main > footer").get_bounding_client_rect()
+  height = max(whole.height, 1.0)
+  Clearing {
+    top: F32(max((above.bottom - whole.top) / height, 0.0)),
+    bottom: F32(min((below.top - whole.top) / height, 1.0)),
   }
 }
 

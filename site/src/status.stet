@@ -28,6 +28,9 @@ pub fn Status.of(visit: Visit) -> Status {
 
 pub fn Status.clock(self) -> Text { "{@seconds / 60}:{(@seconds % 60).zero_pad(2)}" }
 
+// This is the longest advice, so the page keeps room for it.
+pub const lesson = "Reach the kitchen without a hug. Press the white target to dangle a foot, and lure the carpet aside."
+
 const endearments = [
   "Got you! The carpet loves you.",
   "They missed you so much.",
@@ -48,7 +51,7 @@ fn advice(visit: Visit) -> Text {
   } else if game.player.is_dangling() {
     "When the way is bare, press the {next.kind.title} to dash for it, or a marble to risk a detour."
   } else if visit.is_lesson() {
-    "Reach the kitchen without a hug. Press the white target to dangle a foot, and lure the carpet aside."
+    lesson
   } else {
     "Press the carpet to dangle a foot. Lure the tufts aside from the way to the {next.kind.title}."
   }

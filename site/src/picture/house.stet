@@ -4,7 +4,10 @@ import ./paint { cover, outside_box }
 
 const middle = vec2(226, 100)
 const half_size = vec2(229, 103)
+const wall_thickness: F32 = 6.5
 const sill: F32 = 402
+
+pub const outer_size = (half_size + wall_thickness) * 2
 
 const pale_oak = srgb(0xe2bd8a)
 const dark_oak = srgb(0xc4935e)
@@ -45,7 +48,8 @@ fn wall(at: Vec2, beyond: F32, pixel: F32) -> Rgb {
   painted = plaster * (if beyond < 1.5 { 0.55 } else { 0.92 })
   pane = outside_box(vec2(from_window(at.x), at.y + 6.8), vec2(32, 1.4))
   framed = painted.mix(plaster * 0.35, cover(pane - 0.5, pixel)).mix(glass, cover(pane, pixel))
-  framed.mix(outdoors * (0.55 + 0.45 * smoothstep(6, 22, beyond)), cover(6.5 - beyond, pixel))
+  shaded = outdoors * (0.55 + 0.45 * smoothstep(6, 22, beyond))
+  framed.mix(shaded, cover(wall_thickness - beyond, pixel))
 }
 
 // The top wall has three windows.

@@ -5,7 +5,7 @@ import graphics { Frame, RenderPass }
 import shading { black, transparent, vec2 }
 import ../rules/game { Game }
 import ../rules/marbles { Marble }
-import ./camera { Camera }
+import ./camera { Camera, Clearing }
 import ./figure { Figure }
 import ./fluff { Mood }
 import ./furniture
@@ -56,10 +56,17 @@ pub fn Scene.animate(edit self, game: Game, between: F32, seconds: F32, zoom: F3
   @camera.close_in(@figure.at, zoom, seconds)
 }
 
-pub fn Scene.draw(edit self, game: Game, marbles: [Marble], canvas: HTMLCanvasElement) {
+pub fn Scene.draw(
+  edit self,
+  game: Game,
+  marbles: [Marble],
+  canvas: HTMLCanvasElement,
+  clearing: Clearing,
+) {
   graphics.resize_to_display(canvas)
   var frame = Frame(canvas)
   @camera.window = vec2(F32(frame.width), F32(frame.height))
+  @camera.clearing = clearing
 
   heaps = @wool.heaps(edit frame)
   (long, short) = (max(frame.width, frame.height), min(frame.width, frame.height))
