@@ -104,12 +104,38 @@ fn shuffle(from: Point, goal: Point) -> Point {
   }
 }
 
+// It's in the rectangle that has `a` and `b` at opposite corners.
+pub spec fn is_between(a: Point, at: Point, b: Point) -> Bool {
+  min(a.x, b.x) <= at.x <= max(a.x, b.x) and min(a.y, b.y) <= at.y <= max(a.y, b.y)
+}
+
 // The goal, or the place that's `limit` along the way to it if it's farther than that.
 pub fn toward(from: Point, goal: Point, limit: Distance) -> Point {
+  claim distance(result, from) <= limit and is_between(from, result, goal)
+
   whole = distance(from, goal)
   if whole <= limit { return goal }
+  proof shrinking_is_to_scale(goal.x - from.x, goal.y - from.y, limit, whole)
   Point.nearest(
     from.x + (goal.x - from.x) * limit / whole,
     from.y + (goal.y - from.y) * limit / whole,
   )
+}
+
+proof fn shrinking_is_to_scale(across: Offset, down: Offset, limit: Distance, whole: Distance) {
+  require span(across, down) == whole and limit < whole
+  claim span(across * limit / whole, down * limit / whole) <= limit
+
+  prove (across * limit / whole).abs() == across.abs() * limit / whole
+  prove (down * limit / whole).abs() == down.abs() * limit / whole
+
+  sides_shrink_to_scale(across.abs(), down.abs(), limit, whole)
+  sides_shrink_to_scale(down.abs(), across.abs(), limit, whole)
+}
+
+proof fn sides_shrink_to_scale(a: Int, b: Int, limit: Int, whole: Int) {
+  require a >= 0 and b >= 0 and 0 <= limit < whole
+  require 60 * a + 12 * b <= 60 * whole and 51 * a + 34 * b <= 60 * whole
+  claim 60 * (a * limit / whole) + 12 * (b * limit / whole) <= 60 * limit
+  claim 51 * (a * limit / whole) + 34 * (b * limit / whole) <= 60 * limit
 }

@@ -26,8 +26,13 @@ pub type Game {
   claim if @player.is_on_floor {
     every perch in @room.perches { not perch.holds(@player.at) }
   }
+  // Whenever you don't, your last perch is under you. So off every perch, you're on the floor.
+  claim if not @player.is_on_floor { @room.perches[@player.perch].holds(@player.at) }
+  claim if @hug_left > 0 { @player.is_on_floor }
 
 pub fn Game.new(take room: Room, take carpet: Carpet) -> Game {
+  claim result.player.perch == 0 and not result.player.is_on_floor
+
   Game { player: Player.on(room.perches, 0), room, carpet }
 }
 
@@ -82,8 +87,23 @@ pub fn Game.step(edit self, order: Order) {
     }
   }
 
-  // When it ends, you're back on your last perch.
+  // Each hug is counted once, and holds you where you are for three seconds.
+  claim @hugs == old @hugs + if @is_hugged() and not old @is_hugged() { 1 } else { 0 }
+  claim if @hugs != old @hugs { @hug_left == 3 * floor.ticks_per_second }
+  claim if old @is_hugged() { @hug_left == old @hug_left - 1 }
+  claim if old @hug_left > 1 { @player == old @player }
+
+  // Your last perch is the one that you last stood on, since it never changes while you're off it.
+  claim if @player.is_on_floor { @player.perch == old @player.perch }
+  claim identical(@room, old @room)
+
+  // When a hug ends, you're back in the middle of that perch.
   claim if old @hug_left == 1 { @player == Player.on(@room.perches, old @player.perch) }
+  claim if old @hug_left == 1 {
+    @player.perch == old @player.perch
+      and @player.at == @room.perches[@player.perch].centre
+      and not @player.is_on_floor
+  }
 
   // Nothing that happens to you moves a tuft by more than its own step, or replaces one.
   claim @carpet.follows(old @carpet)
@@ -95,6 +115,8 @@ pub fn Game.step(edit self, order: Order) {
 }
 
 fn Game.play(edit self, order: Order) {
+  proved require not @is_hugged()
+
   // You can tease the carpet from the kitchen, but there's no going back.
   allowed: Order = if @has_arrived() and order is :run(aim) { :reach(aim) } else { order }
   @player.obey(allowed, @room.perches)

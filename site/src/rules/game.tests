@@ -29,6 +29,25 @@ test "stepping onto the carpet gets you buried, and then you're back on the sofa
   expect game.player.at == game.room.perches[0].centre
 }
 
+test "a hug sends you back to the perch that you last stood on, even if you'd turned back to it" {
+  var game = start(:red)
+  (hop, perches) = (game.room.hops[0], game.room.perches)
+  keep_on(edit game, :reach(hop.aim), 150)
+  keep_on(edit game, :run(hop.landing), 40)
+  expect game.player.at == perches[1].centre
+
+  last = each(1, 0)
+  if last == 0 {
+    keep_on(edit game, :reach(Point { x: 140 * knot, y: 100 * knot }), 200)
+    keep_on(edit game, :run(perches[0].core_near(game.player.at)), 45)
+  }
+
+  expect game.hugs == 0
+  while not game.is_hugged() { game.step(:run(Point { x: 100 * knot, y: 0 })) }
+  keep_on(edit game, :stay, 90)
+  expect game.player.at == perches[last].centre and game.hugs == 1
+}
+
 test "a dangled foot gathers a heap, and stays out of its reach" {
   var game = start(:red)
   keep_on(edit game, :reach(game.room.hops[0].aim), 150)

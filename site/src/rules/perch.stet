@@ -40,7 +40,11 @@ pub fn Perch.core_near(self, at: Point) -> Point {
 }
 
 // Where you stand to be as near to `aim` as you can, without stepping off.
-pub fn Perch.stand_near(self, aim: Point) -> Point { @within(aim, @kind.margin * knot - knot) }
+pub fn Perch.stand_near(self, aim: Point) -> Point {
+  claim @holds(result)
+
+  @within(aim, @kind.margin * knot - knot)
+}
 
 // Where your foot gets to when you stretch it toward `aim`.
 pub fn Perch.reach_for(self, aim: Point) -> Point { @within(aim, @kind.margin * knot + leg) }

@@ -25,6 +25,7 @@ pub type Warmth = Int where 0 <= it <= head_start + 1
 
 pub fn Player.on(perches: [Perch], perch: Size) -> Player {
   require perch < perches.size
+  claim result.knows_its_footing(perches)
 
   at = perches[perch].centre
   Player { at, toe: at, perch, warm_spot: at }
@@ -32,9 +33,20 @@ pub fn Player.on(perches: [Perch], perch: Size) -> Player {
 
 pub fn Player.is_dangling(self) -> Bool { @warmth > head_start }
 
+// You're on the floor exactly when no perch is under you. Otherwise you're on `perch`.
+pub spec fn Player.knows_its_footing(self, perches: [Perch]) -> Bool {
+  @perch < perches.size
+    and if @is_on_floor {
+      every perch in perches { not perch.holds(@at) }
+    } else {
+      perches[@perch].holds(@at)
+    }
+}
+
 pub fn Player.obey(edit self, order: Order, perches: [Perch]) {
   require @perch < perches.size
   claim @perch < perches.size
+  claim if (old self).knows_its_footing(perches) { @knows_its_footing(perches) }
 
   @warmth = max(@warmth - 1, 0)
   match order {
