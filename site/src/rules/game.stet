@@ -71,6 +71,27 @@ spec fn Game.is_in_the_open(self, at: Point) -> Bool {
   }
 }
 
+// All that the proofs about many ticks need to know about one.
+pub spec fn Game.is_one_tick_from(self, before: Game, order: Order) -> Bool {
+  identical(@room, before.room)
+    and @carpet.tufts == before.carpet.tufts
+    and sock.have_aged(@socks, before.socks)
+    and if before.is_hugged() { @has_endured(before) } else { @has_played(before, order) }
+}
+
+spec fn Game.has_endured(self, before: Game) -> Bool {
+  @hug_left == before.hug_left - 1
+    and @hugs == before.hugs
+    and (@is_hugged() or @player == Player.on(before.room.perches, before.player.perch))
+}
+
+spec fn Game.has_played(self, before: Game, order: Order) -> Bool {
+  @player == before.player.after(before.allowed(order), before.room.perches)
+    and @carpet.is_one_step_from(before.carpet, @lures())
+    and @is_hugged() == @is_touched()
+    and (@is_hugged() or @hugs == before.hugs)
+}
+
 pub fn Game.step(edit self, order: Order) {
   // A hug starts exactly when you're on the floor and a tuft that's out in the open touches you.
   claim if not old @is_hugged() {
@@ -108,6 +129,7 @@ pub fn Game.step(edit self, order: Order) {
   // Nothing that happens to you moves a tuft by more than its own step, or replaces one.
   claim @carpet.follows(old @carpet)
   claim if not old @is_hugged() { @carpet.is_one_step_from(old @carpet, @lures()) }
+  claim @is_one_tick_from(old self, order)
 
   for edit sock in @socks { sock.step() }
   if @is_hugged() { @endure_hug() } else { @play(order) }
@@ -117,14 +139,17 @@ pub fn Game.step(edit self, order: Order) {
 fn Game.play(edit self, order: Order) {
   proved require not @is_hugged()
 
-  // You can tease the carpet from the kitchen, but there's no going back.
-  allowed: Order = if @has_arrived() and order is :run(aim) { :reach(aim) } else { order }
-  @player.obey(allowed, @room.perches)
+  @player.obey(@allowed(order), @room.perches)
   @carpet.step(@lures())
   if @is_touched() {
     @hug_left = hug_length
     @hugs += 1
   }
+}
+
+// You can tease the carpet from the kitchen, but there's no going back.
+fn Game.allowed(self, order: Order) -> Order {
+  if @has_arrived() and order is :run(aim) { :reach(aim) } else { order }
 }
 
 // Once they have you, nothing else matters to them.

@@ -56,6 +56,14 @@ pub fn Player.obey(edit self, order: Order, perches: [Perch]) {
   }
 }
 
+pub spec fn Player.after(self, order: Order, perches: [Perch]) -> Player {
+  require @perch < perches.size
+
+  var player = self
+  player.obey(order, perches)
+  player
+}
+
 // The foot leads, and the rest of you follows it as far as the edge.
 fn Player.reach(edit self, aim: Point, perch: Perch) {
   @toe = floor.step(@toe, perch.reach_for(aim), pace)

@@ -17,3 +17,16 @@ pub fn Sock.thrown(from: Point, aim: Point) -> Sock {
 pub fn Sock.is_tempting(self) -> Bool { flight <= @age < worn_out }
 
 pub fn Sock.step(edit self) { @age = min(@age + 1, worn_out) }
+
+// Each sock lies where it did, and is one tick nearer to being worn out.
+pub spec fn have_aged(socks: [Sock], before: [Sock]) -> Bool {
+  socks.size == before.size and every number in 0..socks.size {
+    socks[number].to == before[number].to
+      and socks[number].age == min(before[number].age + 1, worn_out)
+  }
+}
+
+// No sock has been thrown for this many ticks.
+pub spec fn are_as_old_as(socks: [Sock], ticks: Int) -> Bool {
+  every number in 0..socks.size { socks[number].age >= min(ticks, worn_out) }
+}
