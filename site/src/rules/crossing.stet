@@ -1,12 +1,13 @@
 // The proof that every room can be crossed without a sock. It plays the real game, very patiently.
 import ./bare_ring { has_bare_ring }
 import ./carpet { Carpet }
-import ./floor { Point, distance }
+import ./floor
 import ./game { Game }
+import ./luring { has_gathered, is_luring, is_perched, is_unscathed, longest_wait, lure_for }
 import ./perch
 import ./player
-import ./room { Dash, Room }
-import ./settling { is_settling, longest_walk }
+import ./room { Dash, Room, Ticks }
+import ./sock
 
 pub fn cross(take room: Room, take carpet: Carpet) -> Game {
   claim result.has_arrived() and result.hugs == 0 and result.socks.is_empty()
@@ -16,9 +17,8 @@ pub fn cross(take room: Room, take carpet: Carpet) -> Game {
   spec start = game
   for from in 0..game.room.hops.size {
     // Each hop starts from the perch that the last one reached, with no hug so far.
-    invariant is_perched(game, start.room, from)
+    invariant is_unscathed(game, start) and is_perched(game, from)
 
-    stretch_out(edit game, from)
     wait_for_heap(edit game, from)
     dash(edit game, from)
   }
@@ -26,114 +26,75 @@ pub fn cross(take room: Room, take carpet: Carpet) -> Game {
   game
 }
 
-spec fn is_unscathed(game: Game, room: Room) -> Bool {
-  identical(game.room, room) and game.hugs == 0 and not game.is_hugged() and game.socks.is_empty()
-}
-
-spec fn is_perched(game: Game, room: Room, on: Int) -> Bool {
-  is_unscathed(game, room) and game.player.perch == on and not game.player.is_on_floor
-}
-
-spec fn lure_for(room: Room, from: Size) -> Point {
-  room.perches[from].reach_for(room.hops[from].aim)
-}
-
-spec fn is_poised(game: Game, from: Size) -> Bool {
-  lure = lure_for(game.room, from)
-  game.player.at == game.room.perches[from].stand_near(lure) and is_warm(game, lure, 0)
-}
-
-spec fn is_warm(game: Game, lure: Point, ticks: Int) -> Bool {
-  game.player.warm_spot == lure and game.player.warmth > player.head_start - ticks
-}
-
-fn stretch_out(edit game: Game, from: Size) {
-  spec lure = lure_for(old game.room, from)
-  proved require from < game.room.hops.size and is_perched(game, game.room, from)
-  claim is_perched(game, old game.room, from) and game.player.toe == lure
-
-  for ticks in 0..longest_walk {
-    // You stay safely on the perch while your foot gets steadily nearer.
-    invariant is_perched(game, old game.room, from)
-    invariant distance(game.player.toe, lure) <= (longest_walk - ticks) * floor.least_progress
-
-    dangle(edit game, from)
-  }
-}
-
 fn wait_for_heap(edit game: Game, from: Size) {
-  spec lure = lure_for(old game.room, from)
-  proved require from < game.room.hops.size and is_perched(game, game.room, from)
-  proved require game.player.toe == lure_for(game.room, from)
-  claim is_perched(game, old game.room, from) and is_poised(game, from)
-  claim has_bare_ring(game.carpet, lure, 0)
+  proved require from < game.room.hops.size and is_perched(game, from)
+  claim is_unscathed(game, old game) and is_dashing(game, from, 0)
 
-  for ticks in 0..2 * longest_walk {
-    // You hold still.
-    invariant is_perched(game, old game.room, from)
-    invariant game.player.toe == lure and (ticks == 0 or is_poised(game, from))
+  aim = game.room.hops[from].aim
+  for ticks in 0..longest_wait {
+    invariant is_unscathed(game, old game) and is_perched(game, from)
+    invariant is_luring(game, aim, ticks)
 
-    // Meanwhile every tuft closes in on its resting place.
-    invariant is_settling(game.carpet, [lure], ticks)
-
-    spec before = game.carpet
-    dangle(edit game, from)
-    prove game.lures() == [lure]
-    proof settling.keeps_settling(before, game.carpet, [lure], ticks)
+    spec before = game
+    game.step(:reach(aim))
+    proof luring.keeps_luring(before, game, aim, ticks)
   }
 
-  proof bare_ring.settling_leaves_a_ring(game.carpet, lure)
-}
-
-fn dangle(edit game: Game, from: Size) {
-  spec lure = lure_for(old game.room, from)
-  proved require from < game.room.hops.size and is_perched(game, game.room, from)
-  claim is_perched(game, old game.room, from)
-  claim floor.is_good_step(old game.player.toe, game.player.toe, lure, player.pace)
-  claim if game.player.toe == lure { is_poised(game, from) }
-  claim game.carpet.is_one_step_from(old game.carpet, game.lures())
-
-  game.step(:reach(game.room.hops[from].aim))
+  proof may_dash(game, from)
 }
 
 fn dash(edit game: Game, from: Size) {
-  spec lure = lure_for(old game.room, from)
-  proved require from < game.room.hops.size and is_perched(game, game.room, from)
-  proved require is_poised(game, from) and has_bare_ring(game.carpet, lure_for(game.room, from), 0)
-  claim is_perched(game, old game.room, from + 1)
+  proved require is_dashing(game, from, 0)
+  claim is_unscathed(game, old game) and is_perched(game, from + 1)
 
-  landing = game.room.hops[from].landing
   for ticks in 0..room.longest_dash {
-    invariant is_unscathed(game, old game.room) and game.player.perch == from
-    invariant is_warm(game, lure, ticks) and has_bare_ring(game.carpet, lure, ticks)
-    invariant room.is_safe_dash(
-      game.room.perches,
-      Dash { lure, landing, from },
-      game.player.at,
-      ticks,
-    )
+    invariant is_unscathed(game, old game) and is_dashing(game, from, ticks)
 
-    // The ring closes by one step, but the room was checked with that in mind.
-    spec before = game.carpet
-    run(edit game, landing)
-    proof bare_ring.ring_closes_slowly(before, game.carpet, game.lures(), lure, ticks)
-    proof bare_ring.ring_is_safe(game.carpet, lure, ticks + 1, game.player.at)
-    if game.player.perch == from + 1 { return }
+    spec before = game
+    game.step(:run(game.room.hops[from].landing))
+    proof keeps_dashing(before, game, from, ticks)
+    if game.player.perch != from { return }
   }
 }
 
-fn run(edit game: Game, landing: Point) {
-  spec next = floor.step(old game.player.at, landing, player.pace)
-  spec underfoot = perch.find_underfoot(old game.room.perches, next)
-  proved require is_unscathed(game, game.room) and not game.has_arrived()
-  claim identical(game.room, old game.room) and game.socks.is_empty()
-  claim is_unscathed(game, game.room) or game.is_touched()
-  claim game.player.at == next
-  claim game.player.is_on_floor == (underfoot is none)
-  claim game.player.perch == (underfoot else old game.player.perch)
-  claim game.player.warm_spot == old game.player.warm_spot
-    and game.player.warmth >= old game.player.warmth - 1
-  claim game.carpet.is_one_step_from(old game.carpet, game.lures())
+// You're this many ticks into the hop that the room was checked for, and the ring is still open.
+pub spec fn is_dashing(game: Game, from: Size, ticks: Ticks) -> Bool {
+  hop = game.room.hops.get(from) else return false
+  lure = game.room.perches[from].reach_for(hop.aim)
+  dash = Dash { lure, landing: hop.landing, from }
+  game.player.perch == from
+    and not game.is_hugged()
+    and game.player.warm_spot == lure
+    and game.player.warmth > player.head_start - ticks
+    and sock.are_as_old_as(game.socks, sock.worn_out)
+    and has_bare_ring(game.carpet, lure, ticks)
+    and room.is_safe_dash(game.room.perches, dash, game.player.at, ticks)
+}
 
-  game.step(:run(landing))
+pub proof fn may_dash(game: Game, from: Size) {
+  require from < game.room.hops.size and game.player.perch == from
+  require has_gathered(game, lure_for(game, game.room.hops[from].aim))
+  claim is_dashing(game, from, 0)
+
+  bare_ring.settling_leaves_a_ring(game.carpet, lure_for(game, game.room.hops[from].aim))
+}
+
+// The ring closes by one step, but the room was checked with that in mind.
+pub proof fn keeps_dashing(before: Game, after: Game, from: Size, ticks: Ticks) {
+  require from < before.room.hops.size and is_dashing(before, from, ticks)
+  require after.is_one_tick_from(before, :run(before.room.hops[from].landing))
+  claim is_unscathed(after, before) and ticks < room.longest_dash
+  claim is_perched(after, from + 1) or is_dashing(after, from, ticks + 1)
+
+  hop = before.room.hops[from]
+  lure = lure_for(before, hop.aim)
+  prove ticks < room.longest_dash
+  underfoot = perch.find_underfoot(before.room.perches, after.player.at)
+  prove after.player.at == floor.step(before.player.at, hop.landing, player.pace)
+  prove after.player.is_on_floor == (underfoot is none)
+  prove after.player.perch == (underfoot else from)
+  prove after.player.warm_spot == lure and after.player.warmth >= before.player.warmth - 1
+  bare_ring.ring_closes_slowly(before.carpet, after.carpet, after.lures(), lure, ticks)
+  bare_ring.ring_is_safe(after.carpet, lure, ticks + 1, after.player.at)
+  prove not after.is_touched()
 }
