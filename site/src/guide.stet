@@ -1,8 +1,10 @@
 // Plays by itself, to show that it can be done. It takes the route that crossing.stet proves safe,
-// but dashes as soon as the carpet is still, without waiting as long as the proof does.
+// but dashes as soon as the carpet is still. walkthroughs/guided.stet proves that that's safe too.
 import ./rules/floor { Point }
 import ./rules/game { Game }
+import ./rules/luring
 import ./rules/player { Order }
+import ./rules/settling
 import ./rules/sock
 import ./rules/tuft { tuft_count }
 
@@ -19,12 +21,17 @@ pub fn Guide.next_order(edit self, game: Game) -> Order {
   if @dashing_from == game.player.perch { :run(hop.landing) } else { :reach(hop.aim) }
 }
 
-fn is_ready(game: Game, aim: Point) -> Bool {
+// Whether the foot is out, and the carpet has come to rest around it.
+pub fn is_ready(game: Game, aim: Point) -> Bool {
+  claim result == luring.has_gathered(game, luring.lure_for(game, aim))
+
   lure = game.room.perches[game.player.perch].reach_for(aim)
   if game.player.toe != lure or not game.player.is_dangling() { return false }
   if game.socks.any(thrown => thrown.age < sock.worn_out) { return false }
 
   lures = game.lures()
+  prove lures == [lure]
+  proof settling.is_settled_when_still(game.carpet, lures)
   for number in 0..tuft_count {
     if game.carpet.places[number] != game.carpet.goal(number, lures) { return false }
   }

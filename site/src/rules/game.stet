@@ -29,6 +29,13 @@ pub type Game {
   // Whenever you don't, your last perch is under you. So off every perch, you're on the floor.
   claim if not @player.is_on_floor { @room.perches[@player.perch].holds(@player.at) }
   claim if @hug_left > 0 { @player.is_on_floor }
+  // It's the dangled foot that the tufts hear, and you stand on your perch behind it.
+  claim if @player.is_dangling() {
+    not @player.is_on_floor
+      and @player.warm_spot == @player.toe
+      and @player.at == @room.perches[@player.perch].stand_near(@player.toe)
+  }
+  claim every method { @carpet.follows(old @carpet) }
 
 pub fn Game.new(take room: Room, take carpet: Carpet) -> Game {
   claim result.player.perch == 0 and not result.player.is_on_floor
@@ -138,6 +145,7 @@ pub fn Game.step(edit self, order: Order) {
 
 fn Game.play(edit self, order: Order) {
   proved require not @is_hugged()
+  claim @carpet.is_one_step_from(old @carpet, @lures())
 
   @player.obey(@allowed(order), @room.perches)
   @carpet.step(@lures())

@@ -43,3 +43,8 @@ pub proof fn keeps_settling(before: Carpet, after: Carpet, lures: [Point], ticks
   require is_settling(before, lures, ticks) and after.is_one_step_from(before, lures)
   claim is_settling(after, lures, ticks + 1)
 }
+
+pub proof fn is_settled_when_still(carpet: Carpet, lures: [Point]) {
+  claim is_settling(carpet, lures, 2 * longest_walk)
+    == every number in 0..tuft_count { carpet.places[number] == carpet.goal(number, lures) }
+}

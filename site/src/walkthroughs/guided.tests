@@ -1,0 +1,11 @@
+import ../rules/floor { Point }
+
+// A claim says nothing of a call that panics, so each walkthrough is also run.
+test "Show me crosses a room where a sock has just been thrown in the way" {
+  set_time_limit(3m)
+  var visit = Visit(50)
+  visit.hear(:throw(Point { ..visit.game.room.hops[0].landing, x: 60 * floor.knot }))
+  cross(edit visit)
+  expect visit.game.has_arrived() and visit.game.hugs == 0 and visit.game.socks.size == 1
+  expect visit.game.ticks < 120 * floor.ticks_per_second
+}
