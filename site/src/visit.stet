@@ -24,6 +24,11 @@ pub type Visit {
   controls: Controls = Controls(),
   pub readonly guide: Guide? = none,
 }
+  claim every marble in @marbles { marble.is_fair(@game.room) }
+  // A marble that you bring to a perch is yours at once.
+  claim every marble in @marbles {
+    if marble.whereabouts == :carried { @game.player.is_on_floor }
+  }
 
 pub fn Visit.new(seed: u32) -> Visit {
   room = furnishing.furnish(seed)

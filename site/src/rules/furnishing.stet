@@ -73,7 +73,7 @@ fn find_hop(perches: [Perch], from: Size) -> Hop? {
   hops.filter(hop => is_safe_hop(perches, from, hop)).min_by(hop => distance(hop.aim, hop.landing))
 }
 
-fn beside(from: Point, angle: F64, knots: Int) -> Point {
+pub fn beside(from: Point, angle: F64, knots: Int) -> Point {
   length = F64(knots * knot)
   Point.nearest(
     from.x + (angle.cos() * length).to_int_clamped(),

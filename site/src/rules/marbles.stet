@@ -1,30 +1,47 @@
 // Three marbles have been lost under each carpet, a little off the safe way across. They're only
 // for the daring, and nothing else in the game depends on them.
 import random { Rng }
+import ./errand { Errand, grasp }
 import ./floor { Point, distance, knot }
 import ./game { Game }
 import ./room { Room }
 
 pub const marble_count = 3
 
-// You pick a marble up from this far away.
-const grasp = 8 * knot
-
 // A marble is only yours once you've carried it to a perch. A hug makes you drop it.
 pub type Whereabouts = lying | carried | pocketed
-pub data Marble { at: Point, whereabouts: Whereabouts = :lying }
+pub data Marble { at: Point, errand: Errand, whereabouts: Whereabouts = :lying }
+
+// Its errand is safe, and no press on a perch could be taken for a press on it.
+pub spec fn Marble.is_fair(self, room: Room) -> Bool {
+  errand.is_safe(room.perches, @at, @errand)
+    and every perch in room.perches { perch.gap_to(@at) > grasp }
+}
+
+fn Marble.checked(room: Room, at: Point) -> Marble? {
+  claim if result is some(marble) { marble.is_fair(room) and marble.whereabouts == :lying }
+
+  if room.perches.any(perch => perch.gap_to(at) <= grasp) { return none }
+  Marble { at, errand: try errand.find(room.perches, at) }
+}
 
 // Each is farther out of the way than the last.
 pub fn lose(room: Room, seed: u32) -> List<Marble> {
+  claim every marble in result { marble.is_fair(room) and marble.whereabouts == :lying }
+
   var rng = random.stream(seed, 2)
-  List.filled_by(marble_count, number => {
-    from = number * (room.hops.size - 1) / marble_count
-    Marble { at: hiding_place(edit rng, room, from, detour: (22 + 8 * number) * knot) }
-  })
+  List
+    .filled_by(marble_count, number => {
+      from = number * (room.hops.size - 1) / marble_count
+      hide(edit rng, room, from, detour: (22 + 8 * number) * knot)
+    })
+    .filter_map(marble => marble)
 }
 
-// This is some way to one side of the gap after a perch, or failing that, in the middle of it.
-fn hiding_place(edit rng: Rng, room: Room, from: Size, detour: Int) -> Point {
+// It goes some way to one side of the gap after a perch, or failing that, in the middle of it.
+fn hide(edit rng: Rng, room: Room, from: Size, detour: Int) -> Marble? {
+  claim if result is some(marble) { marble.is_fair(room) and marble.whereabouts == :lying }
+
   start = room.perches[from].stand_near(room.hops[from].aim)
   end = room.perches[from + 1].stand_near(start)
   middle = floor.toward(start, end, distance(start, end) / 2)
@@ -35,10 +52,12 @@ fn hiding_place(edit rng: Rng, room: Room, from: Size, detour: Int) -> Point {
     )
     is_in_the_open = grasp < at.y < floor.breadth - grasp
       and room.perches.all(perch => perch.gap_to(at) > 18 * knot)
-    if is_in_the_open and detour < distance(at, middle) < detour + 10 * knot { return at }
+    if is_in_the_open and detour < distance(at, middle) < detour + 10 * knot {
+      if Marble.checked(room, at) is some(marble) { return marble }
+    }
   }
 
-  middle
+  Marble.checked(room, middle)
 }
 
 // Whether a press is on this marble, which has to be out from under the tufts.
