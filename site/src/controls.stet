@@ -13,7 +13,7 @@ pub type Sign = Int where -1 <= it <= 1
 pub data Steering { across: Sign, down: Sign, leaps: Bool = false }
 
 // An order stands until the next, so a foot stays dangled while you line up your dash.
-pub type Controls { pub readonly order: Order = :stay, steering: Steering? = none }
+pub type Controls { pub readonly order: Order = :stay, pub readonly steering: Steering? = none }
 
 pub fn Controls.new() -> Controls { Controls {} }
 

@@ -6,6 +6,7 @@ import ./rules/furnishing
 import ./rules/game { Game }
 import ./rules/loom
 import ./rules/marbles { Marble }
+import ./rules/player { Order }
 import ./weaves/design { Design }
 
 pub type Input =
@@ -21,7 +22,7 @@ pub type Visit {
   pub readonly seed: u32,
   pub readonly game: Game,
   pub readonly marbles: List<Marble>,
-  controls: Controls = Controls(),
+  pub readonly controls: Controls = Controls(),
   pub readonly guide: Guide? = none,
 }
   claim every marble in @marbles { marble.is_fair(@game.room) }
@@ -31,6 +32,9 @@ pub type Visit {
   }
 
 pub fn Visit.new(seed: u32) -> Visit {
+  claim result.is_told(:stay) and result.game.hugs == 0 and result.game.socks.is_empty()
+  claim result.game.player.perch == 0 and not result.game.player.is_on_floor
+
   room = furnishing.furnish(seed)
   Visit {
     seed,
@@ -41,8 +45,16 @@ pub fn Visit.new(seed: u32) -> Visit {
 
 pub fn Visit.is_lesson(self) -> Bool { @seed == 1 }
 
+// This order stands, and neither the guide nor an arrow key will replace it.
+pub spec fn Visit.is_told(self, order: Order) -> Bool {
+  @guide is none and @controls.steering is none and @controls.order == order
+}
+
 // Any input takes over from the guide.
 pub fn Visit.hear(edit self, input: Input) {
+  claim if input is not :throw(_) { identical(@game, old @game) }
+  claim identical(@marbles, old @marbles)
+
   was_guided = @guide.take() is not none
   match input {
     :press(at) => @press(at)
@@ -63,10 +75,28 @@ fn Visit.press(edit self, at: Point) {
   }
 }
 
-pub fn Visit.tick(edit self) {
+fn Visit.choose_order(edit self) -> Order {
   if @game.has_arrived() { @guide = none }
   if edit @guide is some(guide) { @controls.give(guide.next_order(@game)) }
-  @game.step(@controls.next_order(@game))
+  @controls.next_order(@game)
+}
+
+// How things stand once the next tick's order has been chosen.
+pub spec fn Visit.decided(self) -> Visit {
+  var visit = self
+  _ = visit.choose_order()
+  visit
+}
+
+pub fn Visit.tick(edit self) {
+  spec decided = (old self).decided()
+  claim @game.is_one_tick_from(old @game, decided.controls.order) and @guide == decided.guide
+  claim @controls == decided.controls or any marble in @marbles {
+    marble.whereabouts == :carried and decided.controls.order == :run(marble.at)
+  }
+
+  order = @choose_order()
+  @game.step(order)
   for edit marble in @marbles { marble.follow(@game) }
 
   // Someone who ran for a marble and has got it runs on to the next perch.

@@ -22,3 +22,10 @@ test "a hop is refused if it dangles the foot in the way, or not at all" {
   expect not is_safe_hop(perches, 1, Hop { ..hop, aim: hop.landing })
   expect not is_safe_hop(perches, 1, Hop { ..hop, aim: perches[1].centre })
 }
+
+test "a room is refused if its safe dash isn't one that a press would make" {
+  var hops = copy spare_room.hops
+  hops[1].landing.y += 1
+  expect is_safe_hop(spare_room.perches, 1, hops[1])
+  expect Room.checked(spare_room.perches, hops) is none
+}

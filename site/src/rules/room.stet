@@ -19,15 +19,36 @@ pub type Room { pub readonly perches: List<Perch>, pub readonly hops: List<Hop> 
   where hops.size >= 1 and perches.size == hops.size + 1
   claim @perches[0].kind == :sofa and @perches[@hops.size] == perch.kitchen
   claim every from in 0..@hops.size { is_safe_hop(@perches, from, @hops[from]) }
+  claim every from in 0..@hops.size { can_be_pressed(@perches, from, @hops[from]) }
+  claim every number in 0..@perches.size { is_on_top(@perches, number) }
 
 pub fn Room.checked(take perches: List<Perch>, take hops: List<Hop>) -> Room? {
   if hops.is_empty() or perches.size != hops.size + 1 { return none }
   if perches[0].kind != :sofa or perches[hops.size] != perch.kitchen { return none }
   for from, hop in hops {
-    if not is_safe_hop(perches, from, hop) { return none }
+    if not is_safe_hop(perches, from, hop) or not can_be_pressed(perches, from, hop) { return none }
+  }
+
+  for number in 0..perches.size {
+    if not is_on_top(perches, number) { return none }
   }
 
   Room { perches, hops }
+}
+
+// A player dangles a foot by pressing the floor, and a dash goes to the next perch's nearest part.
+pub fn can_be_pressed(perches: [Perch], from: Size, hop: Hop) -> Bool {
+  require from + 1 < perches.size
+
+  start = perches[from].stand_near(perches[from].reach_for(hop.aim))
+  find_underfoot(perches, hop.aim) is none and hop.landing == perches[from + 1].core_near(start)
+}
+
+// A press on this perch's middle can't be taken for one on another.
+pub fn is_on_top(perches: [Perch], number: Size) -> Bool {
+  require number < perches.size
+
+  find_underfoot(perches, perches[number].centre) == number
 }
 
 pub fn is_safe_hop(perches: [Perch], from: Size, hop: Hop) -> Bool {
