@@ -1,7 +1,7 @@
 // A visit to one room: its game, and what's in charge of the player.
 import ./controls { Controls, Steering }
 import ./guide { Guide }
-import ./rules/floor { Point }
+import ./rules/floor { Point, distance }
 import ./rules/furnishing
 import ./rules/game { Game }
 import ./rules/loom
@@ -69,7 +69,8 @@ pub fn Visit.hear(edit self, input: Input) {
 }
 
 fn Visit.press(edit self, at: Point) {
-  match @marbles.first_where(marble => marble.is_pressed(@game, at)) {
+  pressed = @marbles.filter(marble => marble.is_pressed(@game, at))
+  match pressed.min_by(marble => distance(marble.at, at)) {
     some(marble) => @controls.give(:run(marble.at))
     none => @controls.press(@game, at)
   }

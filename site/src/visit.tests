@@ -1,4 +1,5 @@
 import ./rules/floor { knot }
+import ./walkthroughs/by_hand
 
 fn knots(x: Int, y: Int) -> Point { Point { x: x * knot, y: y * knot } }
 
@@ -120,4 +121,15 @@ test "a hug makes you drop a marble" {
 
   act(edit visit, :rest, 150)
   expect visit.game.hugs == 1 and visit.marbles[0].whereabouts == :lying
+}
+
+test "of two marbles that lie side by side, you run for the one that you pressed" {
+  set_time_limit(2m)
+  var visit = Visit(329)
+  by_hand.go_on(edit visit, 1, :space)
+  by_hand.gather_heap(edit visit, knots(93, 108))
+  for marble in copy visit.marbles[1..] {
+    visit.hear(:press(marble.at))
+    expect visit.controls.order == :run(marble.at)
+  }
 }
