@@ -6,7 +6,7 @@ import ./game { Game }
 import ./luring { has_gathered, is_luring, is_perched, is_unscathed, longest_wait, lure_for }
 import ./perch
 import ./player
-import ./room { Dash, Room, Ticks }
+import ./room { Dash, Ring, Room, Ticks }
 import ./sock
 
 pub fn cross(take room: Room, take carpet: Carpet) -> Game {
@@ -67,7 +67,7 @@ pub spec fn is_dashing(game: Game, from: Size, ticks: Ticks) -> Bool {
     and game.player.warm_spot == lure
     and game.player.warmth > player.head_start - ticks
     and sock.are_as_old_as(game.socks, sock.worn_out)
-    and has_bare_ring(game.carpet, lure, ticks)
+    and has_bare_ring(game.carpet, Ring.after(lure, ticks))
     and room.is_safe_dash(game.room.perches, dash, game.player.at, ticks)
 }
 
@@ -94,7 +94,8 @@ pub proof fn keeps_dashing(before: Game, after: Game, from: Size, ticks: Ticks) 
   prove after.player.is_on_floor == (underfoot is none)
   prove after.player.perch == (underfoot else from)
   prove after.player.warm_spot == lure and after.player.warmth >= before.player.warmth - 1
-  bare_ring.ring_closes_slowly(before.carpet, after.carpet, after.lures(), lure, ticks)
-  bare_ring.ring_is_safe(after.carpet, lure, ticks + 1, after.player.at)
+  (ring, next) = (Ring.after(lure, ticks), Ring.after(lure, ticks + 1))
+  bare_ring.ring_closes_slowly(before.carpet, after.carpet, after.lures(), ring, next)
+  bare_ring.ring_is_safe(after.carpet, next, after.player.at)
   prove not after.is_touched()
 }

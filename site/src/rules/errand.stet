@@ -4,7 +4,7 @@ import ./floor { Point, distance, knot }
 import ./furnishing { beside }
 import ./perch { Perch, find_underfoot }
 import ./player
-import ./room { Ticks }
+import ./room { Ring, Ticks }
 import ./sock { Sock }
 
 // You pick a marble up from this far away.
@@ -40,7 +40,7 @@ pub fn is_safe(perches: [Perch], marble: Point, errand: Errand) -> Bool {
   lure = perch.reach_for(errand.aim)
   start = perch.stand_near(lure)
   route = Route { lure, marble, refuge: perches[errand.refuge] }
-  room.is_clear(distance(marble, lure), 0)
+  Ring { lure }.is_clear(marble)
     and find_underfoot(perches, errand.aim) is none
     and not perch.holds(lure)
     and Sock.thrown(start, lure).to == lure
@@ -73,13 +73,10 @@ pub fn is_safe_run(perches: [Perch], route: Route, runner: Runner, ticks: Size) 
   match find_underfoot(perches, next.at) {
     some(_) if runner.has_marble => true
     some(number) if number == perches.size - 1 => false  // There's no way back from the kitchen.
-    none if not is_clear(distance(next.at, route.lure), next.chased) => false
+    none if not route.ring(next).is_clear(next.at) => false
     else => is_safe_run(perches, route, next, ticks + 1)
   }
 }
 
 // The sock holds the heap, so the ring of bare floor closes only from the outside.
-fn is_clear(from_lure: Int, chased: Ticks) -> Bool {
-  outer_edge = min(room.red_edge(chased), room.blue_edge(chased))
-  room.heap_edge(0) + room.touching < from_lure < outer_edge - room.touching
-}
+pub fn Route.ring(self, runner: Runner) -> Ring { Ring { lure: @lure, chased: runner.chased } }

@@ -72,15 +72,23 @@ pub fn is_safe_dash(perches: [Perch], dash: Dash, at: Point, ticks: Ticks) -> Bo
   next = floor.step(at, dash.landing, player.pace)
   match find_underfoot(perches, next) {
     some(number) if number != dash.from => number == dash.from + 1
-    none if not is_clear(distance(next, dash.lure), ticks + 1) => false
+    none if not Ring.after(dash.lure, ticks + 1).is_clear(next) => false
     else => is_safe_dash(perches, dash, next, ticks + 1)
   }
 }
 
 // A settled carpet has a bare ring between the heap and the tufts that never heard the lure. Once
-// the foot is lifted, the ring closes from both sides.
-pub fn is_clear(from_lure: Int, ticks: Ticks) -> Bool {
-  heap_edge(ticks) + touching < from_lure < min(red_edge(ticks), blue_edge(ticks)) - touching
+// the foot is lifted, the ring closes from both sides. `deserted` counts the ticks for which the
+// heap has had no foot or sock, and `chased` those for which the others may have been after you.
+pub data Ring { lure: Point, deserted: Ticks = 0, chased: Ticks = 0 }
+
+pub fn Ring.after(lure: Point, ticks: Ticks) -> Ring {
+  Ring { lure, deserted: ticks, chased: ticks }
+}
+
+pub fn Ring.is_clear(self, at: Point) -> Bool {
+  outer_edge = min(red_edge(@chased), blue_edge(@chased))
+  heap_edge(@deserted) + touching < distance(at, @lure) < outer_edge - touching
 }
 
 pub fn heap_edge(ticks: Ticks) -> Int {
