@@ -50,6 +50,14 @@ pub spec fn Visit.is_told(self, order: Order) -> Bool {
   @guide is none and @controls.steering is none and @controls.order == order
 }
 
+// The same marbles are in the room, and none has left your pocket.
+pub spec fn Visit.keeps_marbles(self, before: Visit) -> Bool {
+  @marbles.size == before.marbles.size and every number in 0..@marbles.size {
+    (now, was) = (@marbles[number], before.marbles[number])
+    now.at == was.at and now.errand == was.errand and (was.whereabouts != :pocketed or now == was)
+  }
+}
+
 // Any input takes over from the guide.
 pub fn Visit.hear(edit self, input: Input) {
   claim if input is not :throw(_) { identical(@game, old @game) }
@@ -95,6 +103,9 @@ pub fn Visit.tick(edit self) {
   claim @controls == decided.controls or any marble in @marbles {
     marble.whereabouts == :carried and decided.controls.order == :run(marble.at)
   }
+
+  claim @marbles.size == old @marbles.size
+  claim every number in 0..@marbles.size { @marbles[number].follows((old @marbles)[number], @game) }
 
   order = @choose_order()
   @game.step(order)

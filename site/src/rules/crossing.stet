@@ -1,7 +1,7 @@
 // The proof that every room can be crossed without a sock. It plays the real game, very patiently.
 import ./bare_ring { has_bare_ring }
 import ./carpet { Carpet }
-import ./floor
+import ./floor { Point }
 import ./game { Game }
 import ./luring { has_gathered, is_luring, is_perched, is_unscathed, longest_wait, lure_for }
 import ./perch
@@ -89,13 +89,24 @@ pub proof fn keeps_dashing(before: Game, after: Game, from: Size, ticks: Ticks) 
   hop = before.room.hops[from]
   lure = lure_for(before, hop.aim)
   prove ticks < room.longest_dash
-  underfoot = perch.find_underfoot(before.room.perches, after.player.at)
-  prove after.player.at == floor.step(before.player.at, hop.landing, player.pace)
-  prove after.player.is_on_floor == (underfoot is none)
-  prove after.player.perch == (underfoot else from)
-  prove after.player.warm_spot == lure and after.player.warmth >= before.player.warmth - 1
+  runs_one_step(before, after, hop.landing)
+  prove every thrown in after.socks { not thrown.is_tempting() }
+  prove if ticks < player.head_start { after.lures().first() == lure }
   (ring, next) = (Ring.after(lure, ticks), Ring.after(lure, ticks + 1))
   bare_ring.ring_closes_slowly(before.carpet, after.carpet, after.lures(), ring, next)
   bare_ring.ring_is_safe(after.carpet, next, after.player.at)
   prove not after.is_touched()
+}
+
+pub proof fn runs_one_step(before: Game, after: Game, goal: Point) {
+  spec underfoot = perch.find_underfoot(before.room.perches, after.player.at)
+
+  require not before.is_hugged() and not before.has_arrived()
+  require after.is_one_tick_from(before, :run(goal))
+
+  claim after.player.at == floor.step(before.player.at, goal, player.pace)
+  claim after.player.is_on_floor == (underfoot is none)
+  claim after.player.perch == (underfoot else before.player.perch)
+  claim after.player.warm_spot == before.player.warm_spot
+  claim after.player.warmth == max(before.player.warmth - 1, 0)
 }

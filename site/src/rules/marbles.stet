@@ -67,7 +67,22 @@ pub fn Marble.is_pressed(self, game: Game, at: Point) -> Bool {
     and game.carpet.places.count(tuft => distance(tuft, @at) <= 3 * knot) < 10
 }
 
+// What one tick may do to a marble, where `game` is how that tick ended.
+pub spec fn Marble.follows(self, before: Marble, game: Game) -> Bool {
+  is_running = game.player.is_on_floor and not game.is_hugged()
+  is_in_hand = before.whereabouts == :carried
+    or (before.whereabouts == :lying and distance(@at, game.player.at) <= 8 * knot)
+  is_won = before.whereabouts == :pocketed
+    or (before.whereabouts == :carried and not game.player.is_on_floor)
+  @at == before.at
+    and @errand == before.errand
+    and (@whereabouts == :carried) == (is_running and is_in_hand)
+    and (@whereabouts == :pocketed) == is_won
+}
+
 pub fn Marble.follow(edit self, game: Game) {
+  claim @follows(old self, game)
+
   @whereabouts = match @whereabouts {
     :lying
       if game.player.is_on_floor

@@ -23,16 +23,20 @@ pub fn cross(seed: u32, way: WayToDash) -> Visit {
 // hug and without throwing a sock.
 pub fn go_on(edit visit: Visit, to: Size, way: WayToDash) {
   proved require is_free(visit) and visit.game.player.perch <= to < visit.game.room.perches.size
-  claim is_unscathed(visit.game, old visit.game) and is_perched(visit.game, to) and is_free(visit)
+  claim has_lost_nothing(visit, old visit) and is_perched(visit.game, to) and is_free(visit)
   claim terminates
 
   for from in visit.game.player.perch..to {
-    invariant is_unscathed(visit.game, old visit.game)
+    invariant has_lost_nothing(visit, old visit)
     invariant is_perched(visit.game, from) and is_free(visit)
 
     gather_heap(edit visit, visit.game.room.hops[from].aim)
     dash(edit visit, from, way)
   }
+}
+
+pub spec fn has_lost_nothing(visit: Visit, start: Visit) -> Bool {
+  is_unscathed(visit.game, start.game) and visit.keeps_marbles(start)
 }
 
 // You're on a perch, with Show me off and no arrow key held.
@@ -45,12 +49,12 @@ pub fn gather_heap(edit visit: Visit, aim: Point) {
   spec start = old visit.game
   proved require is_free(visit) and find_underfoot(start.room.perches, aim) is none
   proved require not start.room.perches[start.player.perch].holds(lure_for(start, aim))
-  claim is_unscathed(visit.game, start) and is_perched(visit.game, start.player.perch)
+  claim has_lost_nothing(visit, old visit) and is_perched(visit.game, start.player.perch)
   claim is_free(visit) and has_gathered(visit.game, lure_for(start, aim))
 
   dangle(edit visit, aim)
   for ticks in 0..luring.longest_wait {
-    invariant is_unscathed(visit.game, old visit.game)
+    invariant has_lost_nothing(visit, old visit)
     invariant is_perched(visit.game, old visit.game.player.perch)
     invariant visit.is_told(:reach(aim)) and is_luring(visit.game, aim, ticks)
 
@@ -119,7 +123,7 @@ fn dash(edit visit: Visit, from: Size, way: WayToDash) {
   proved require from < visit.game.room.hops.size and is_perched(visit.game, from)
   proved require has_gathered(visit.game, lure_for(visit.game, visit.game.room.hops[from].aim))
   proved require is_free(visit)
-  claim is_unscathed(visit.game, old visit.game) and is_perched(visit.game, from + 1)
+  claim has_lost_nothing(visit, old visit) and is_perched(visit.game, from + 1)
   claim is_free(visit)
 
   landing = visit.game.room.hops[from].landing
@@ -133,7 +137,7 @@ fn dash(edit visit: Visit, from: Size, way: WayToDash) {
   }
 
   for ticks in 0..room.longest_dash {
-    invariant is_unscathed(visit.game, old visit.game) and is_dashing(visit.game, from, ticks)
+    invariant has_lost_nothing(visit, old visit) and is_dashing(visit.game, from, ticks)
     invariant visit.is_told(:run(landing))
 
     spec before = visit.game
