@@ -31,6 +31,14 @@ pub fn Perch.covers(self, at: Point) -> Bool { @kind != :kitchen and @holds(at) 
 
 pub fn Perch.gap_to(self, at: Point) -> Int { distance(at, @core_near(at)) - @kind.margin * knot }
 
+// Even the rectangles around the two don't meet.
+pub fn Perch.is_apart_from(self, other: Perch) -> Bool {
+  margins = @kind.margin + other.kind.margin
+  (across, down) = ((@centre.x - other.centre.x).abs(), (@centre.y - other.centre.y).abs())
+  across > (@kind.half_width + other.kind.half_width + margins) * knot
+    or down > (@kind.half_height + other.kind.half_height + margins) * knot
+}
+
 pub fn Perch.core_near(self, at: Point) -> Point {
   (half_width, half_height) = (@kind.half_width * knot, @kind.half_height * knot)
   Point.nearest(

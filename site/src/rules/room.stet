@@ -20,7 +20,9 @@ pub type Room { pub readonly perches: List<Perch>, pub readonly hops: List<Hop> 
   claim @perches[0].kind == :sofa and @perches[@hops.size] == perch.kitchen
   claim every from in 0..@hops.size { is_safe_hop(@perches, from, @hops[from]) }
   claim every from in 0..@hops.size { can_be_pressed(@perches, from, @hops[from]) }
-  claim every number in 0..@perches.size { is_on_top(@perches, number) }
+  claim every later in 0..@perches.size {
+    every earlier in 0..later { @perches[earlier].is_apart_from(@perches[later]) }
+  }
 
 pub fn Room.checked(take perches: List<Perch>, take hops: List<Hop>) -> Room? {
   if hops.is_empty() or perches.size != hops.size + 1 { return none }
@@ -29,8 +31,8 @@ pub fn Room.checked(take perches: List<Perch>, take hops: List<Hop>) -> Room? {
     if not is_safe_hop(perches, from, hop) or not can_be_pressed(perches, from, hop) { return none }
   }
 
-  for number in 0..perches.size {
-    if not is_on_top(perches, number) { return none }
+  for number, perch in perches {
+    if not perches[..number].all(earlier => earlier.is_apart_from(perch)) { return none }
   }
 
   Room { perches, hops }
@@ -44,11 +46,11 @@ pub fn can_be_pressed(perches: [Perch], from: Size, hop: Hop) -> Bool {
   find_underfoot(perches, hop.aim) is none and hop.landing == perches[from + 1].core_near(start)
 }
 
-// A press on this perch's middle can't be taken for one on another.
-pub fn is_on_top(perches: [Perch], number: Size) -> Bool {
-  require number < perches.size
-
-  find_underfoot(perches, perches[number].centre) == number
+// No two perches overlap, so there's no doubt which one you stand on, or have pressed.
+pub proof fn one_perch_holds(room: Room, number: Size, at: Point) {
+  require number < room.perches.size and room.perches[number].holds(at)
+  claim every other in 0..room.perches.size { room.perches[other].holds(at) == (other == number) }
+  claim find_underfoot(room.perches, at) == number
 }
 
 pub fn is_safe_hop(perches: [Perch], from: Size, hop: Hop) -> Bool {

@@ -94,6 +94,7 @@ pub fn press_perch(edit visit: Visit, number: Size) {
     prove visit.game.room.perches[number].gap_to(marble.at) > errand.grasp
   }
 
+  proof room.one_perch_holds(visit.game.room, number, centre)
   visit.hear(:press(centre))
 }
 
@@ -103,7 +104,8 @@ fn press_space(edit visit: Visit) {
   claim identical(visit.game, game)
   claim visit.is_told(:run(game.room.perches[game.player.perch + 1].core_near(game.player.at)))
 
-  prove room.is_on_top(visit.game.room.perches, visit.game.player.perch + 1)
+  spec next = visit.game.player.perch + 1
+  proof room.one_perch_holds(visit.game.room, next, visit.game.room.perches[next].centre)
   visit.hear(:dash)
 }
 
