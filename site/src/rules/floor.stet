@@ -83,6 +83,7 @@ pub fn is_good_step(from: Point, to: Point, goal: Point, pace: Pace) -> Bool {
 
 pub fn step(from: Point, goal: Point, pace: Pace, veer: Veer = 0) -> Point {
   claim is_good_step(from, result, goal, pace)
+  claim if veer == 0 { is_between(from, result, goal) }
 
   if distance(from, goal) <= pace { return goal }
   to = stride(from, goal, pace, veer)
