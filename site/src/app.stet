@@ -57,8 +57,8 @@ view Page() {
       on.pointerdown={hands.press(event)}
       on.pointermove={hands.move(event)}
       on.contextmenu={event.prevent_default()}
-      on.pointerup={hands.release()}
-      on.pointercancel={hands.release()}
+      on.pointerup={hands.release(event)}
+      on.pointercancel={hands.release(event)}
     ></canvas>
     <hud.Heading/>
     if session.has_gpu == false {

@@ -11,8 +11,10 @@ type Arrow = left | right | up | down
 // While this is true, the next press throws a sock.
 pub var is_aiming = false
 var pointer: Point? = none
-var is_pressed = false
 var held: List<Arrow> = []
+
+// Only the pointer that pressed last drags, so a thumb that's still down can't steer a dash.
+var dragging_id: Int? = none
 
 fn under(event: PointerEvent) -> Point {
   session.camera.point_under(
@@ -24,7 +26,7 @@ pub fn press(event: PointerEvent) {
   if replace(edit @is_aiming, false) or event.button == right_button {
     session.send(:throw(under(event)))
   } else {
-    @is_pressed = true
+    @dragging_id = event.id
     session.send(:press(under(event)))
   }
 }
@@ -39,10 +41,12 @@ pub fn throw_now() {
 
 pub fn move(event: PointerEvent) {
   @pointer = under(event)
-  if @is_pressed { session.send(:drag(under(event))) }
+  if @dragging_id == event.id { session.send(:drag(under(event))) }
 }
 
-pub fn release() { @is_pressed = false }
+pub fn release(event: PointerEvent) {
+  if @dragging_id == event.id { @dragging_id = none }
+}
 
 table arrow_for(code: Str) -> Arrow? {
   "ArrowLeft" or "KeyA"  => :left

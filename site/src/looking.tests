@@ -37,6 +37,16 @@ pub fn press_at(tab: BrowserTab, x: Int, y: Int) {
   tab.pointer_up()
 }
 
+pub fn touch_at(tab: BrowserTab, x: Int, y: Int, finger: Int = 1) {
+  tab.set_gpu_drawing(false)
+  tab.finger_down(css("canvas"), F64((x + 16) * 2), F64((y + 38) * 2), finger: finger)
+}
+
+pub fn slide_to(tab: BrowserTab, x: Int, y: Int, finger: Int = 1) {
+  tab.set_gpu_drawing(false)
+  tab.finger_move(css("canvas"), F64((x + 16) * 2), F64((y + 38) * 2), finger: finger)
+}
+
 pub fn colour_at(tab: BrowserTab, x: Int, y: Int) -> TestColor {
   tab.color_at(css("canvas"), F64((x + 16) * 2), F64((y + 38) * 2))
 }

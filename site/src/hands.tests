@@ -1,0 +1,110 @@
+// In the first room, the sofa's right edge is at 46, and a foot reaches from there to 63.
+import test_tabs { BrowserTab, css }
+import ./looking { is_near, look, open_room, pass_time, point_at, slide_to, touch_at }
+
+with test_tabs
+
+fn has_foot_out_at(tab: BrowserTab, y: Int) -> Bool {
+  pass_time(tab, 1.5s)
+  look(tab)
+  is_near(tab, :green, 63, y) and is_near(tab, :pyjamas, 45, y)
+}
+
+// The advice names the next perch once a foot is out, so this dangles one after the dash.
+fn lands_before(tab: BrowserTab, next: Str) -> Bool {
+  pass_time(tab, 1.5s)
+  touch_at(tab, 70, 100, finger: 3)
+  pass_time(tab, 1s)
+  tab.is_visible("0 hugs") and tab.has_text(css(".advice p"), "press the {next}")
+}
+
+test "a finger drags a dangled foot along the sofa, and it stays out when the finger lifts" {
+  set_time_limit(5m)
+  tab = open_room(has_touch_screen: true)
+  touch_at(tab, 70, 80)
+  expect has_foot_out_at(tab, 80)
+
+  slide_to(tab, 101, 140)  // This is the footstool, which only a press would dash for.
+  tab.finger_up()
+  expect has_foot_out_at(tab, 140) and tab.is_visible("0 hugs")
+}
+
+test "a finger dashes for the footstool, and can steer that dash back to the sofa" {
+  set_time_limit(5m)
+  tab = open_room(has_touch_screen: true)
+  touch_at(tab, 24, 195)
+  tab.finger_up()
+  pass_time(tab, 9s)
+
+  touch_at(tab, 101, 140)
+  pass_time(tab, 700ms)
+  expect tab.is_visible("Run! Drag to steer.")
+  (x, next) = each((103, "steamer trunk"), (30, "footstool"))
+  slide_to(tab, x, 140)
+  tab.finger_up()
+  expect lands_before(tab, next)
+}
+
+test "a finger throws one sock where it comes down, and sliding on doesn't move your foot" {
+  set_time_limit(5m)
+  tab = open_room(has_touch_screen: true)
+  touch_at(tab, 70, 80)
+  if each(false, true) { tab.cancel_touch() } else { tab.finger_up() }
+
+  tab.tap("Throw a sock")
+  touch_at(tab, 140, 60)
+  slide_to(tab, 140, 110)
+  tab.finger_up()
+  expect has_foot_out_at(tab, 80) and is_near(tab, :green, 140, 60)
+
+  touch_at(tab, 70, 120)
+  expect has_foot_out_at(tab, 120) and tab.is_visible("1 sock")
+}
+
+test "one finger keeps hold of your foot while another throws a sock" {
+  set_time_limit(5m)
+  tab = open_room(has_touch_screen: true)
+  touch_at(tab, 70, 80)
+  tab.press_in("Throw a sock", "enter")
+  touch_at(tab, 140, 130, finger: 2)
+  slide_to(tab, 141, 131, finger: 2)
+  tab.finger_up(finger: 2)
+  expect has_foot_out_at(tab, 80) and tab.is_visible("1 sock")
+
+  slide_to(tab, 70, 110)
+  expect has_foot_out_at(tab, 110)
+}
+
+test "a thumb that's still down from dangling a foot doesn't steer the other thumb's dash" {
+  set_time_limit(5m)
+  tab = open_room(has_touch_screen: true)
+  touch_at(tab, 24, 195)
+  pass_time(tab, 9s)
+
+  touch_at(tab, 101, 140, finger: 2)
+  pass_time(tab, 700ms)
+  slide_to(tab, 25, 195)
+  expect lands_before(tab, "steamer trunk")
+}
+
+test "the finger that pressed last goes on dragging when an earlier one lifts" {
+  set_time_limit(5m)
+  tab = open_room(has_touch_screen: true)
+  touch_at(tab, 70, 140)
+  touch_at(tab, 70, 120, finger: 2)
+  tab.finger_up()
+  slide_to(tab, 70, 80, finger: 2)
+  expect has_foot_out_at(tab, 80)
+}
+
+test "a mouse drags your foot only while its button is down, and a right click throws a sock" {
+  set_time_limit(5m)
+  tab = open_room()
+  point_at(tab, 70, 120)
+  tab.pointer_down()
+  point_at(tab, 70, 80)
+  tab.pointer_up()
+  point_at(tab, 140, 110)
+  tab.right_click(css("canvas"))
+  expect has_foot_out_at(tab, 80) and is_near(tab, :green, 140, 110) and tab.is_visible("1 sock")
+}
