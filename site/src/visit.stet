@@ -30,6 +30,7 @@ pub type Visit {
   claim every marble in @marbles {
     if marble.whereabouts == :carried { @game.player.is_on_floor }
   }
+  claim every method { @game.carpet.follows(old @game.carpet) }
 
 pub fn Visit.new(seed: u32) -> Visit {
   claim result.is_told(:stay) and result.game.hugs == 0 and result.game.socks.is_empty()
@@ -62,6 +63,7 @@ pub spec fn Visit.keeps_marbles(self, before: Visit) -> Bool {
 pub fn Visit.hear(edit self, input: Input) {
   claim if input is not :throw(_) { identical(@game, old @game) }
   claim identical(@marbles, old @marbles)
+  claim never panics
 
   was_guided = @guide.take() is not none
   match input {
@@ -100,12 +102,18 @@ pub spec fn Visit.decided(self) -> Visit {
 pub fn Visit.tick(edit self) {
   spec decided = (old self).decided()
   claim @game.is_one_tick_from(old @game, decided.controls.order) and @guide == decided.guide
+
+  // The order stands, unless it was to run for a marble that you now have.
   claim @controls == decided.controls or any marble in @marbles {
     marble.whereabouts == :carried and decided.controls.order == :run(marble.at)
   }
 
   claim @marbles.size == old @marbles.size
   claim every number in 0..@marbles.size { @marbles[number].follows((old @marbles)[number], @game) }
+
+  // The exceptions are the counts of ticks and hugs, which could overflow in ten billion years.
+  claim never panics except [Game.step, Game.play]
+  claim terminates
 
   order = @choose_order()
   @game.step(order)

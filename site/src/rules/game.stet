@@ -1,6 +1,8 @@
 // One attempt at one room.
+must only panic explicitly
+
 import ./carpet { Carpet }
-import ./floor { Point, distance }
+import ./floor { Point, distance, knot }
 import ./player { Order, Player }
 import ./room { Room, touching }
 import ./sock { Sock }
@@ -35,10 +37,14 @@ pub type Game {
       and @player.warm_spot == @player.toe
       and @player.at == @room.perches[@player.perch].stand_near(@player.toe)
   }
+  // No method makes a tuft come, go or jump, including one that's added later.
   claim every method { @carpet.follows(old @carpet) }
+  // Nothing but a tick can move you or hug you, so the claims of `step` tell the whole story.
+  claim every pub method except [step] { identical(self, Game { ..old self, socks: @socks }) }
 
 pub fn Game.new(take room: Room, take carpet: Carpet) -> Game {
   claim result.player.perch == 0 and not result.player.is_on_floor
+  claim identical(result.room, room) and identical(result.carpet, carpet)
 
   Game { player: Player.on(room.perches, 0), room, carpet }
 }
@@ -104,14 +110,14 @@ pub fn Game.step(edit self, order: Order) {
   claim if not old @is_hugged() {
     @is_hugged()
       == (@player.is_on_floor and any at in @carpet.places {
-        distance(at, @player.at) <= touching and @is_in_the_open(at)
+        distance(at, @player.at) <= 4 * knot and @is_in_the_open(at)
       })
   }
 
   // So you never lose on a perch, or while a ruler would show a gap to every tuft that you can see.
   claim if @hugs != old @hugs {
     @player.is_on_floor and any at in @carpet.places {
-      floor.is_within(at, @player.at, touching) and @is_in_the_open(at)
+      floor.is_within(at, @player.at, 4 * knot) and @is_in_the_open(at)
     }
   }
 
@@ -162,6 +168,8 @@ fn Game.allowed(self, order: Order) -> Order {
 
 // Once they have you, nothing else matters to them.
 fn Game.endure_hug(edit self) {
+  require @is_hugged()
+
   @carpet.step([@player.at])
   @hug_left -= 1
   if @hug_left == 0 { @player = Player.on(@room.perches, @player.perch) }

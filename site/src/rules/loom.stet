@@ -16,14 +16,33 @@ pub type Pattern = List<Yarn> where it.size == tuft_count
 pub fn weave(take pattern: Pattern) -> Carpet {
   claim result.is_home()
 
+  // Each tuft has a knot of its own, and the yarn that the pattern has there. Only a gold may have
+  // been changed, to a speck of red.
+  claim every number in 0..tuft_count {
+    tuft = result.tufts[number]
+    tuft.home.x == number % 400 * knot + knot / 2
+      and tuft.home.y == number / 400 * knot + knot / 2
+      and is_true_to(tuft.yarn, (old pattern)[number])
+  }
+
   give_every_patch_a_leader(edit pattern)
   Carpet(List.filled_by(tuft_count, number => tie(pattern, number)))
 }
 
+spec fn is_true_to(yarn: Yarn, designed: Yarn) -> Bool {
+  yarn == designed or (designed.colour == :gold and yarn.colour == :red)
+}
+
 // A patch of solid gold would have nobody to follow, so it gets a speck of red in the middle.
 fn give_every_patch_a_leader(edit pattern: Pattern) {
+  claim every number in 0..tuft_count { is_true_to(pattern[number], (old pattern)[number]) }
+
   for top in 0..rows by patch {
+    invariant every number in 0..tuft_count { is_true_to(pattern[number], (old pattern)[number]) }
+
     for left in 0..columns by patch {
+      invariant every number in 0..tuft_count { is_true_to(pattern[number], (old pattern)[number]) }
+
       middle = patch_mate(top * columns + left, 0)
       if find_leader(pattern, middle) is none { pattern[middle] = Yarn { colour: :red } }
     }
@@ -34,6 +53,8 @@ fn find_leader(pattern: Pattern, number: TuftNumber) -> TuftNumber? {
   claim if result is some(leader) {
     pattern[leader].colour != :gold and distance(home_of(number), home_of(leader)) <= carpet.leash
   }
+
+  claim if result is none { pattern[patch_mate(number, 0)].colour == :gold }
 
   for turn in 0..patch * patch {
     mate = patch_mate(number, turn)
