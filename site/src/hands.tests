@@ -108,3 +108,21 @@ test "a mouse drags your foot only while its button is down, and a right click t
   tab.right_click(css("canvas"))
   expect has_foot_out_at(tab, 80) and is_near(tab, :green, 140, 110) and tab.is_visible("1 sock")
 }
+
+test "an arrow dangles a foot, X pulls it in, and with Shift an arrow steps off the edge" {
+  set_time_limit(5m)
+  tab = open_room()
+  tab.key_down("right")
+  pass_time(tab, 1.5s)
+  tab.key_up("right")
+  expect tab.has_text(css(".advice p"), "When the way is bare") and tab.is_visible("0 hugs")
+
+  tab.press("x")
+  pass_time(tab, 500ms)
+  expect tab.has_text(css(".advice p"), "to dangle a foot")
+
+  tab.key_down("shift")
+  tab.key_down("right")
+  pass_time(tab, 500ms)
+  expect tab.is_visible("1 hug")
+}

@@ -1,4 +1,6 @@
+import ./controls { Sign }
 import ./rules/floor { knot }
+import ./rules/room { Hop }
 import ./walkthroughs/by_hand
 
 fn knots(x: Int, y: Int) -> Point { Point { x: x * knot, y: y * knot } }
@@ -68,6 +70,34 @@ test "the arrow keys stop at the edge with a foot out, unless they leap" {
   expect visit.game.player.toe == knots(63, 116) and visit.game.hugs == 0
   act(edit visit, :steer(Steering { across: 1, down: 0, leaps: true }), 5)
   expect visit.game.hugs == 1
+}
+
+fn has_foot_well_placed(game: Game) -> Bool {
+  (perches, you) = (game.room.perches, game.player)
+  hop = Hop { aim: you.toe, landing: perches[you.perch + 1].core_near(you.at) }
+  room.is_safe_hop(perches, you.perch, hop)
+}
+
+const round_the_perch: List<(Sign, Sign)> = [(0, -1), (-1, 0), (0, 1), (1, 0), (0, 0)]
+
+test "the arrow keys and Space cross a room, with no pointer" {
+  set_time_limit(3m)
+  var visit = Visit(each(1, 12))
+  for from in 0..visit.game.room.hops.size {
+    for (across, down) in round_the_perch {
+      visit.hear(:steer(Steering { across, down }))
+      for _ in 0..60 {
+        if not has_foot_well_placed(visit.game) { visit.tick() }
+      }
+    }
+
+    expect has_foot_well_placed(visit.game)
+    while not guide.is_ready(visit.game, visit.game.player.toe) { visit.tick() }
+    _ = dash(edit visit)
+    expect visit.game.player.perch == from + 1 and visit.game.hugs == 0
+  }
+
+  expect visit.game.has_arrived()
 }
 
 test "the guide crosses a room of each style in under two minutes, unhugged and in both socks" {
