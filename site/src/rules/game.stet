@@ -54,6 +54,10 @@ pub fn Game.is_hugged(self) -> Bool { @hug_left > 0 }
 pub fn Game.has_arrived(self) -> Bool { @player.perch == @room.hops.size }
 
 pub fn Game.is_touched(self) -> Bool {
+  claim result
+    == (@player.is_on_floor
+      and any at in @carpet.places { distance(at, @player.at) <= 4 * knot and @is_in_the_open(at) })
+
   @player.is_on_floor and @carpet.places.any(at => {
     distance(at, @player.at) <= touching and not @room.perches.any(perch => perch.covers(at))
   })
@@ -152,6 +156,7 @@ pub fn Game.step(edit self, order: Order) {
 fn Game.play(edit self, order: Order) {
   proved require not @is_hugged()
   claim @carpet.is_one_step_from(old @carpet, @lures())
+  claim @is_hugged() == @is_touched()
 
   @player.obey(@allowed(order), @room.perches)
   @carpet.step(@lures())

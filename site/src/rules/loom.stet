@@ -41,8 +41,6 @@ fn give_every_patch_a_leader(edit pattern: Pattern) {
     invariant every number in 0..tuft_count { is_true_to(pattern[number], (old pattern)[number]) }
 
     for left in 0..columns by patch {
-      invariant every number in 0..tuft_count { is_true_to(pattern[number], (old pattern)[number]) }
-
       middle = patch_mate(top * columns + left, 0)
       if find_leader(pattern, middle) is none { pattern[middle] = Yarn { colour: :red } }
     }

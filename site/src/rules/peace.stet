@@ -13,6 +13,7 @@ pub fn stay_put(edit game: Game) {
   claim game.hugs == old game.hugs and not game.player.is_on_floor
 
   for ticks in 0..77 * floor.ticks_per_second {
+    // The lures run out one by one, and then the tufts get steadily nearer to home.
     invariant is_calming(game, ticks)
     invariant game.carpet.tufts == old game.carpet.tufts and game.hugs == old game.hugs
 

@@ -11,6 +11,7 @@ pub fn ignore(edit carpet: Carpet) {
   claim carpet.is_home() and carpet.tufts == old carpet.tufts
 
   for ticks in 0..67 * floor.ticks_per_second {
+    // No tuft is farther from home than it can walk in the time that's left.
     invariant is_settling(carpet, [], ticks) and carpet.tufts == old carpet.tufts
 
     spec before = carpet

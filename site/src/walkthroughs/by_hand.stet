@@ -10,6 +10,7 @@ import ../visit { Visit }
 
 pub type WayToDash = space | press_on_next_perch
 
+// Only inputs and ticks can change a Visit, so there's nothing here that a player couldn't do.
 pub fn cross(seed: u32, way: WayToDash) -> Visit {
   claim result.game.has_arrived() and result.game.hugs == 0 and result.game.socks.is_empty()
   claim perch.kitchen.holds(result.game.player.at)

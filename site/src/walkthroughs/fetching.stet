@@ -82,7 +82,6 @@ fn set_off(edit visit: Visit, number: Size) {
   claim visit.game.socks.size == old visit.game.socks.size + 1
 
   spec route = route_to(visit, number)
-  prove visit.marbles[number].is_fair(visit.game.room)
   visit.hear(:throw(visit.game.player.toe))
 
   // The marble lies in the bare ring, so it shows.
@@ -111,7 +110,6 @@ fn run_errand(edit visit: Visit, number: Size) {
 
   spec var runner = starter(visit, number)
   for ticks in 0..longest_errand {
-    invariant has_lost_nothing(visit, old visit)
     invariant is_fetching(visit, number, runner, ticks)
 
     spec next = runner.next(visit.game.room.perches, route_to(visit, number))

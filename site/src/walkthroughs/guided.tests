@@ -1,6 +1,5 @@
 import ../rules/floor { Point }
 
-// A claim says nothing of a call that panics, so each walkthrough is also run.
 test "Show me crosses a room where a sock has just been thrown in the way" {
   set_time_limit(3m)
   var visit = Visit(50)

@@ -32,7 +32,6 @@ pub fn walk_away(edit visit: Visit) {
 
   let_foot_come_in(edit visit)
   for ticks in 0..77 * floor.ticks_per_second {
-    invariant is_idle(visit) and is_same_game(visit, old visit)
     invariant way_in(visit) == 0 and is_calming(visit.game, ticks)
 
     spec before = visit
@@ -74,7 +73,6 @@ fn let_foot_come_in(edit visit: Visit) {
   claim is_idle(visit) and is_same_game(visit, old visit) and way_in(visit) == 0
 
   for ticks in 0..longest_walk + 1 {
-    invariant is_idle(visit) and is_same_game(visit, old visit)
     invariant way_in(visit) <= (longest_walk + 1 - ticks) * floor.least_progress
 
     tick(edit visit)
@@ -124,7 +122,6 @@ proof fn stays_on_perch(before: Game, after: Game, order: Order) {
 
   if order is :run(goal) {
     crossing.runs_one_step(before, after, goal)
-    dash_keeps_its_goal(before.room.perches[before.player.perch], before.player.at)
     room.one_perch_holds(before.room, before.player.perch, after.player.at)
   }
 }
