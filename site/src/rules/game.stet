@@ -150,13 +150,17 @@ pub fn Game.step(edit self, order: Order) {
 
   for edit sock in @socks { sock.step() }
   if @is_hugged() { @endure_hug() } else { @play(order) }
+  spec played = self
   if not @has_arrived() { @ticks += 1 }
+
+  // The clock has no bearing on what lures the tufts, or on who touches you.
+  prove @lures() == played.lures() and @is_touched() == played.is_touched()
 }
 
 fn Game.play(edit self, order: Order) {
   proved require not @is_hugged()
-  claim @carpet.is_one_step_from(old @carpet, @lures())
-  claim @is_hugged() == @is_touched()
+  claim @has_played(old self, order)
+  claim identical(@room, old @room) and identical(@socks, old @socks)
 
   @player.obey(@allowed(order), @room.perches)
   @carpet.step(@lures())
@@ -174,6 +178,8 @@ fn Game.allowed(self, order: Order) -> Order {
 // Once they have you, nothing else matters to them.
 fn Game.endure_hug(edit self) {
   require @is_hugged()
+  claim @has_endured(old self)
+  claim identical(@room, old @room) and identical(@socks, old @socks)
 
   @carpet.step([@player.at])
   @hug_left -= 1
