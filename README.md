@@ -14,18 +14,32 @@ Each room's number is its seed, as in `?room=7`, and gives it its furniture and 
 
 ## The rules
 
-The rules are in site/src/rules, in whole numbers, and the page runs that same code on every tuft. A *knot* is the distance between two tufts at rest. These are proved, of calls that return:
+The rules are in site/src/rules, in whole numbers, and the page runs that same code on every tuft. A *knot* is the distance between two tufts at rest. These are proved:
 
-- **Tufts never appear or disappear.** After every tick there are the same 80,000, each with its own colour and home, and none has moved as much as three knots (carpet.stet).
-- **You lose only when one that's out in the open touches you.** A hug starts exactly when you're on the floor, and a tuft's middle is within four knots of your feet and under no piece of furniture. A piece covers just the places where you could stand on it. The kitchen isn't furniture, so a tuft on its threshold counts. The game's measure of distance is never less than a ruler's, and you never count as on the floor while you're on a perch. The hug ends with you on your last perch (game.stet).
-- **An ignored carpet restores its pattern perfectly.** However the tufts are scattered, after 67 seconds with nothing to lure them each is exactly on its own knot (settling.stet).
-- **Every room can be crossed without a sock.** crossing.stet plays the real game by dangling, waiting and dashing, and reaches the kitchen with no hug and no sock thrown, in any room and on any carpet. That holds because each arrangement of furniture is checked as it's made, and another is tried if it fails. The proof waits over three minutes on each perch.
+- **Tufts never appear or disappear.** After every tick and every input there are the same 80,000, each with its own colour and home, and none has moved as much as three knots (carpet.stet, game.stet). Each one's home is a knot of its own, and its colour is the design's there, except that a gold may be woven as red, to give other golds a leader (loom.stet).
+- **You lose only when one that's out in the open touches you.** A hug starts exactly when you're on the floor, and a tuft's middle is within four knots of your feet and under no piece of furniture. A piece covers just the places where you could stand on it. The kitchen isn't furniture, so a tuft on its threshold counts. The game's measure of distance is never less than a ruler's (game.stet).
+- **You're on the floor exactly when no perch is under you.** A hug holds you for three seconds, and ends with you in the middle of the perch that you last stood on (game.stet). No two perches overlap (room.stet).
+- **An ignored carpet restores its pattern perfectly.** However the tufts are scattered, each is exactly on its own knot:
+  - after 67 seconds with nothing to lure them (settling.stet);
+  - after 77 seconds in which you stay put, starting on a perch or in a hug, whatever you've just dangled or thrown (peace.stet);
+  - after 144 seconds with no input, if Show me is off and you're in a hug, or on a perch with no arrow held and a last order that keeps both feet on it. X does, and so does a dash that has landed on the perch that it was for (left_alone.stet). A foot that you leave dangling goes on luring them.
+- **Every room can be crossed without a sock,** and without a hug, on any carpet (crossing.stet). A player can do it from any perch, whatever has happened so far: press or drag to dangle a foot, wait until the carpet is still, and press the next perch or Space (by_hand.stet). Show me does it too, if it's started on a perch (guided.stet).
+- **Each marble can be fetched.** From the start of any room, presses and one sock bring any one of its marbles to the kitchen, with no hug (fetching.stet).
+- **No input panics, and no tick panics or hangs,** short of a 64-bit count overflowing (visit.stet).
+
+This is where those proofs stop:
+
+- They're about rooms that have been made. Each arrangement of furniture and each marble's place is checked as it's chosen, and another is tried if it fails. A marble that found no place would be left out.
+- They start from inputs such as "a press at this place on the floor". They press exact places, turn at a marble on an exact tick, and may wait 200 seconds on a perch. Nothing says how much slack a hand has.
+- They count ticks, 30 to a second, and take each perch's shape from the code.
 
 These are only tested:
 
-- Much less patience is needed. In five rooms, one of each weave, Show me crosses in under two minutes, and the carpet is perfect again 20 seconds later.
-- Seeds give rooms without a panic, and without falling back on the one spare room.
-- How fast each colour really goes, what a sock does, the marbles, the controls and the weaves. Nothing says that every marble can be fetched.
+- Much less patience is needed. Show me crosses six rooms, with every weave among them, in under two minutes each, and so do presses in two. In five of the six, the carpet is seen to be perfect again 20 seconds later.
+- The arrow keys and Space alone cross two rooms. All three marbles can be had in one visit to the first room. Nothing says either of every room.
+- Seeds give rooms without a panic, with all three marbles, and without falling back on the one spare room.
+- That the page turns a mouse, keys and fingers into the right inputs, and ticks at the right rate. On Chromium's emulated touch screen, the tests press, drag, steer and throw, with one finger and with two.
+- How fast each colour really goes, how far a sock flies and how long it tempts, the perches' shapes and the weaves.
 - The picture. Tests with a GPU compare it with the pattern and the furniture's places, and look for bare boards, the heap, you, socks, marbles, hearts and chalk. That GPU is software, so the frame rate on a real one hasn't been measured.
 - The layout. In the ordinary view, the whole house and every word and button are in the window, and none lies on the house. That's tried in 24 windows, from 320 by 260 up. In a much smaller one, the words leave no room for the house.
 
@@ -34,11 +48,12 @@ These are only tested:
 - Tufts run under the furniture, and can't touch you until the tick when they come out. A dangled foot is out of their reach.
 - A tuft hears what's near its home. It prefers the newest sock, then a dangled foot, then running feet. The heap takes two thirds of a second to notice that a foot has gone, which is your head start.
 - A thrown sock is gone until the next room, or until you start over. A hug doesn't reset the carpet.
+- Of several fingers, only the one that pressed last drags or steers, and one that throws a sock does neither. A press near two marbles goes for the nearer.
 - A few tufts are drawn larger than the rest, so that their faces show, and those in a heap bounce. Neither changes who touches you.
 - The house moves and shrinks only as far as it must to clear the words, and holds still when the advice changes. The words may lie over a close-up or a hug.
 
 ## The code
 
-Beside rules/, weaves/ designs the patterns and picture/ draws everything. visit.stet joins a game to its controls, session.stet runs the frames, and app.stet and hud.stet are the page.
+Beside rules/, weaves/ designs the patterns and picture/ draws everything. visit.stet joins a game to its controls, session.stet runs the frames, and app.stet and hud.stet are the page. walkthroughs/ isn't part of the page: it plays a visit by its inputs, to prove what a player can do.
 
 The page uses Stet's look, icons, dialog, tooltips and shortcuts. It leaves out extra/zoomable, which takes over the dragging and the arrow keys that the game is played with, and toasts, since the advice has to stay for as long as it applies.
