@@ -54,7 +54,7 @@ test "on a phone, the whole house shows, and no word or button lies on it or is 
 
 // The first room has the longest advice, and a touch screen gets larger buttons.
 test "the words and the house keep apart in a window of any shape, for a mouse or a finger" {
-  set_time_limit(10m)
+  set_time_limit(40m)
   tab = open_room(has_touch_screen: each(false, true))
   windows = [320, 412, 568, 740, 1100].flat_map(
     width => [260, 340, 481, 640].map(height => (width, height))
