@@ -2,23 +2,12 @@
 import browser
 import icons { Icon }
 import widgets/dialog
-import widgets/shortcuts { Command }
+import widgets/shortcuts
 import widgets/tooltips
 import ./hands
 import ./hud
+import ./keys { Action, commands }
 import ./session
-
-type Action = dash | rest | aim | throw | guide | close_up | start_over | help
-
-const commands: List<Command<Action>> = [
-  Command { id: :dash, label: "Dash for the next perch", keys: "space" },
-  Command { id: :rest, label: "Pull your foot in", keys: "x" },
-  Command { id: :throw, label: "Throw a sock at the pointer", keys: "t" },
-  Command { id: :guide, label: "Show me", keys: "g" },
-  Command { id: :close_up, label: "Look closer", keys: "z" },
-  Command { id: :start_over, label: "Start over", keys: "r" },
-  Command { id: :help, label: "How to play", keys: "?" },
-]
 
 var shows_help = false
 
@@ -26,11 +15,11 @@ fn perform(action: Action) {
   // If a button kept the focus, Space would press it again and not dash.
   Window.focus("room")
   match action {
-    :dash => hands.dash()
-    :rest => session.send(:rest)
-    :aim => hands.toggle_aiming()
-    :throw => hands.throw_now()
-    :guide => session.send(:toggle_guide)
+    :dash => session.hear(:dash)
+    :rest => session.hear(:rest)
+    :aim => session.hear(:toggle_aiming)
+    :throw => session.hear(:throw)
+    :guide => session.hear(:toggle_guide)
     :close_up => session.toggle_close_up()
     :start_over => session.start_over()
     :help => @shows_help = true
@@ -43,10 +32,10 @@ view Page() {
   <main
     class="dark"
     on.keydown={
-      hands.hear_arrow(event, is_down: true)
-      if @listener.press(event, commands) is some(action) { perform(action) }
+      hands.hear_key(event, is_down: true)
+      if keys.action_for(edit @listener, event) is some(action) { perform(action) }
     }
-    on.keyup={hands.hear_arrow(event, is_down: false)}
+    on.keyup={hands.hear_key(event, is_down: false)}
   >
     <canvas
       id="room"
@@ -75,7 +64,7 @@ view Page() {
 view Buttons() {
   <div class="row">
     <button
-      aria-pressed={hands.is_aiming}
+      aria-pressed={session.hands.is_aiming}
       disabled={session.status.socks_left == 0}
       on.click={perform(:aim)}
     >

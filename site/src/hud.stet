@@ -1,7 +1,6 @@
 // The words and buttons around the room.
 import icons { Icon }
 import widgets/dialog
-import ./hands
 import ./rules/marbles { marble_count }
 import ./session
 import ./status
@@ -42,7 +41,11 @@ pub view Advice() {
   <div class="advice">
     <p role="status" data-longest={status.lesson}>
       <span>
-        if hands.is_aiming { "Press where the sock should land." } else { {session.status.advice} }
+        if session.hands.is_aiming {
+          "Press where the sock should land."
+        } else {
+          {session.status.advice}
+        }
       </span>
     </p>
     <ul class="temperaments">

@@ -2,6 +2,7 @@
 import browser
 import gpu
 import router
+import ./gestures { Gesture, Hands }
 import ./picture/camera { Camera, Clearing }
 import ./picture/scene { Scene }
 import ./rules/floor { ticks_per_second }
@@ -10,9 +11,10 @@ import ./status { Status }
 import ./visit { Input, Visit }
 
 pub var has_gpu: Bool? = none
-pub var camera = Camera {}
+pub var hands = Hands()
 pub var status = Status {}
 pub var is_close_up = false
+var camera = Camera {}
 var inputs: List<Input> = []
 var wants_fresh_start = false
 
@@ -25,7 +27,9 @@ pub fn start_over() { @wants_fresh_start = true }
 
 pub fn toggle_close_up() { @is_close_up = not @is_close_up }
 
-pub fn send(input: Input) { @inputs.push(input) }
+pub fn hear(gesture: Gesture) {
+  if @hands.make(gesture, @camera) is some(input) { @inputs.push(input) }
+}
 
 // A browser may take its GPU away, as after a long sleep, and then have none for a while.
 task find_gpu {
