@@ -1,0 +1,65 @@
+import shading { vec2 }
+import ./rules/floor { knot }
+import ./visit { Visit }
+
+// In a window of this size a knot is two pixels wide.
+const wide = Camera { window: vec2(968, 552) }
+
+fn pointer_at(x: Int, y: Int, id: Int = 1) -> Pointer {
+  Pointer { id, spot: vec2(F32(x + 16) / 484, F32(y + 38) / 276) }
+}
+
+// Someone playing the first room, where a foot dangled at (24, 195) clears the way to the
+// footstool.
+type Play { hands: Hands = Hands(), visit: Visit }
+
+fn Play.new() -> Play { Play { visit: Visit(1) } }
+
+fn Play.make(edit self, gesture: Gesture, ticks: Int = 0) {
+  if @hands.make(gesture, wide) is some(input) { @visit.hear(input) }
+  for _ in 0..ticks { @visit.tick() }
+}
+
+fn Play.has_landed(self) -> Bool { @visit.game.player.perch == 1 and @visit.game.hugs == 0 }
+
+test "a mouse that's still down from dangling a foot doesn't steer Space's dash" {
+  set_time_limit(2m)
+  var play = Play()
+  play.make(:press(pointer_at(24, 195)), ticks: 270)
+  play.make(:dash, ticks: 21)
+  play.make(:move(pointer_at(25, 195)), ticks: 45)
+  expect play.has_landed()
+}
+
+test "a press on the footstool dashes for it, though an arrow is still held from dangling a foot" {
+  set_time_limit(2m)
+  var play = Play()
+  play.make(:hold(:down, with_shift: false), ticks: 300)
+  play.make(:press(pointer_at(101, 140)), ticks: 60)
+  expect play.has_landed()
+}
+
+test "Show me goes on when you let go of a key that was down before it, or your mouse wobbles" {
+  var play = Play()
+  (before, after): (Gesture, Gesture) = each(
+    (:hold(:down, with_shift: false), :let_go(:down, with_shift: false)),
+    (:press(pointer_at(70, 80)), :move(pointer_at(71, 80))),
+  )
+  play.make(before, ticks: 5)
+  play.make(:toggle_guide, ticks: 5)
+  play.make(after, ticks: 5)
+  expect play.visit.guide is not none
+}
+
+test "an arrow that's let go after Space in the kitchen stops steering" {
+  set_time_limit(3m)
+  var play = Play()
+  play.make(:toggle_guide)
+  while not play.visit.game.has_arrived() { play.visit.tick() }
+  play.make(:hold(:up, with_shift: false), ticks: 2)
+  play.make(:dash)
+  play.make(:let_go(:up, with_shift: false), ticks: 2)
+  stopped_at = play.visit.game.player.at
+  for _ in 0..10 { play.visit.tick() }
+  expect play.visit.game.player.at == stopped_at
+}
