@@ -63,3 +63,45 @@ test "an arrow that's let go after Space in the kitchen stops steering" {
   for _ in 0..10 { play.visit.tick() }
   expect play.visit.game.player.at == stopped_at
 }
+
+type Finger = Int where 1 <= it <= 2
+type Order = press(Finger) | dash | rest | toggle_guide
+type Motion = order(Order) | move(Finger) | release(Finger) | hold(Arrow) | let_go(Arrow) | blur
+
+fn gesture_for(motion: Motion) -> Gesture {
+  match motion {
+    :order(:press(finger)) => :press(pointer_at(70, 80, id: finger))
+    :order(:dash) => :dash
+    :order(:rest) => :rest
+    :order(:toggle_guide) => :toggle_guide
+    :move(finger) => :move(pointer_at(71, 80, id: finger))
+    :release(finger) => :release(pointer_at(71, 80, id: finger))
+    :hold(arrow) => :hold(arrow, with_shift: false)
+    :let_go(arrow) => :let_go(arrow, with_shift: false)
+    :blur => :leave_window
+  }
+}
+
+fn go_through(edit hands: Hands, motions: [Motion]) -> List<Input> {
+  motions.filter_map(motion => hands.make(gesture_for(motion), wide))
+}
+
+test "what your hands did before an order makes no difference after it" (
+  before: List<Motion>,
+  order: Order,
+  after: List<Motion>,
+) {
+  var busy = Hands(), fresh = Hands()
+  _ = go_through(edit busy, before)
+  motions = [Motion.order(order)] + after
+  expect go_through(edit busy, motions) == go_through(edit fresh, motions)
+}
+
+test "once an arrow has gone down, no pointer from before it is heard" (
+  before: List<Motion>,
+  arrow: Arrow,
+) {
+  var hands = Hands()
+  _ = go_through(edit hands, before + [Motion.hold(arrow)])
+  expect go_through(edit hands, [:move(1), :move(2)]) == []
+}

@@ -63,6 +63,9 @@ pub spec fn Visit.keeps_marbles(self, before: Visit) -> Bool {
 pub fn Visit.hear(edit self, input: Input) {
   claim if input is not :throw(_) { identical(@game, old @game) }
   claim identical(@marbles, old @marbles)
+
+  // An arrow that was already down can't overrule a later order.
+  claim if input is :press(_) | :dash | :rest | :toggle_guide { @controls.steering is none }
   claim never panics
 
   was_guided = @guide.take() is not none

@@ -23,13 +23,15 @@ pub fn cross(seed: u32, way: WayToDash) -> Visit {
 // You're never stuck. Whatever has happened, you can get from your perch to any later one with no
 // hug and without throwing a sock.
 pub fn go_on(edit visit: Visit, to: Size, way: WayToDash) {
-  proved require is_free(visit) and visit.game.player.perch <= to < visit.game.room.perches.size
-  claim has_lost_nothing(visit, old visit) and is_perched(visit.game, to) and is_free(visit)
+  proved require not visit.game.player.is_on_floor
+  proved require visit.game.player.perch <= to < visit.game.room.perches.size
+  claim has_lost_nothing(visit, old visit) and is_perched(visit.game, to)
+  claim is_free(visit) or identical(visit, old visit)
   claim terminates
 
   for from in visit.game.player.perch..to {
     invariant has_lost_nothing(visit, old visit)
-    invariant is_perched(visit.game, from) and is_free(visit)
+    invariant is_perched(visit.game, from) and (is_free(visit) or identical(visit, old visit))
 
     gather_heap(edit visit, visit.game.room.hops[from].aim)
     dash(edit visit, from, way)
@@ -48,7 +50,7 @@ pub spec fn is_free(visit: Visit) -> Bool {
 // Dangles a foot, and waits until the carpet is still.
 pub fn gather_heap(edit visit: Visit, aim: Point) {
   spec start = old visit.game
-  proved require is_free(visit) and find_underfoot(start.room.perches, aim) is none
+  proved require not start.player.is_on_floor and find_underfoot(start.room.perches, aim) is none
   proved require not start.room.perches[start.player.perch].holds(lure_for(start, aim))
   claim has_lost_nothing(visit, old visit) and is_perched(visit.game, start.player.perch)
   claim is_free(visit) and has_gathered(visit.game, lure_for(start, aim))
@@ -68,7 +70,8 @@ pub fn gather_heap(edit visit: Visit, aim: Point) {
 
 // A press on a marble would run for it, so if one shows there, the foot is dragged out.
 fn dangle(edit visit: Visit, aim: Point) {
-  proved require is_free(visit) and find_underfoot(visit.game.room.perches, aim) is none
+  proved require not visit.game.player.is_on_floor
+  proved require find_underfoot(visit.game.room.perches, aim) is none
   claim visit.is_told(:reach(aim)) and identical(visit.game, old visit.game)
 
   prove not visit.game.room.perches[visit.game.room.hops.size].holds(aim)
@@ -82,7 +85,7 @@ fn dangle(edit visit: Visit, aim: Point) {
 
 pub fn press_perch(edit visit: Visit, number: Size) {
   spec game = old visit.game
-  proved require number < visit.game.room.perches.size and visit.controls.steering is none
+  proved require number < visit.game.room.perches.size
   claim identical(visit.game, game) and identical(visit.marbles, old visit.marbles)
   claim if is_perched(game, number) or game.is_hugged() or game.has_arrived() {
     visit.guide is none and visit.controls.steering is none and visit.controls.order is :reach(_)
