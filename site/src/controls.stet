@@ -19,10 +19,10 @@ pub fn Controls.new() -> Controls { Controls {} }
 
 // Pressing on another perch runs for it, and pressing anywhere else dangles a foot that way.
 pub fn Controls.press(edit self, game: Game, at: Point) {
-  @order = match destination(game, at) {
+  @give(match destination(game, at) {
     some(goal) => :run(goal)
     none => reach_for(at)
-  }
+  })
 }
 
 // Where a press would make you run to, if it would.
@@ -44,12 +44,14 @@ pub fn Controls.drag_foot(edit self, at: Point) {
 fn reach_for(at: Point) -> Order { :reach(Point { ..at, x: min(at.x, counter) }) }
 
 pub fn Controls.dash(edit self, game: Game) {
+  @stop_steering()
   next = game.room.perches.get(game.player.perch + 1) else return
-  @steering = none
   @press(game, next.centre)
 }
 
 pub fn Controls.give(edit self, order: Order) { (@order, @steering) = (order, none) }
+
+pub fn Controls.stop_steering(edit self) { @steering = none }
 
 pub fn Controls.steer(edit self, steering: Steering) {
   @steering = if steering.across == 0 and steering.down == 0 { none } else { steering }

@@ -24,13 +24,15 @@ pub type Gesture =
   | toggle_aiming
   | throw
 
-// While `is_aiming`, the next press throws a sock. Only the pointer that pressed last drags, so a
-// thumb that's still down can't steer a dash.
+// What's steering you. It's only ever what was pressed last, so a thumb, a mouse or an arrow that's
+// still down from dangling a foot can't spoil a dash.
+type Grip = nothing | pointer(id: Int) | arrows(List<Arrow>)
+
+// While `is_aiming`, the next press throws a sock.
 pub type Hands {
   pub readonly is_aiming: Bool = false,
   pointed_at: Point? = none,
-  held: List<Arrow> = [],
-  dragging_id: Int? = none,
+  grip: Grip = :nothing,
 }
 
 pub fn Hands.new() -> Hands { Hands {} }
@@ -42,39 +44,27 @@ pub fn Hands.make(edit self, gesture: Gesture, camera: Camera) -> Input? {
   match gesture {
     :press(pointer) if @is_aiming => @throw_at(camera.point_under(pointer.spot))
     :press(pointer) => {
-      @dragging_id = pointer.id
+      @grip = :pointer(pointer.id)
       :press(camera.point_under(pointer.spot))
     }
     :move(pointer) => {
       @pointed_at = camera.point_under(pointer.spot)
-      if @dragging_id == pointer.id { :drag(camera.point_under(pointer.spot)) } else { none }
+      if @grip == :pointer(pointer.id) { :drag(camera.point_under(pointer.spot)) } else { none }
     }
     :release(pointer) => {
-      if @dragging_id == pointer.id { @dragging_id = none }
+      if @grip == :pointer(pointer.id) { @grip = :nothing }
       none
     }
     :right_click(pointer) => @throw_at(camera.point_under(pointer.spot))
-    :hold(arrow, with_shift) => {
-      if not @held.has(arrow) { @held.push(arrow) }
-      @steer(camera, leaps: with_shift)
-    }
+    :hold(arrow, with_shift) => @steer(@held_besides(arrow) + [arrow], camera, leaps: with_shift)
     :let_go(arrow, with_shift) => {
-      if not @held.has(arrow) { return none }
-      @held.retain(other => other != arrow)
-      @steer(camera, leaps: with_shift)
+      if not @held().has(arrow) { return none }
+      @steer(@held_besides(arrow), camera, leaps: with_shift)
     }
-    :leave_window => {
-      if @held.is_empty() { return none }
-      @held.clear()
-      @steer(camera, leaps: false)
-    }
-    :dash => {
-      // Arrows that are still held from dangling a foot mustn't steer the dash into the heap.
-      @held.clear()
-      :dash
-    }
-    :rest => :rest
-    :toggle_guide => :toggle_guide
+    :leave_window => if @held().is_empty() { none } else { @steer([], camera, leaps: false) }
+    :dash => @order(:dash)
+    :rest => @order(:rest)
+    :toggle_guide => @order(:toggle_guide)
     :toggle_aiming => {
       @is_aiming = not @is_aiming
       none
@@ -83,21 +73,33 @@ pub fn Hands.make(edit self, gesture: Gesture, camera: Camera) -> Input? {
   }
 }
 
+fn Hands.order(edit self, input: Input) -> Input {
+  @grip = :nothing
+  input
+}
+
 fn Hands.throw_at(edit self, aim: Point) -> Input {
   @is_aiming = false
   :throw(aim)
 }
 
-fn Hands.steer(self, camera: Camera, leaps: Bool) -> Input {
+fn Hands.held(self) -> List<Arrow> {
+  if @grip is :arrows(held) { held } else { [] }
+}
+
+fn Hands.held_besides(self, arrow: Arrow) -> List<Arrow> { @held().filter(other => other != arrow) }
+
+fn Hands.steer(edit self, held: [Arrow], camera: Camera, leaps: Bool) -> Input {
+  @grip = :arrows(held)
   (across, down) = if camera.is_turned() {
-    (@sign(:down, :up), @sign(:left, :right))
+    (sign(held, :down, :up), sign(held, :left, :right))
   } else {
-    (@sign(:left, :right), @sign(:up, :down))
+    (sign(held, :left, :right), sign(held, :up, :down))
   }
 
   :steer(Steering { across, down, leaps })
 }
 
-fn Hands.sign(self, less: Arrow, more: Arrow) -> Sign {
-  if @held.has(less) == @held.has(more) { 0 } else if @held.has(more) { 1 } else { -1 }
+fn sign(held: [Arrow], less: Arrow, more: Arrow) -> Sign {
+  if held.has(less) == held.has(more) { 0 } else if held.has(more) { 1 } else { -1 }
 }

@@ -76,7 +76,10 @@ pub fn Visit.hear(edit self, input: Input) {
     :steer(steering) => @controls.steer(steering)
     :dash => @controls.dash(@game)
     :rest => @controls.give(:stay)
-    :toggle_guide => if not was_guided { @guide = Guide {} }
+    :toggle_guide => {
+      @controls.stop_steering()
+      if not was_guided { @guide = Guide {} }
+    }
     :throw(at) => @game.throw_sock(at)
   }
 }
