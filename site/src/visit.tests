@@ -163,3 +163,14 @@ test "of two marbles that lie side by side, you run for the one that you pressed
     expect visit.controls.order == :run(marble.at)
   }
 }
+
+test "a finger that's still on a marble that you've picked up doesn't call you back to its place" {
+  set_time_limit(2m)
+  var visit = Visit(1)
+  spot = visit.marbles[0].at
+  act(edit visit, :press(knots(0, 170)), 330)
+  visit.hear(:press(spot))
+  while visit.marbles[0].whereabouts == :lying { visit.tick() }
+  act(edit visit, :drag(Point { ..spot, x: spot.x + 30 }), 65)
+  expect visit.game.hugs == 0 and visit.marbles[0].whereabouts == :pocketed
+}
