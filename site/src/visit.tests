@@ -1,3 +1,4 @@
+import random
 import ./controls { Sign }
 import ./rules/floor { knot }
 import ./rules/room { Hop }
@@ -173,4 +174,23 @@ test "a finger that's still on a marble that you've picked up doesn't call you b
   while visit.marbles[0].whereabouts == :lying { visit.tick() }
   act(edit visit, :drag(Point { ..spot, x: spot.x + 30 }), 65)
   expect visit.game.hugs == 0 and visit.marbles[0].whereabouts == :pocketed
+}
+
+test "a press that wobbles on every tick ends as a still one does, whatever it's on" {
+  set_time_limit(3m)
+  var ready = Visit(1)
+  act(edit ready, :press(knots(0, 170)), 330)
+  perches = ready.game.room.perches
+  for spot in [ready.marbles[0].at, perches[0].centre, perches[1].centre, knots(70, 60)] {
+    var still = copy ready, shaky = copy ready, rng = random.new(1)
+    act(edit still, :press(spot), 90)
+    shaky.hear(:press(spot))
+    for _ in 0..90 {
+      near = Point.nearest(spot.x + rng.between(-knot, knot), spot.y + rng.between(-knot, knot))
+      act(edit shaky, :drag(near), 1)
+    }
+
+    expect shaky.game.hugs == 0 and shaky.game.player.perch == still.game.player.perch
+    expect shaky.marbles == still.marbles
+  }
 }
