@@ -71,7 +71,7 @@ pub fn Visit.hear(edit self, input: Input) {
   was_guided = @guide.take() is not none
   match input {
     :press(at) => @press(at)
-    :drag(at) if @game.player.is_on_floor => @press(at)
+    :drag(at) if @game.player.is_on_floor => @steer_for(at)
     :drag(at) => @controls.drag_foot(at)
     :steer(steering) => @controls.steer(steering)
     :dash => @controls.dash(@game)
@@ -90,6 +90,11 @@ fn Visit.press(edit self, at: Point) {
     some(marble) => @controls.give(:run(marble.at))
     none => @controls.press(@game, at)
   }
+}
+
+// A finger that's still where it pressed a marble doesn't call you back once you've picked it up.
+fn Visit.steer_for(edit self, at: Point) {
+  if not @marbles.any(marble => marble.was_taken_from(at)) { @press(at) }
 }
 
 fn Visit.choose_order(edit self) -> Order {

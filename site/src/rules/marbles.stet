@@ -67,6 +67,10 @@ pub fn Marble.is_pressed(self, game: Game, at: Point) -> Bool {
     and game.carpet.places.count(tuft => distance(tuft, @at) <= 3 * knot) < 10
 }
 
+pub fn Marble.was_taken_from(self, at: Point) -> Bool {
+  @whereabouts == :carried and distance(@at, at) <= grasp
+}
+
 // What one tick may do to a marble, where `game` is how that tick ended.
 pub spec fn Marble.follows(self, before: Marble, game: Game) -> Bool {
   is_running = game.player.is_on_floor and not game.is_hugged()
