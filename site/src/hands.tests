@@ -126,3 +126,20 @@ test "an arrow dangles a foot, X pulls it in, and with Shift an arrow steps off 
   pass_time(tab, 500ms)
   expect tab.is_visible("1 hug")
 }
+
+test "keys that are held long enough to repeat dash once, and throw one sock" {
+  set_time_limit(5m)
+  tab = open_room()
+  looking.press_at(tab, 24, 195)
+  pass_time(tab, 9s)
+  tab.key_down("space")
+  pass_time(tab, 1.8s)
+  tab.key_repeat("space")
+  pass_time(tab, 700ms)
+  tab.key_up("space")
+
+  tab.key_down("t")
+  tab.key_repeat("t")
+  pass_time(tab, 200ms)
+  expect tab.texts(css(".tally li"))[..2] == ["1 sock", "0 hugs"]
+}
