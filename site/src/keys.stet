@@ -15,7 +15,9 @@ pub const commands: List<Command<Action>> = [
 ]
 
 pub fn action_for(edit listener: Listener, key: KeyEvent) -> Action? {
-  listener.press(key, commands)
+  // The listener hears the repeats too, so that the browser doesn't act on them.
+  action = listener.press(key, commands)
+  if key.repeat { none } else { action }
 }
 
 table arrow_for(code: Str) -> Arrow? {
