@@ -143,3 +143,19 @@ test "keys that are held long enough to repeat dash once, and throw one sock" {
   pass_time(tab, 200ms)
   expect tab.texts(css(".tally li"))[..2] == ["1 sock", "0 hugs"]
 }
+
+test "Shift steps you off the edge for as long as it's down, and you can throw a sock meanwhile" {
+  set_time_limit(5m)
+  tab = open_room()
+  tab.key_down("shift")
+  tab.key_down("up")
+  pass_time(tab, 200ms)
+  tab.press("t")
+  tab.key_up("shift")
+  pass_time(tab, 1.5s)
+  expect tab.texts(css(".tally li"))[..2] == ["1 sock", "0 hugs"]
+
+  tab.key_down("shift")
+  pass_time(tab, 500ms)
+  expect tab.is_visible("1 hug")
+}
