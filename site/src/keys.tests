@@ -1,3 +1,7 @@
+import ./controls { Steering }
+import ./gestures { Hands }
+import ./picture/camera { Camera }
+
 fn key_of(command: Command<Action>) -> KeyEvent {
   KeyEvent { key: if command.keys == "space" { " " } else { command.keys } }
 }
@@ -11,5 +15,40 @@ test "each command runs when its key goes down, and not again while it's held" {
   for command in commands {
     expect action_of(key_of(command)) == command.id
     expect action_of(KeyEvent { ..key_of(command), repeat: true }) is none
+  }
+}
+
+test "each command works with Shift down" {
+  for command in commands {
+    key = key_of(command)
+    expect action_of(KeyEvent { ..key, key: key.key.upper_ascii(), shift: true }) == command.id
+  }
+}
+
+table Key | code: Str {
+  left    | "ArrowLeft"
+  right   | "ArrowRight"
+  up      | "ArrowUp"
+  down    | "ArrowDown"
+  shift   | "ShiftLeft"
+}
+
+test "you steer by the keys that are down now, in whatever order they came" (toggled: List<Key>) {
+  var hands = Hands(), down = Set<Key>(), steering = Steering { across: 0, down: 0 }
+  for key in toggled {
+    if down.has(key) { _ = down.swap_remove(key) } else { _ = down.add(key) }
+    event = KeyEvent {
+      key: key.code.replace("ShiftLeft", "Shift"),
+      code: key.code,
+      shift: down.has(:shift),
+    }
+
+    if gesture_for(event, is_down: down.has(key)) is some(gesture) {
+      if hands.make(gesture, Camera {}) is some(:steer(latest)) { steering = latest }
+    }
+
+    expect steering.across == Int(down.has(:right)) - Int(down.has(:left))
+    expect steering.down == Int(down.has(:down)) - Int(down.has(:up))
+    expect steering.leaps == down.has(:shift) or (steering.across, steering.down) == (0, 0)
   }
 }
