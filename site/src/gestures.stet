@@ -17,6 +17,7 @@ pub type Gesture =
   | right_click(Pointer)
   | hold(arrow: Arrow, with_shift: Bool)
   | let_go(arrow: Arrow, with_shift: Bool)
+  | shift(is_down: Bool)
   | leave_window
   | dash
   | rest
@@ -61,6 +62,7 @@ pub fn Hands.make(edit self, gesture: Gesture, camera: Camera) -> Input? {
       if not @held().has(arrow) { return none }
       @steer(@held_besides(arrow), camera, leaps: with_shift)
     }
+    :shift(is_down) => if @held().is_empty() { none } else { @steer(@held(), camera, leaps: is_down) }
     :leave_window => if @held().is_empty() { none } else { @steer([], camera, leaps: false) }
     :dash => @order(:dash)
     :rest => @order(:rest)

@@ -66,7 +66,7 @@ test "an arrow that's let go after Space in the kitchen stops steering" {
 
 type Finger = Int where 1 <= it <= 2
 type Order = press(Finger) | dash | rest | toggle_guide
-type Motion = order(Order) | move(Finger) | release(Finger) | hold(Arrow) | let_go(Arrow) | blur
+type Motion = order(Order) | move(Finger) | release(Finger) | hold(Arrow) | let_go(Arrow) | shift(Bool) | blur
 
 fn gesture_for(motion: Motion) -> Gesture {
   match motion {
@@ -78,6 +78,7 @@ fn gesture_for(motion: Motion) -> Gesture {
     :release(finger) => :release(pointer_at(71, 80, id: finger))
     :hold(arrow) => :hold(arrow, with_shift: false)
     :let_go(arrow) => :let_go(arrow, with_shift: false)
+    :shift(is_down) => :shift(is_down)
     :blur => :leave_window
   }
 }

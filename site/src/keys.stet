@@ -15,8 +15,9 @@ pub const commands: List<Command<Action>> = [
 ]
 
 pub fn action_for(edit listener: Listener, key: KeyEvent) -> Action? {
-  // The listener hears the repeats too, so that the browser doesn't act on them.
-  action = listener.press(key, commands)
+  // Shift may be down for stepping off an edge. The listener hears the repeats too, so that the
+  // browser doesn't act on them.
+  action = listener.press(KeyEvent { ..key, shift: false }, commands)
   if key.repeat { none } else { action }
 }
 
@@ -29,6 +30,7 @@ table arrow_for(code: Str) -> Arrow? {
 }
 
 pub fn gesture_for(key: KeyEvent, is_down: Bool) -> Gesture? {
+  if key.key == "Shift" { return :shift(is_down: key.shift) }
   arrow = try arrow_for(key.code)
   if not is_down { return :let_go(arrow, with_shift: key.shift) }
   if key.repeat or key.ctrl or key.meta or key.alt { return none }
