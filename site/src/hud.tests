@@ -73,3 +73,11 @@ test "letting go of the arrows one at a time doesn't spoil a dash" {
   pass_time(tab, 1s)
   expect tab.is_visible("0 hugs") and tab.has_text(css(".advice p"), "press the steamer trunk")
 }
+
+test "Space presses the button that you've tabbed to, and doesn't dash" {
+  set_time_limit(5m)
+  tab = open_room()
+  tab.press_in("Throw a sock", "space")
+  pass_time(tab, 1s)
+  expect tab.is_visible("0 hugs") and tab.is_visible("Press where the sock should land.")
+}

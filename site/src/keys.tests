@@ -52,3 +52,8 @@ test "you steer by the keys that are down now, in whatever order they came" (tog
     expect steering.leaps == down.has(:shift) or (steering.across, steering.down) == (0, 0)
   }
 }
+
+test "Z on a French keyboard looks closer, and doesn't also steer as the W in its place would" {
+  key = KeyEvent { key: "z", code: "KeyW" }
+  expect action_of(key) == :close_up and gesture_for(key, is_down: true) is none
+}
