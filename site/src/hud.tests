@@ -81,3 +81,20 @@ test "Space presses the button that you've tabbed to, and doesn't dash" {
   pass_time(tab, 1s)
   expect tab.is_visible("0 hugs") and tab.is_visible("Press where the sock should land.")
 }
+
+test "Space does to every button just what Enter does" {
+  set_time_limit(10m)
+  (by_enter, by_space) = (open_room("/?room=2"), open_room("/?room=2"))
+  var pressed = 0
+  for group in ["nav", "footer"] {
+    for number in 1..=by_enter.count(css("{group} button")) {
+      by_enter.press_in(css("{group} button:nth-of-type({number})"), "enter")
+      by_space.press_in(css("{group} button:nth-of-type({number})"), "space")
+      test_tabs.wait(400ms)
+      expect by_space.screen() == by_enter.screen()
+      pressed += 1
+    }
+  }
+
+  expect pressed == by_enter.count(css("button:not(dialog *)"))
+}

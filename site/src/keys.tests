@@ -57,3 +57,14 @@ test "Z on a French keyboard looks closer, and doesn't also steer as the W in it
   key = KeyEvent { key: "z", code: "KeyW" }
   expect action_of(key) == :close_up and gesture_for(key, is_down: true) is none
 }
+
+test "on any keyboard, a letter in the place of W, A, S or D either steers or is a command" {
+  for letter in "abcdefghijklmnopqrstuvwxyzXTGZR?ц".chars {
+    for code in ["KeyW", "KeyA", "KeyS", "KeyD"] {
+      for shift in [false, true] {
+        key = KeyEvent { key: "{letter}", code, shift }
+        expect (action_of(key) is none) != (gesture_for(key, is_down: true) is none)
+      }
+    }
+  }
+}
