@@ -26,12 +26,17 @@ fn perform(action: Action) {
   }
 }
 
+fn presses_a_button(key: KeyEvent) -> Bool {
+  key.key == " " and browser.document.active_element is some(focused) and focused.matches("button")
+}
+
 view Page() {
   var listener = shortcuts.Listener()
 
   <main
     class="dark"
     on.keydown={
+      if presses_a_button(event) { return }
       hands.hear_key(event, is_down: true)
       if keys.action_for(edit @listener, event) is some(action) { perform(action) }
     }

@@ -15,10 +15,16 @@ pub const commands: List<Command<Action>> = [
 ]
 
 pub fn action_for(edit listener: Listener, key: KeyEvent) -> Action? {
-  // Shift may be down for stepping off an edge. The listener hears the repeats too, so that the
-  // browser doesn't act on them.
-  action = listener.press(KeyEvent { ..key, shift: false }, commands)
+  // The listener hears the repeats too, so that the browser doesn't act on them.
+  action = listener.press(unshifted(key), commands)
   if key.repeat { none } else { action }
+}
+
+// Shift may be down for stepping off an edge.
+fn unshifted(key: KeyEvent) -> KeyEvent { KeyEvent { ..key, shift: false } }
+
+fn is_command(key: KeyEvent) -> Bool {
+  shortcuts.keys_of(unshifted(key)) is some(keys) and commands.any(command => command.keys == keys)
 }
 
 table arrow_for(code: Str) -> Arrow? {
@@ -31,6 +37,9 @@ table arrow_for(code: Str) -> Arrow? {
 
 pub fn gesture_for(key: KeyEvent, is_down: Bool) -> Gesture? {
   if key.key == "Shift" { return :shift(is_down: key.shift) }
+
+  // Some keyboards have a command's letter where an American one has W, A, S or D.
+  if is_command(key) { return none }
   arrow = try arrow_for(key.code)
   if not is_down { return :let_go(arrow, with_shift: key.shift) }
   if key.repeat or key.ctrl or key.meta or key.alt { return none }
