@@ -98,3 +98,16 @@ test "Space does to every button just what Enter does" {
 
   expect pressed == by_enter.count(css("button:not(dialog *)"))
 }
+
+test "a press on the clock, or one that just misses a button, doesn't dash for the kitchen" {
+  set_time_limit(5m)
+  tab = open_room()
+  for near_miss in [css(".tally li:last-child"), "Start over"] {
+    box = tab.bounding_box(near_miss)
+    tab.point_at(css("canvas"), box.x - 2.0, box.y + box.height / 2.0)
+    tab.pointer_down()
+    tab.pointer_up()
+    pass_time(tab, 1s)
+    expect tab.is_visible("0 hugs")
+  }
+}
