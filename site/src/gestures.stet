@@ -62,7 +62,11 @@ pub fn Hands.make(edit self, gesture: Gesture, camera: Camera) -> Input? {
       if not @held().has(arrow) { return none }
       @steer(@held_besides(arrow), camera, leaps: with_shift)
     }
-    :shift(is_down) => if @held().is_empty() { none } else { @steer(@held(), camera, leaps: is_down) }
+    :shift(is_down) => if @held().is_empty() {
+      none
+    } else {
+      @steer(@held(), camera, leaps: is_down)
+    }
     :leave_window => if @held().is_empty() { none } else { @steer([], camera, leaps: false) }
     :dash => @order(:dash)
     :rest => @order(:rest)

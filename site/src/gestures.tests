@@ -66,7 +66,15 @@ test "an arrow that's let go after Space in the kitchen stops steering" {
 
 type Finger = Int where 1 <= it <= 2
 type Order = press(Finger) | dash | rest | toggle_guide
-type Motion = order(Order) | move(Finger) | release(Finger) | hold(Arrow) | let_go(Arrow) | shift(Bool) | blur
+
+type Motion =
+  | order(Order)
+  | move(Finger)
+  | release(Finger)
+  | hold(Arrow)
+  | let_go(Arrow)
+  | shift(Bool)
+  | blur
 
 fn gesture_for(motion: Motion) -> Gesture {
   match motion {
@@ -105,4 +113,34 @@ test "once an arrow has gone down, no pointer from before it is heard" (
   var hands = Hands()
   _ = go_through(edit hands, before + [Motion.hold(arrow)])
   expect go_through(edit hands, [:move(1), :move(2)]) == []
+}
+
+type Percent = Int where 0 <= it <= 100
+type Pixels = Int where 200 <= it <= 2000
+data Viewing { width: Pixels, height: Pixels, zooms_in: Bool }
+
+fn camera_for(viewing: Viewing) -> Camera {
+  var camera = Camera { window: vec2(F32(viewing.width), F32(viewing.height)) }
+  if viewing.zooms_in { camera.close_in(vec2(24, 116), 2.4, 10) }
+  camera
+}
+
+fn pointer_across(x: Percent, y: Percent) -> Pointer {
+  Pointer { id: 1, spot: vec2(F32(x), F32(y)) / 100 }
+}
+
+// A press on a wall means the floor beside it, which is less than fifteen knots away.
+test "a press is at what's under the pointer, and is never lost if that's floor" (
+  viewing: Viewing,
+  x: Percent,
+  y: Percent,
+  is_aiming: Bool,
+) {
+  (lens, pointer) = (camera_for(viewing), pointer_across(x, y))
+  under = lens.under(pointer.spot)
+  var hands = Hands { is_aiming }
+  match hands.make(:press(pointer), lens) {
+    some(:press(at) | :throw(at)) => expect (camera.in_knots(at) - under).length() < 15
+    else => expect not (0 <= under.x <= 450 and 0 <= under.y <= 200)
+  }
 }
