@@ -2,6 +2,7 @@
 import shading { Vec2 }
 import ./controls { Sign, Steering }
 import ./picture/camera { Camera }
+import ./picture/house
 import ./rules/floor { Point }
 import ./visit { Input }
 
@@ -43,6 +44,7 @@ const middle = Point { x: floor.carpet_length / 2, y: floor.breadth / 2 }
 
 pub fn Hands.make(edit self, gesture: Gesture, camera: Camera) -> Input? {
   match gesture {
+    :press(pointer) if house.is_outdoors(camera.under(pointer.spot)) => none
     :press(pointer) if @is_aiming => @throw_at(camera.point_under(pointer.spot))
     :press(pointer) => {
       @grip = :pointer(pointer.id)

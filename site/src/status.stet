@@ -45,7 +45,7 @@ fn advice(visit: Visit) -> Text {
   if game.is_hugged() {
     endearments[(game.hugs - 1) % endearments.size]
   } else if visit.guide is not none {
-    "Dangle to one side, wait for the blues, and dash. Press anywhere to take over."
+    "Dangle to one side, wait for the blues, and dash. Press the floor to take over."
   } else if game.player.is_on_floor {
     "Run! Drag to steer."
   } else if game.player.is_dangling() {

@@ -9,6 +9,8 @@ const sill: F32 = 402
 
 pub const outer_size = (half_size + wall_thickness) * 2
 
+pub fn is_outdoors(at: Vec2) -> Bool { outside_box(at - middle, outer_size / 2) > 0 }
+
 const pale_oak = srgb(0xe2bd8a)
 const dark_oak = srgb(0xc4935e)
 const brass = srgb(0xb98a34)
