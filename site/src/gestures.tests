@@ -144,3 +144,10 @@ test "a press is at what's under the pointer, and is never lost if that's floor"
     else => expect not (0 <= under.x <= 450 and 0 <= under.y <= 200)
   }
 }
+
+test "T throws at what's under the pointer now, though the view has zoomed since it last moved" {
+  var hands = Hands()
+  _ = hands.make(:move(pointer_at(150, 60)), wide)
+  close_up = camera_for(Viewing { width: 968, height: 552, zooms_in: true })
+  expect hands.make(:throw, close_up) == :throw(close_up.point_under(pointer_at(150, 60).spot))
+}
