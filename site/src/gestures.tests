@@ -78,12 +78,12 @@ type Motion =
 
 fn gesture_for(motion: Motion) -> Gesture {
   match motion {
-    :order(:press(finger)) => :press(pointer_at(70, 80, id: finger))
+    :order(:press(finger)) => :press(pointer_at(220, 100, id: finger))
     :order(:dash) => :dash
     :order(:rest) => :rest
     :order(:toggle_guide) => :toggle_guide
-    :move(finger) => :move(pointer_at(71, 80, id: finger))
-    :release(finger) => :release(pointer_at(71, 80, id: finger))
+    :move(finger) => :move(pointer_at(221, 100, id: finger))
+    :release(finger) => :release(pointer_at(221, 100, id: finger))
     :hold(arrow) => :hold(arrow, with_shift: false)
     :let_go(arrow) => :let_go(arrow, with_shift: false)
     :shift(is_down) => :shift(is_down)
@@ -150,4 +150,20 @@ test "T throws at what's under the pointer now, though the view has zoomed since
   _ = hands.make(:move(pointer_at(150, 60)), wide)
   close_up = camera_for(Viewing { width: 968, height: 552, zooms_in: true })
   expect hands.make(:throw, close_up) == :throw(close_up.point_under(pointer_at(150, 60).spot))
+}
+
+test "what a gesture means depends on the view now, and not on any earlier one" (
+  earlier: List<Motion>,
+  then: Viewing,
+  now: Viewing,
+  last: Motion?,
+) {
+  var zoomed = Hands(), steady = Hands()
+  for motion in earlier {
+    _ = zoomed.make(gesture_for(motion), camera_for(then))
+    _ = steady.make(gesture_for(motion), camera_for(now))
+  }
+
+  gesture = last.map(gesture_for) else :throw
+  expect zoomed.make(gesture, camera_for(now)) == steady.make(gesture, camera_for(now))
 }
