@@ -33,7 +33,7 @@ type Grip = nothing | pointer(id: Int) | arrows(List<Arrow>)
 // While `is_aiming`, the next press throws a sock.
 pub type Hands {
   pub readonly is_aiming: Bool = false,
-  pointed_at: Point? = none,
+  pointed_at: Vec2? = none,
   grip: Grip = :nothing,
 }
 
@@ -51,7 +51,7 @@ pub fn Hands.make(edit self, gesture: Gesture, camera: Camera) -> Input? {
       :press(camera.point_under(pointer.spot))
     }
     :move(pointer) => {
-      @pointed_at = camera.point_under(pointer.spot)
+      @pointed_at = pointer.spot
       if @grip == :pointer(pointer.id) { :drag(camera.point_under(pointer.spot)) } else { none }
     }
     :release(pointer) => {
@@ -77,7 +77,7 @@ pub fn Hands.make(edit self, gesture: Gesture, camera: Camera) -> Input? {
       @is_aiming = not @is_aiming
       none
     }
-    :throw => @throw_at(@pointed_at else middle)
+    :throw => @throw_at(@pointed_at.map(spot => camera.point_under(spot)) else middle)
   }
 }
 
