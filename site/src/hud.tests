@@ -111,3 +111,24 @@ test "a press on the clock, or one that just misses a button, doesn't dash for t
     expect tab.is_visible("0 hugs")
   }
 }
+
+test "keys that you press at a blank screen don't cost a sock or a hug once the GPU is back" {
+  set_time_limit(5m)
+  tab = open_room()
+  tab.lose_gpu(missing_for: 3s)
+  pass_time(tab, 500ms)
+  for key in ["t", "space", "r"] { tab.press(key) }
+  pass_time(tab, 6s)
+  expect tab.texts(css(".tally li")) == ["2 socks", "0 hugs", "0 of 3 marbles", "0:02"]
+}
+
+test "the first press in a new room doesn't throw a sock that was aimed in the last" {
+  set_time_limit(5m)
+  tab = open_room()
+  tab.click("Throw a sock")
+  tab.click("Skip this room")
+  pass_time(tab, 500ms)
+  press_at(tab, 70, 30)
+  pass_time(tab, 500ms)
+  expect tab.is_visible("2 socks")
+}
