@@ -132,3 +132,25 @@ test "the first press in a new room doesn't throw a sock that was aimed in the l
   pass_time(tab, 500ms)
   expect tab.is_visible("2 socks")
 }
+
+type Interruption = start_over | next_room | lost_gpu
+
+test "whatever you were in the middle of, play starts with your hands off the controls" {
+  set_time_limit(10m)
+  tab = open_room()
+  for interruption in Interruption.all {
+    tab.key_down("right")
+    pass_time(tab, 100ms)
+    if interruption == :lost_gpu { tab.lose_gpu(missing_for: 1s) }
+    tab.key_up("right")
+    for key in ["x", "space", "t", "g"] { tab.press(key) }
+    press_at(tab, 70, 30)
+    tab.click("Throw a sock")
+    if interruption == :start_over { tab.click("Start over") }
+    if interruption == :next_room { tab.click("Skip this room") }
+
+    pass_time(tab, 3.5s)
+    expect tab.texts(css(".tally li"))[..2] == ["2 socks", "0 hugs"]
+    expect tab.has_text(css(".advice p"), "to dangle a foot")
+  }
+}
