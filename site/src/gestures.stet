@@ -39,6 +39,9 @@ pub type Hands {
 
 pub fn Hands.new() -> Hands { Hands {} }
 
+// This forgets everything but where the pointer is.
+pub fn Hands.start_afresh(edit self) { self = Hands { pointed_at: @pointed_at } }
+
 // Someone who has no pointer throws toward the middle of the room.
 const middle = Point { x: floor.carpet_length / 2, y: floor.breadth / 2 }
 

@@ -2,6 +2,7 @@
 import browser
 import gpu
 import router
+import ./controls { Steering }
 import ./gestures { Gesture, Hands }
 import ./picture/camera { Camera, Clearing }
 import ./picture/scene { Scene }
@@ -55,6 +56,7 @@ pub fn run(canvas: HTMLCanvasElement) {
 }
 
 fn play(edit visit: Visit, canvas: HTMLCanvasElement) {
+  forget_gestures(edit visit)
   var scene = Scene(visit.game, visit.is_lesson()), last_frame: F64? = none, ticks_due = 0.0
   loop {
     now = await Window.next_frame()
@@ -76,6 +78,13 @@ fn play(edit visit: Visit, canvas: HTMLCanvasElement) {
     scene.draw(visit.game, visit.marbles, canvas, measure_clearing(canvas))
     (@camera, @status) = (scene.camera, Status.of(visit))
   }
+}
+
+// What was done in another room, or at a blank screen, wasn't meant for this picture.
+fn forget_gestures(edit visit: Visit) {
+  @hands.start_afresh()
+  @inputs.clear()
+  if visit.controls.steering is not none { visit.hear(:steer(Steering { across: 0, down: 0 })) }
 }
 
 // How the words wrap depends on the window, the font and the device, so only the browser knows.
