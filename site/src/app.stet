@@ -49,6 +49,7 @@ view Page() {
       aria-label="A sitting room from above. A patterned carpet lies between your sofa and the kitchen."
       on.mount={await session.run(element)}
       on.pointerdown={hands.press(event)}
+      on.mousedown={hands.press_button(event)}
       on.pointermove={hands.move(event)}
       on.contextmenu={event.prevent_default()}
       on.pointerup={hands.release(event)}

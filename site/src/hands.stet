@@ -12,8 +12,12 @@ fn pointer_of(event: PointerEvent) -> Pointer {
 }
 
 pub fn press(event: PointerEvent) {
-  pointer = pointer_of(event)
-  session.hear(if event.button == right_button { :right_click(pointer) } else { :press(pointer) })
+  if event.button != right_button { session.hear(:press(pointer_of(event))) }
+}
+
+// This is for `mousedown`, since a browser sends no `pointerdown` while another button is held.
+pub fn press_button(event: PointerEvent) {
+  if event.button == right_button { session.hear(:right_click(pointer_of(event))) }
 }
 
 pub fn move(event: PointerEvent) { session.hear(:move(pointer_of(event))) }
