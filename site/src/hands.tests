@@ -159,3 +159,17 @@ test "Shift steps you off the edge for as long as it's down, and you can throw a
   pass_time(tab, 500ms)
   expect tab.is_visible("1 hug")
 }
+
+test "with only a keyboard, you can choose where a sock lands" {
+  set_time_limit(5m)
+  tab = open_room()
+  tab.press_in("Throw a sock", "enter")
+  tab.key_down("left")
+  for _ in 0..20 { tab.key_repeat("left") }
+  tab.key_up("left")
+  for _ in 0..8 { tab.press("up") }
+  tab.press("t")
+  pass_time(tab, 1.5s)
+  look(tab)
+  expect is_near(tab, :green, 121, 60) and is_near(tab, :pyjamas, 24, 116)
+}
