@@ -1,6 +1,8 @@
+import shading { vec2 }
 import ./controls { Steering }
 import ./gestures { Hands }
 import ./picture/camera { Camera }
+import ./rules/floor
 
 fn key_of(command: Command<Action>) -> KeyEvent {
   KeyEvent { key: if command.keys == "space" { " " } else { command.keys } }
@@ -67,4 +69,31 @@ test "on any keyboard, a letter in the place of W, A, S or D either steers or is
       }
     }
   }
+}
+
+fn tap(edit hands: Hands, key: Key, times: Int, camera: Camera) {
+  event = KeyEvent { key: key.code, code: key.code }
+  for _ in 0..times {
+    for is_down in [true, false] {
+      if gesture_for(event, is_down) is some(gesture) { _ = hands.make(gesture, camera) }
+    }
+  }
+}
+
+type Taps = Int where -18 <= it <= 18
+
+test "while you aim, each tap of an arrow moves the throw five knots that way in the window" (
+  right: Taps,
+  down: Taps,
+  is_tall: Bool,
+) {
+  lens = Camera { window: if is_tall { vec2(552, 968) } else { vec2(968, 552) } }
+  var hands = Hands()
+  _ = hands.make(:toggle_aiming, lens)
+  tap(edit hands, if right < 0 { :left } else { :right }, right.abs(), lens)
+  tap(edit hands, if down < 0 { :up } else { :down }, down.abs(), lens)
+
+  pixels = vec2(F32(right), F32(down)) * 5 / lens.pixel()
+  wanted = lens.point_under(vec2(0.5, 0.5) + pixels / lens.window)
+  expect hands.make(:throw, lens) is some(:throw(at)) and floor.distance(at, wanted) < floor.knot
 }
