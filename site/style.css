@@ -4,7 +4,14 @@
 
 :root { --font-heading: "Iowan Old Style", "Palatino Linotype", Palatino, Georgia, serif; --radius: 12px; }
 html, body { height: 100%; overflow: hidden; background: #241a2b; }
-canvas { position: fixed; inset: 0; width: 100%; height: 100%; touch-action: none; outline: none; }
+canvas, .sights { position: fixed; inset: 0; width: 100%; height: 100%; }
+canvas { touch-action: none; outline: none; }
+
+.sights { pointer-events: none; color: white; }
+.sights div { position: absolute; display: grid; justify-items: center; translate: -50% -1rem; }
+.sights svg { width: 2rem; height: 2rem; border-radius: 50%; background: #241a2b90; }
+.sights small { padding: 0 0.4rem; border-radius: var(--radius); background: #241a2b; white-space: nowrap; }
+@media (pointer: coarse) { .sights small { display: none; } }
 
 /* The words float over the canvas, and let presses through to it. The camera fits the house between them. */
 main > header, main > footer {
@@ -47,7 +54,7 @@ dialog h2 { font: italic bold 1.6rem var(--font-heading); color: #ffd57a; }
 dialog .stats { margin-block: 1rem; }
 
 @media (orientation: portrait) {
-  canvas { top: 80px; height: calc(100% - 190px); }
+  canvas, .sights { top: 80px; height: calc(100% - 190px); }
   main > footer, .temperaments { justify-content: center; text-align: center; }
   main > header, main > footer { gap: 0.1rem; padding-block: 0.5rem; }
   .temperaments { gap: 0 0.6rem; font-size: 0.65rem; }

@@ -55,6 +55,7 @@ view Page() {
       on.pointerup={hands.release(event)}
       on.pointercancel={hands.release(event)}
     ></canvas>
+    if session.hands.is_aiming { <hud.Sights/> }
     <hud.Heading/>
     if session.has_gpu == false {
       <p class="apology">"This page needs WebGPU."</p>
@@ -118,7 +119,9 @@ view Help() {
       <li>
         "Three marbles are lost under the carpet. Press one that shows, and carry it to a perch."
       </li>
-      <li>"The arrow keys walk, dangle and steer too. With Shift, they step off the edge."</li>
+      <li>
+        "The arrow keys walk, dangle and steer too. With Shift, they step off the edge, and after Throw a sock, they aim it."
+      </li>
     </ul>
     <shortcuts.Sheet commands={commands}/>
     <button class="primary" on.click={@shows_help = false}>"Back to the carpet"</button>

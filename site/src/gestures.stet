@@ -1,12 +1,16 @@
 // Turns what hands do into the game's inputs. This remembers which keys and fingers are down.
-import shading { Vec2 }
+import shading { Vec2, vec2 }
 import ./controls { Sign, Steering }
 import ./picture/camera { Camera }
 import ./picture/house
-import ./rules/floor { Point }
 import ./visit { Input }
 
-pub type Arrow = left | right | up | down
+pub table Arrow | x: F32 | y: F32 {
+  left | -1 | 0
+  right | 1 | 0
+  up | 0 | -1
+  down | 0 | 1
+}
 
 // A mouse, a pen or a finger. Its `spot` on the canvas runs from (0, 0) to (1, 1).
 pub data Pointer { id: Int, spot: Vec2 }
@@ -17,6 +21,7 @@ pub type Gesture =
   | release(Pointer)
   | right_click(Pointer)
   | hold(arrow: Arrow, with_shift: Bool)
+  | repeat(Arrow)
   | let_go(arrow: Arrow, with_shift: Bool)
   | shift(is_down: Bool)
   | leave_window
@@ -30,10 +35,10 @@ pub type Gesture =
 // still down from dangling a foot can't spoil a dash.
 type Grip = nothing | pointer(id: Int) | arrows(List<Arrow>)
 
-// While `is_aiming`, the next press throws a sock.
+// While `is_aiming`, the next press throws a sock, and the arrows move `pointed_at` as a mouse does.
 pub type Hands {
   pub readonly is_aiming: Bool = false,
-  pointed_at: Vec2? = none,
+  pub readonly pointed_at: Vec2 = vec2(0.5, 0.5),
   grip: Grip = :nothing,
 }
 
@@ -42,13 +47,10 @@ pub fn Hands.new() -> Hands { Hands {} }
 // This forgets everything but where the pointer is.
 pub fn Hands.start_afresh(edit self) { self = Hands { pointed_at: @pointed_at } }
 
-// Someone who has no pointer throws toward the middle of the room.
-const middle = Point { x: floor.carpet_length / 2, y: floor.breadth / 2 }
-
 pub fn Hands.make(edit self, gesture: Gesture, camera: Camera) -> Input? {
   match gesture {
     :press(pointer) if house.is_outdoors(camera.under(pointer.spot)) => none
-    :press(pointer) if @is_aiming => @throw_at(camera.point_under(pointer.spot))
+    :press(pointer) if @is_aiming => @throw_at(pointer.spot, camera)
     :press(pointer) => {
       @grip = :pointer(pointer.id)
       :press(camera.point_under(pointer.spot))
@@ -61,7 +63,12 @@ pub fn Hands.make(edit self, gesture: Gesture, camera: Camera) -> Input? {
       if @grip == :pointer(pointer.id) { @grip = :nothing }
       none
     }
-    :right_click(pointer) => @throw_at(camera.point_under(pointer.spot))
+    :right_click(pointer) => @throw_at(pointer.spot, camera)
+    :hold(arrow, _) | :repeat(arrow) if @is_aiming => {
+      @nudge_aim(arrow, camera)
+      none
+    }
+    :repeat(_) => none
     :hold(arrow, with_shift) => @steer(@held_besides(arrow) + [arrow], camera, leaps: with_shift)
     :let_go(arrow, with_shift) => {
       if not @held().has(arrow) { return none }
@@ -80,7 +87,7 @@ pub fn Hands.make(edit self, gesture: Gesture, camera: Camera) -> Input? {
       @is_aiming = not @is_aiming
       none
     }
-    :throw => @throw_at(@pointed_at.map(spot => camera.point_under(spot)) else middle)
+    :throw => @throw_at(@pointed_at, camera)
   }
 }
 
@@ -89,9 +96,16 @@ fn Hands.order(edit self, input: Input) -> Input {
   input
 }
 
-fn Hands.throw_at(edit self, aim: Point) -> Input {
+fn Hands.throw_at(edit self, spot: Vec2, camera: Camera) -> Input {
   @is_aiming = false
-  :throw(aim)
+  :throw(camera.point_under(spot))
+}
+
+const knots_per_tap = 5
+
+fn Hands.nudge_aim(edit self, arrow: Arrow, camera: Camera) {
+  pixels = vec2(arrow.x, arrow.y) * knots_per_tap / camera.pixel()
+  @pointed_at = (@pointed_at + pixels / camera.window).max(Vec2.zero()).min(vec2(1, 1))
 }
 
 fn Hands.held(self) -> List<Arrow> {

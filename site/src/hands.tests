@@ -168,6 +168,10 @@ test "with only a keyboard, you can choose where a sock lands" {
   for _ in 0..20 { tab.key_repeat("left") }
   tab.key_up("left")
   for _ in 0..8 { tab.press("up") }
+  sights = tab.bounding_box(css(".sights svg"))
+  expect (sights.x + sights.width / 2.0 - 274.0).abs() < 1.0
+  expect (sights.y + sights.height / 2.0 - 196.0).abs() < 1.0
+
   tab.press("t")
   pass_time(tab, 1.5s)
   look(tab)

@@ -56,6 +56,19 @@ pub view Advice() {
   </div>
 }
 
+// This shows where T would throw, for someone who has no pointer to see.
+pub view Sights() {
+  <div class="sights">
+    <div
+      style.left="{session.hands.pointed_at.x * 100}%"
+      style.top="{session.hands.pointed_at.y * 100}%"
+    >
+      <Icon name={icons.crosshair}/>
+      <small>"Arrows, then T"</small>
+    </div>
+  </div>
+}
+
 pub view Arrival() {
   var is_open = false
 

@@ -42,6 +42,6 @@ pub fn gesture_for(key: KeyEvent, is_down: Bool) -> Gesture? {
   if is_command(key) { return none }
   arrow = try arrow_for(key.code)
   if not is_down { return :let_go(arrow, with_shift: key.shift) }
-  if key.repeat or key.ctrl or key.meta or key.alt { return none }
-  :hold(arrow, with_shift: key.shift)
+  if key.ctrl or key.meta or key.alt { return none }
+  if key.repeat { :repeat(arrow) } else { :hold(arrow, with_shift: key.shift) }
 }
