@@ -1,0 +1,25 @@
+import shading { direction, vec2 }
+import ../guide
+import ../rules/floor { Point, knot }
+import ../visit { Visit }
+
+// Presses this far from the middle of the target, waits until the carpet is still, and dashes.
+fn follow_lesson(edit visit: Visit, miss: Vec2) {
+  bullseye = pieces_of(visit.game, 0, shows_aim: true).last() else panic("there's a target")
+  at = (bullseye.at + miss) * F32(knot)
+  pressed = Point.nearest(at.x.to_int_clamped(), at.y.to_int_clamped())
+  visit.hear(:press(pressed))
+  while not guide.is_ready(visit.game, pressed) and visit.game.hugs == 0 { visit.tick() }
+
+  from = visit.game.player.perch
+  visit.hear(:dash)
+  while visit.game.player.perch == from and visit.game.hugs == 0 { visit.tick() }
+}
+
+test "a press on the inner ring of the footstool's target clears the way to the trunk" {
+  set_time_limit(2m)
+  var visit = Visit(1)
+  follow_lesson(edit visit, vec2(0, 0))
+  follow_lesson(edit visit, vec2(5, 0))
+  expect visit.game.hugs == 0 and visit.game.player.perch == 2
+}
