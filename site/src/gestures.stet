@@ -6,10 +6,10 @@ import ./picture/house
 import ./visit { Input }
 
 pub table Arrow | x: F32 | y: F32 {
-  left | -1 | 0
-  right | 1 | 0
-  up | 0 | -1
-  down | 0 | 1
+  left          | -1     | 0
+  right         | 1      | 0
+  up            | 0      | -1
+  down          | 0      | 1
 }
 
 // A mouse, a pen or a finger. Its `spot` on the canvas runs from (0, 0) to (1, 1).
@@ -35,7 +35,8 @@ pub type Gesture =
 // still down from dangling a foot can't spoil a dash.
 type Grip = nothing | pointer(id: Int) | arrows(List<Arrow>)
 
-// While `is_aiming`, the next press throws a sock, and the arrows move `pointed_at` as a mouse does.
+// While `is_aiming`, the next press throws a sock, and the arrows move `pointed_at` as a mouse
+// does.
 pub type Hands {
   pub readonly is_aiming: Bool = false,
   pub readonly pointed_at: Vec2 = vec2(0.5, 0.5),

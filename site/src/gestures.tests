@@ -1,5 +1,4 @@
 import shading { vec2 }
-import ./rules/floor { knot }
 import ./visit { Visit }
 
 // In a window of this size a knot is two pixels wide.
