@@ -53,7 +53,7 @@ fn plain_colour(pattern: Pattern, x: Int, y: Int) -> Colour? {
 // The first screen has a target, a dotted line and a ring around the footstool.
 fn is_chalked(x: Int, y: Int) -> Bool {
   at = Point.nearest(x * knot, y * knot)
-  distance(at, Point.nearest(24 * knot, 185 * knot)) < 12 * knot
+  distance(at, Point.nearest(14 * knot, 185 * knot)) < 12 * knot
     or 17 * knot < distance(at, Point.nearest(101 * knot, 141 * knot)) < 23 * knot
     or (46 < x < 85 and (y - 116 - (x - 24) * 25 / 77).abs() < 3)
 }
@@ -62,7 +62,7 @@ test "chalk marks the target and the next perch" {
   set_time_limit(5m)
   tab = open_room()
   look(tab)
-  expect sight_at(tab, 24, 185) == :white and is_near(tab, :white, 121, 141)
+  expect sight_at(tab, 14, 185) == :white and is_near(tab, :white, 121, 141)
   expect is_near(tab, :white, 62, 128) and not is_near(tab, :white, 209, 124)
 }
 

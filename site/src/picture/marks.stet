@@ -1,5 +1,5 @@
 // Chalk marks that help you plan: the line that a dash would take, and where it would end.
-import shading { Vec2, modulo, sin }
+import shading { Vec2, modulo, sin, vec2 }
 import ../rules/game { Game }
 import ./camera { in_knots }
 import ./furniture { outline }
@@ -9,8 +9,12 @@ const chalk = Material(:smooth, 0xffffff)
 const chalk_line = Material(:ring, 0xffffff)
 const dot_spacing: F32 = 5
 
-// With `shows_aim`, a target marks a safe place to dangle a foot.
-pub fn pieces_of(game: Game, time: F32, shows_aim: Bool) -> List<Piece> {
+// Where to dangle a foot from each of the first room's perches. The room's own checked places lie
+// at the very edge of what's safe, so these are farther round, and clear of the marbles.
+const targets = [vec2(14, 185), vec2(68, 131), vec2(146, 144), vec2(235, 113), vec2(310, 52)]
+
+// In the lesson, a target marks a safe place to dangle a foot.
+pub fn pieces_of(game: Game, time: F32, is_lesson: Bool) -> List<Piece> {
   next = game.room.perches.get(game.player.perch + 1) else return []
   if game.is_hugged() or game.player.is_on_floor { return [] }
 
@@ -22,8 +26,8 @@ pub fn pieces_of(game: Game, time: F32, shows_aim: Bool) -> List<Piece> {
     )
   }
 
-  if shows_aim and not game.player.is_dangling() {
-    aim = in_knots(game.room.hops[game.player.perch].aim)
+  if is_lesson and not game.player.is_dangling() {
+    aim = targets[game.player.perch]
     marks.extend([
       disc(aim, 8 + sin(time * 4), chalk_line),
       disc(aim, 5, chalk_line),

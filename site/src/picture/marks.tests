@@ -6,7 +6,7 @@ import ../visit { Visit }
 
 // Presses this far from the middle of the target, waits until the carpet is still, and dashes.
 fn follow_lesson(edit visit: Visit, miss: Vec2) {
-  bullseye = pieces_of(visit.game, 0, shows_aim: true).last() else panic("there's a target")
+  bullseye = pieces_of(visit.game, 0, is_lesson: true).last() else panic("there's a target")
   at = (bullseye.at + miss) * F32(knot)
   pressed = Point.nearest(at.x.to_int_clamped(), at.y.to_int_clamped())
   visit.hear(:press(pressed))
