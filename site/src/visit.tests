@@ -127,6 +127,17 @@ test "the guide can take over from a mess, and gives way to a press" {
   expect visit.guide is none
 }
 
+test "the guide that's started on the floor behind your perch stops on it, and doesn't run on" {
+  set_time_limit(2m)
+  var visit = Visit(1)
+  by_hand.go_on(edit visit, 1, :space)
+  by_hand.gather_heap(edit visit, knots(140, 135))
+  visit.hear(:steer(Steering { across: -1, down: 0, leaps: true }))
+  while not visit.game.player.is_on_floor { visit.tick() }
+  act(edit visit, :toggle_guide, 60)
+  expect visit.game.hugs == 0 and not visit.game.player.is_on_floor
+}
+
 test "a marble can't be pressed until it shows, and is then fetched on the way to the next perch" {
   set_time_limit(2m)
   var visit = Visit(1)
