@@ -11,6 +11,12 @@ import ./rules/tuft { tuft_count }
 pub data Guide { dashing_from: Size? = none }
 
 pub fn Guide.next_order(edit self, game: Game) -> Order {
+  // Wherever it was started, it runs from a perch only in a dash that began on a still carpet.
+  claim if result is :run(_) and not game.player.is_on_floor { @dashing_from == game.player.perch }
+  claim if @dashing_from is some(from) and @dashing_from != old @dashing_from {
+    from == game.player.perch and is_ready(game, game.room.hops[from].aim)
+  }
+
   hop = game.room.hops.get(game.player.perch) else return :stay
   if game.is_hugged() {
     @dashing_from = none
