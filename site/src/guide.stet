@@ -20,11 +20,12 @@ pub fn Guide.next_order(edit self, game: Game) -> Order {
   hop = game.room.hops.get(game.player.perch) else return :stay
   if game.is_hugged() {
     @dashing_from = none
-  } else if game.player.is_on_floor or is_ready(game, hop.aim) {
+  } else if is_ready(game, hop.aim) {
     @dashing_from = game.player.perch
   }
 
-  if @dashing_from == game.player.perch { :run(hop.landing) } else { :reach(hop.aim) }
+  is_running = game.player.is_on_floor or @dashing_from == game.player.perch
+  if is_running { :run(hop.landing) } else { :reach(hop.aim) }
 }
 
 // Whether the foot is out, and the carpet has come to rest around it.
