@@ -61,7 +61,12 @@ pub spec fn Visit.keeps_marbles(self, before: Visit) -> Bool {
 
 // Any input takes over from the guide.
 pub fn Visit.hear(edit self, input: Input) {
-  claim if input is not :throw(_) { identical(@game, old @game) }
+  claim if input is :throw(_) {
+    @game.has_thrown_a_sock(old @game)
+  } else {
+    identical(@game, old @game)
+  }
+
   claim identical(@marbles, old @marbles)
 
   // An arrow that was already down can't overrule a later order.

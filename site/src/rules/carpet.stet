@@ -36,6 +36,13 @@ pub spec fn Carpet.is_home(self) -> Bool {
 }
 
 pub fn Carpet.goal(self, number: TuftNumber, lures: [Point]) -> Point {
+  // A gold makes for another tuft whenever that one has heard something, and otherwise for home.
+  spec own = @tufts[number]
+  claim if own.yarn.colour == :gold {
+    is_roused = any lure in lures { @tufts[own.leader].hears(lure) }
+    own.leader != number and result == if is_roused { @places[own.leader] } else { own.home }
+  }
+
   leader = @tufts[number].leader
   @tufts[number].goal(@tufts[leader], @places[leader], lures)
 }

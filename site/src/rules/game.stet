@@ -23,7 +23,7 @@ pub type Game {
   pub readonly ticks: Int = 0,
 }
   claim @player.perch < @room.perches.size
-  claim @socks.size <= pair
+  claim @socks.size <= 2
   // You never count as being on the floor while you stand on a perch.
   claim if @player.is_on_floor {
     every perch in @room.perches { not perch.holds(@player.at) }
@@ -78,7 +78,19 @@ pub fn Game.lures(self) -> List<Point> {
 }
 
 pub fn Game.throw_sock(edit self, aim: Point) {
+  claim @has_thrown_a_sock(old self)
+
   if @socks.size < pair and not @is_hugged() { @socks.insert(0, Sock.thrown(@player.at, aim)) }
+}
+
+// One more sock is out, unless you had none left or were in a hug, and nothing else has changed.
+pub spec fn Game.has_thrown_a_sock(self, before: Game) -> Bool {
+  can_throw = before.socks.size < 2 and not before.is_hugged()
+  @socks.size == before.socks.size + (if can_throw { 1 } else { 0 })
+    and identical(@room, before.room)
+    and identical(@carpet, before.carpet)
+    and @player == before.player
+    and (@hug_left, @hugs, @ticks) == (before.hug_left, before.hugs, before.ticks)
 }
 
 // Someone who stood here would be on the floor or in the kitchen.
