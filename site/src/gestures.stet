@@ -5,6 +5,7 @@ import ./picture/camera { Camera }
 import ./picture/house
 import ./visit { Input }
 
+// `x` and `y` are the way that it points in the window.
 pub table Arrow | x: F32 | y: F32 {
   left          | -1     | 0
   right         | 1      | 0
@@ -35,8 +36,7 @@ pub type Gesture =
 // still down from dangling a foot can't spoil a dash.
 type Grip = nothing | pointer(id: Int) | arrows(List<Arrow>)
 
-// While `is_aiming`, the next press throws a sock, and the arrows move `pointed_at` as a mouse
-// does.
+// While `is_aiming`, the next press throws a sock, and the arrows move `pointed_at`.
 pub type Hands {
   pub readonly is_aiming: Bool = false,
   pub readonly pointed_at: Vec2 = vec2(0.5, 0.5),
@@ -71,16 +71,11 @@ pub fn Hands.make(edit self, gesture: Gesture, camera: Camera) -> Input? {
     }
     :repeat(_) => none
     :hold(arrow, with_shift) => @steer(@held_besides(arrow) + [arrow], camera, leaps: with_shift)
-    :let_go(arrow, with_shift) => {
-      if not @held().has(arrow) { return none }
-      @steer(@held_besides(arrow), camera, leaps: with_shift)
-    }
-    :shift(is_down) => if @held().is_empty() {
-      none
-    } else {
-      @steer(@held(), camera, leaps: is_down)
-    }
-    :leave_window => if @held().is_empty() { none } else { @steer([], camera, leaps: false) }
+    :let_go(arrow, _) if not @held().has(arrow) => none
+    :let_go(arrow, with_shift) => @steer(@held_besides(arrow), camera, leaps: with_shift)
+    :shift(_) | :leave_window if @held().is_empty() => none
+    :shift(is_down) => @steer(@held(), camera, leaps: is_down)
+    :leave_window => @steer([], camera, leaps: false)
     :dash => @order(:dash)
     :rest => @order(:rest)
     :toggle_guide => @order(:toggle_guide)
