@@ -5,8 +5,8 @@ The carpet is eighty thousand affectionate tufts who want to hug your feet. You'
     stet run    # serves it at http://127.0.0.1:8080, for a browser that has WebGPU
 
 - **Press the carpet** to dangle a foot that way. It stays out until you do something else.
-- **Press the next perch**, or Space, to dash for it. Drag or use the arrow keys to steer.
-- **Right-click**, or use the button, to throw one of your two socks. It's a decoy for nine seconds.
+- **Press the next perch**, or Space, to dash for it. Drag or use the arrow keys to steer. On a perch the arrows walk and dangle, and with Shift they step off the edge.
+- **Right-click**, or use the button, to throw one of your two socks. It's a decoy for nine seconds. T throws one at the pointer, or where you've aimed with the arrows after the button.
 - **Read the pattern.** Reds sprint, and hear from far away. Blues dawdle, and those that don't hear you are left as islands. Golds follow a red or a blue neighbour.
 - Three marbles are lost under each carpet, if you'll risk a detour. **Show me** crosses the room for you, and **Look closer** shows the tufts' faces.
 
@@ -17,20 +17,22 @@ Each room's number is its seed, as in `?room=7`, and gives it its furniture and 
 The rules are in site/src/rules, in whole numbers, and the page runs that same code on every tuft. A *knot* is the distance between two tufts at rest. These are proved:
 
 - **Tufts never appear or disappear.** After every tick and every input there are the same 80,000, each with its own colour and home, and none has moved as much as three knots (carpet.stet, game.stet). Each one's home is a knot of its own, and its colour is the design's there, except that a gold may be woven as red, to give other golds a leader (loom.stet).
+- **A gold follows another tuft.** It makes for its leader, a red or a blue neighbour, whenever that one has heard something, and otherwise for home (carpet.stet).
 - **You lose only when one that's out in the open touches you.** A hug starts exactly when you're on the floor, and a tuft's middle is within four knots of your feet and under no piece of furniture. A piece covers just the places where you could stand on it. The kitchen isn't furniture, so a tuft on its threshold counts. The game's measure of distance is never less than a ruler's (game.stet).
 - **You're on the floor exactly when no perch is under you.** A hug holds you for three seconds, and ends with you in the middle of the perch that you last stood on (game.stet). No two perches overlap (room.stet).
+- **You have two socks.** A throw spends one, unless you have none or are in a hug, and it neither moves you or a tuft nor changes the count of hugs (game.stet, visit.stet).
 - **An ignored carpet restores its pattern perfectly.** However the tufts are scattered, each is exactly on its own knot:
   - after 67 seconds with nothing to lure them (settling.stet);
   - after 77 seconds in which you stay put, starting on a perch or in a hug, whatever you've just dangled or thrown (peace.stet);
   - after 144 seconds with no input, if Show me is off and you're in a hug, or on a perch with no arrow held and a last order that keeps both feet on it. X does, and so does a dash that has landed on the perch that it was for (left_alone.stet). A foot that you leave dangling goes on luring them.
-- **Every room can be crossed without a sock,** and without a hug, on any carpet (crossing.stet). A player can do it from any perch, whatever has happened so far: press or drag to dangle a foot, wait until the carpet is still, and press the next perch or Space (by_hand.stet). Show me does it too, if it's started on a perch (guided.stet).
+- **Every room can be crossed without a sock,** and without a hug, on any carpet (crossing.stet). A player can do it from any perch, whatever has happened so far: press or drag to dangle a foot, wait until the carpet is still, and press the next perch or Space (by_hand.stet). Show me does it too, if it's started on a perch (guided.stet). Started on the floor, it runs for the next perch and may be hugged, but it runs from a perch only in a dash that began on a still carpet (guide.stet).
 - **Each marble can be fetched.** From the start of any room, presses and one sock bring any one of its marbles to the kitchen, with no hug (fetching.stet).
 - **No input panics, and no tick panics or hangs,** short of a 64-bit count overflowing (visit.stet).
 
 This is where those proofs stop:
 
 - They're about rooms that have been made. Each arrangement of furniture and each marble's place is checked as it's chosen, and another is tried if it fails. A marble that found no place would be left out.
-- They start from inputs such as "a press at this place on the floor". They press exact places, turn at a marble on an exact tick, and may wait 200 seconds on a perch. Nothing says how much slack a hand has.
+- They start from inputs such as "a press at this place on the floor". They press exact places, turn at a marble on an exact tick, and may wait 200 seconds on a perch. Nothing says how much slack a hand has, and the places that they press lie at the very edge of what's safe.
 - They count ticks, 30 to a second, and take each perch's shape from the code.
 
 These are only tested:
@@ -38,7 +40,8 @@ These are only tested:
 - Much less patience is needed. Show me crosses six rooms, with every weave among them, in under two minutes each, and so do presses in two. In five of the six, the carpet is seen to be perfect again 20 seconds later.
 - The arrow keys and Space alone cross two rooms. All three marbles can be had in one visit to the first room. Nothing says either of every room.
 - Seeds give rooms without a panic, with all three marbles, and without falling back on the one spare room.
-- That the page turns a mouse, keys and fingers into the right inputs, and ticks at the right rate. On Chromium's emulated touch screen, the tests press, drag, steer and throw, with one finger and with two.
+- The first room's targets. A press on the middle of each, or on any of eight places round its rim, clears the way once the carpet is still.
+- That the page turns a mouse, keys and fingers into the right inputs, and ticks at the right rate. Generated sequences of gestures try what's still held down, Shift, the zoom and presses outside the house. On Chromium's emulated touch screen, the tests press, drag, steer and throw, with one finger and with two.
 - How fast each colour really goes, how far a sock flies and how long it tempts, the perches' shapes and the weaves.
 - The picture. Tests with a GPU compare it with the pattern and the furniture's places, and look for bare boards, the heap, you, socks, marbles, hearts and chalk. That GPU is software, so the frame rate on a real one hasn't been measured.
 - The layout. In the ordinary view, the whole house and every word and button are in the window, and none lies on the house. That's tried in 24 windows, from 320 by 260 up. In a much smaller one, the words leave no room for the house.
@@ -48,12 +51,14 @@ These are only tested:
 - Tufts run under the furniture, and can't touch you until the tick when they come out. A dangled foot is out of their reach.
 - A tuft hears what's near its home. It prefers the newest sock, then a dangled foot, then running feet. The heap takes two thirds of a second to notice that a foot has gone, which is your head start.
 - A thrown sock is gone until the next room, or until you start over. A hug doesn't reset the carpet.
-- Of several fingers, only the one that pressed last drags or steers, and one that throws a sock does neither. A press near two marbles goes for the nearer.
+- Of several fingers, a mouse and the arrows, only what was pressed last drags or steers, and a press that throws a sock does neither. Space, X and Show me take over from whatever is still down. A held key runs its command once.
+- A press outside the walls does nothing, and one near two marbles goes for the nearer. Whatever you press before a room is shown, or while the GPU is lost, is forgotten.
+- The game goes on behind the help, and nothing but the room's number outlasts a reload.
 - A few tufts are drawn larger than the rest, so that their faces show, and those in a heap bounce. Neither changes who touches you.
 - The house moves and shrinks only as far as it must to clear the words, and holds still when the advice changes. The words may lie over a close-up or a hug.
 
 ## The code
 
-Beside rules/, weaves/ designs the patterns and picture/ draws everything. visit.stet joins a game to its controls, session.stet runs the frames, and app.stet and hud.stet are the page. walkthroughs/ isn't part of the page: it plays a visit by its inputs, to prove what a player can do.
+Beside rules/, weaves/ designs the patterns and picture/ draws everything. visit.stet joins a game to its controls, gestures.stet and keys.stet turn what hands do into its inputs, session.stet runs the frames, and app.stet and hud.stet are the page. walkthroughs/ isn't part of the page: it plays a visit by its inputs, to prove what a player can do.
 
 The page uses Stet's look, icons, dialog, tooltips and shortcuts. It leaves out extra/zoomable, which takes over the dragging and the arrow keys that the game is played with, and toasts, since the advice has to stay for as long as it applies.
