@@ -36,15 +36,19 @@ pub spec fn Carpet.is_home(self) -> Bool {
 }
 
 pub fn Carpet.goal(self, number: TuftNumber, lures: [Point]) -> Point {
-  // A gold makes for another tuft whenever that one has heard something, and otherwise for home.
-  spec own = @tufts[number]
-  claim if own.yarn.colour == :gold {
-    is_roused = any lure in lures { @tufts[own.leader].hears(lure) }
-    own.leader != number and result == if is_roused { @places[own.leader] } else { own.home }
-  }
-
   leader = @tufts[number].leader
   @tufts[number].goal(@tufts[leader], @places[leader], lures)
+}
+
+// A gold makes for another tuft whenever that one has heard something, and otherwise for home.
+pub proof fn golds_follow(carpet: Carpet, number: TuftNumber, lures: [Point]) {
+  spec gold = carpet.tufts[number]
+  spec is_roused = any lure in lures { carpet.tufts[gold.leader].hears(lure) }
+
+  require gold.yarn.colour == :gold
+
+  claim gold.leader != number
+  claim carpet.goal(number, lures) == if is_roused { carpet.places[gold.leader] } else { gold.home }
 }
 
 // The same tufts are there as before, and each has taken one step of its own toward its goal.
