@@ -10,7 +10,21 @@ The carpet is eighty thousand affectionate tufts who want to hug your feet. You'
 - **Read the pattern.** Reds sprint, and hear from far away. Blues dawdle, and those that don't hear you are left as islands. Golds follow a red or a blue neighbour.
 - Three marbles are lost under each carpet, if you'll risk a detour. **Show me** crosses the room for you, and **Look closer** shows the tufts' faces.
 
-Each room's number is its seed, as in `?room=7`, and gives it its furniture and one of five weaves.
+Each room's number is its seed, as in `?room=7`, and gives it its furniture and one of five weaves. With no room in the address, the game starts in the lowest that you haven't crossed, counting from 1.
+
+## The kettle and the scrapbook
+
+**The kettle** boils when the clock reaches eight seconds for each hop. Play goes on, and the tufts take no notice. The clock waits at 0:00 for your first press inside the walls, dash, steering arrow, throw or Show me. A hug doesn't stop it.
+
+A visit is judged once, as you reach the kitchen. Each room has three **rosettes**:
+
+- **Tea:** you arrived before the kettle boiled. A tie loses. Socks and hugs are allowed.
+- **Tiptoe:** you had no hug, and threw no sock.
+- **Marbles:** each of the room's three has been brought to the kitchen, in one visit or over several. Those that you've collected still lie there, but look different.
+
+Once Show me has been on, the visit is practice, and records nothing. Nor does one that you abandon. Tiptoe and Marbles can be won in every room. **Tea isn't promised for every room, and nor is crossing by the arrows alone.**
+
+**The scrapbook** (B) lists each room that you've crossed, with its rosettes, marbles and best time, and choosing one starts it afresh. The browser keeps it, and tabs share it. Nothing in it is lost or made worse, short of "Forget everything". While it or the help is open, everything stands still.
 
 ## The rules
 
@@ -53,7 +67,10 @@ These are only tested:
 - A thrown sock is gone until the next room, or until you start over. A hug doesn't reset the carpet.
 - Of several fingers, a mouse and the arrows, only what was pressed last drags or steers, and a press that throws a sock does neither. Space, X and Show me take over from whatever is still down. A held key runs its command once.
 - A press outside the walls does nothing, and one near two marbles goes for the nearer. Whatever you press before a room is shown, or while the GPU is lost, is forgotten.
-- The game goes on behind the help, and nothing but the room's number outlasts a reload.
+- A reload restarts the room, so the room that the game chooses is put in the address. An address whose room makes no sense counts as having none.
+- Times are kept and compared in tenths, as they're shown, so 35.6 never beats 35.6.
+- Once a room's three marbles are collected, each later arrival shows Marbles as won, though not as new. Show me in the kitchen comes too late to make a visit practice.
+- An arrow that's held right through a pause goes on steering. A drag ends when the pause begins.
 - A few tufts are drawn larger than the rest, so that their faces show, and those in a heap bounce. Neither changes who touches you.
 - The house moves and shrinks only as far as it must to clear the words, and holds still when the advice changes. The words may lie over a close-up or a hug.
 
