@@ -34,6 +34,8 @@ nav small { display: block; font: 0.75rem var(--font-sans); color: #cdbcc9; }
 .tally li, .temperaments li { display: flex; align-items: center; gap: 0.35rem; margin: 0; }
 .tally { font-variant-numeric: tabular-nums; }
 .tally svg { color: #ff8fc4; }
+.kettle { min-width: 5.9em; padding: 0 0.4em; border-radius: var(--radius); font-size: 0.85em; text-align: center; background: #45334f; color: inherit; }
+.kettle.boiled { background: #ff9d7a; color: #241a2b; }
 
 .advice { flex: 1 1 20rem; }
 .advice p { display: grid; align-items: center; margin: 0; font-size: clamp(0.8rem, 1.25vw, 1.2rem); }

@@ -32,7 +32,12 @@ pub view Heading() {
       <li><Icon name={icons.footprints}/>{session.status.socks_left.with_noun("sock", "socks")}</li>
       <li><Icon name={icons.heart}/>{session.status.hugs.with_noun("hug", "hugs")}</li>
       <li><Icon name={icons.circle_dot}/>"{session.status.marbles} of {marble_count} marbles"</li>
-      <li><Icon name={icons.timer}/>{session.status.clock()}</li>
+      <li>
+        <Icon name={icons.timer}/><span class="clock">{session.status.clock()}</span>
+        <small class="kettle" class.boiled={session.status.has_boiled}>
+          {session.status.kettle()}
+        </small>
+      </li>
     </ul>
   </header>
 }

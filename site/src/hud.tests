@@ -6,7 +6,7 @@ with test_tabs
 test "the page gives advice and counts hugs and time, until you start over" {
   set_time_limit(5m)
   tab = open_room()
-  expect tab.texts(css(".tally li")) == ["2 socks", "0 hugs", "0 of 3 marbles", "0:00"]
+  expect tab.texts(css(".tally li")) == ["2 socks", "0 hugs", "0 of 3 marbles", "0:00 kettle 0:40"]
   expect tab.has_text(css(".advice p"), "Press the white target to dangle a foot")
 
   press_at(tab, 70, 116)
@@ -18,11 +18,11 @@ test "the page gives advice and counts hugs and time, until you start over" {
   press_at(tab, 101, 140)
   pass_time(tab, 1.5s)
   expect tab.is_visible("Got you! The carpet loves you.")
-  expect tab.texts(css(".tally li")) == ["2 socks", "1 hug", "0 of 3 marbles", "0:02"]
+  expect tab.texts(css(".tally li")) == ["2 socks", "1 hug", "0 of 3 marbles", "0:02 kettle 0:40"]
 
   tab.click("Start over")
   pass_time(tab, 500ms)
-  expect tab.texts(css(".tally li")) == ["2 socks", "0 hugs", "0 of 3 marbles", "0:00"]
+  expect tab.texts(css(".tally li")) == ["2 socks", "0 hugs", "0 of 3 marbles", "0:00 kettle 0:40"]
 }
 
 test "the address names the room, and one that makes no sense is the first" {
@@ -119,7 +119,11 @@ test "keys that you press at a blank screen don't cost a sock or a hug once the 
   pass_time(tab, 500ms)
   for key in ["t", "space", "r"] { tab.press(key) }
   pass_time(tab, 6s)
-  expect tab.texts(css(".tally li")) == ["2 socks", "0 hugs", "0 of 3 marbles", "0:02"]
+  expect tab.texts(css(".tally li")) == ["2 socks", "0 hugs", "0 of 3 marbles", "0:00 kettle 0:40"]
+
+  press_at(tab, 70, 30)
+  pass_time(tab, 2.5s)
+  expect tab.texts(css(".tally li")) == ["2 socks", "0 hugs", "0 of 3 marbles", "0:02 kettle 0:40"]
 }
 
 test "the first press in a new room doesn't throw a sock that was aimed in the last" {
@@ -153,4 +157,25 @@ test "whatever you were in the middle of, play starts with your hands off the co
     expect tab.texts(css(".tally li"))[..2] == ["2 socks", "0 hugs"]
     expect tab.has_text(css(".advice p"), "to dangle a foot")
   }
+}
+
+test "the clock waits while you study the pattern, and has the kettle's time beside it" {
+  set_time_limit(10m)
+  tab = open_room()
+  pass_time(tab, 1m)
+  tab.press("x")
+  tab.point_at(css("canvas"), 4.0, 276.0)
+  tab.pointer_down()
+  tab.pointer_up()
+  tab.click("Look closer")
+  pass_time(tab, 2s)
+  expect tab.texts(css(".clock, .kettle")) == ["0:00", "kettle 0:40"]
+
+  tab.press("left")
+  pass_time(tab, 1.5s)
+  expect tab.texts(css(".clock")) == ["0:01"]
+
+  tab.visit("/?room=3")
+  pass_time(tab, 300ms)
+  expect tab.texts(css(".clock, .kettle")) == ["0:00", "kettle 0:48"]
 }

@@ -1,6 +1,7 @@
 // What the page says about a game.
 import ./rules/floor { ticks_per_second }
 import ./rules/game { Game, pair }
+import ./rules/race
 import ./visit { Visit }
 
 pub data Status {
@@ -8,6 +9,8 @@ pub data Status {
   hugs: Int = 0,
   marbles: Int = 0,
   seconds: Int = 0,
+  kettle_seconds: Int = 0,
+  has_boiled: Bool = false,
   has_arrived: Bool = false,
   is_guided: Bool = false,
   advice: Text = "",
@@ -19,14 +22,22 @@ pub fn Status.of(visit: Visit) -> Status {
     socks_left: pair - game.socks.size,
     hugs: game.hugs,
     marbles: visit.marbles.count(marble => marble.whereabouts == :pocketed),
-    seconds: game.ticks / ticks_per_second,
+    seconds: visit.race.ticks / ticks_per_second,
+    kettle_seconds: race.boiling_time(game.room) / ticks_per_second,
+    has_boiled: visit.race.has_boiled(game.room),
     has_arrived: game.has_arrived(),
     is_guided: visit.guide is not none,
     advice: advice(visit),
   }
 }
 
-pub fn Status.clock(self) -> Text { "{@seconds / 60}:{(@seconds % 60).zero_pad(2)}" }
+pub fn Status.clock(self) -> Text { in_minutes(@seconds) }
+
+pub fn Status.kettle(self) -> Text {
+  "{if @has_boiled { "boiled" } else { "kettle" }} {in_minutes(@kettle_seconds)}"
+}
+
+fn in_minutes(seconds: Int) -> Text { "{seconds / 60}:{(seconds % 60).zero_pad(2)}" }
 
 // This is the longest advice, so the page keeps room for it.
 pub const lesson = "Reach the kitchen without a hug. Press the white target to dangle a foot, and lure the carpet aside."

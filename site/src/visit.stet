@@ -1,4 +1,4 @@
-// A visit to one room: its game, and what's in charge of the player.
+// A visit to one room: its game, its race, and what's in charge of the player.
 import ./controls { Controls, Steering }
 import ./guide { Guide }
 import ./rules/floor { Point, distance }
@@ -6,7 +6,8 @@ import ./rules/furnishing
 import ./rules/game { Game }
 import ./rules/loom
 import ./rules/marbles { Marble }
-import ./rules/player { Order }
+import ./rules/player { Order, Player }
+import ./rules/race { Race }
 import ./weaves/design { Design }
 
 pub type Input =
@@ -18,12 +19,21 @@ pub type Input =
   | throw(Point)
   | toggle_guide
 
+fn Input.starts_the_clock(self) -> Bool {
+  match self {
+    :press(_) | :dash | :throw(_) | :toggle_guide => true
+    :steer(steering) => steering.across != 0 or steering.down != 0
+    :drag(_) | :rest => false
+  }
+}
+
 pub type Visit {
   pub readonly seed: u32,
   pub readonly game: Game,
   pub readonly marbles: List<Marble>,
   pub readonly controls: Controls = Controls(),
   pub readonly guide: Guide? = none,
+  pub readonly race: Race = Race(),
 }
   claim every marble in @marbles { marble.is_fair(@game.room) }
   // A marble that you bring to a perch is yours at once.
@@ -31,10 +41,18 @@ pub type Visit {
     if marble.whereabouts == :carried { @game.player.is_on_floor }
   }
   claim every method { @game.carpet.follows(old @game.carpet) }
+  // Nobody gets a head start: until the clock runs, you haven't stirred and nor has a tuft.
+  claim if not @race.has_started {
+    @is_told(:stay)
+      and @game.player == Player.on(@game.room.perches, 0)
+      and @game.socks.is_empty()
+      and @game.carpet.is_home()
+  }
 
 pub fn Visit.new(seed: u32) -> Visit {
   claim result.is_told(:stay) and result.game.hugs == 0 and result.game.socks.is_empty()
   claim result.game.player.perch == 0 and not result.game.player.is_on_floor
+  claim not result.race.has_started
 
   room = furnishing.furnish(seed)
   Visit {
@@ -71,8 +89,19 @@ pub fn Visit.hear(edit self, input: Input) {
 
   // An arrow that was already down can't overrule a later order.
   claim if input is :press(_) | :dash | :rest | :toggle_guide { @controls.steering is none }
+
+  // No input moves the clock's hands, and only these start it.
+  claim @race.ticks == old @race.ticks
+  claim @race.has_started
+    == (old @race.has_started or match input {
+      :press(_) | :dash | :throw(_) | :toggle_guide => true
+      :steer(steering) => (steering.across, steering.down) != (0, 0)
+      else => false
+    })
+
   claim never panics
 
+  if input.starts_the_clock() { @race.start() }
   was_guided = @guide.take() is not none
   match input {
     :press(at) => @press(at)
@@ -127,13 +156,19 @@ pub fn Visit.tick(edit self) {
   claim @marbles.size == old @marbles.size
   claim every number in 0..@marbles.size { @marbles[number].follows((old @marbles)[number], @game) }
 
+  // Once it has started, the clock counts each tick until the kitchen, hug or no hug.
+  claim @race.has_started == old @race.has_started
+  claim @race.ticks
+    == old @race.ticks + if @race.has_started and not @game.has_arrived() { 1 } else { 0 }
+
   // The exceptions are the counts of ticks and hugs, which could overflow in ten billion years.
-  claim never panics except [Game.step, Game.play]
+  claim never panics except [Race.follow, Game.play]
   claim terminates
 
   order = @choose_order()
   @game.step(order)
   for edit marble in @marbles { marble.follow(@game) }
+  @race.follow(@game)
 
   // Someone who ran for a marble and has got it runs on to the next perch.
   if @marbles.any(marble => marble.whereabouts == :carried and @controls.order == :run(marble.at)) {

@@ -34,10 +34,10 @@ test "after a hug you stay on your perch, and don't run straight back in" {
 
 // Dashes for the next perch, and returns how many ticks it takes to land there or be hugged.
 fn dash(edit visit: Visit) -> Int {
-  (from, start) = (visit.game.player.perch, visit.game.ticks)
+  (from, start) = (visit.game.player.perch, visit.race.ticks)
   visit.hear(:dash)
   while visit.game.player.perch == from and not visit.game.is_hugged() { visit.tick() }
-  visit.game.ticks - start
+  visit.race.ticks - start
 }
 
 test "a dash over bare boards lands, though tufts lie under the edge of the footstool or the sofa" {
@@ -105,13 +105,13 @@ test "the guide crosses a room of each style in under two minutes, unhugged and 
   set_time_limit(5m)
   var visit = Visit(each(1, 2, 3, 4, 4_000_000_000))
   visit.hear(:toggle_guide)
-  while not visit.game.has_arrived() and visit.game.ticks < 120 * 30 { visit.tick() }
+  while not visit.game.has_arrived() and visit.race.ticks < 120 * 30 { visit.tick() }
   expect visit.game.has_arrived() and visit.game.hugs == 0 and visit.game.socks.is_empty()
 
   // The clock stops, and the carpet that's left behind mends itself.
-  ticks = visit.game.ticks
+  ticks = visit.race.ticks
   for _ in 0..20 * 30 { visit.tick() }
-  expect visit.game.ticks == ticks
+  expect visit.race.ticks == ticks
   expect visit.game.carpet.places == Visit(visit.seed).game.carpet.places
 }
 
@@ -158,7 +158,7 @@ test "a hug makes you drop a marble" {
   var visit = Visit(1)
   act(edit visit, :press(knots(0, 170)), 330)
   visit.hear(:press(visit.marbles[0].at))
-  while visit.marbles[0].whereabouts == :lying and visit.game.ticks < 400 { visit.tick() }
+  while visit.marbles[0].whereabouts == :lying and visit.race.ticks < 400 { visit.tick() }
   expect visit.marbles[0].whereabouts == :carried
 
   act(edit visit, :rest, 150)

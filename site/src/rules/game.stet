@@ -12,7 +12,7 @@ pub const hug_length = 3 * floor.ticks_per_second
 
 pub type HugTicks = Int where 0 <= it <= hug_length
 
-// `socks` are the ones that have been thrown. `ticks` stops counting in the kitchen.
+// `socks` are the ones that have been thrown.
 pub type Game {
   pub readonly room: Room,
   pub readonly carpet: Carpet,
@@ -20,7 +20,6 @@ pub type Game {
   pub readonly socks: List<Sock> = [],
   pub readonly hug_left: HugTicks = 0,
   pub readonly hugs: Int = 0,
-  pub readonly ticks: Int = 0,
 }
   claim @player.perch < @room.perches.size
   claim @socks.size <= 2
@@ -90,7 +89,7 @@ pub spec fn Game.has_thrown_a_sock(self, before: Game) -> Bool {
     and identical(@room, before.room)
     and identical(@carpet, before.carpet)
     and @player == before.player
-    and (@hug_left, @hugs, @ticks) == (before.hug_left, before.hugs, before.ticks)
+    and (@hug_left, @hugs) == (before.hug_left, before.hugs)
 }
 
 // Someone who stood here would be on the floor or in the kitchen.
@@ -162,11 +161,6 @@ pub fn Game.step(edit self, order: Order) {
 
   for edit sock in @socks { sock.step() }
   if @is_hugged() { @endure_hug() } else { @play(order) }
-  spec played = self
-  if not @has_arrived() { @ticks += 1 }
-
-  // The clock has no bearing on what lures the tufts, or on who touches you.
-  prove @lures() == played.lures() and @is_touched() == played.is_touched()
 }
 
 fn Game.play(edit self, order: Order) {

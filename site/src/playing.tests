@@ -1,0 +1,25 @@
+// Helpers for tests that play a visit by its inputs.
+import ./controls { Steering }
+import ./visit { Visit }
+
+pub const left = Steering { across: -1, down: 0 }
+
+pub fn pass(edit visit: Visit, ticks: Int) {
+  for _ in 0..ticks { visit.tick() }
+}
+
+// Dashes for the next perch, until you land there or are hugged.
+pub fn dash(edit visit: Visit) {
+  from = visit.game.player.perch
+  visit.hear(:dash)
+  while visit.game.player.perch == from and not visit.game.is_hugged() { visit.tick() }
+}
+
+// On each perch in turn, this holds Left for so many seconds and then presses Space.
+pub fn run(edit visit: Visit, holds: [Int]) {
+  for seconds in holds {
+    visit.hear(:steer(left))
+    pass(edit visit, seconds * 30)
+    dash(edit visit)
+  }
+}
