@@ -29,6 +29,7 @@ h1 { margin: 0; font-size: clamp(1.1rem, 2.4vw, 2.2rem); font-style: italic; col
 nav { display: flex; align-items: center; gap: 0.4rem; }
 nav h2 { margin: 0; min-width: 7.5rem; font-size: 1.05rem; line-height: 1.2; text-align: center; }
 nav small { display: block; font: 0.75rem var(--font-sans); color: #cdbcc9; }
+nav .practice { border-radius: var(--radius); background: #9dffd6; color: #241a2b; }
 
 .tally, .temperaments { display: flex; flex-wrap: wrap; gap: 0 1.1rem; margin: 0; padding: 0; list-style: none; }
 .tally li, .temperaments li { display: flex; align-items: center; gap: 0.35rem; margin: 0; }

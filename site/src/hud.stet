@@ -23,7 +23,14 @@ pub view Heading() {
       >
         <Icon name={icons.chevron_left}/>
       </button>
-      <h2>"Room {session.seed}" <small>{Design(session.seed).style.title}</small></h2>
+      <h2>
+        "Room {session.seed}"
+        if session.status.is_practice {
+          <small class="practice">"Practice visit"</small>
+        } else {
+          <small>{Design(session.seed).style.title}</small>
+        }
+      </h2>
       <button class="ghost icon" aria-label="Skip this room" on.click={enter(session.seed +% 1)}>
         <Icon name={icons.chevron_right}/>
       </button>

@@ -46,7 +46,10 @@ test "the help opens and closes" {
 test "Show me reaches the kitchen, which leads on to the next room's carpet" {
   set_time_limit(10m)
   tab = open_room()
+  expect not tab.is_visible("Practice visit")
   tab.click("Show me")
+  pass_time(tab, 200ms)
+  expect tab.is_visible("Practice visit")
   expect becomes_true(2m, () => tab.is_visible("You reached the kitchen!"))
   expect tab.texts(css("dialog dd"))[1..] == ["0", "2", "0 of 3"]
 

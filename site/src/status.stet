@@ -13,6 +13,7 @@ pub data Status {
   has_boiled: Bool = false,
   has_arrived: Bool = false,
   is_guided: Bool = false,
+  is_practice: Bool = false,
   advice: Text = "",
 }
 
@@ -27,6 +28,7 @@ pub fn Status.of(visit: Visit) -> Status {
     has_boiled: visit.race.has_boiled(game.room),
     has_arrived: game.has_arrived(),
     is_guided: visit.guide is not none,
+    is_practice: visit.race.is_practice,
     advice: advice(visit),
   }
 }

@@ -48,11 +48,26 @@ pub type Visit {
       and @game.socks.is_empty()
       and @game.carpet.is_home()
   }
+  // A visit is judged just when it reaches the kitchen, on what had really happened, and only once.
+  claim (@race.finish is not none) == @game.has_arrived()
+  claim if @race.finish is some(finish) {
+    finish.ticks == @race.ticks
+      and finish.beat_the_kettle == (@race.ticks < 8 * 30 * @game.room.hops.size)
+      and finish.hugs == @game.hugs
+      and 0 <= finish.socks_thrown <= @game.socks.size
+      and finish.is_practice == @race.is_practice
+      and every number in 0..3 {
+        finish.marbles[number] == (number < @marbles.size and @marbles[number].whereabouts == :pocketed)
+      }
+  }
+  claim every method { old @race.finish is none or @race.finish == old @race.finish }
+  // Show me never takes a step for you in a visit that counts.
+  claim @guide is none or @race.is_practice or @game.has_arrived()
 
 pub fn Visit.new(seed: u32) -> Visit {
   claim result.is_told(:stay) and result.game.hugs == 0 and result.game.socks.is_empty()
   claim result.game.player.perch == 0 and not result.game.player.is_on_floor
-  claim not result.race.has_started
+  claim not result.race.has_started and not result.race.is_practice
 
   room = furnishing.furnish(seed)
   Visit {
@@ -99,6 +114,8 @@ pub fn Visit.hear(edit self, input: Input) {
       else => false
     })
 
+  claim @race.is_practice
+    == (old @race.is_practice or (input == :toggle_guide and not @game.has_arrived()))
   claim never panics
 
   if input.starts_the_clock() { @race.start() }
@@ -112,6 +129,7 @@ pub fn Visit.hear(edit self, input: Input) {
     :rest => @controls.give(:stay)
     :toggle_guide => {
       @controls.stop_steering()
+      @race.make_practice()
       if not was_guided { @guide = Guide {} }
     }
     :throw(at) => @game.throw_sock(at)
@@ -157,9 +175,14 @@ pub fn Visit.tick(edit self) {
   claim every number in 0..@marbles.size { @marbles[number].follows((old @marbles)[number], @game) }
 
   // Once it has started, the clock counts each tick until the kitchen, hug or no hug.
-  claim @race.has_started == old @race.has_started
+  claim @race.has_started == old @race.has_started and @race.is_practice == old @race.is_practice
   claim @race.ticks
     == old @race.ticks + if @race.has_started and not @game.has_arrived() { 1 } else { 0 }
+
+  // The socks that count are those that were thrown before you arrived.
+  claim if old @race.finish is none and @race.finish is some(finish) {
+    finish.socks_thrown == @game.socks.size
+  }
 
   // The exceptions are the counts of ticks and hugs, which could overflow in ten billion years.
   claim never panics except [Race.follow, Game.play]
@@ -168,7 +191,7 @@ pub fn Visit.tick(edit self) {
   order = @choose_order()
   @game.step(order)
   for edit marble in @marbles { marble.follow(@game) }
-  @race.follow(@game)
+  @race.follow(@game, @marbles)
 
   // Someone who ran for a marble and has got it runs on to the next perch.
   if @marbles.any(marble => marble.whereabouts == :carried and @controls.order == :run(marble.at)) {

@@ -30,6 +30,7 @@ pub type Game {
   // Whenever you don't, your last perch is under you. So off every perch, you're on the floor.
   claim if not @player.is_on_floor { @room.perches[@player.perch].holds(@player.at) }
   claim if @hug_left > 0 { @player.is_on_floor }
+  claim if @player.perch == @room.hops.size { not @player.is_on_floor }
   // It's the dangled foot that the tufts hear, and you stand on your perch behind it.
   claim if @player.is_dangling() {
     not @player.is_on_floor

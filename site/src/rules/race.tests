@@ -42,3 +42,45 @@ test "the kettle boils on the way, and play goes on" {
   expect visit.race.has_boiled(visit.game.room) and visit.game.has_arrived()
   expect visit.race.ticks / 3 == 416
 }
+
+test "a visit is judged as it reaches the kitchen, and nothing that's done there changes that" {
+  set_time_limit(3m)
+  var visit = Visit(1)
+  run(edit visit, [5, 7, 7, 6])
+  expect visit.race.finish is none
+
+  run(edit visit, [4])
+  judged = Finish {
+    ticks: 1068,
+    beat_the_kettle: true,
+    hugs: 0,
+    socks_thrown: 0,
+    marbles: [false, false, false],
+    is_practice: false,
+  }
+
+  expect visit.race.finish == judged
+  visit.hear(:throw(on_the_carpet))
+  visit.hear(:toggle_guide)
+  pass(edit visit, 200)
+  expect visit.game.socks.size == 1 and visit.race.finish == judged and not visit.race.is_practice
+}
+
+test "an arrival with 1,199 ticks on the clock beats the kettle, and one with 1,200 doesn't" {
+  set_time_limit(3m)
+  (ticks, is_in_time) = each((1199, true), (1200, false))
+  var visit = Visit(1)
+  visit.hear(:steer(left))
+  pass(edit visit, ticks - 1068)
+  run(edit visit, [5, 7, 7, 6, 4])
+  expect visit.race.finish?.ticks == ticks and visit.race.finish?.beat_the_kettle == is_in_time
+}
+
+test "Show me makes a visit practice, though it's off again before a tick" {
+  set_time_limit(3m)
+  var visit = Visit(1)
+  visit.hear(:toggle_guide)
+  visit.hear(:toggle_guide)
+  run(edit visit, [5, 7, 7, 6, 4])
+  expect visit.game.hugs == 0 and visit.race.finish?.is_practice == true
+}
