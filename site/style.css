@@ -55,6 +55,28 @@ nav .practice { border-radius: var(--radius); background: #9dffd6; color: #241a2
 dialog { background: #2f2238; }
 dialog h2 { font: italic bold 1.6rem var(--font-heading); color: #ffd57a; }
 dialog .stats { margin-block: 1rem; }
+.trouble, .advice .trouble { display: block; color: #ffb199; }
+
+/* A rosette is a pleated disc with two tails. Its font size sets how large it is. */
+.rosette { position: relative; isolation: isolate; display: inline-grid; flex: none; place-items: center; width: 2em; height: 2em; margin-bottom: 0.55em; color: #8f7f93; }
+.rosette svg { box-sizing: content-box; width: 0.9em; height: 0.9em; padding: 0.2em; border-radius: 50%; }
+.rosette::before, .rosette::after { content: ""; position: absolute; z-index: -1; }
+.rosette::after { inset: 0; border: 1px dashed; border-radius: 50%; }
+.rosette.won { color: #3a2340; }
+.rosette.won svg { background: #fff8e8; }
+.rosette.won::after { border: 0; background: repeating-conic-gradient(var(--silk) 0 15deg, var(--fold) 0 22.5deg); box-shadow: 0 0.05em 0.12em #0006; }
+.rosette.won::before { inset: 50% 12% -0.55em; background: var(--fold); clip-path: polygon(25% 0, 75% 0, 100% 88%, 80% 82%, 68% 100%, 50% 45%, 32% 100%, 20% 82%, 0 88%); }
+.rosette.tea { --silk: #f7c548; --fold: #c98a22; }
+.rosette.tiptoe { --silk: #ff9ccb; --fold: #cf5591; }
+.rosette.marbles { --silk: #5fe0ad; --fold: #1c9a6c; }
+
+.arrival { width: min(36rem, 100% - 1rem); }
+.arrival .stats { grid-template-columns: repeat(auto-fit, minmax(6.5rem, 1fr)); gap: 0.5rem; }
+.verdict { text-align: center; }
+.winnings { display: grid; grid-template-columns: repeat(3, 1fr); margin: 0.8rem 0 1.2rem; padding: 0; list-style: none; }
+.winnings li { display: grid; justify-items: center; align-content: start; margin: 0; text-align: center; }
+.winnings .rosette { font-size: 1.8rem; }
+.verdict.new, .winnings .new small { font-weight: bold; color: #ffd57a; }
 
 @media (orientation: portrait) {
   canvas, .sights { top: 80px; height: calc(100% - 190px); }

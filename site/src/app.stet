@@ -4,6 +4,7 @@ import icons { Icon }
 import widgets/dialog
 import widgets/shortcuts
 import widgets/tooltips
+import ./arrival { Arrival }
 import ./hands
 import ./hud
 import ./keys { Action, commands }
@@ -62,7 +63,7 @@ view Page() {
     } else {
       <footer><hud.Advice/><Buttons/></footer>
     }
-    if session.status.has_arrived { <hud.Arrival/> }
+    if session.arrival is some((finish, verdict)) { <Arrival finish={finish} verdict={verdict}/> }
     if @shows_help { <Help/> }
     <tooltips.Tooltips/>
   </main>

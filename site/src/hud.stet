@@ -1,6 +1,6 @@
 // The words and buttons around the room.
 import icons { Icon }
-import widgets/dialog
+import ./keeping
 import ./rules/marbles { marble_count }
 import ./session
 import ./status
@@ -60,6 +60,7 @@ pub view Advice() {
         }
       </span>
     </p>
+    <Trouble/>
     <ul class="temperaments">
       <li class="red">"Reds sprint, and hear from afar"</li>
       <li class="blue">"Blues dawdle"</li>
@@ -81,28 +82,6 @@ pub view Sights() {
   </div>
 }
 
-pub view Arrival() {
-  var is_open = false
-
-  // There's a moment to watch the chase give up first.
-  task open {
-    await sleep(1.5s)
-    @is_open = true
-  }
-
-  if @is_open {
-    <dialog.Dialog aria-label="You reached the kitchen" on.close={@is_open = false}>
-      <h2>"You reached the kitchen!"</h2>
-      <dl class="stats">
-        <div><dt>"Time"</dt><dd>{session.status.clock()}</dd></div>
-        <div><dt>"Hugs"</dt><dd>{session.status.hugs}</dd></div>
-        <div><dt>"Socks still on"</dt><dd>{session.status.socks_left}</dd></div>
-        <div><dt>"Marbles"</dt><dd>"{session.status.marbles} of {marble_count}"</dd></div>
-      </dl>
-      <div class="row">
-        <button class="primary" autofocus on.click={enter(session.seed +% 1)}>"Next room"</button>
-        <button on.click={@is_open = false}>"Stay and tease the carpet"</button>
-      </div>
-    </dialog.Dialog>
-  }
+pub view Trouble() {
+  if keeping.trouble is some(trouble) { <p class="trouble" role="alert">{trouble}</p> }
 }

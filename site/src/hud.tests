@@ -52,6 +52,7 @@ test "Show me reaches the kitchen, which leads on to the next room's carpet" {
   expect tab.is_visible("Practice visit")
   expect becomes_true(2m, () => tab.is_visible("You reached the kitchen!"))
   expect tab.texts(css("dialog dd"))[1..] == ["0", "2", "0 of 3"]
+  expect tab.has_text(css(".verdict"), "That was practice") and tab.count(css(".winnings")) == 0
 
   tab.click("Next room")
   pass_time(tab, 500ms)

@@ -1,5 +1,5 @@
 // Helpers for tests that look at the page. Places are in knots from the carpet's top left corner.
-import test_tabs { BrowserTab, TestColor, css, open_blank_tab, wait }
+import test_tabs { BrowserTab, TestColor, becomes_true, css, open_blank_tab, wait }
 
 pub type Sight = red | blue | gold | boards | green | pyjamas | skin | white | heart | other
 
@@ -95,3 +95,18 @@ table sight_for(hue: Int, saturation: Int) -> Sight {
   -34..=-20 | 15..=50  => :pyjamas
   _         | _        => :other
 }
+
+// On each perch in turn, this holds Left for so many seconds and then presses Space. The next hold
+// begins on landing.
+pub fn run(tab: BrowserTab, holds: [Int]) {
+  for seconds in holds {
+    tab.key_down("left")
+    pass_time(tab, 1s * seconds)
+    tab.press("space")
+    tab.key_up("left")
+    expect becomes_true(2s, () => is_running(tab))
+    expect becomes_true(2s, () => not is_running(tab))
+  }
+}
+
+fn is_running(tab: BrowserTab) -> Bool { tab.has_text(css(".advice span"), "Run!") }

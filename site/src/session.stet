@@ -4,16 +4,20 @@ import gpu
 import router
 import ./controls { Steering }
 import ./gestures { Gesture, Hands }
+import ./keeping
 import ./picture/camera { Camera, Clearing }
 import ./picture/scene { Scene }
 import ./rules/floor { ticks_per_second }
 import ./rules/game { Game }
+import ./rules/race { Finish }
+import ./rules/verdict { Verdict }
 import ./status { Status }
 import ./visit { Input, Visit }
 
 pub var has_gpu: Bool? = none
 pub var hands = Hands()
 pub var status = Status {}
+pub var arrival: (Finish, Verdict?)? = none
 pub var is_close_up = false
 var camera = Camera {}
 var inputs: List<Input> = []
@@ -22,9 +26,12 @@ var wants_fresh_start = false
 // The room's seed is kept in the address, so that a room can be shared.
 pub live seed: u32 = u32.of(router.query("room")?.to_int() else 1) else 1
 
-pub fn enter(seed: u32) { router.replace("?room={seed}") }
+pub fn enter(seed: u32) {
+  router.replace("?room={seed}")
+  start_over()
+}
 
-pub fn start_over() { @wants_fresh_start = true }
+pub fn start_over() { (@wants_fresh_start, @arrival) = (true, none) }
 
 pub fn toggle_close_up() { @is_close_up = not @is_close_up }
 
@@ -69,7 +76,7 @@ fn play(edit visit: Visit, canvas: HTMLCanvasElement) {
 
     for input in replace(edit @inputs, []) { visit.hear(input) }
     while ticks_due >= 1.0 {
-      visit.tick()
+      tick(edit visit)
       scene.track(visit.game)
       ticks_due -= 1.0
     }
@@ -77,6 +84,15 @@ fn play(edit visit: Visit, canvas: HTMLCanvasElement) {
     scene.animate(visit.game, F32(ticks_due), F32(seconds), zoom_for(visit.game))
     scene.draw(visit.game, visit.marbles, canvas, measure_clearing(canvas))
     (@camera, @status) = (scene.camera, Status.of(visit))
+  }
+}
+
+// Only the tick that reaches the kitchen records, so a forgotten visit can't come back.
+fn tick(edit visit: Visit) {
+  had_arrived = visit.game.has_arrived()
+  visit.tick()
+  if not had_arrived and visit.race.finish is some(finish) {
+    @arrival = (finish, keeping.record(visit.seed, finish))
   }
 }
 
