@@ -69,6 +69,8 @@ dialog .stats { margin-block: 1rem; }
 .rosette.tea { --silk: #f7c548; --fold: #c98a22; }
 .rosette.tiptoe { --silk: #ff9ccb; --fold: #cf5591; }
 .rosette.marbles { --silk: #5fe0ad; --fold: #1c9a6c; }
+.ribbons { display: inline-flex; gap: 0.2em; vertical-align: top; }
+nav .ribbons { margin: 0.2em 0 0 0.6em; font-size: 0.47rem; }
 
 .arrival { width: min(36rem, 100% - 1rem); }
 .arrival .stats { grid-template-columns: repeat(auto-fit, minmax(6.5rem, 1fr)); gap: 0.5rem; }

@@ -37,7 +37,7 @@ pub view Arrival(finish: Finish, verdict: Verdict?) {
       }
       <hud.Trouble/>
       <div class="row">
-        <button class="primary" autofocus on.click={session.enter(session.seed +% 1)}>
+        <button class="primary" autofocus on.click={session.enter_next_room()}>
           "Next room"
         </button>
         <button on.click={session.start_over()}>"Try again"</button>

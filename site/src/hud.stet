@@ -1,6 +1,7 @@
 // The words and buttons around the room.
 import icons { Icon }
 import ./keeping
+import ./prizes
 import ./rules/marbles { marble_count }
 import ./session
 import ./status
@@ -14,27 +15,7 @@ fn enter(seed: u32) {
 pub view Heading() {
   <header>
     <h1>"The Carpet Loves You"</h1>
-    <nav aria-label="Rooms">
-      <button
-        class="ghost icon"
-        aria-label="Previous room"
-        disabled={session.seed <= 1}
-        on.click={enter(session.seed - 1)}
-      >
-        <Icon name={icons.chevron_left}/>
-      </button>
-      <h2>
-        "Room {session.seed}"
-        if session.status.is_practice {
-          <small class="practice">"Practice visit"</small>
-        } else {
-          <small>{Design(session.seed).style.title}</small>
-        }
-      </h2>
-      <button class="ghost icon" aria-label="Skip this room" on.click={enter(session.seed +% 1)}>
-        <Icon name={icons.chevron_right}/>
-      </button>
-    </nav>
+    if session.seed is some(seed) { <Rooms seed={seed}/> }
     <ul class="tally">
       <li><Icon name={icons.footprints}/>{session.status.socks_left.with_noun("sock", "socks")}</li>
       <li><Icon name={icons.heart}/>{session.status.hugs.with_noun("hug", "hugs")}</li>
@@ -47,6 +28,31 @@ pub view Heading() {
       </li>
     </ul>
   </header>
+}
+
+view Rooms(seed: u32) {
+  <nav aria-label="Rooms">
+    <button
+      class="ghost icon"
+      aria-label="Previous room"
+      disabled={seed <= 1}
+      on.click={enter(seed - 1)}
+    >
+      <Icon name={icons.chevron_left}/>
+    </button>
+    <h2>
+      "Room {seed}"
+      <prizes.Ribbons entry={keeping.book.entries.get(seed)}/>
+      if session.status.is_practice {
+        <small class="practice">"Practice visit"</small>
+      } else {
+        <small>{Design(seed).style.title}</small>
+      }
+    </h2>
+    <button class="ghost icon" aria-label="Skip this room" on.click={enter(seed +% 1)}>
+      <Icon name={icons.chevron_right}/>
+    </button>
+  </nav>
 }
 
 pub view Advice() {

@@ -10,6 +10,8 @@ live crossings = storage.records<Crossing>("crossings", shows_notice: false)
 
 pub live book = Scrapbook.of(@crossings.all.values())
 
+pub live is_loading = @crossings.is_loading
+
 pub live trouble: Text? = if @crossings.is_unavailable {
   "Your scrapbook can't be read or saved."
 } else if @crossings.has_failed {

@@ -1,5 +1,7 @@
 // Helpers for tests that look at the page. Places are in knots from the carpet's top left corner.
+import json
 import test_tabs { BrowserTab, TestColor, becomes_true, css, open_blank_tab, wait }
+import ./rules/scrapbook { Crossing, Entry }
 
 pub type Sight = red | blue | gold | boards | green | pyjamas | skin | white | heart | other
 
@@ -110,3 +112,13 @@ pub fn run(tab: BrowserTab, holds: [Int]) {
 }
 
 fn is_running(tab: BrowserTab) -> Bool { tab.has_text(css(".advice span"), "Run!") }
+
+pub const plain_entry = Entry { tenths: 666, has_tea: false, has_tiptoe: false, marbles: [false; 3] }
+
+// This saves a crossing as another tab would.
+pub fn save_crossing(tab: BrowserTab, room: Int, entry: Entry = plain_entry) {
+  text = json.encode(Crossing { room: u32(room), entry })
+  tab.store_file("crossings/{room}-{entry.tenths}", text.bytes)
+}
+
+pub fn rosettes_by_the_number(tab: BrowserTab) -> Text { tab.name_of(css("nav .ribbons")) }

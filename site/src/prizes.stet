@@ -1,6 +1,6 @@
 // Rosettes and times, as every part of the page shows them.
 import icons { Icon }
-import ./rules/scrapbook { Rosette }
+import ./rules/scrapbook { Entry, Rosette }
 
 pub fn in_seconds(tenths: Int) -> Text { "{tenths / 10}.{tenths % 10} s" }
 
@@ -11,6 +11,15 @@ table emblem(rosette: Rosette) -> icons.Drawing {
 }
 
 // One that isn't won is only an outline.
-pub view Ribbon(rosette: Rosette, is_won: Bool, ...span) {
-  <span class="rosette {rosette.name}" class.won={is_won} ...><Icon name={emblem(rosette)}/></span>
+pub view Ribbon(rosette: Rosette, is_won: Bool) {
+  <span class="rosette {rosette.name}" class.won={is_won}><Icon name={emblem(rosette)}/></span>
+}
+
+// A room's three, with the names of those that are won for someone who can't see them.
+pub view Ribbons(entry: Entry?) {
+  won = Rosette.all.filter(rosette => entry?.has(rosette) == true)
+  names = if won.is_empty() { "none" } else { won.map(rosette => rosette.title).join(", ") }
+  <span class="ribbons" role="img" aria-label="Rosettes: {names}">
+    for rosette in Rosette.all { <Ribbon rosette={rosette} is_won={won.has(rosette)}/> }
+  </span>
 }

@@ -24,11 +24,23 @@ var inputs: List<Input> = []
 var wants_fresh_start = false
 
 // The room's seed is kept in the address, so that a room can be shared.
-pub live seed: u32 = u32.of(router.query("room")?.to_int() else 1) else 1
+pub live seed: u32? = u32.of(try router.query("room")?.to_int())
+
+// The choice goes in the address too, so that crossing the room doesn't move you on to another.
+task choose_room {
+  run while @seed is none
+
+  await until not keeping.is_loading
+  enter(keeping.book.first_uncrossed())
+}
 
 pub fn enter(seed: u32) {
   router.replace("?room={seed}")
   start_over()
+}
+
+pub fn enter_next_room() {
+  if @seed is some(seed) { enter(seed +% 1) }
 }
 
 pub fn start_over() { (@wants_fresh_start, @arrival) = (true, none) }
@@ -54,20 +66,24 @@ task find_gpu {
 
 // Only the scene is on the GPU, so if that's lost the game just waits.
 pub fn run(canvas: HTMLCanvasElement) {
-  var visit = Visit(@seed)
   loop {
     _ = await Window.next_frame()
-    if replace(edit @wants_fresh_start, false) or visit.seed != @seed { visit = Visit(@seed) }
-    if @has_gpu == true { await play(edit visit, canvas) }
+    var visit = Visit(@seed else continue)
+    (@wants_fresh_start, @arrival) = (false, none)
+    while not is_abandoned(visit) {
+      if @has_gpu == true { await play(edit visit, canvas) } else { _ = await Window.next_frame() }
+    }
   }
 }
+
+fn is_abandoned(visit: Visit) -> Bool { @wants_fresh_start or @seed != visit.seed }
 
 fn play(edit visit: Visit, canvas: HTMLCanvasElement) {
   forget_gestures(edit visit)
   var scene = Scene(visit.game, visit.is_lesson()), last_frame: F64? = none, ticks_due = 0.0
   loop {
     now = await Window.next_frame()
-    if @has_gpu != true or @wants_fresh_start or visit.seed != @seed { return }
+    if @has_gpu != true or is_abandoned(visit) { return }
 
     // A hidden tab gets no frames, so the gap is limited.
     seconds = min((now - (last_frame else now)) / 1000.0, 0.1)
