@@ -10,8 +10,6 @@ import ./hud
 import ./keys { Action, commands }
 import ./session
 
-var shows_help = false
-
 fn perform(action: Action) {
   // If a button kept the focus, Space would press it again and not dash.
   Window.focus("room")
@@ -23,7 +21,7 @@ fn perform(action: Action) {
     :guide => session.hear(:toggle_guide)
     :close_up => session.toggle_close_up()
     :start_over => session.start_over()
-    :help => @shows_help = true
+    :help => session.pause_for(:help)
   }
 }
 
@@ -39,6 +37,7 @@ view Page() {
     on.keydown={
       if presses_a_button(event) { return }
       hands.hear_key(event, is_down: true)
+      if session.is_paused { return }
       if keys.action_for(edit @listener, event) is some(action) { perform(action) }
     }
     on.keyup={hands.hear_key(event, is_down: false)}
@@ -64,7 +63,7 @@ view Page() {
       <footer><hud.Advice/><Buttons/></footer>
     }
     if session.arrival is some((finish, verdict)) { <Arrival finish={finish} verdict={verdict}/> }
-    if @shows_help { <Help/> }
+    if session.reading == :help { <Help/> }
     <tooltips.Tooltips/>
   </main>
 }
@@ -106,7 +105,7 @@ view IconButton(action: Action, icon: icons.Drawing, ...button) {
 }
 
 view Help() {
-  <dialog.Dialog aria-label="How to play" on.close={@shows_help = false}>
+  <dialog.Dialog aria-label="How to play" on.close={session.resume()}>
     <h2>"How to play"</h2>
     <p>"Get from the sofa to the kitchen without being touched by a tuft."</p>
     <ul>
@@ -125,6 +124,6 @@ view Help() {
       </li>
     </ul>
     <shortcuts.Sheet commands={commands}/>
-    <button class="primary" on.click={@shows_help = false}>"Back to the carpet"</button>
+    <button class="primary" on.click={session.resume()}>"Back to the carpet"</button>
   </dialog.Dialog>
 }

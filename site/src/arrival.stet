@@ -18,7 +18,7 @@ pub view Arrival(finish: Finish, verdict: Verdict?) {
     @is_open = true
   }
 
-  if @is_open {
+  if @is_open and not session.is_paused {
     <dialog.Dialog class="arrival" aria-label="You reached the kitchen" on.close={@is_open = false}>
       <h2>"You reached the kitchen!"</h2>
       <dl class="stats">

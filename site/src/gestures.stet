@@ -34,7 +34,7 @@ pub type Gesture =
 
 // What's steering you. It's only ever what was pressed last, so a thumb, a mouse or an arrow that's
 // still down from dangling a foot can't spoil a dash.
-type Grip = nothing | pointer(id: Int) | arrows(List<Arrow>)
+type Grip = nothing | pointer(id: Int) | arrows(held: List<Arrow>, leaps: Bool)
 
 // While `is_aiming`, the next press throws a sock, and the arrows move `pointed_at`.
 pub type Hands {
@@ -87,6 +87,21 @@ pub fn Hands.make(edit self, gesture: Gesture, camera: Camera) -> Input? {
   }
 }
 
+// A dialog hides a pointer's release from the canvas, so a drag can't outlast a pause.
+pub fn Hands.pause(edit self) {
+  if @grip is :pointer(_) { @grip = :nothing }
+}
+
+// During a pause you can let go of keys, but nothing that you press is heard.
+pub fn Hands.make_while_paused(edit self, gesture: Gesture, camera: Camera) -> Input? {
+  :arrows(_, leaps) = copy @grip else return none
+  match gesture {
+    :let_go(arrow, with_shift) => @make(:let_go(arrow, with_shift: with_shift and leaps), camera)
+    :shift(false) | :leave_window => @make(gesture, camera)
+    else => none
+  }
+}
+
 fn Hands.order(edit self, input: Input) -> Input {
   @grip = :nothing
   input
@@ -105,13 +120,13 @@ fn Hands.nudge_aim(edit self, arrow: Arrow, camera: Camera) {
 }
 
 fn Hands.held(self) -> List<Arrow> {
-  if @grip is :arrows(held) { held } else { [] }
+  if @grip is :arrows(held, _) { held } else { [] }
 }
 
 fn Hands.held_besides(self, arrow: Arrow) -> List<Arrow> { @held().filter(other => other != arrow) }
 
 fn Hands.steer(edit self, held: [Arrow], camera: Camera, leaps: Bool) -> Input {
-  @grip = :arrows(held)
+  @grip = :arrows(held, leaps)
   (across, down) = if camera.is_turned() {
     (sign(held, :down, :up), sign(held, :left, :right))
   } else {

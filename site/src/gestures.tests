@@ -166,3 +166,32 @@ test "what a gesture means depends on the view now, and not on any earlier one" 
   gesture = last.map(gesture_for) else :throw
   expect zoomed.make(gesture, camera_for(now)) == steady.make(gesture, camera_for(now))
 }
+
+test "whatever your hands do in a pause, you then steer by just the arrows that never came up" (
+  held: List<Arrow>,
+  meanwhile: List<Motion>,
+) {
+  var hands = Hands(), steady = Hands(), still_down = copy held
+  var heard = go_through(edit hands, held.map(arrow => Motion.hold(arrow)))
+  hands.pause()
+  for motion in meanwhile {
+    if hands.make_while_paused(gesture_for(motion), wide) is some(input) { heard.push(input) }
+    still_down.retain(arrow => motion != :let_go(arrow) and motion != :blur)
+  }
+
+  at_rest = Input.steer(Steering { across: 0, down: 0 })
+  wanted = go_through(edit steady, still_down.map(arrow => Motion.hold(arrow)))
+  expect heard.all(input => input is :steer(_))
+  expect (heard.last() else at_rest) == (wanted.last() else at_rest)
+}
+
+test "a Shift that goes down in a pause doesn't step you off the edge, and a drag doesn't go on" {
+  var hands = Hands()
+  _ = go_through(edit hands, [:hold(:left), :hold(:up)])
+  expect hands.make_while_paused(:let_go(:up, with_shift: true), wide)
+    == :steer(Steering { across: -1, down: 0 })
+
+  _ = go_through(edit hands, [:order(:press(1))])
+  hands.pause()
+  expect go_through(edit hands, [:move(1)]) == []
+}

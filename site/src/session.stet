@@ -14,6 +14,10 @@ import ./rules/verdict { Verdict }
 import ./status { Status }
 import ./visit { Input, Visit }
 
+// Everything stands still while one of these is open.
+pub type Reading = help
+
+pub var reading: Reading? = none
 pub var has_gpu: Bool? = none
 pub var hands = Hands()
 pub var status = Status {}
@@ -47,8 +51,23 @@ pub fn start_over() { (@wants_fresh_start, @arrival) = (true, none) }
 
 pub fn toggle_close_up() { @is_close_up = not @is_close_up }
 
+pub live is_paused = @reading is not none
+
+pub fn pause_for(reading: Reading) {
+  @reading = reading
+  @hands.pause()
+}
+
+pub fn resume() { @reading = none }
+
 pub fn hear(gesture: Gesture) {
-  if @hands.make(gesture, @camera) is some(input) { @inputs.push(input) }
+  made = if @is_paused {
+    @hands.make_while_paused(gesture, @camera)
+  } else {
+    @hands.make(gesture, @camera)
+  }
+
+  if made is some(input) { @inputs.push(input) }
 }
 
 // A browser may take its GPU away, as after a long sleep, and then have none for a while.
@@ -86,7 +105,7 @@ fn play(edit visit: Visit, canvas: HTMLCanvasElement) {
     if @has_gpu != true or is_abandoned(visit) { return }
 
     // A hidden tab gets no frames, so the gap is limited.
-    seconds = min((now - (last_frame else now)) / 1000.0, 0.1)
+    seconds = if @is_paused { 0.0 } else { min((now - (last_frame else now)) / 1000.0, 0.1) }
     last_frame = now
     ticks_due += seconds * F64(ticks_per_second)
 

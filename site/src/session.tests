@@ -1,0 +1,74 @@
+// Pausing.
+import test_tabs { BrowserTab, TestColor, css }
+import ./looking { colour_at, look, open_room, pass_time, point_at }
+
+with test_tabs
+
+table key_for(shown: Reading) -> Str { :help => "?" }
+
+// This opens a dialog, and leaves none of its buttons focused.
+fn open(tab: BrowserTab, shown: Reading) {
+  tab.press(key_for(shown))
+  tab.click(css("dialog h2"))
+  expect tab.count(css("button:focus")) == 0
+}
+
+fn picture(tab: BrowserTab) -> List<TestColor> {
+  look(tab)
+  List.filled_by(23 * 10, n => colour_at(tab, 4 + n % 23 * 20, 16 + n / 23 * 20))
+}
+
+// The sock is worn out after 9.7 seconds, and by 11 the heap is on its way home.
+test "a game that's paused with a sock out, or in a hug, goes on just as one that never was" {
+  set_time_limit(20m)
+  shown = each(Reading.all)
+  (first_key, later, tally) = each(
+    ("t", 9s, "1 sock, 0 hugs, 0 of 3 marbles, 0:11 kettle 0:40"),
+    ("space", 2s, "2 socks, 1 hug, 0 of 3 marbles, 0:04 kettle 0:40"),
+  )
+
+  var pictures = List<List<TestColor>>()
+  for pauses in [true, false] {
+    tab = open_room()
+    point_at(tab, 140, 60)
+    tab.press(first_key)
+    pass_time(tab, 2s)
+    if pauses {
+      open(tab, shown)
+      for key in ["space", "t", "right", "g", "r", "z"] { tab.press(key) }
+      pass_time(tab, 1m)
+      tab.press("escape")
+    }
+
+    pass_time(tab, later)
+    pictures.push(picture(tab))
+    expect tab.texts(css(".tally li")).join(", ") == tally
+    tab.close()
+  }
+
+  expect pictures[0] == pictures[1]
+}
+
+test "an arrow that's let go in a pause stays released, and one that's held goes on steering" {
+  set_time_limit(5m)
+  (shown, lets_go) = (each(Reading.all), each(true, false))
+  tab = open_room()
+  tab.key_down("right")
+  open(tab, shown)
+  pass_time(tab, 500ms)
+  if lets_go { tab.key_up("right") }
+  tab.press("escape")
+  pass_time(tab, 1.5s)
+  expect tab.has_text(css(".advice span"), "When the way is bare") == not lets_go
+}
+
+test "the press that closes a dialog isn't also a press on the carpet" {
+  set_time_limit(5m)
+  tab = open_room()
+  open(tab, each(Reading.all))
+  tab.point_at(css("dialog"), -20.0, 200.0)
+  tab.pointer_down()
+  tab.pointer_up()
+  pass_time(tab, 1.5s)
+  expect tab.count(css("dialog")) == 0 and tab.texts(css(".clock")) == ["0:00"]
+}
