@@ -4,8 +4,8 @@
 
 :root { --font-heading: "Iowan Old Style", "Palatino Linotype", Palatino, Georgia, serif; --radius: 12px; }
 html, body { height: 100%; overflow: hidden; background: #241a2b; }
-canvas, .sights { position: fixed; inset: 0; width: 100%; height: 100%; }
-canvas { touch-action: none; outline: none; }
+#room, .sights { position: fixed; inset: 0; width: 100%; height: 100%; }
+#room { touch-action: none; outline: none; }
 
 .sights { pointer-events: none; color: white; }
 .sights div { position: absolute; display: grid; justify-items: center; translate: -50% -1rem; }
@@ -80,8 +80,38 @@ nav .ribbons { margin: 0.2em 0 0 0.6em; font-size: 0.47rem; }
 .winnings .rosette { font-size: 1.8rem; }
 .verdict.new, .winnings .new small { font-weight: bold; color: #ffd57a; }
 
+.legend { display: grid; grid-template-columns: repeat(auto-fit, minmax(min(14rem, 100%), 1fr)); gap: 0.3rem 1.2rem; margin: 0.8rem 0; padding: 0; list-style: none; font-size: 0.85rem; line-height: 1.3; }
+.legend li { display: flex; align-items: center; gap: 0.6rem; margin: 0; }
+
+/* The scrapbook is an album of plum pages, with a paper card taped in for each room. */
+.album { width: min(62rem, 100% - 1rem); max-width: none; max-height: calc(100dvh - 1rem); padding: clamp(0.7rem, 3vw, 1.8rem); border-left: 0.5rem solid #861a26; background: radial-gradient(#ffffff0d 1px, transparent 1.5px) 0 0 / 14px 14px local, #2f2238; }
+.album header { display: flex; align-items: center; gap: 0.3rem; }
+.album header button { margin: 0; }
+.album hgroup { flex: 1; }
+.album .total { margin: 0; color: #f6ead6; }
+.album .blank { padding: 2.5rem 1rem; border: 2px dashed #6b5875; border-radius: var(--radius); text-align: center; color: #cdbcc9; }
+.cards { display: grid; grid-template-columns: repeat(auto-fill, minmax(min(13.5rem, 100%), 1fr)); margin: 0 -0.6rem; padding: 0; list-style: none; }
+.cards li { margin: 0; padding: 1rem 0.6rem 0.5rem; }
+.cards button {
+  position: relative; display: grid; grid-template-columns: 1fr auto; align-items: center; gap: 0 0.3rem; width: 100%; padding: 0.6rem;
+  border-radius: 3px; background: #fbf2df; color: #3a2340; text-align: start; line-height: 1.3; box-shadow: 0 3px 8px #0008; rotate: -0.9deg; cursor: pointer;
+}
+.cards li:nth-child(3n + 2) button { rotate: 1.1deg; }
+.cards li:nth-child(5n + 3) button { rotate: 0.3deg; }
+.cards li button:is(:hover, :focus-visible) { rotate: 0deg; background: white; }
+.cards button::before { content: ""; position: absolute; z-index: 1; inset: -0.55rem 36% auto; height: 1.1rem; rotate: -3deg; background: repeating-linear-gradient(120deg, #ffc4e0d0 0 6px, #ffe3f0d0 0 12px); }
+.cards [aria-current="true"]::before { background: #f2b632e0; }
+.cards canvas { grid-column: 1 / -1; width: 100%; margin-bottom: 0.5rem; padding: 0 5px; background: repeating-linear-gradient(#c9b48c 0 1px, transparent 0 3px); }
+.cards strong { font: italic bold 1.15rem var(--font-heading); }
+.cards small { grid-column: 1; color: #6b5563; }
+.cards .ribbons { grid-area: 2 / 2 / 4; font-size: 0.85rem; }
+.cards .tallies { grid-column: 1 / -1; display: flex; flex-wrap: wrap; justify-content: space-between; margin-top: 0.4rem; font-size: 0.75rem; }
+.tallies i { display: inline-block; width: 0.8em; height: 0.8em; margin-right: 0.15em; border: 1px solid #8f7f93; border-radius: 50%; vertical-align: -0.05em; }
+.tallies i:last-of-type { margin-right: 0.4em; }
+.tallies .collected { border-color: #0b7d50; background: radial-gradient(circle at 35% 30%, white, #12d98a 55%); }
+
 @media (orientation: portrait) {
-  canvas, .sights { top: 80px; height: calc(100% - 190px); }
+  #room, .sights { top: 80px; height: calc(100% - 190px); }
   main > footer, .temperaments { justify-content: center; text-align: center; }
   main > header, main > footer { gap: 0.1rem; padding-block: 0.5rem; }
   .temperaments { gap: 0 0.6rem; font-size: 0.65rem; }

@@ -4,6 +4,7 @@ import icons { Icon }
 import widgets/dialog
 import widgets/shortcuts
 import widgets/tooltips
+import ./album { Album }
 import ./arrival { Arrival }
 import ./hands
 import ./hud
@@ -21,6 +22,7 @@ fn perform(action: Action) {
     :guide => session.hear(:toggle_guide)
     :close_up => session.toggle_close_up()
     :start_over => session.start_over()
+    :scrapbook => session.pause_for(:scrapbook)
     :help => session.pause_for(:help)
   }
 }
@@ -64,6 +66,7 @@ view Page() {
     }
     if session.arrival is some((finish, verdict)) { <Arrival finish={finish} verdict={verdict}/> }
     if session.reading == :help { <Help/> }
+    if session.reading == :scrapbook { <Album/> }
     <tooltips.Tooltips/>
   </main>
 }
@@ -86,6 +89,7 @@ view Buttons() {
     </button>
     <IconButton action={:close_up} icon={icons.zoom_in} aria-pressed={session.is_close_up}/>
     <IconButton action={:start_over} icon={icons.rotate_ccw}/>
+    <IconButton action={:scrapbook} icon={icons.book_heart}/>
     <IconButton action={:help} icon={icons.circle_question_mark}/>
   </div>
 }

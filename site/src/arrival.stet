@@ -1,6 +1,8 @@
 // What you're shown when you reach the kitchen.
 import widgets/dialog
+import widgets/shortcuts
 import ./hud
+import ./keys
 import ./prizes { Ribbon, in_seconds }
 import ./rules/game { pair }
 import ./rules/marbles { marble_count }
@@ -11,6 +13,7 @@ import ./session
 
 pub view Arrival(finish: Finish, verdict: Verdict?) {
   var is_open = false
+  var listener = shortcuts.Listener()
 
   // There's a moment to watch the chase give up first.
   task open {
@@ -19,7 +22,12 @@ pub view Arrival(finish: Finish, verdict: Verdict?) {
   }
 
   if @is_open and not session.is_paused {
-    <dialog.Dialog class="arrival" aria-label="You reached the kitchen" on.close={@is_open = false}>
+    <dialog.Dialog
+      class="arrival"
+      aria-label="You reached the kitchen"
+      on.close={@is_open = false}
+      on.keydown={if keys.action_for(edit @listener, event) == :scrapbook { session.pause_for(:scrapbook) }}
+    >
       <h2>"You reached the kitchen!"</h2>
       <dl class="stats">
         <div><dt>"Time"</dt><dd>{in_seconds(scrapbook.in_tenths(finish.ticks))}</dd></div>
@@ -41,6 +49,7 @@ pub view Arrival(finish: Finish, verdict: Verdict?) {
           "Next room"
         </button>
         <button on.click={session.start_over()}>"Try again"</button>
+        <button class="ghost" on.click={session.pause_for(:scrapbook)}>"Scrapbook"</button>
         <button class="ghost" on.click={@is_open = false}>"Stay and tease the carpet"</button>
       </div>
     </dialog.Dialog>

@@ -22,9 +22,9 @@ pub view Heading() {
       <li><Icon name={icons.circle_dot}/>"{session.status.marbles} of {marble_count} marbles"</li>
       <li>
         <Icon name={icons.timer}/><span class="clock">{session.status.clock()}</span>
-        <small class="kettle" class.boiled={session.status.has_boiled}>
-          {session.status.kettle()}
-        </small>
+        if session.status.kettle() is some(kettle) {
+          <small class="kettle" class.boiled={session.status.has_boiled}>{kettle}</small>
+        }
       </li>
     </ul>
   </header>

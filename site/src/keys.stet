@@ -2,7 +2,7 @@
 import widgets/shortcuts { Command, Listener }
 import ./gestures { Arrow, Gesture }
 
-pub type Action = dash | rest | aim | throw | guide | close_up | start_over | help
+pub type Action = dash | rest | aim | throw | guide | close_up | start_over | scrapbook | help
 
 pub const commands: List<Command<Action>> = [
   Command { id: :dash, label: "Dash for the next perch", keys: "space" },
@@ -11,6 +11,7 @@ pub const commands: List<Command<Action>> = [
   Command { id: :guide, label: "Show me", keys: "g" },
   Command { id: :close_up, label: "Look closer", keys: "z" },
   Command { id: :start_over, label: "Start over", keys: "r" },
+  Command { id: :scrapbook, label: "Scrapbook", keys: "b" },
   Command { id: :help, label: "How to play", keys: "?" },
 ]
 

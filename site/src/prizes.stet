@@ -23,3 +23,11 @@ pub view Ribbons(entry: Entry?) {
     for rosette in Rosette.all { <Ribbon rosette={rosette} is_won={won.has(rosette)}/> }
   </span>
 }
+
+pub view Legend() {
+  <ul class="legend">
+    for rosette in Rosette.all {
+      <li><Ribbon rosette={rosette} is_won={true}/><span><strong>"{rosette.title}: "</strong>{rosette.rule}</span></li>
+    }
+  </ul>
+}

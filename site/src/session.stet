@@ -15,7 +15,7 @@ import ./status { Status }
 import ./visit { Input, Visit }
 
 // Everything stands still while one of these is open.
-pub type Reading = help
+pub type Reading = help | scrapbook
 
 pub var reading: Reading? = none
 pub var has_gpu: Bool? = none

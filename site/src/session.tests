@@ -4,7 +4,10 @@ import ./looking { colour_at, look, open_room, pass_time, point_at }
 
 with test_tabs
 
-table key_for(shown: Reading) -> Str { :help => "?" }
+table key_for(shown: Reading) -> Str {
+  :help      => "?"
+  :scrapbook => "b"
+}
 
 // This opens a dialog, and leaves none of its buttons focused.
 fn open(tab: BrowserTab, shown: Reading) {
@@ -65,6 +68,7 @@ test "an arrow that's let go in a pause stays released, and one that's held goes
 test "the press that closes a dialog isn't also a press on the carpet" {
   set_time_limit(5m)
   tab = open_room()
+  tab.resize(1400, 800)  // This leaves some carpet to the side of the scrapbook.
   open(tab, each(Reading.all))
   tab.point_at(css("dialog"), -20.0, 200.0)
   tab.pointer_down()

@@ -9,7 +9,7 @@ pub data Status {
   hugs: Int = 0,
   marbles: Int = 0,
   seconds: Int = 0,
-  kettle_seconds: Int = 0,
+  kettle_seconds: Int? = none,
   has_boiled: Bool = false,
   has_arrived: Bool = false,
   is_guided: Bool = false,
@@ -35,8 +35,8 @@ pub fn Status.of(visit: Visit) -> Status {
 
 pub fn Status.clock(self) -> Text { in_minutes(@seconds) }
 
-pub fn Status.kettle(self) -> Text {
-  "{if @has_boiled { "boiled" } else { "kettle" }} {in_minutes(@kettle_seconds)}"
+pub fn Status.kettle(self) -> Text? {
+  "{if @has_boiled { "boiled" } else { "kettle" }} {in_minutes(try @kettle_seconds)}"
 }
 
 fn in_minutes(seconds: Int) -> Text { "{seconds / 60}:{(seconds % 60).zero_pad(2)}" }

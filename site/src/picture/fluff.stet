@@ -6,7 +6,7 @@ import ./camera { in_knots }
 import ./heaps { Heaps }
 import ./paint { cover, ease, shadow_fall }
 
-table dye(colour: Colour, shade: Shade) -> u32 {
+pub table dye(colour: Colour, shade: Shade) -> u32 {
   :red  | :dark   => 0x861a26
   :red  | :middle => 0xbe2a2e
   :red  | :light  => 0xec6a58

@@ -33,13 +33,15 @@ pub fn Design.new(seed: u32) -> Design {
   }
 }
 
-// One quarter is designed, and the others mirror it.
 pub fn Design.pattern(self) -> Pattern {
-  List.filled_by(tuft_count, number => {
-    at = (vec2(F32(number % columns), F32(number / columns)) + 0.5 - half_size).abs()
-    inset = half_size - at
-    if min(inset.x, inset.y) < border_width { @border(inset) } else { @field(at) }
-  })
+  List.filled_by(tuft_count, number => @yarn_at(number % columns, number / columns))
+}
+
+// One quarter is designed, and the others mirror it.
+pub fn Design.yarn_at(self, column: Int, row: Int) -> Yarn {
+  at = (vec2(F32(column), F32(row)) + 0.5 - half_size).abs()
+  inset = half_size - at
+  if min(inset.x, inset.y) < border_width { @border(inset) } else { @field(at) }
 }
 
 fn Design.border(self, inset: Vec2) -> Yarn {
