@@ -64,7 +64,7 @@ dialog .stats { margin-block: 1rem; }
 .rosette::after { inset: 0; border: 1px dashed; border-radius: 50%; }
 .rosette.won { color: #3a2340; }
 .rosette.won svg { background: #fff8e8; }
-.rosette.won::after { border: 0; background: repeating-conic-gradient(var(--silk) 0 15deg, var(--fold) 0 22.5deg); box-shadow: 0 0.05em 0.12em #0006; }
+.rosette.won::after { border: 0; background: repeating-conic-gradient(var(--silk) 0 15deg, var(--fold) 0 22.5deg); }
 .rosette.won::before { inset: 50% 12% -0.55em; background: var(--fold); clip-path: polygon(25% 0, 75% 0, 100% 88%, 80% 82%, 68% 100%, 50% 45%, 32% 100%, 20% 82%, 0 88%); }
 .rosette.tea { --silk: #f7c548; --fold: #c98a22; }
 .rosette.tiptoe { --silk: #ff9ccb; --fold: #cf5591; }
@@ -84,17 +84,17 @@ nav .ribbons { margin: 0.2em 0 0 0.6em; font-size: 0.47rem; }
 .legend li { display: flex; align-items: center; gap: 0.6rem; margin: 0; }
 
 /* The scrapbook is an album of plum pages, with a paper card taped in for each room. */
-.album { width: min(62rem, 100% - 1rem); max-width: none; max-height: calc(100dvh - 1rem); padding: clamp(0.7rem, 3vw, 1.8rem); border-left: 0.5rem solid #861a26; background: radial-gradient(#ffffff0d 1px, transparent 1.5px) 0 0 / 14px 14px local, #2f2238; }
+.album { width: min(62rem, 100% - 1rem); max-width: none; max-height: calc(100dvh - 1rem); padding: clamp(0.7rem, 3vw, 1.8rem); border-left: 0.5rem solid #861a26; animation: none; }
 .album header { display: flex; align-items: center; gap: 0.3rem; }
 .album header button { margin: 0; }
 .album hgroup { flex: 1; }
 .album .total { margin: 0; color: #f6ead6; }
 .album .blank { padding: 2.5rem 1rem; border: 2px dashed #6b5875; border-radius: var(--radius); text-align: center; color: #cdbcc9; }
 .cards { display: grid; grid-template-columns: repeat(auto-fill, minmax(min(13.5rem, 100%), 1fr)); margin: 0 -0.6rem; padding: 0; list-style: none; }
-.cards li { margin: 0; padding: 1rem 0.6rem 0.5rem; }
+.cards li { margin: 0; padding: 1rem 0.6rem 0.7rem; content-visibility: auto; contain-intrinsic-height: auto 13rem; }
 .cards button {
   position: relative; display: grid; grid-template-columns: 1fr auto; align-items: center; gap: 0 0.3rem; width: 100%; padding: 0.6rem;
-  border-radius: 3px; background: #fbf2df; color: #3a2340; text-align: start; line-height: 1.3; box-shadow: 0 3px 8px #0008; rotate: -0.9deg; cursor: pointer;
+  border-radius: 3px; background: #fbf2df; color: #3a2340; text-align: start; line-height: 1.3; border-bottom: 3px solid #c9b48c; rotate: -0.9deg; cursor: pointer;
 }
 .cards li:nth-child(3n + 2) button { rotate: 1.1deg; }
 .cards li:nth-child(5n + 3) button { rotate: 0.3deg; }

@@ -26,7 +26,9 @@ pub view Arrival(finish: Finish, verdict: Verdict?) {
       class="arrival"
       aria-label="You reached the kitchen"
       on.close={@is_open = false}
-      on.keydown={if keys.action_for(edit @listener, event) == :scrapbook { session.pause_for(:scrapbook) }}
+      on.keydown={
+        if keys.action_for(edit @listener, event) == :scrapbook { session.pause_for(:scrapbook) }
+      }
     >
       <h2>"You reached the kitchen!"</h2>
       <dl class="stats">
@@ -45,9 +47,7 @@ pub view Arrival(finish: Finish, verdict: Verdict?) {
       }
       <hud.Trouble/>
       <div class="row">
-        <button class="primary" autofocus on.click={session.enter_next_room()}>
-          "Next room"
-        </button>
+        <button class="primary" autofocus on.click={session.enter_next_room()}>"Next room"</button>
         <button on.click={session.start_over()}>"Try again"</button>
         <button class="ghost" on.click={session.pause_for(:scrapbook)}>"Scrapbook"</button>
         <button class="ghost" on.click={@is_open = false}>"Stay and tease the carpet"</button>

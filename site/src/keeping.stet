@@ -10,9 +10,18 @@ live crossings = storage.records<Crossing>("crossings", shows_notice: false)
 
 pub live book = Scrapbook.of(@crossings.all.values())
 
-pub live is_loading = @crossings.is_loading
+// A browser may never answer, and the game mustn't wait for ever.
+var is_overdue = false
+pub live is_loading = @crossings.is_loading and not @is_overdue
 
-pub live trouble: Text? = if @crossings.is_unavailable {
+task lose_patience {
+  run while @crossings.is_loading
+
+  await sleep(5s)
+  @is_overdue = true
+}
+
+pub live trouble: Text? = if @crossings.is_unavailable or (@crossings.is_loading and @is_overdue) {
   "Your scrapbook can't be read or saved."
 } else if @crossings.has_failed {
   "Your scrapbook can't be saved."

@@ -113,7 +113,12 @@ pub fn run(tab: BrowserTab, holds: [Int]) {
 
 fn is_running(tab: BrowserTab) -> Bool { tab.has_text(css(".advice span"), "Run!") }
 
-pub const plain_entry = Entry { tenths: 666, has_tea: false, has_tiptoe: false, marbles: [false; 3] }
+pub const plain_entry = Entry {
+  tenths: 666,
+  has_tea: false,
+  has_tiptoe: false,
+  marbles: [false; 3],
+}
 
 // This saves a crossing as another tab would.
 pub fn save_crossing(tab: BrowserTab, room: Int, entry: Entry = plain_entry) {

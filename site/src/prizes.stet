@@ -5,8 +5,8 @@ import ./rules/scrapbook { Entry, Rosette }
 pub fn in_seconds(tenths: Int) -> Text { "{tenths / 10}.{tenths % 10} s" }
 
 table emblem(rosette: Rosette) -> icons.Drawing {
-  :tea => icons.coffee
-  :tiptoe => icons.feather
+  :tea     => icons.coffee
+  :tiptoe  => icons.feather
   :marbles => icons.circle_dot
 }
 
@@ -19,6 +19,7 @@ pub view Ribbon(rosette: Rosette, is_won: Bool) {
 pub view Ribbons(entry: Entry?) {
   won = Rosette.all.filter(rosette => entry?.has(rosette) == true)
   names = if won.is_empty() { "none" } else { won.map(rosette => rosette.title).join(", ") }
+
   <span class="ribbons" role="img" aria-label="Rosettes: {names}">
     for rosette in Rosette.all { <Ribbon rosette={rosette} is_won={won.has(rosette)}/> }
   </span>
@@ -27,7 +28,10 @@ pub view Ribbons(entry: Entry?) {
 pub view Legend() {
   <ul class="legend">
     for rosette in Rosette.all {
-      <li><Ribbon rosette={rosette} is_won={true}/><span><strong>"{rosette.title}: "</strong>{rosette.rule}</span></li>
+      <li>
+        <Ribbon rosette={rosette} is_won={true}/>
+        <span><strong>"{rosette.title}: "</strong>{rosette.rule}</span>
+      </li>
     }
   </ul>
 }

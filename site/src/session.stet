@@ -100,6 +100,7 @@ fn is_abandoned(visit: Visit) -> Bool { @wants_fresh_start or @seed != visit.see
 fn play(edit visit: Visit, canvas: HTMLCanvasElement) {
   forget_gestures(edit visit)
   var scene = Scene(visit.game, visit.is_lesson()), last_frame: F64? = none, ticks_due = 0.0
+  var drawn_size: (Int, Int)? = none
   loop {
     now = await Window.next_frame()
     if @has_gpu != true or is_abandoned(visit) { return }
@@ -116,6 +117,8 @@ fn play(edit visit: Visit, canvas: HTMLCanvasElement) {
       ticks_due -= 1.0
     }
 
+    // Drawing a picture that stands still would only slow the scrapbook down.
+    if replace(edit drawn_size, Window.size()) == Window.size() and @is_paused { continue }
     scene.animate(visit.game, F32(ticks_due), F32(seconds), zoom_for(visit.game))
     scene.draw(visit.game, visit.marbles, canvas, measure_clearing(canvas))
     (@camera, @status) = (scene.camera, Status.of(visit))

@@ -57,7 +57,8 @@ pub type Visit {
       and 0 <= finish.socks_thrown <= @game.socks.size
       and finish.is_practice == @race.is_practice
       and every number in 0..3 {
-        finish.marbles[number] == (number < @marbles.size and @marbles[number].whereabouts == :pocketed)
+        finish.marbles[number]
+          == (number < @marbles.size and @marbles[number].whereabouts == :pocketed)
       }
   }
   claim every method { old @race.finish is none or @race.finish == old @race.finish }
