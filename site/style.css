@@ -86,8 +86,9 @@ nav .ribbons { margin: 0.2em 0 0 0.6em; font-size: 0.47rem; }
 /* The scrapbook is an album of plum pages, with a paper card taped in for each room. */
 .album { width: min(62rem, 100% - 1rem); max-width: none; max-height: calc(100dvh - 1rem); padding: clamp(0.7rem, 3vw, 1.8rem); border-left: 0.5rem solid #861a26; animation: none; }
 .album header { display: flex; align-items: center; gap: 0.3rem; }
+.album header .small { flex-shrink: 1; height: auto; line-height: 1.1; white-space: normal; }
 .album header button { margin: 0; }
-.album hgroup { flex: 1; }
+.album hgroup { flex: 1 0 8rem; }
 .album .total { margin: 0; color: #f6ead6; }
 .album .blank { padding: 2.5rem 1rem; border: 2px dashed #6b5875; border-radius: var(--radius); text-align: center; color: #cdbcc9; }
 .cards { display: grid; grid-template-columns: repeat(auto-fill, minmax(min(13.5rem, 100%), 1fr)); margin: 0 -0.6rem; padding: 0; list-style: none; }

@@ -11,6 +11,20 @@ import ./rules/scrapbook { Entry }
 import ./session
 import ./weaves/design { Design }
 
+action ask_to_forget() {
+  skip if running
+
+  is_sure = await dialog.confirm(
+    "Forget everything?",
+    detail: "Every rosette, marble and best time will be gone for good, in every tab.",
+    accept: "Forget it all",
+    decline: "Keep it",
+    is_destructive: true,
+  )
+
+  if is_sure { keeping.forget_everything() }
+}
+
 pub view Album() {
   live rooms = keeping.book.rooms_in_order()
 
@@ -22,7 +36,15 @@ pub view Album() {
           "{keeping.book.rosette_count().with_noun("rosette", "rosettes")} from {@rooms.size.with_noun("room", "rooms")}"
         </p>
       </hgroup>
-      <button class="ghost icon" aria-label="Close the scrapbook" on.click={session.resume()}>
+      <button class="ghost small" disabled={not keeping.has_anything} on.click={ask_to_forget()}>
+        "Forget everything"
+      </button>
+      <button
+        class="ghost icon"
+        autofocus
+        aria-label="Close the scrapbook"
+        on.click={session.resume()}
+      >
         <Icon name={icons.x}/>
       </button>
     </header>

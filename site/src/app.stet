@@ -8,8 +8,12 @@ import ./album { Album }
 import ./arrival { Arrival }
 import ./hands
 import ./hud
+import ./keeping
 import ./keys { Action, commands }
 import ./session
+
+// Nothing empties the scrapbook unless the player has just agreed to that.
+claim before keeping.forget_everything() { dialog.confirm returned true }
 
 fn perform(action: Action) {
   // If a button kept the focus, Space would press it again and not dash.
@@ -67,6 +71,7 @@ view Page() {
     if session.arrival is some((finish, verdict)) { <Arrival finish={finish} verdict={verdict}/> }
     if session.reading == :help { <Help/> }
     if session.reading == :scrapbook { <Album/> }
+    <dialog.ConfirmDialog/>
     <tooltips.Tooltips/>
   </main>
 }

@@ -38,3 +38,9 @@ pub fn record(room: u32, finish: Finish) -> Verdict? {
   @crossings.set(page.uuid(), Crossing { room, entry: earned })
   verdict
 }
+
+pub live has_anything = not (@crossings.all.is_empty() and @crossings.unreadable.is_empty())
+
+pub fn forget_everything() {
+  for key in @crossings.all.keys() + @crossings.unreadable { @crossings.remove(key) }
+}

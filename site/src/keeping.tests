@@ -1,5 +1,7 @@
-import test_tabs { css, open_tab, role, wait }
-import ./looking { open_room, pass_time, plain_entry, rosettes_by_the_number, run, save_crossing }
+import test_tabs { BrowserTab, becomes_true, css, open_tab, role, wait }
+import ./looking {
+  is_running, open_room, pass_time, plain_entry, rosettes_by_the_number, run, save_crossing,
+}
 
 with test_tabs
 
@@ -63,4 +65,82 @@ test "a crossing that can't be saved still shows, and the page says so" {
   pass_time(tab, 300ms)
   expect tab.texts(css("footer .trouble")) == ["Your scrapbook can't be saved."]
   expect rosettes_by_the_number(tab) == "Rosettes: Tea, Tiptoe"
+}
+
+// This opens the scrapbook if it's closed.
+fn rooms_listed(tab: BrowserTab) -> List<Text> {
+  if tab.count(css(".album")) == 0 { tab.press("b") }
+  wait(200ms)
+  tab.texts(css(".cards strong"))
+}
+
+fn ask_to_forget(tab: BrowserTab, answer: Str) {
+  tab.click("Forget everything")
+  tab.click(answer)
+}
+
+test "two tabs share the scrapbook, and forget it together, though both stand in their kitchens" {
+  set_time_limit(20m)
+  first = open_room("/?room=10")
+  run(first, [8, 5, 7, 7, 4])
+  expect rooms_listed(first) == ["Room 10"]
+  second = open_room("/?room=2")
+  run(second, [8, 8, 4, 7, 3])
+  wait(2s)
+  expect [first, second].all(tab => rooms_listed(tab) == ["Room 2", "Room 10"])
+
+  ask_to_forget(first, "Keep it")
+  expect [first, second].all(tab => rooms_listed(tab) == ["Room 2", "Room 10"])
+
+  ask_to_forget(first, "Forget it all")
+  second.press("escape")
+  wait(1s)
+  expect second.is_visible("You reached the kitchen!")
+  expect [first, second].all(tab => rooms_listed(tab) == [])
+  for tab in [first, second] {
+    tab.reload()
+    expect rooms_listed(tab) == [] and tab.is_visible("0 rosettes from 0 rooms")
+  }
+}
+
+test "two tabs that cross the same room at once each add what they won" {
+  set_time_limit(20m)
+  (tidy, hasty) = (open_room(), open_room())
+
+  // One starts too soon for Tea, and the other throws a sock, but they take each dash together.
+  tidy.press("left")
+  wait(5s)
+  for seconds in [5, 7, 7, 6, 4] {
+    for tab in [tidy, hasty] { tab.key_down("left") }
+    wait(1s * seconds)
+    for tab in [tidy, hasty] {
+      tab.press("space")
+      tab.key_up("left")
+    }
+
+    expect becomes_true(2s, () => is_running(tidy))
+    if seconds == 4 { hasty.press("t") }
+    expect becomes_true(2s, () => not is_running(tidy))
+  }
+
+  wait(2s)
+  expect tidy.texts(css(".winnings li"))[..2] == ["Tea Not this time", "Tiptoe New!"]
+  expect hasty.texts(css(".winnings li"))[..2] == ["Tea New!", "Tiptoe Not this time"]
+  for tab in [tidy, hasty] {
+    tab.reload()
+    wait(200ms)
+    expect rosettes_by_the_number(tab) == "Rosettes: Tea, Tiptoe"
+  }
+}
+
+test "Forget everything also clears what can't be read" {
+  set_time_limit(2m)
+  tab = open_tab("/")
+  tab.store_file("crossings/torn", "torn".bytes)
+  expect rooms_listed(tab) == [] and tab.is_visible("Part of your scrapbook can't be read.")
+  ask_to_forget(tab, "Forget it all")
+  wait(200ms)
+  expect tab.stored_file("crossings/torn") is none and tab.count(css(".trouble")) == 0
+  tab.press("escape")
+  expect tab.count(css("dialog")) == 0
 }

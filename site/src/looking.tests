@@ -111,7 +111,7 @@ pub fn run(tab: BrowserTab, holds: [Int]) {
   }
 }
 
-fn is_running(tab: BrowserTab) -> Bool { tab.has_text(css(".advice span"), "Run!") }
+pub fn is_running(tab: BrowserTab) -> Bool { tab.has_text(css(".advice span"), "Run!") }
 
 pub const plain_entry = Entry {
   tenths: 666,
