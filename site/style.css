@@ -22,7 +22,9 @@ main > header, main > footer {
 main > header { top: 0; background: linear-gradient(#241a2b, #241a2bd0 70%, transparent); }
 main > footer { bottom: 0; background: linear-gradient(transparent, #241a2bd0 30%, #241a2b); }
 button { pointer-events: auto; }
-footer button:not(.ghost) { background: #45334f; }
+main > footer { column-gap: 0.5rem; }
+footer .row { flex-wrap: nowrap; gap: 0; }
+footer button:not(.ghost) { margin-right: 0.3rem; background: #45334f; }
 footer button[aria-pressed="true"]:enabled { background: #f2b632; color: #241a2b; }
 
 h1 { margin: 0; font-size: clamp(1.1rem, 2.4vw, 2.2rem); font-style: italic; color: #ffd57a; }
@@ -134,6 +136,5 @@ nav .ribbons { margin: 0.2em 0 0 0.6em; font-size: 0.47rem; }
 @media (max-width: 440px) and (pointer: coarse) {
   h1 { flex: 1 1 5.5rem; }
   main > header, nav { column-gap: 0; }
-  footer .row { flex-wrap: nowrap; gap: 0.25rem; }
   footer button:not(.ghost) { flex-shrink: 1; padding: 0 0.5rem; line-height: 1.1; white-space: normal; }
 }

@@ -1,4 +1,4 @@
-import test_tabs { css, open_tab }
+import test_tabs { BrowserTab, css, open_tab }
 import ./looking { is_near, look, open_room, pass_time, press_at, sight_at, sight_of }
 import ./rules/floor { Point, distance, knot }
 import ./rules/furnishing
@@ -189,4 +189,26 @@ test "a marble shows once the carpet has left it, and is gone once you've fetche
   pass_time(tab, 2s)
   look(tab)
   expect not is_near(tab, :green, 77, 166) and tab.is_visible("1 of 3 marbles")
+}
+
+fn by_the_stove(tab: BrowserTab) -> List<Int> {
+  look(tab)
+  List.filled_by(14 * 14, n => looking.colour_at(tab, 411 + n % 14 * 2, 52 + n / 14 * 2).b)
+}
+
+test "the kettle steams harder as the clock runs, and then boils over a flame" {
+  set_time_limit(10m)
+  tab = open_room()
+  cold = by_the_stove(tab)
+  press_at(tab, 24, 116)
+  var steam = List<Int>(), flames = List<Bool>()
+  for time in [15s, 24s, 1s] {
+    pass_time(tab, time)
+    now = by_the_stove(tab)
+    steam.push(List.filled_by(now.size, n => (now[n] - cold[n]).abs()).count(change => change > 12))
+    flames.push(is_near(tab, :red, 446, 45))
+  }
+
+  expect 0 < steam[0] and 2 * steam[0] < steam[1] and 2 * steam[1] < steam[2]
+  expect flames == [false, false, true] and tab.is_visible("boiled 0:40")
 }

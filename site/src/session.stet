@@ -119,7 +119,7 @@ fn play(edit visit: Visit, canvas: HTMLCanvasElement) {
 
     // Drawing a picture that stands still would only slow the scrapbook down.
     if replace(edit drawn_size, Window.size()) == Window.size() and @is_paused { continue }
-    scene.animate(visit.game, F32(ticks_due), F32(seconds), zoom_for(visit.game))
+    scene.animate(visit.game, visit.race, F32(ticks_due), F32(seconds), zoom_for(visit.game))
     scene.draw(visit.game, visit.marbles, canvas, measure_clearing(canvas))
     (@camera, @status) = (scene.camera, Status.of(visit))
   }

@@ -10,8 +10,8 @@ const tweed = Material(:cloth, 0xa996d0)
 const linen = Material(:cloth, 0xf4ead6)
 const walnut = Material(:wood, 0x8a5a38, accent: 0x4f2f1d)
 const leather = Material(:cloth, 0x6b4028)
-const steel = Material(:smooth, 0xc9d0d2)
-const iron = Material(:smooth, 0x33343a)
+pub const steel = Material(:smooth, 0xc9d0d2)
+pub const iron = Material(:smooth, 0x33343a)
 const china = Material(:smooth, 0xffffff)
 const tea = Material(:smooth, 0x8c4f22)
 const leaf = Material(:smooth, 0x58a548)
@@ -138,13 +138,13 @@ fn trunk() -> List<Piece> {
   ]
 }
 
+// These are measured from the middle of the kitchen.
+const stove_at = vec2(21.5, -58)
+pub const front_burner = stove_at + vec2(0, 7.5)
+
 fn kitchen() -> List<Piece> {
   counter = slab(vec2(22, 0), vec2(8, 103), 1, walnut, height: 4)
-  [counter]
-    + stove(vec2(21.5, -58))
-    + sink(vec2(22, 42))
-    + teacup(vec2(21, -12))
-    + fern(vec2(20, 88))
+  [counter] + stove(stove_at) + sink(vec2(22, 42)) + teacup(vec2(21, -12)) + fern(vec2(20, 88))
 }
 
 fn stove(at: Vec2) -> List<Piece> {
@@ -152,9 +152,6 @@ fn stove(at: Vec2) -> List<Piece> {
     slab(at, vec2(8.5, 16), 1.5, china),
     disc(at + vec2(0, -7.5), 5.2, iron, height: 0.3).flat(),
     disc(at + vec2(0, -7.5), 2.8, Material(:ring, 0x8a8d94), height: 0).flat(),
-    sausage(at + vec2(0, 7.5), at + vec2(-7, 11), 1.1, steel, height: 2),
-    disc(at + vec2(0, 7.5), 5.4, steel, height: 2),
-    sausage(at + vec2(-3, 9), at + vec2(3, 6), 0.9, iron),
   ]
 }
 

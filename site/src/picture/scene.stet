@@ -5,6 +5,7 @@ import graphics { Frame, RenderPass }
 import shading { black, transparent, vec2 }
 import ../rules/game { Game }
 import ../rules/marbles { Marble }
+import ../rules/race { Race }
 import ./camera { Camera, Clearing }
 import ./figure { Figure }
 import ./fluff { Mood }
@@ -13,6 +14,7 @@ import ./glassware
 import ./heaps { Heaps }
 import ./hearts { Hearts }
 import ./house
+import ./kettle
 import ./marks
 import ./piece { Piece }
 import ./socks
@@ -27,6 +29,7 @@ pub type Scene {
   is_lesson: Bool,
   time: F32 = 0,
   between: F32 = 0,
+  heat: F32 = 0,
 }
 
 // A lesson marks where to dangle a foot.
@@ -46,10 +49,11 @@ pub fn Scene.track(edit self, game: Game) {
 }
 
 // `between` is how far this frame is from the tick before to the latest one.
-pub fn Scene.animate(edit self, game: Game, between: F32, seconds: F32, zoom: F32) {
+pub fn Scene.animate(edit self, game: Game, race: Race, between: F32, seconds: F32, zoom: F32) {
   // The clock starts over each hour, before an F32 gets too coarse for smooth motion.
   @time = shading.modulo(@time + seconds, 3600)
   @between = between
+  @heat = kettle.heat_of(race, game)
   @wool.animate(between, seconds)
   @figure.animate(game, between, seconds)
   @hearts.animate(game, seconds)
@@ -100,7 +104,8 @@ fn Scene.draw_room(self, edit pass: RenderPass, game: Game, marbles: [Marble], h
 }
 
 fn Scene.moving_pieces(self, game: Game) -> List<Piece> {
-  game.socks.flat_map(sock => socks.pieces_of(sock, @between))
+  kettle.pieces(@heat, @time)
+    + game.socks.flat_map(sock => socks.pieces_of(sock, @between))
     + @figure.pieces(game, @time)
     + @hearts.pieces(@camera.upright())
 }
