@@ -1,5 +1,5 @@
 import test_tabs { BrowserTab, css }
-import ./looking { open_room, pass_time, run }
+import ./looking { is_near, look, open_room, pass_time, press_at, run, sight_at }
 
 with test_tabs
 
@@ -36,4 +36,52 @@ test "an arrival says which rosettes are new, and whether its time is the best" 
     "Tiptoe Won, as before",
     "Marbles 0 of 3 collected",
   ]
+
+  try_again(tab)
+  expect cross(tab, [12, 12, 12, 12, 12])[..4]
+    == ["66.7 s", "Your best is still 35.7 s.", "Tea Not this time", "Tiptoe Won, as before"]
+  tab.press("b")
+  expect tab.texts(css(".total, .cards li"))
+    == ["2 rosettes from 1 room", "Room 1 Tabriz medallion 0 of 3 marbles Best 35.7 s"]
+}
+
+fn fetch_first_marble(tab: BrowserTab, is_collected: Bool) {
+  press_at(tab, 0, 170)
+  pass_time(tab, 11s)
+  look(tab)
+  expect is_near(tab, :green, 77, 166) == not is_collected
+  expect (sight_at(tab, 77, 166) == :other) == is_collected
+
+  press_at(tab, 77, 166)
+  pass_time(tab, 2s)
+  expect tab.is_visible("1 of 3 marbles")
+}
+
+test "a marble is collected only in the kitchen, and then looks different but can still be fetched" {
+  set_time_limit(20m)
+  tab = open_room()
+  fetch_first_marble(tab, is_collected: false)
+  tab.click("Start over")
+  pass_time(tab, 300ms)
+
+  fetch_first_marble(tab, is_collected: false)
+  expect cross(tab, [7, 7, 6, 4]).last() == "Marbles 1 of 3 collected"
+  try_again(tab)
+  fetch_first_marble(tab, is_collected: true)
+}
+
+test "a visit in which Show me was on for a moment is practice, and the next one counts" {
+  set_time_limit(20m)
+  tab = open_room()
+  for _ in 0..2 { tab.click("Show me") }
+  expect cross(tab, [5, 7, 7, 6, 4])[1..]
+    == ["That was practice, since Show me was on, so nothing is recorded."]
+  expect tab.is_visible("Practice visit")
+
+  tab.click(css(".arrival button", text: "Scrapbook"))
+  expect tab.is_visible("0 rosettes from 0 rooms")
+  tab.press("escape")
+  try_again(tab)
+  expect not tab.is_visible("Practice visit")
+  expect cross(tab, [5, 7, 7, 6, 4])[1..4] == ["A new best time!", "Tea New!", "Tiptoe New!"]
 }

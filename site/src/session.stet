@@ -120,7 +120,8 @@ fn play(edit visit: Visit, canvas: HTMLCanvasElement) {
     // Drawing a picture that stands still would only slow the scrapbook down.
     if replace(edit drawn_size, Window.size()) == Window.size() and @is_paused { continue }
     scene.animate(visit.game, visit.race, F32(ticks_due), F32(seconds), zoom_for(visit.game))
-    scene.draw(visit.game, visit.marbles, canvas, measure_clearing(canvas))
+    collected = keeping.book.entries.get(visit.seed)?.marbles else [false; 3]
+    scene.draw(visit.game, visit.marbles, collected, canvas, measure_clearing(canvas))
     (@camera, @status) = (scene.camera, Status.of(visit))
   }
 }

@@ -5,7 +5,7 @@ import graphics { Frame, RenderPass }
 import shading { black, transparent, vec2 }
 import ../rules/game { Game }
 import ../rules/marbles { Marble }
-import ../rules/race { Race }
+import ../rules/race { Haul, Race }
 import ./camera { Camera, Clearing }
 import ./figure { Figure }
 import ./fluff { Mood }
@@ -64,6 +64,7 @@ pub fn Scene.draw(
   edit self,
   game: Game,
   marbles: [Marble],
+  collected: Haul,
   canvas: HTMLCanvasElement,
   clearing: Clearing,
 ) {
@@ -72,13 +73,16 @@ pub fn Scene.draw(
   @camera.window = vec2(F32(frame.width), F32(frame.height))
   @camera.clearing = clearing
 
+  var lost = List<Piece>()
+  for number, marble in marbles { lost.extend(glassware.pieces_of(marble, collected[number], @time)) }
+
   heaps = @wool.heaps(edit frame)
   (long, short) = (max(frame.width, frame.height), min(frame.width, frame.height))
   room = frame.render_to_texture(
     long,
     short,
     transparent,
-    (edit pass) => @draw_room(edit pass, game, marbles, heaps),
+    (edit pass) => @draw_room(edit pass, game, lost, heaps),
   )
 
   frame.render_to_screen(black, (edit pass) => pass.fill(pixel => {
@@ -86,7 +90,7 @@ pub fn Scene.draw(
   }))
 }
 
-fn Scene.draw_room(self, edit pass: RenderPass, game: Game, marbles: [Marble], heaps: Heaps) {
+fn Scene.draw_room(self, edit pass: RenderPass, game: Game, lost: [Piece], heaps: Heaps) {
   mood = Mood { time: @time, pixel: @camera.pixel(), darling: @figure.toe }
   pass.camera = @camera.view()
   pass.fill(pixel => {
@@ -94,7 +98,6 @@ fn Scene.draw_room(self, edit pass: RenderPass, game: Game, marbles: [Marble], h
     house.colour_at(at, mood.pixel) * heaps.shade_at(at)
   })
 
-  lost = marbles.flat_map(marble => glassware.pieces_of(marble, @time))
   piece.draw(edit pass, gpu.Buffer.of(lost), mood.pixel)
   @wool.draw(edit pass, heaps, mood, roused: false)
   @wool.draw(edit pass, heaps, mood, roused: true)
