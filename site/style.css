@@ -56,7 +56,9 @@ nav .practice { border-radius: var(--radius); background: #9dffd6; color: #241a2
 .apology { position: fixed; inset: 45% 0 auto; text-align: center; font-size: 1.2rem; }
 dialog { background: #2f2238; }
 dialog h2 { font: italic bold 1.6rem var(--font-heading); color: #ffd57a; }
-dialog .stats { margin-block: 1rem; }
+/* The help's button has the focus, and would otherwise scroll its first lines out of sight. */
+.help > button { position: sticky; bottom: 0; }
+.stats { margin-block: 1rem; }
 .trouble, .advice .trouble { display: block; color: #ffb199; }
 
 /* A rosette is a pleated disc with two tails. Its font size sets how large it is. */
@@ -87,7 +89,7 @@ nav .ribbons { margin: 0.2em 0 0 0.6em; font-size: 0.47rem; }
 
 /* The scrapbook is an album of plum pages, with a paper card taped in for each room. */
 .album { width: min(62rem, 100% - 1rem); max-width: none; max-height: calc(100dvh - 1rem); padding: clamp(0.7rem, 3vw, 1.8rem); border-left: 0.5rem solid #861a26; animation: none; }
-.album header { display: flex; align-items: center; gap: 0.3rem; }
+.album header { display: flex; flex-wrap: nowrap; align-items: center; gap: 0.3rem; }
 .album header .small { flex-shrink: 1; height: auto; line-height: 1.1; white-space: normal; }
 .album header button { margin: 0; }
 .album hgroup { flex: 1 0 8rem; }
@@ -115,6 +117,7 @@ nav .ribbons { margin: 0.2em 0 0 0.6em; font-size: 0.47rem; }
 
 @media (orientation: portrait) {
   #room, .sights { top: 80px; height: calc(100% - 190px); }
+  main > header { min-height: 82px; } /* Any less, and the house could touch the canvas's edge. */
   main > footer, .temperaments { justify-content: center; text-align: center; }
   main > header, main > footer { gap: 0.1rem; padding-block: 0.5rem; }
   .temperaments { gap: 0 0.6rem; font-size: 0.65rem; }
@@ -125,6 +128,11 @@ nav .ribbons { margin: 0.2em 0 0 0.6em; font-size: 0.47rem; }
 @media (max-height: 480px) {
   main > header, main > footer { padding-block: 2px; }
   .temperaments { display: none; }
+  .arrival { max-height: calc(100dvh - 1rem); padding-block: 0.6rem; }
+  .arrival > * { margin-block: 0.3rem; }
+  .arrival .stats > div { padding-block: 0; border: 0; }
+  .arrival dd { margin: 0; font-size: 1.2rem; }
+  .winnings .rosette { font-size: 1.1rem; }
 }
 
 /* The tally folds in two before it takes a row of its own from the house. */
@@ -132,9 +140,19 @@ nav .ribbons { margin: 0.2em 0 0 0.6em; font-size: 0.47rem; }
   .tally { flex: 1 1 12rem; max-width: max-content; justify-content: end; column-gap: 0.6rem; line-height: 1.2; }
 }
 
-/* So do the title and the buttons' labels, where buttons are large and the window is narrow. */
+/* In a narrow window, the words and the buttons close up so as to keep to their rows. */
+@media (max-width: 440px) {
+  .tally { column-gap: 0.5rem; font-size: 0.75rem; }
+  .tally li { gap: 0.2rem; }
+  footer button:not(.ghost) { flex-shrink: 1; padding: 0 0.5rem; font-size: 0.85rem; line-height: 1.1; white-space: normal; }
+}
+
+@media (max-width: 380px) {
+  .tally svg, footer button:not(.ghost) svg { display: none; }
+}
+
+/* The title folds in two, where buttons are large and the window is narrow. */
 @media (max-width: 440px) and (pointer: coarse) {
   h1 { flex: 1 1 5.5rem; }
   main > header, nav { column-gap: 0; }
-  footer button:not(.ghost) { flex-shrink: 1; padding: 0 0.5rem; line-height: 1.1; white-space: normal; }
 }

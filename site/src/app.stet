@@ -10,6 +10,7 @@ import ./hands
 import ./hud
 import ./keeping
 import ./keys { Action, commands }
+import ./prizes
 import ./session
 
 // Nothing empties the scrapbook unless the player has just agreed to that.
@@ -114,7 +115,7 @@ view IconButton(action: Action, icon: icons.Drawing, ...button) {
 }
 
 view Help() {
-  <dialog.Dialog aria-label="How to play" on.close={session.resume()}>
+  <dialog.Dialog class="help" aria-label="How to play" on.close={session.resume()}>
     <h2>"How to play"</h2>
     <p>"Get from the sofa to the kitchen without being touched by a tuft."</p>
     <ul>
@@ -131,6 +132,19 @@ view Help() {
       <li>
         "The arrow keys walk, dangle and steer too. With Shift, they step off the edge, and after Throw a sock, they aim it."
       </li>
+    </ul>
+    <h3>"Beat the kettle"</h3>
+    <p>
+      "The kettle boils after eight seconds for each hop, and its time is beside the clock. The clock waits for your first move, so study the pattern. Hugs don't stop it."
+    </p>
+    <prizes.Legend/>
+    <ul>
+      <li>
+        "Your scrapbook keeps each room's rosettes, marbles and best time, from the moment that you reach the kitchen."
+      </li>
+      <li>"A marble that you've already collected is pearly."</li>
+      <li>"Once Show me has been on, the visit is practice, and nothing is recorded."</li>
+      <li>"Everything stands still while this help or the scrapbook is open."</li>
     </ul>
     <shortcuts.Sheet commands={commands}/>
     <button class="primary" on.click={session.resume()}>"Back to the carpet"</button>

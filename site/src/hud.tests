@@ -39,6 +39,12 @@ test "the help opens and closes" {
   tab = test_tabs.open_tab("/")
   tab.press("?")
   expect tab.is_visible("Dash for the next perch")
+  for rule in [
+    "eight seconds", "Tea:", "Tiptoe:", "Marbles:", "scrapbook", "practice", "stands still",
+  ] {
+    expect tab.has_text(css("dialog"), rule)
+  }
+
   tab.click("Back to the carpet")
   expect not tab.is_visible("Dash for the next perch")
 }

@@ -88,3 +88,20 @@ test "a house that has made way for the words holds still, and a press means wha
   pass_time(tab, 1s)
   expect tab.is_visible("1 hug")
 }
+
+test "they keep apart in practice, with the longest room number and a scrapbook in trouble" {
+  set_time_limit(10m)
+  tab = open_room("/?room=4294967295", has_touch_screen: each(false, true))
+  tab.store_file("crossings/torn", "torn".bytes)
+  tab.click("Show me")
+  pass_time(tab, 200ms)
+  expect tab.is_visible("Practice visit") and tab.is_visible(css(".trouble"))
+  expect is_clear_in(tab, 320, 260) and is_clear_in(tab, 390, 780)
+}
+
+test "the help opens at its top, though it's longer than the window" {
+  tab = test_tabs.open_tab("/")
+  tab.resize(568, 340)
+  tab.press("?")
+  expect tab.bounding_box(css("dialog h2")).y > 0.0 and tab.is_focused("Back to the carpet")
+}

@@ -14,7 +14,10 @@ pub fn pieces_of(marble: Marble, is_collected: Bool, time: F32) -> List<Piece> {
   if marble.whereabouts != :lying { return [] }
   at = in_knots(marble.at)
   ball = [
-    Piece { ..disc(at, 3.4, if is_collected { pearl } else { glass }, height: 2), facing: vec2(0.8, 0.6) },
+    Piece {
+      ..disc(at, 3.4, if is_collected { pearl } else { glass }, height: 2),
+      facing: vec2(0.8, 0.6),
+    },
     disc(at - vec2(1, 1.4), 0.8, glint, height: 0),
   ]
 

@@ -74,7 +74,9 @@ pub fn Scene.draw(
   @camera.clearing = clearing
 
   var lost = List<Piece>()
-  for number, marble in marbles { lost.extend(glassware.pieces_of(marble, collected[number], @time)) }
+  for number, marble in marbles {
+    lost.extend(glassware.pieces_of(marble, collected[number], @time))
+  }
 
   heaps = @wool.heaps(edit frame)
   (long, short) = (max(frame.width, frame.height), min(frame.width, frame.height))
