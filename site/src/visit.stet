@@ -2,10 +2,9 @@
 import ./controls { Controls, Steering }
 import ./guide { Guide }
 import ./rules/floor { Point, distance }
-import ./rules/furnishing
 import ./rules/game { Game }
 import ./rules/loom
-import ./rules/marbles { Marble }
+import ./rules/marbles { Layout, Marble }
 import ./rules/player { Order, Player }
 import ./rules/race { Race }
 import ./weaves/design { Design }
@@ -35,6 +34,7 @@ pub type Visit {
   pub readonly guide: Guide? = none,
   pub readonly race: Race = Race(),
 }
+  claim @marbles.size == 3
   claim every marble in @marbles { marble.is_fair(@game.room) }
   // A marble that you bring to a perch is yours at once.
   claim every marble in @marbles {
@@ -58,7 +58,7 @@ pub type Visit {
       and finish.is_practice == @race.is_practice
       and every number in 0..3 {
         finish.marbles[number]
-          == (number < @marbles.size and @marbles[number].whereabouts == :pocketed)
+          == (@marbles[number].whereabouts == :pocketed)
       }
   }
   claim every method { old @race.finish is none or @race.finish == old @race.finish }
@@ -70,11 +70,11 @@ pub fn Visit.new(seed: u32) -> Visit {
   claim result.game.player.perch == 0 and not result.game.player.is_on_floor
   claim not result.race.has_started and not result.race.is_practice
 
-  room = furnishing.furnish(seed)
+  layout = Layout(seed)
   Visit {
     seed,
-    marbles: marbles.lose(room, seed),
-    game: Game(room, loom.weave(Design(seed).pattern())),
+    marbles: layout.marbles,
+    game: Game(layout.room, loom.weave(Design(seed).pattern())),
   }
 }
 

@@ -86,7 +86,7 @@ fn place(kind: Kind, column: Int, row: Int) -> Perch {
 }
 
 // This is for a seed that's unlucky every time. The build would fail if it couldn't be crossed.
-const spare_room = connect([
+pub const spare_room = connect([
   place(:sofa, 24, 116),
   place(:footstool, 101, 140),
   place(:trunk, 183, 123),

@@ -1,8 +1,9 @@
 // Three marbles have been lost under each carpet, a little off the safe way across. They're only
-// for the daring, and nothing else in the game depends on them.
+// for the daring, and nothing but their rosette depends on them.
 import random { Rng }
 import ./errand { Errand, grasp }
 import ./floor { Point, distance, knot }
+import ./furnishing
 import ./game { Game }
 import ./room { Room }
 
@@ -25,8 +26,26 @@ fn Marble.checked(room: Room, at: Point) -> Marble? {
   Marble { at, errand: try errand.find(room.perches, at) }
 }
 
+// A room as a visit finds it. All three marbles are there, so that their rosette can be won.
+pub type Layout { pub readonly room: Room, pub readonly marbles: List<Marble> }
+  where marbles.size == marble_count
+  claim every marble in @marbles { marble.is_fair(@room) and marble.whereabouts == :lying }
+
+pub fn Layout.new(seed: u32) -> Layout {
+  Layout.checked(furnishing.furnish(seed), seed) else spare_layout
+}
+
+fn Layout.checked(take room: Room, seed: u32) -> Layout? {
+  marbles = lose(room, seed)
+  if marbles.size == marble_count { Layout { room, marbles } } else { none }
+}
+
+// This is for a room that has no place for one of its marbles, though none has been seen.
+const spare_layout =
+  Layout.checked(furnishing.spare_room, 1) else panic("the spare room lacks a marble")
+
 // Each is farther out of the way than the last.
-pub fn lose(room: Room, seed: u32) -> List<Marble> {
+fn lose(room: Room, seed: u32) -> List<Marble> {
   claim every marble in result { marble.is_fair(room) and marble.whereabouts == :lying }
 
   var rng = random.stream(seed, 2)
@@ -66,6 +85,8 @@ pub fn Marble.is_pressed(self, game: Game, at: Point) -> Bool {
     and distance(@at, at) <= grasp
     and game.carpet.places.count(tuft => distance(tuft, @at) <= 3 * knot) < 10
 }
+
+pub fn Marble.is_pocketed(self) -> Bool { @whereabouts == :pocketed }
 
 pub fn Marble.was_taken_from(self, at: Point) -> Bool {
   @whereabouts == :carried and distance(@at, at) <= grasp

@@ -1,5 +1,3 @@
-import ./furnishing
-
 test "every marble lies under the carpet, in the open" (seed: u32) {
   room = furnishing.furnish(seed)
   for marble in lose(room, seed) {
@@ -9,6 +7,7 @@ test "every marble lies under the carpet, in the open" (seed: u32) {
 
 test "no marble is left out for want of a safe way to it" (seed: u32) {
   expect lose(furnishing.furnish(seed), seed).size == 3
+  expect Layout(seed).room == furnishing.furnish(seed)
 }
 
 test "a marble is put elsewhere if no safe way is found to the first place that's tried" {

@@ -45,6 +45,8 @@ pub fn Race.has_boiled(self, room: Room) -> Bool { @ticks >= boiling_time(room) 
 
 // Call this after each of the game's ticks.
 pub fn Race.follow(edit self, game: Game, marbles: [Marble]) {
+  proved require marbles.size == marble_count
+
   if @finish is not none { return }
   if game.has_arrived() {
     @finish = Finish {
@@ -52,14 +54,10 @@ pub fn Race.follow(edit self, game: Game, marbles: [Marble]) {
       beat_the_kettle: not @has_boiled(game.room),
       hugs: game.hugs,
       socks_thrown: game.socks.size,
-      marbles: [is_pocketed(marbles, 0), is_pocketed(marbles, 1), is_pocketed(marbles, 2)],
+      marbles: [marbles[0].is_pocketed(), marbles[1].is_pocketed(), marbles[2].is_pocketed()],
       is_practice: @is_practice,
     }
   } else if @has_started {
     @ticks += 1
   }
-}
-
-fn is_pocketed(marbles: [Marble], number: Size) -> Bool {
-  marbles.get(number)?.whereabouts == :pocketed
 }

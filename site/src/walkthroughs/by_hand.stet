@@ -13,7 +13,7 @@ pub type WayToDash = space | press_on_next_perch
 // Only inputs and ticks can change a Visit, so there's nothing here that a player couldn't do.
 pub fn cross(seed: u32, way: WayToDash) -> Visit {
   claim result.game.has_arrived() and result.game.hugs == 0 and result.game.socks.is_empty()
-  claim perch.kitchen.holds(result.game.player.at)
+  claim perch.kitchen.holds(result.game.player.at) and not result.race.is_practice
 
   var visit = Visit(seed)
   go_on(edit visit, visit.game.room.hops.size, way)
@@ -39,7 +39,7 @@ pub fn go_on(edit visit: Visit, to: Size, way: WayToDash) {
 }
 
 pub spec fn has_lost_nothing(visit: Visit, start: Visit) -> Bool {
-  is_unscathed(visit.game, start.game) and visit.keeps_marbles(start)
+  is_unscathed(visit.game, start.game) and visit.keeps_marbles(start) and visit.race.is_practice == start.race.is_practice
 }
 
 // You're on a perch, with Show me off and no arrow key held.

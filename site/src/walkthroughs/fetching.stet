@@ -13,7 +13,8 @@ import ./by_hand { has_lost_nothing, is_free }
 // In any room, one sock is enough to fetch any one marble and bring it to the kitchen unhugged.
 pub fn bring_to_kitchen(seed: u32, number: Size) -> Visit {
   claim result.game.has_arrived() and result.game.hugs == 0 and result.game.socks.size <= 1
-  claim if number < result.marbles.size { result.marbles[number].whereabouts == :pocketed }
+  claim if number < 3 { result.marbles[number].whereabouts == :pocketed }
+  claim not result.race.is_practice
   claim terminates
 
   var visit = Visit(seed)
@@ -27,6 +28,7 @@ fn fetch(edit visit: Visit, number: Size) {
   proved require visit.game.player.perch <= visit.marbles[number].errand.from
   proved require visit.game.socks.size < pair
   claim is_free(visit) and visit.game.hugs == old visit.game.hugs
+  claim visit.race.is_practice == old visit.race.is_practice
   claim visit.game.socks.size <= old visit.game.socks.size + 1
   claim visit.keeps_marbles(old visit) and visit.marbles[number].whereabouts == :pocketed
 
