@@ -57,8 +57,7 @@ pub type Visit {
       and 0 <= finish.socks_thrown <= @game.socks.size
       and finish.is_practice == @race.is_practice
       and every number in 0..3 {
-        finish.marbles[number]
-          == (@marbles[number].whereabouts == :pocketed)
+        finish.marbles[number] == (@marbles[number].whereabouts == :pocketed)
       }
   }
   claim every method { old @race.finish is none or @race.finish == old @race.finish }
@@ -138,6 +137,8 @@ pub fn Visit.hear(edit self, input: Input) {
 }
 
 fn Visit.press(edit self, at: Point) {
+  proved require @race.has_started
+
   pressed = @marbles.filter(marble => marble.is_pressed(@game, at))
   match pressed.min_by(marble => distance(marble.at, at)) {
     some(marble) => @controls.give(:run(marble.at))
@@ -147,6 +148,8 @@ fn Visit.press(edit self, at: Point) {
 
 // A finger that's still where it pressed a marble doesn't call you back once you've picked it up.
 fn Visit.steer_for(edit self, at: Point) {
+  proved require @race.has_started
+
   if not @marbles.any(marble => marble.was_taken_from(at)) { @press(at) }
 }
 

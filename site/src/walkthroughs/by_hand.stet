@@ -39,7 +39,9 @@ pub fn go_on(edit visit: Visit, to: Size, way: WayToDash) {
 }
 
 pub spec fn has_lost_nothing(visit: Visit, start: Visit) -> Bool {
-  is_unscathed(visit.game, start.game) and visit.keeps_marbles(start) and visit.race.is_practice == start.race.is_practice
+  is_unscathed(visit.game, start.game)
+    and visit.keeps_marbles(start)
+    and visit.race.is_practice == start.race.is_practice
 }
 
 // You're on a perch, with Show me off and no arrow key held.

@@ -81,6 +81,7 @@ fn set_off(edit visit: Visit, number: Size) {
   proved require visit.game.socks.size < pair
   claim visit.keeps_marbles(old visit) and is_fetching(visit, number, starter(visit, number), 0)
   claim visit.game.hugs == old visit.game.hugs
+    and visit.race.is_practice == old visit.race.is_practice
   claim visit.game.socks.size == old visit.game.socks.size + 1
 
   spec route = route_to(visit, number)
