@@ -27,6 +27,7 @@ pub view Arrival(finish: Finish, verdict: Verdict?) {
       aria-label="You reached the kitchen"
       on.close={@is_open = false}
       on.keydown={
+        if event.key == " " { return }  // That's for the button that has the focus.
         if keys.action_for(edit @listener, event) == :scrapbook { session.pause_for(:scrapbook) }
       }
     >

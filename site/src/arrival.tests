@@ -10,7 +10,7 @@ fn cross(tab: BrowserTab, holds: [Int]) -> List<Text> {
 }
 
 fn try_again(tab: BrowserTab) {
-  tab.click("Try again")
+  tab.press_in("Try again", "space")
   pass_time(tab, 300ms)
   expect tab.texts(css(".clock, .kettle")) == ["0:00", "kettle 0:40"]
 }

@@ -65,6 +65,15 @@ test "a crossing that can't be saved still shows, and the page says so" {
   pass_time(tab, 300ms)
   expect tab.texts(css("footer .trouble")) == ["Your scrapbook can't be saved."]
   expect rosettes_by_the_number(tab) == "Rosettes: Tea, Tiptoe"
+
+  // Once there's room, it's saved along with the next, which is too slow for Tea.
+  tab.set_storage_full(false)
+  run(tab, [7, 7, 7, 7, 7])
+  pass_time(tab, 500ms)
+  expect tab.count(css(".trouble")) == 0
+  tab.reload()
+  pass_time(tab, 300ms)
+  expect rosettes_by_the_number(tab) == "Rosettes: Tea, Tiptoe"
 }
 
 // This opens the scrapbook if it's closed.
