@@ -20,7 +20,7 @@ A visit is judged once, as you reach the kitchen. Each room has three **rosettes
 
 - **Tea:** you arrived before the kettle boiled. A tie loses. Socks and hugs are allowed.
 - **Tiptoe:** you had no hug, and threw no sock.
-- **Marbles:** each of the room's three has been brought to the kitchen, in one visit or over several. Those that you've collected still lie there, but look different.
+- **Marbles:** each of the room's three has been brought to the kitchen, in one visit or over several. Those that you've collected still lie there, but are pearly.
 
 Once Show me has been on, the visit is practice, and records nothing. Nor does one that you abandon. Tiptoe and Marbles can be won in every room. **Tea isn't promised for every room, and nor is crossing by the arrows alone.**
 
@@ -41,11 +41,15 @@ The rules are in site/src/rules, in whole numbers, and the page runs that same c
   - after 144 seconds with no input, if Show me is off and you're in a hug, or on a perch with no arrow held and a last order that keeps both feet on it. X does, and so does a dash that has landed on the perch that it was for (left_alone.stet). A foot that you leave dangling goes on luring them.
 - **Every room can be crossed without a sock,** and without a hug, on any carpet (crossing.stet). A player can do it from any perch, whatever has happened so far: press or drag to dangle a foot, wait until the carpet is still, and press the next perch or Space (by_hand.stet). Show me does it too, if it's started on a perch (guided.stet). Started on the floor, it runs for the next perch and may be hugged, but it runs from a perch only in a dash that began on a still carpet (guide.stet).
 - **Each marble can be fetched.** From the start of any room, presses and one sock bring any one of its marbles to the kitchen, with no hug (fetching.stet).
+- **The clock gives no head start.** Just the inputs named above start it, and until then neither you nor a tuft has moved. After that it counts every tick until the kitchen (visit.stet).
+- **A visit earns just what the rules above say.** It's judged on the tick that reaches the kitchen, by the clock, hugs, socks and marbles of that moment, and nothing afterward changes that (visit.stet). It earns nothing exactly when Show me was pressed before then (scrapbook.stet). A rosette or a time is called new exactly when the room's entry gains it (verdict.stet).
+- **The scrapbook is the best of the crossings that were saved,** in whatever order they came. Every rosette, marble and best time that they earned is in it, and all that a room's entry has was earned in that room. So one more crossing makes nothing worse, and changes no other room. The rooms are listed in order, and the one to start in is the lowest that's missing (scrapbook.stet). "Forget everything" runs only after a yes (app.stet). Saving and reading the crossings is only tested.
+- **Tiptoe and Marbles can be won in every room.** Every room has three marbles (marbles.stet). One visit's presses and keys win Tiptoe, and three visits' win Marbles (winning.stet).
 - **No input panics, and no tick panics or hangs,** short of a 64-bit count overflowing (visit.stet).
 
 This is where those proofs stop:
 
-- They're about rooms that have been made. Each arrangement of furniture and each marble's place is checked as it's chosen, and another is tried if it fails. A marble that found no place would be left out.
+- They're about rooms that have been made. Each arrangement of furniture and each marble's place is checked as it's chosen, and another is tried if it fails. If none passes, the one spare room is used, with its own three marbles.
 - They start from inputs such as "a press at this place on the floor". They press exact places, turn at a marble on an exact tick, and may wait 200 seconds on a perch. Nothing says how much slack a hand has, and the places that they press lie at the very edge of what's safe.
 - They count ticks, 30 to a second, and take each perch's shape from the code.
 
@@ -53,11 +57,15 @@ These are only tested:
 
 - Much less patience is needed. Show me crosses six rooms, with every weave among them, in under two minutes each, and so do presses in two. In five of the six, the carpet is seen to be perfect again 20 seconds later.
 - The arrow keys and Space alone cross two rooms. All three marbles can be had in one visit to the first room. Nothing says either of every room.
-- Seeds give rooms without a panic, with all three marbles, and without falling back on the one spare room.
+- Well-timed dashes win Tea and Tiptoe together in each of rooms 1 to 5. Nothing says that Tea can be won in the others.
+- Seeds give rooms without a panic, and without falling back on the spare room.
+- That the page saves a crossing once, on arrival, and shows what's saved: after a reload, in two tabs, when two cross the same room at once, and after "Forget everything". It plays on, and says so, when storage is full, damaged, refused or silent.
+- Pausing. A game that's paused with a sock out or in a hug, while keys are pressed, ends with the same picture as one that wasn't.
+- The scrapbook's words, total and swatches, by keyboard and in a phone's window. With 500 rooms it opens in about a quarter of a second of the page's own work. Painting it takes over a second the first time if the browser paints through a software GPU.
 - The first room's targets. A press on the middle of each, or on any of eight places round its rim, clears the way once the carpet is still.
 - That the page turns a mouse, keys and fingers into the right inputs, and ticks at the right rate. Generated sequences of gestures try what's still held down, Shift, the zoom and presses outside the house. On Chromium's emulated touch screen, the tests press, drag, steer and throw, with one finger and with two.
 - How fast each colour really goes, how far a sock flies and how long it tempts, the perches' shapes and the weaves.
-- The picture. Tests with a GPU compare it with the pattern and the furniture's places, and look for bare boards, the heap, you, socks, marbles, hearts and chalk. That GPU is software, so the frame rate on a real one hasn't been measured.
+- The picture. Tests with a GPU compare it with the pattern and the furniture's places, and look for bare boards, the heap, you, socks, marbles and pearls, hearts, chalk, and the kettle's steam and flame. That GPU is software, so the frame rate on a real one hasn't been measured.
 - The layout. In the ordinary view, the whole house and every word and button are in the window, and none lies on the house. That's tried in 24 windows, from 320 by 260 up. In a much smaller one, the words leave no room for the house.
 
 ## Choices where the brief is silent
@@ -70,12 +78,13 @@ These are only tested:
 - A reload restarts the room, so the room that the game chooses is put in the address. An address whose room makes no sense counts as having none.
 - Times are kept and compared in tenths, as they're shown, so 35.6 never beats 35.6.
 - Once a room's three marbles are collected, each later arrival shows Marbles as won, though not as new. Show me in the kitchen comes too late to make a visit practice.
+- Each crossing is saved by itself and never rewritten, and the scrapbook is added up from them. One that can't be saved still shows, and is saved with the next if the page stays open. One that can't be read is left alone. The game waits five seconds at most for the scrapbook before it chooses a room.
 - An arrow that's held right through a pause goes on steering. A drag ends when the pause begins.
 - A few tufts are drawn larger than the rest, so that their faces show, and those in a heap bounce. Neither changes who touches you.
 - The house moves and shrinks only as far as it must to clear the words, and holds still when the advice changes. The words may lie over a close-up or a hug.
 
 ## The code
 
-Beside rules/, weaves/ designs the patterns and picture/ draws everything. visit.stet joins a game to its controls, gestures.stet and keys.stet turn what hands do into its inputs, session.stet runs the frames, and app.stet and hud.stet are the page. walkthroughs/ isn't part of the page: it plays a visit by its inputs, to prove what a player can do.
+Beside rules/, weaves/ designs the patterns and picture/ draws everything. visit.stet joins a game to its controls and its race, gestures.stet and keys.stet turn what hands do into its inputs, session.stet runs the frames, and keeping.stet saves the scrapbook. app.stet, hud.stet, arrival.stet, album.stet and prizes.stet are the page. walkthroughs/ isn't part of the page: it plays a visit by its inputs, to prove what a player can do.
 
-The page uses Stet's look, icons, dialog, tooltips and shortcuts. It leaves out extra/zoomable, which takes over the dragging and the arrow keys that the game is played with, and toasts, since the advice has to stay for as long as it applies.
+The page uses Stet's look, icons, dialog, tooltips and shortcuts. It leaves out extra/zoomable, which takes over the dragging and the arrow keys that the game is played with, and toasts, since the advice has to stay for as long as it applies. The scrapbook is a grid of picture cards in one fixed order, so it leaves out extra/data_table, which is for sorting and filtering rows, and a loop's `row_height`, which can't do a grid.
