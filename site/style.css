@@ -15,16 +15,15 @@ html, body { height: 100%; overflow: hidden; background: #241a2b; }
 
 /* The words float over the canvas, and let presses through to it. The camera fits the house between them. */
 main > header, main > footer {
-  position: fixed; inset-inline: 0; display: flex; flex-wrap: wrap; gap: 0.3rem 1.5rem;
+  position: fixed; inset-inline: 0; display: flex; flex-wrap: wrap; gap: 0.3rem 0.5rem;
   align-items: center; justify-content: space-between; padding: 1.6vh 2.4vw;
   color: #f6ead6; pointer-events: none; user-select: none;
 }
 main > header { top: 0; background: linear-gradient(#241a2b, #241a2bd0 70%, transparent); }
 main > footer { bottom: 0; background: linear-gradient(transparent, #241a2bd0 30%, #241a2b); }
 button { pointer-events: auto; }
-main > footer { column-gap: 0.5rem; }
-footer .row { flex-wrap: nowrap; gap: 0; }
-footer button:not(.ghost) { margin-right: 0.3rem; background: #45334f; }
+footer .row { flex-wrap: nowrap; gap: 0.2rem; }
+footer button:not(.ghost) { padding-inline: 0.6rem; background: #45334f; }
 footer button[aria-pressed="true"]:enabled { background: #f2b632; color: #241a2b; }
 
 h1 { margin: 0; font-size: clamp(1.1rem, 2.4vw, 2.2rem); font-style: italic; color: #ffd57a; }
@@ -35,7 +34,7 @@ nav .practice { border-radius: var(--radius); background: #9dffd6; color: #241a2
 
 .tally, .temperaments { display: flex; flex-wrap: wrap; gap: 0 1.1rem; margin: 0; padding: 0; list-style: none; }
 .tally li, .temperaments li { display: flex; align-items: center; gap: 0.35rem; margin: 0; }
-.tally { font-variant-numeric: tabular-nums; }
+.tally { font-size: 0.875rem; font-variant-numeric: tabular-nums; }
 .tally svg { color: #ff8fc4; }
 .kettle { min-width: 5.9em; padding: 0 0.4em; border-radius: var(--radius); font-size: 0.85em; text-align: center; background: #45334f; color: inherit; }
 .kettle.boiled { background: #ff9d7a; color: #241a2b; }

@@ -103,6 +103,9 @@ test "Space does to every button just what Enter does" {
       test_tabs.wait(400ms)
       expect by_space.screen() == by_enter.screen()
       pressed += 1
+
+      // The scrapbook would cover the next button.
+      for tab in [by_enter, by_space] { tab.press("escape") }
     }
   }
 
