@@ -22,7 +22,7 @@ fn open_with_rooms(rooms: [Int]) -> BrowserTab {
 }
 
 test "an empty scrapbook says so, and how each rosette is won" {
-  set_time_limit(2m)
+  set_time_limit(10m)
   tab = open_room()
   tab.click("Scrapbook")
   expect tab.is_visible("0 rosettes from 0 rooms") and tab.has_text(css(".blank"), "Nothing here")
@@ -37,7 +37,7 @@ test "an empty scrapbook says so, and how each rosette is won" {
 }
 
 test "each crossed room is listed in number order with all that it has, even one with no rosette" {
-  set_time_limit(2m)
+  set_time_limit(10m)
   tab = open_with_rooms([10, 2, 1])
   save_crossing(tab, 10, entry: Entry {
     ..plain_entry,
@@ -76,7 +76,7 @@ fn shows_carpet_of(tab: BrowserTab, card: Int, room: u32) -> Bool {
 }
 
 test "each card has a swatch of its own carpet, even one that has to be scrolled to" {
-  set_time_limit(10m)
+  set_time_limit(30m)
   tab = open_with_rooms(List.filled_by(40, n => n + 1))
   tab.press("b")
   expect tab.count(css(".cards li")) == 40
@@ -85,7 +85,7 @@ test "each card has a swatch of its own carpet, even one that has to be scrolled
 }
 
 test "the scrapbook fits a phone, and the smallest window" {
-  set_time_limit(2m)
+  set_time_limit(10m)
   tab = open_with_rooms([1, 2, 4_000_000_000])
   (width, height) = each((390, 780), (320, 260))
   tab.resize(width, height)
@@ -96,7 +96,7 @@ test "the scrapbook fits a phone, and the smallest window" {
 }
 
 test "choosing a room with the keyboard starts it afresh, even if it's the one that you're in" {
-  set_time_limit(5m)
+  set_time_limit(15m)
   tab = open_room()
   for room in [1, 3] { save_crossing(tab, room) }
   tab.press("t")

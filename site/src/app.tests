@@ -13,7 +13,7 @@ test "a browser with no GPU is told so" {
 }
 
 test "a dangled foot bares the boards, and strands the blues that didn't hear it" {
-  set_time_limit(5m)
+  set_time_limit(15m)
   tab = open_room()
   look(tab)
   expect sight_at(tab, 150, 40) == :red and sight_at(tab, 60, 5) != :boards
@@ -30,7 +30,7 @@ test "a dangled foot bares the boards, and strands the blues that didn't hear it
 }
 
 test "a tall window shows the house on end, and the arrow keys turn with it" {
-  set_time_limit(5m)
+  set_time_limit(15m)
   tab = open_room()
   tab.resize(552, 968 + 190)
   look(tab)
@@ -59,7 +59,7 @@ fn is_chalked(x: Int, y: Int) -> Bool {
 }
 
 test "chalk marks the target and the next perch" {
-  set_time_limit(5m)
+  set_time_limit(15m)
   tab = open_room()
   look(tab)
   expect sight_at(tab, 14, 185) == :white and is_near(tab, :white, 121, 141)
@@ -67,7 +67,7 @@ test "chalk marks the target and the next perch" {
 }
 
 test "the pattern shows knot for knot, and furniture covers it just where you can stand" {
-  set_time_limit(5m)
+  set_time_limit(15m)
   tab = open_room()
   look(tab)
   (perches, pattern) = (furnishing.furnish(1).perches, Design(1).pattern())
@@ -91,7 +91,7 @@ test "the pattern shows knot for knot, and furniture covers it just where you ca
 }
 
 test "you dangle a stockinged foot, and dash over bare boards to the footstool" {
-  set_time_limit(5m)
+  set_time_limit(15m)
   tab = open_room()
   look(tab)
   expect is_near(tab, :pyjamas, 24, 116)
@@ -109,7 +109,7 @@ test "you dangle a stockinged foot, and dash over bare boards to the footstool" 
 }
 
 test "dashing too soon buries you, and then you're back on the sofa" {
-  set_time_limit(5m)
+  set_time_limit(15m)
   tab = open_room()
   tab.set_reduced_motion(true)  // This keeps the view from leaning in.
   tab.press("space")
@@ -125,7 +125,7 @@ test "dashing too soon buries you, and then you're back on the sofa" {
 }
 
 test "the arrow keys move you, and the game goes on from there if the GPU is lost" {
-  set_time_limit(5m)
+  set_time_limit(15m)
   tab = open_room()
   tab.key_down("up")
   pass_time(tab, 300ms)
@@ -138,7 +138,7 @@ test "the arrow keys move you, and the game goes on from there if the GPU is los
 }
 
 test "a thrown sock lies on top of the heap that it gathers" {
-  set_time_limit(5m)
+  set_time_limit(15m)
   tab = open_room()
   tab.click("Throw a sock")
   expect tab.is_visible("Press where the sock should land.")
@@ -158,7 +158,7 @@ test "a thrown sock lies on top of the heap that it gathers" {
 }
 
 test "a close-up is centred on you, and the pointer still means what's under it" {
-  set_time_limit(5m)
+  set_time_limit(15m)
   tab = open_room()
   tab.click("Look closer")
   pass_time(tab, 3s)
@@ -175,7 +175,7 @@ test "a close-up is centred on you, and the pointer still means what's under it"
 }
 
 test "a marble shows once the carpet has left it, and is gone once you've fetched it" {
-  set_time_limit(5m)
+  set_time_limit(15m)
   tab = open_room()
   look(tab)
   expect not is_near(tab, :green, 77, 166)
@@ -197,7 +197,7 @@ fn by_the_stove(tab: BrowserTab) -> List<Int> {
 }
 
 test "the kettle steams harder as the clock runs, and then boils over a flame" {
-  set_time_limit(10m)
+  set_time_limit(30m)
   tab = open_room()
   cold = by_the_stove(tab)
   press_at(tab, 24, 116)

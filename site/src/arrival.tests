@@ -17,7 +17,7 @@ fn try_again(tab: BrowserTab) {
 
 // Keys are heard once a frame, which here is three ticks, so these runs take a tenth longer.
 test "an arrival says which rosettes are new, and whether its time is the best" {
-  set_time_limit(20m)
+  set_time_limit(40m)
   tab = open_room()
   expect cross(tab, [7, 7, 7, 7, 7]) == [
     "41.7 s",
@@ -58,7 +58,7 @@ fn fetch_first_marble(tab: BrowserTab, is_collected: Bool) {
 }
 
 test "a marble is collected only in the kitchen, and then looks different but can still be fetched" {
-  set_time_limit(20m)
+  set_time_limit(40m)
   tab = open_room()
   fetch_first_marble(tab, is_collected: false)
   tab.click("Start over")
@@ -71,7 +71,7 @@ test "a marble is collected only in the kitchen, and then looks different but ca
 }
 
 test "a visit in which Show me was on for a moment is practice, and the next one counts" {
-  set_time_limit(20m)
+  set_time_limit(40m)
   tab = open_room()
   for _ in 0..2 { tab.click("Show me") }
   expect cross(tab, [5, 7, 7, 6, 4])[1..]

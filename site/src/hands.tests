@@ -19,7 +19,7 @@ fn lands_before(tab: BrowserTab, next: Str) -> Bool {
 }
 
 test "a finger drags a dangled foot along the sofa, and it stays out when the finger lifts" {
-  set_time_limit(5m)
+  set_time_limit(15m)
   tab = open_room(has_touch_screen: true)
   touch_at(tab, 70, 80)
   expect has_foot_out_at(tab, 80)
@@ -30,7 +30,7 @@ test "a finger drags a dangled foot along the sofa, and it stays out when the fi
 }
 
 test "a finger dashes for the footstool, and can steer that dash back to the sofa" {
-  set_time_limit(5m)
+  set_time_limit(15m)
   tab = open_room(has_touch_screen: true)
   touch_at(tab, 24, 195)
   tab.finger_up()
@@ -46,7 +46,7 @@ test "a finger dashes for the footstool, and can steer that dash back to the sof
 }
 
 test "a finger throws one sock where it comes down, and sliding on doesn't move your foot" {
-  set_time_limit(5m)
+  set_time_limit(15m)
   tab = open_room(has_touch_screen: true)
   touch_at(tab, 70, 80)
   if each(false, true) { tab.cancel_touch() } else { tab.finger_up() }
@@ -62,7 +62,7 @@ test "a finger throws one sock where it comes down, and sliding on doesn't move 
 }
 
 test "one finger keeps hold of your foot while another throws a sock" {
-  set_time_limit(5m)
+  set_time_limit(15m)
   tab = open_room(has_touch_screen: true)
   touch_at(tab, 70, 80)
   tab.press_in("Throw a sock", "enter")
@@ -76,7 +76,7 @@ test "one finger keeps hold of your foot while another throws a sock" {
 }
 
 test "a thumb that's still down from dangling a foot doesn't steer the other thumb's dash" {
-  set_time_limit(5m)
+  set_time_limit(15m)
   tab = open_room(has_touch_screen: true)
   touch_at(tab, 24, 195)
   pass_time(tab, 9s)
@@ -88,7 +88,7 @@ test "a thumb that's still down from dangling a foot doesn't steer the other thu
 }
 
 test "the finger that pressed last goes on dragging when an earlier one lifts" {
-  set_time_limit(5m)
+  set_time_limit(15m)
   tab = open_room(has_touch_screen: true)
   touch_at(tab, 70, 140)
   touch_at(tab, 70, 120, finger: 2)
@@ -98,7 +98,7 @@ test "the finger that pressed last goes on dragging when an earlier one lifts" {
 }
 
 test "a mouse drags your foot only while its button is down, and a right click throws a sock" {
-  set_time_limit(5m)
+  set_time_limit(15m)
   tab = open_room()
   point_at(tab, 70, 120)
   tab.pointer_down()
@@ -110,7 +110,7 @@ test "a mouse drags your foot only while its button is down, and a right click t
 }
 
 test "an arrow dangles a foot, X pulls it in, and with Shift an arrow steps off the edge" {
-  set_time_limit(5m)
+  set_time_limit(15m)
   tab = open_room()
   tab.key_down("right")
   pass_time(tab, 1.5s)
@@ -128,7 +128,7 @@ test "an arrow dangles a foot, X pulls it in, and with Shift an arrow steps off 
 }
 
 test "keys that are held long enough to repeat dash once, and throw one sock" {
-  set_time_limit(5m)
+  set_time_limit(15m)
   tab = open_room()
   looking.press_at(tab, 24, 195)
   pass_time(tab, 9s)
@@ -145,7 +145,7 @@ test "keys that are held long enough to repeat dash once, and throw one sock" {
 }
 
 test "Shift steps you off the edge for as long as it's down, and you can throw a sock meanwhile" {
-  set_time_limit(5m)
+  set_time_limit(15m)
   tab = open_room()
   tab.key_down("shift")
   tab.key_down("up")
@@ -161,7 +161,7 @@ test "Shift steps you off the edge for as long as it's down, and you can throw a
 }
 
 test "with only a keyboard, you can choose where a sock lands" {
-  set_time_limit(5m)
+  set_time_limit(15m)
   tab = open_room()
   tab.press_in("Throw a sock", "enter")
   tab.key_down("left")

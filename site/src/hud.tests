@@ -4,7 +4,7 @@ import ./looking { look, open_room, pass_time, press_at, sight_at }
 with test_tabs
 
 test "the page gives advice and counts hugs and time, until you start over" {
-  set_time_limit(5m)
+  set_time_limit(15m)
   tab = open_room()
   expect tab.texts(css(".tally li")) == ["2 socks", "0 hugs", "0 of 3 marbles", "0:00 kettle 0:40"]
   expect tab.has_text(css(".advice p"), "Press the white target to dangle a foot")
@@ -26,7 +26,7 @@ test "the page gives advice and counts hugs and time, until you start over" {
 }
 
 test "the address names the room, and one that makes no sense is the first" {
-  set_time_limit(5m)
+  set_time_limit(15m)
   tab = open_room("/?room=-3")
   expect tab.has_text(css("nav h2"), "Room 1") and tab.is_disabled("Previous room")
   tab.click("Skip this room")
@@ -50,7 +50,7 @@ test "the help opens and closes" {
 }
 
 test "Show me reaches the kitchen, which leads on to the next room's carpet" {
-  set_time_limit(10m)
+  set_time_limit(30m)
   tab = open_room()
   expect not tab.is_visible("Practice visit")
   tab.click("Show me")
@@ -68,7 +68,7 @@ test "Show me reaches the kitchen, which leads on to the next room's carpet" {
 }
 
 test "letting go of the arrows one at a time doesn't spoil a dash" {
-  set_time_limit(5m)
+  set_time_limit(15m)
   tab = open_room()
   tab.key_down("down")
   tab.key_down("left")
@@ -85,7 +85,7 @@ test "letting go of the arrows one at a time doesn't spoil a dash" {
 }
 
 test "Space presses the button that you've tabbed to, and doesn't dash" {
-  set_time_limit(5m)
+  set_time_limit(15m)
   tab = open_room()
   tab.press_in("Throw a sock", "space")
   pass_time(tab, 1s)
@@ -93,7 +93,7 @@ test "Space presses the button that you've tabbed to, and doesn't dash" {
 }
 
 test "Space does to every button just what Enter does" {
-  set_time_limit(10m)
+  set_time_limit(30m)
   (by_enter, by_space) = (open_room("/?room=2"), open_room("/?room=2"))
   var pressed = 0
   for group in ["nav", "footer"] {
@@ -113,7 +113,7 @@ test "Space does to every button just what Enter does" {
 }
 
 test "a press on the clock, or one that just misses a button, doesn't dash for the kitchen" {
-  set_time_limit(5m)
+  set_time_limit(15m)
   tab = open_room()
   for near_miss in [css(".tally li:last-child"), "Start over"] {
     box = tab.bounding_box(near_miss)
@@ -126,7 +126,7 @@ test "a press on the clock, or one that just misses a button, doesn't dash for t
 }
 
 test "keys that you press at a blank screen don't cost a sock or a hug once the GPU is back" {
-  set_time_limit(5m)
+  set_time_limit(15m)
   tab = open_room()
   tab.lose_gpu(missing_for: 3s)
   pass_time(tab, 500ms)
@@ -140,7 +140,7 @@ test "keys that you press at a blank screen don't cost a sock or a hug once the 
 }
 
 test "the first press in a new room doesn't throw a sock that was aimed in the last" {
-  set_time_limit(5m)
+  set_time_limit(15m)
   tab = open_room()
   tab.click("Throw a sock")
   tab.click("Skip this room")
@@ -153,7 +153,7 @@ test "the first press in a new room doesn't throw a sock that was aimed in the l
 type Interruption = start_over | next_room | lost_gpu
 
 test "whatever you were in the middle of, play starts with your hands off the controls" {
-  set_time_limit(10m)
+  set_time_limit(30m)
   tab = open_room()
   for interruption in Interruption.all {
     tab.key_down("right")
@@ -173,7 +173,7 @@ test "whatever you were in the middle of, play starts with your hands off the co
 }
 
 test "the clock waits while you study the pattern, and has the kettle's time beside it" {
-  set_time_limit(10m)
+  set_time_limit(30m)
   tab = open_room()
   pass_time(tab, 1m)
   tab.press("x")

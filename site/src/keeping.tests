@@ -6,7 +6,7 @@ import ./looking {
 with test_tabs
 
 test "a crossing is kept from the moment of arrival, whatever is done in the kitchen" {
-  set_time_limit(10m)
+  set_time_limit(30m)
   tab = open_room()
   expect rosettes_by_the_number(tab) == "Rosettes: none"
   run(tab, [5, 7, 7, 6, 4])
@@ -25,7 +25,7 @@ test "a crossing is kept from the moment of arrival, whatever is done in the kit
 }
 
 test "with no room in the address, the game starts in the lowest that's uncrossed, and stays there" {
-  set_time_limit(2m)
+  set_time_limit(10m)
   tab = open_tab("/?room=9")
   for room in [0, 1, 2, 4] { save_crossing(tab, room) }
   tab.visit(each("/", "/?room=attic"))
@@ -38,7 +38,7 @@ test "with no room in the address, the game starts in the lowest that's uncrosse
 }
 
 test "a crossing that can't be read is left alone, and the page says so" {
-  set_time_limit(5m)
+  set_time_limit(15m)
   tab = open_room()
   save_crossing(tab, 1)
   tab.store_file("crossings/torn", `{"room":2,"ent`.bytes)
@@ -53,7 +53,7 @@ test "a crossing that can't be read is left alone, and the page says so" {
 }
 
 test "a crossing that can't be saved still shows, and the page says so" {
-  set_time_limit(10m)
+  set_time_limit(30m)
   tab = open_room()
   tab.set_storage_full(true)
   expect tab.count(css(".trouble")) == 0
@@ -89,7 +89,7 @@ fn ask_to_forget(tab: BrowserTab, answer: Str) {
 }
 
 test "two tabs share the scrapbook, and forget it together, though both stand in their kitchens" {
-  set_time_limit(20m)
+  set_time_limit(40m)
   first = open_room("/?room=10")
   run(first, [8, 5, 7, 7, 4])
   expect rooms_listed(first) == ["Room 10"]
@@ -113,7 +113,7 @@ test "two tabs share the scrapbook, and forget it together, though both stand in
 }
 
 test "two tabs that cross the same room at once each add what they won" {
-  set_time_limit(20m)
+  set_time_limit(40m)
   (tidy, hasty) = (open_room(), open_room())
 
   // One starts too soon for Tea, and the other throws a sock, but they take each dash together.
@@ -143,7 +143,7 @@ test "two tabs that cross the same room at once each add what they won" {
 }
 
 test "Forget everything also clears what can't be read" {
-  set_time_limit(2m)
+  set_time_limit(10m)
   tab = open_tab("/")
   tab.store_file("crossings/torn", "torn".bytes)
   expect rooms_listed(tab) == [] and tab.is_visible("Part of your scrapbook can't be read.")

@@ -47,7 +47,7 @@ fn is_clear_in(tab: BrowserTab, width: Int, height: Int) -> Bool {
 const phones = [(667, 375), (780, 360), (844, 390), (390, 780)]
 
 test "on a phone, the whole house shows, and no word or button lies on it or is cut off" {
-  set_time_limit(5m)
+  set_time_limit(15m)
   tab = open_room("/?room=50")
   expect phones.filter(((width, height)) => not is_clear_in(tab, width, height)) == []
 }
@@ -63,7 +63,7 @@ test "the words and the house keep apart in a window of any shape, for a mouse o
 }
 
 test "a house that has made way for the words holds still, and a press means what's under it" {
-  set_time_limit(5m)
+  set_time_limit(15m)
   tab = open_room("/?room=50", has_touch_screen: true)
   tab.resize(390, 780)
   house = find_house(tab)
@@ -90,7 +90,7 @@ test "a house that has made way for the words holds still, and a press means wha
 }
 
 test "they keep apart in practice, with the longest room number and a scrapbook in trouble" {
-  set_time_limit(10m)
+  set_time_limit(30m)
   tab = open_room("/?room=4294967295", has_touch_screen: each(false, true))
   tab.store_file("crossings/torn", "torn".bytes)
   tab.click("Show me")

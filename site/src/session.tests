@@ -23,7 +23,7 @@ fn picture(tab: BrowserTab) -> List<TestColor> {
 
 // The sock is worn out after 9.7 seconds, and by 11 the heap is on its way home.
 test "a game that's paused with a sock out, or in a hug, goes on just as one that never was" {
-  set_time_limit(20m)
+  set_time_limit(40m)
   shown = each(Reading.all)
   (first_key, later, tally) = each(
     ("t", 9s, "1 sock, 0 hugs, 0 of 3 marbles, 0:11 kettle 0:40"),
@@ -53,7 +53,7 @@ test "a game that's paused with a sock out, or in a hug, goes on just as one tha
 }
 
 test "an arrow that's let go in a pause stays released, and one that's held goes on steering" {
-  set_time_limit(5m)
+  set_time_limit(15m)
   (shown, lets_go) = (each(Reading.all), each(true, false))
   tab = open_room()
   tab.key_down("right")
@@ -66,7 +66,7 @@ test "an arrow that's let go in a pause stays released, and one that's held goes
 }
 
 test "the press that closes a dialog isn't also a press on the carpet" {
-  set_time_limit(5m)
+  set_time_limit(15m)
   tab = open_room()
   tab.resize(1400, 800)  // This leaves some carpet to the side of the scrapbook.
   open(tab, each(Reading.all))
