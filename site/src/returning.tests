@@ -1,0 +1,107 @@
+// Coming back to the room from the help, the scrapbook or the arrival.
+import test_tabs { BrowserTab, css }
+import ./looking { open_room, pass_time, run, save_crossing }
+
+with test_tabs
+
+fn click_outside(tab: BrowserTab) {
+  tab.point_at(css("dialog"), -4.0, 100.0)
+  tab.pointer_down()
+  tab.pointer_up()
+}
+
+fn tab_to(tab: BrowserTab, button: Str) {
+  for _ in 0..12 {
+    if not tab.is_focused(button) { tab.press("tab") }
+  }
+
+  expect tab.is_focused(button)
+}
+
+// Keys are heard once a frame, which here is three ticks, so this run takes a tenth longer.
+test "someone who has clicked their way through the help can cross by the keys" {
+  set_time_limit(30m)
+  tab = open_room()
+  tab.click("How to play")
+  tab.click("Back to the carpet")
+  run(tab, [5, 7, 7, 6, 4])
+  pass_time(tab, 2s)
+  expect tab.count(css(".help")) == 0 and tab.texts(css(".arrival dd"))[0] == "35.7 s"
+  expect tab.texts(css(".winnings li"))[..2] == ["Tea New!", "Tiptoe New!"]
+}
+
+type Exit = escape | cross | outside
+
+test "Space dashes over a way that was bared before a look at the scrapbook" {
+  set_time_limit(30m)
+  tab = open_room()
+  tab.key_down("left")
+  pass_time(tab, 5s)
+  tab.key_up("left")
+  tab.click("Scrapbook")
+  match each(Exit.all) {
+    :escape => tab.press("escape")
+    :cross => tab.click("Close the scrapbook")
+    :outside => click_outside(tab)
+  }
+
+  tab.press("space")
+  pass_time(tab, 2s)
+  expect tab.count(css("dialog")) == 0
+
+  // The advice names the next perch once a foot is out.
+  tab.key_down("left")
+  pass_time(tab, 1s)
+  expect tab.is_visible("0 hugs") and tab.has_text(css(".advice span"), "press the steamer trunk")
+}
+
+test "a room that's chosen in the scrapbook can be crossed by the keys" {
+  set_time_limit(30m)
+  tab = open_room("/?room=1")
+  save_crossing(tab, 2)
+  tab.click("Scrapbook")
+  tab.click(css(".cards button"))
+  pass_time(tab, 300ms)
+  run(tab, [8, 8, 4, 7, 3])
+  pass_time(tab, 2s)
+  expect tab.address() == "/?room=2" and tab.count(css(".album")) == 0
+  expect tab.texts(css(".arrival dd"))[0] == "36.5 s"
+}
+
+test "Space dashes after Try again, though the scrapbook was opened before the arrival showed" {
+  set_time_limit(30m)
+  tab = open_room()
+  run(tab, [5, 7, 7, 6, 4])
+  expect tab.count(css("dialog")) == 0
+  tab.click("Scrapbook")
+  pass_time(tab, 2s)
+  tab.press("escape")
+  tab.click("Try again")
+  pass_time(tab, 300ms)
+  tab.press("space")
+  pass_time(tab, 1s)
+  expect tab.count(css("dialog")) == 0 and tab.is_visible("1 hug")
+}
+
+test "the Space that closes the scrapbook doesn't dash, the next does, and Tab leads back to buttons" {
+  set_time_limit(15m)
+  tab = open_room()
+  tab_to(tab, "Scrapbook")
+  tab.press("enter")
+  expect tab.is_focused("Close the scrapbook")
+  tab.press("space")
+  pass_time(tab, 1.2s)
+  expect tab.count(css("dialog")) == 0 and tab.texts(css(".clock")) == ["0:00"]
+
+  tab.press("space")
+  pass_time(tab, 1.2s)
+  expect tab.is_visible("1 hug") and tab.texts(css(".clock")) == ["0:01"]
+
+  tab.press("r")
+  pass_time(tab, 300ms)
+  tab_to(tab, "Throw a sock")
+  tab.press("space")
+  pass_time(tab, 1.2s)
+  expect tab.is_visible("Press where the sock should land.")
+  expect tab.is_visible("0 hugs") and tab.texts(css(".clock")) == ["0:00"]
+}
