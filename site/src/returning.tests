@@ -1,6 +1,7 @@
 // Coming back to the room from the help, the scrapbook or the arrival.
 import test_tabs { BrowserTab, css }
 import ./looking { open_room, pass_time, run, save_crossing }
+import ./session { Reading }
 
 with test_tabs
 
@@ -30,8 +31,6 @@ test "someone who has clicked their way through the help can cross by the keys" 
   expect tab.texts(css(".winnings li"))[..2] == ["Tea New!", "Tiptoe New!"]
 }
 
-type Exit = escape | cross | outside
-
 test "Space dashes over a way that was bared before a look at the scrapbook" {
   set_time_limit(30m)
   tab = open_room()
@@ -39,12 +38,7 @@ test "Space dashes over a way that was bared before a look at the scrapbook" {
   pass_time(tab, 5s)
   tab.key_up("left")
   tab.click("Scrapbook")
-  match each(Exit.all) {
-    :escape => tab.press("escape")
-    :cross => tab.click("Close the scrapbook")
-    :outside => click_outside(tab)
-  }
-
+  close(tab, "Close the scrapbook", each(Closing.escape, Closing.button(:click), Closing.outside))
   tab.press("space")
   pass_time(tab, 2s)
   expect tab.count(css("dialog")) == 0
@@ -104,4 +98,83 @@ test "the Space that closes the scrapbook doesn't dash, the next does, and Tab l
   pass_time(tab, 1.2s)
   expect tab.is_visible("Press where the sock should land.")
   expect tab.is_visible("0 hugs") and tab.texts(css(".clock")) == ["0:00"]
+}
+
+type Way = click | tap | enter | space
+
+fn press_by(tab: BrowserTab, button: Str, way: Way) {
+  match way {
+    :click => tab.click(button)
+    :tap => tab.tap(button)
+    :enter | :space => tab.press_in(button, way.name)
+  }
+}
+
+type Opening = button(Way) | key_on_another_button
+type Closing = button(Way) | escape | outside
+
+const openings = Way.all.map(way => Opening.button(way)) + [Opening.key_on_another_button]
+const closings = Way.all.map(way => Closing.button(way)) + [Closing.escape, Closing.outside]
+
+fn close(tab: BrowserTab, button: Str, closing: Closing) {
+  match closing {
+    :button(way) => press_by(tab, button, way)
+    :escape => tab.press("escape")
+    :outside => click_outside(tab)
+  }
+}
+
+table controls_of(shown: Reading) -> (Str, Str, Str) {
+  :help      => ("How to play", "?", "Back to the carpet")
+  :scrapbook => ("Scrapbook", "b", "Close the scrapbook")
+}
+
+fn is_guided(tab: BrowserTab) -> Bool {
+  pass_time(tab, 100ms)
+  tab.attribute("Show me", "aria-pressed") == "true"
+}
+
+// Any move takes over from Show me, so its button tells at once whether one was played.
+test "however a pause begins and ends, its end plays nothing, and then Space plays" {
+  set_time_limit(40m)
+  (opener, key, closer) = controls_of(each(Reading.all))
+  tab = open_room()
+  for opening in openings {
+    for closing in closings {
+      tab.press("g")
+      match opening {
+        :button(way) => press_by(tab, opener, way)
+        :key_on_another_button => tab.press_in("Start over", key)
+      }
+
+      close(tab, closer, closing)
+      expect tab.count(css("dialog")) == 0 and is_guided(tab)
+      tab.press("space")
+      expect tab.count(css("dialog")) == 0 and not is_guided(tab)
+    }
+  }
+}
+
+// There's nowhere to dash from the kitchen, so this sees that Space presses no button.
+test "however the arrival is left, the keys play, though a button had the focus as it opened" {
+  set_time_limit(40m)
+  (button, closing): (Str, Closing) = each(
+    ("", :escape),
+    ("", :outside),
+    ("Stay and tease the carpet", :button(:space)),
+    ("Next room", :button(:enter)),
+  )
+
+  tab = open_room()
+  run(tab, [5, 7, 7, 6, 4])
+  tab.focus("How to play")
+  pass_time(tab, 2s)
+  close(tab, button, closing)
+  pass_time(tab, 300ms)
+  expect tab.count(css("dialog")) == 0 and tab.is_visible("2 socks")
+
+  for key in ["space", "t"] { tab.press(key) }
+  pass_time(tab, 1s)
+  expect tab.count(css("dialog")) == 0 and tab.is_visible("1 sock")
+  expect tab.is_visible(if button == "Next room" { "1 hug" } else { "0 hugs" })
 }
