@@ -26,6 +26,8 @@ Once Show me has been on, the visit is practice, and records nothing. Nor does o
 
 **The scrapbook** (B) lists each room that you've crossed, with its rosettes, marbles and best time, and choosing one starts it afresh. The browser keeps it, and tabs share it. Nothing in it is lost or made worse, short of "Forget everything". While it or the help is open, everything stands still.
 
+**Back in the room** from the help, the scrapbook or the arrival, the keys play the game, with no click needed first. The key or click that closed it does nothing else. Space presses a button only once you've moved to it again.
+
 ## The rules
 
 The rules are in site/src/rules, in whole numbers, and the page runs that same code on every tuft. A *knot* is the distance between two tufts at rest. These are proved:
@@ -61,6 +63,7 @@ These are only tested:
 - Seeds give rooms without a panic, and without falling back on the spare room.
 - That the page saves a crossing once, on arrival, and shows what's saved: after a reload, in two tabs, when two cross the same room at once, and after "Forget everything". It plays on, and says so, when storage is full, damaged, refused or silent.
 - Pausing. A game that's paused with a sock out or in a hug, while keys are pressed, ends with the same tally as one that wasn't, and the same colours at 230 places in the picture.
+- That the keys play once you're back in the room. Five ways of opening the help or the scrapbook are each tried with six ways of closing it, and so are choosing a room and five ways of leaving the arrival.
 - The scrapbook's words, total and swatches, by keyboard and in a phone's window. With 500 rooms it opens in about a quarter of a second of the page's own work. Painting it takes over a second the first time if the browser paints through a software GPU.
 - The first room's targets. A press on the middle of each, or on any of eight places round its rim, clears the way once the carpet is still.
 - That the page turns a mouse, keys and fingers into the right inputs, and ticks at the right rate. Generated sequences of gestures try what's still held down, Shift, the zoom and presses outside the house. On Chromium's emulated touch screen, the tests press, drag, steer and throw, with one finger and with two.
@@ -85,6 +88,6 @@ These are only tested:
 
 ## The code
 
-Beside rules/, weaves/ designs the patterns and picture/ draws everything. visit.stet joins a game to its controls and its race, gestures.stet and keys.stet turn what hands do into its inputs, session.stet runs the frames, and keeping.stet saves the scrapbook. app.stet, hud.stet, arrival.stet, album.stet and prizes.stet are the page. walkthroughs/ isn't part of the page: it plays a visit by its inputs, to prove what a player can do.
+Beside rules/, weaves/ designs the patterns and picture/ draws everything. visit.stet joins a game to its controls and its race, gestures.stet and keys.stet turn what hands do into its inputs, session.stet runs the frames, and keeping.stet saves the scrapbook. app.stet, hud.stet, arrival.stet, album.stet and prizes.stet are the page, whose dialogs are drawn through overlay.stet so that the room gets the keys back. walkthroughs/ isn't part of the page: it plays a visit by its inputs, to prove what a player can do.
 
 The page uses Stet's look, icons, dialog, tooltips and shortcuts. It leaves out extra/zoomable, which takes over the dragging and the arrow keys that the game is played with, and toasts, since the advice has to stay for as long as it applies. The scrapbook is a grid of picture cards in one fixed order, so it leaves out extra/data_table, which is for sorting and filtering rows, and a loop's `row_height`, which can't do a grid.

@@ -4,6 +4,7 @@ import icons { Icon }
 import widgets/dialog
 import ./hud
 import ./keeping
+import ./overlay { Overlay }
 import ./picture/swatch
 import ./prizes { Ribbons, in_seconds }
 import ./rules/marbles { marble_count }
@@ -28,7 +29,7 @@ action ask_to_forget() {
 pub view Album() {
   live rooms = keeping.book.rooms_in_order()
 
-  <dialog.Dialog class="album" aria-label="Scrapbook" on.close={session.resume()}>
+  <Overlay class="album" aria-label="Scrapbook" on.close={session.resume()}>
     <header>
       <hgroup>
         <h2>"Scrapbook"</h2>
@@ -61,7 +62,7 @@ pub view Album() {
         <li><Card room={room} entry={entry}/></li>
       }
     </ol>
-  </dialog.Dialog>
+  </Overlay>
 }
 
 view Card(room: u32, entry: Entry) {

@@ -10,6 +10,7 @@ import ./hands
 import ./hud
 import ./keeping
 import ./keys { Action, commands }
+import ./overlay { Overlay }
 import ./prizes
 import ./session
 
@@ -115,7 +116,7 @@ view IconButton(action: Action, icon: icons.Drawing, ...button) {
 }
 
 view Help() {
-  <dialog.Dialog class="help" aria-label="How to play" on.close={session.resume()}>
+  <Overlay class="help" aria-label="How to play" on.close={session.resume()}>
     <h2>"How to play"</h2>
     <p>"Get from the sofa to the kitchen without being touched by a tuft."</p>
     <ul>
@@ -148,5 +149,5 @@ view Help() {
     </ul>
     <shortcuts.Sheet commands={commands}/>
     <button class="primary" on.click={session.resume()}>"Back to the carpet"</button>
-  </dialog.Dialog>
+  </Overlay>
 }

@@ -1,8 +1,8 @@
 // What you're shown when you reach the kitchen.
-import widgets/dialog
 import widgets/shortcuts
 import ./hud
 import ./keys
+import ./overlay { Overlay }
 import ./prizes { Ribbon, in_seconds }
 import ./rules/game { pair }
 import ./rules/marbles { marble_count }
@@ -22,7 +22,7 @@ pub view Arrival(finish: Finish, verdict: Verdict?) {
   }
 
   if @is_open and not session.is_paused {
-    <dialog.Dialog
+    <Overlay
       class="arrival"
       aria-label="You reached the kitchen"
       on.close={@is_open = false}
@@ -53,7 +53,7 @@ pub view Arrival(finish: Finish, verdict: Verdict?) {
         <button class="ghost" on.click={session.pause_for(:scrapbook)}>"Scrapbook"</button>
         <button class="ghost" on.click={@is_open = false}>"Stay and tease the carpet"</button>
       </div>
-    </dialog.Dialog>
+    </Overlay>
   }
 }
 
