@@ -178,3 +178,18 @@ test "however the arrival is left, the keys play, though a button had the focus 
   expect tab.count(css("dialog")) == 0 and tab.is_visible("1 sock")
   expect tab.is_visible(if button == "Next room" { "1 hug" } else { "0 hugs" })
 }
+
+test "a key that's held down to close the scrapbook leaves the arrival beneath it alone" {
+  set_time_limit(30m)
+  tab = open_room()
+  run(tab, [5, 7, 7, 6, 4])
+  pass_time(tab, 2s)
+  for key in ["space", "enter", "escape"] {
+    tab.press("b")
+    tab.key_down(key)
+    for _ in 0..3 { tab.key_repeat(key) }
+    tab.key_up(key)
+    pass_time(tab, 200ms)
+    expect tab.count(css(".album")) == 0 and tab.is_visible("You reached the kitchen!")
+  }
+}

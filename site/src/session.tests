@@ -76,3 +76,27 @@ test "the press that closes a dialog isn't also a press on the carpet" {
   pass_time(tab, 1.5s)
   expect tab.count(css("dialog")) == 0 and tab.texts(css(".clock")) == ["0:00"]
 }
+
+test "an arrow that went down in a pause doesn't move your aim as it repeats afterward" {
+  set_time_limit(15m)
+  tab = open_room()
+  tab.press_in("Throw a sock", "enter")
+  sights = tab.bounding_box(css(".sights svg"))
+  open(tab, :help)
+  tab.key_down("down")
+  tab.click("Back to the carpet")
+  tab.key_repeat("down")
+  expect tab.bounding_box(css(".sights svg")) == sights
+}
+
+test "a Shift that went down in a pause doesn't step you off the edge as it repeats afterward" {
+  set_time_limit(15m)
+  tab = open_room()
+  tab.key_down("right")
+  open(tab, :help)
+  tab.key_down("shift")
+  tab.click("Back to the carpet")
+  tab.key_repeat("shift")
+  pass_time(tab, 1.5s)
+  expect tab.is_visible("0 hugs")
+}
