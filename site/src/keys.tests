@@ -97,3 +97,46 @@ test "while you aim, each tap of an arrow moves the throw five knots that way in
   wanted = lens.point_under(vec2(0.5, 0.5) + pixels / lens.window)
   expect hands.make(:throw, lens) is some(:throw(at)) and floor.distance(at, wanted) < floor.knot
 }
+
+// A keyboard, and where it has left your steering and your aim.
+type Typist {
+  hands: Hands = Hands(),
+  down: List<Key> = [],
+  steering: Steering = Steering { across: 0, down: 0 },
+}
+
+fn Typist.send(edit self, key: Key, is_down: Bool, is_paused: Bool = false) {
+  repeat = is_down and @down.has(key)
+  @down.retain(other => other != key)
+  if is_down { @down.push(key) }
+  name = key.code.replace("ShiftLeft", "Shift")
+  event = KeyEvent { key: name, code: key.code, shift: @down.has(:shift), repeat }
+  gesture = gesture_for(event, is_down) else return
+  made = if is_paused {
+    @hands.make_while_paused(gesture, Camera {})
+  } else {
+    @hands.make(gesture, Camera {})
+  }
+
+  if made is some(:steer(latest)) { @steering = latest }
+}
+
+test "keys that go down in a pause might as well not have, however they repeat or come up" (
+  before: List<Key>,
+  is_aiming: Bool,
+  meanwhile: List<Key>,
+  afterward: List<(Key, Bool)>,
+) {
+  var idle = Typist {}
+  for key in before { idle.send(key, is_down: not idle.down.has(key)) }
+  if is_aiming { _ = idle.hands.make(:toggle_aiming, Camera {}) }
+  idle.hands.pause()
+
+  var busy = copy idle
+  for key in meanwhile { busy.send(key, is_down: true, is_paused: true) }
+  for (key, repeats) in afterward {
+    if idle.down.has(key) { idle.send(key, is_down: repeats) }
+    if busy.down.has(key) { busy.send(key, is_down: repeats) }
+    expect (busy.steering, busy.hands.pointed_at) == (idle.steering, idle.hands.pointed_at)
+  }
+}
