@@ -62,7 +62,7 @@ These are only tested:
 - Well-timed dashes win Tea and Tiptoe together in each of rooms 1 to 5. Nothing says that Tea can be won in the others.
 - Seeds give rooms without a panic, and without falling back on the spare room.
 - That the page saves a crossing once, on arrival, and shows what's saved: after a reload, in two tabs, when two cross the same room at once, and after "Forget everything". It plays on, and says so, when storage is full, damaged, refused or silent.
-- Pausing. A game that's paused with a sock out or in a hug, while keys are pressed, ends with the same tally as one that wasn't, and the same colours at 230 places in the picture.
+- Pausing. A game that's paused with a sock out or in a hug, while keys are pressed, ends with the same tally as one that wasn't, and the same colours at 230 places in the picture. Generated keys that go down in a pause, and repeat or come up after it, change neither your steering nor your aim.
 - That the keys play once you're back in the room. Five ways of opening the help or the scrapbook are each tried with six ways of closing it, and so are choosing a room and five ways of leaving the arrival.
 - The scrapbook's words, total and swatches, by keyboard and in a phone's window. With 500 rooms it opens in about a quarter of a second of the page's own work. Painting it takes over a second the first time if the browser paints through a software GPU.
 - The first room's targets. A press on the middle of each, or on any of eight places round its rim, clears the way once the carpet is still.
@@ -82,7 +82,7 @@ These are only tested:
 - Times are kept and compared in tenths, as they're shown, so 35.6 never beats 35.6.
 - Once a room's three marbles are collected, each later arrival shows Marbles as won, though not as new. Show me in the kitchen comes too late to make a visit practice.
 - Each crossing is saved by itself and never rewritten, and the scrapbook is added up from them. One that can't be saved still shows, and is saved with the next if the page stays open. One that can't be read is left alone. The game waits five seconds at most for the scrapbook before it chooses a room.
-- An arrow that's held right through a pause goes on steering. A drag ends when the pause begins.
+- An arrow that's held right through a pause goes on steering. One that goes down in a pause has to be pressed again, and a Shift that does counts only for arrows that are pressed afterward. A drag ends when the pause begins.
 - A few tufts are drawn larger than the rest, so that their faces show, and those in a heap bounce. Neither changes who touches you.
 - The house moves and shrinks only as far as it must to clear the words, and holds still when the advice changes. The words may lie over a close-up or a hug.
 

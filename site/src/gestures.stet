@@ -37,10 +37,12 @@ pub type Gesture =
 type Grip = nothing | pointer(id: Int) | arrows(held: List<Arrow>, leaps: Bool)
 
 // While `is_aiming`, the next press throws a sock, and the arrows move `pointed_at`.
+// `may_repeat` has the arrows that are down, apart from any that went down in a pause.
 pub type Hands {
   pub readonly is_aiming: Bool = false,
   pub readonly pointed_at: Vec2 = vec2(0.5, 0.5),
   grip: Grip = :nothing,
+  may_repeat: Set<Arrow> = Set(),
 }
 
 pub fn Hands.new() -> Hands { Hands {} }
@@ -49,6 +51,9 @@ pub fn Hands.new() -> Hands { Hands {} }
 pub fn Hands.start_afresh(edit self) { self = Hands { pointed_at: @pointed_at } }
 
 pub fn Hands.make(edit self, gesture: Gesture, camera: Camera) -> Input? {
+  if gesture is :hold(arrow, _) { _ = @may_repeat.add(arrow) }
+  if gesture is :let_go(arrow, _) { _ = @may_repeat.swap_remove(arrow) }
+
   match gesture {
     :press(pointer) if house.is_outdoors(camera.under(pointer.spot)) => none
     :press(pointer) if @is_aiming => @throw_at(pointer.spot, camera)
@@ -65,14 +70,17 @@ pub fn Hands.make(edit self, gesture: Gesture, camera: Camera) -> Input? {
       none
     }
     :right_click(pointer) => @throw_at(pointer.spot, camera)
-    :hold(arrow, _) | :repeat(arrow) if @is_aiming => {
+    :hold(arrow, _) | :repeat(arrow) if @is_aiming and @may_repeat.has(arrow) => {
       @nudge_aim(arrow, camera)
       none
     }
     :repeat(_) => none
     :hold(arrow, with_shift) => @steer(@held_besides(arrow) + [arrow], camera, leaps: with_shift)
     :let_go(arrow, _) if not @held().has(arrow) => none
-    :let_go(arrow, with_shift) => @steer(@held_besides(arrow), camera, leaps: with_shift)
+    :let_go(arrow, with_shift) => {
+      // A Shift that's down counts only if it did already, since it may have gone down in a pause.
+      @steer(@held_besides(arrow), camera, leaps: with_shift and @grip is :arrows(_, true))
+    }
     :shift(_) | :leave_window if @held().is_empty() => none
     :shift(is_down) => @steer(@held(), camera, leaps: is_down)
     :leave_window => @steer([], camera, leaps: false)
@@ -94,10 +102,8 @@ pub fn Hands.pause(edit self) {
 
 // During a pause you can let go of keys, but nothing that you press is heard.
 pub fn Hands.make_while_paused(edit self, gesture: Gesture, camera: Camera) -> Input? {
-  :arrows(_, leaps) = copy @grip else return none
   match gesture {
-    :let_go(arrow, with_shift) => @make(:let_go(arrow, with_shift: with_shift and leaps), camera)
-    :shift(false) | :leave_window => @make(gesture, camera)
+    :let_go(_, _) | :shift(false) | :leave_window => @make(gesture, camera)
     else => none
   }
 }

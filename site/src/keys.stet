@@ -37,7 +37,7 @@ table arrow_for(code: Str) -> Arrow? {
 }
 
 pub fn gesture_for(key: KeyEvent, is_down: Bool) -> Gesture? {
-  if key.key == "Shift" { return :shift(is_down: key.shift) }
+  if key.key == "Shift" and not key.repeat { return :shift(is_down: key.shift) }
 
   // Some keyboards have a command's letter where an American one has W, A, S or D.
   if is_command(key) { return none }

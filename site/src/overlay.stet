@@ -9,5 +9,12 @@ pub view Overlay(on.close, children: view(), ...dialog) {
     await until false
   }
 
-  <dialog.Dialog on.close={on.close()} ...>children()</dialog.Dialog>
+  // An Escape that's still down from closing another dialog isn't meant for this one.
+  <dialog.Dialog
+    on.close={on.close()}
+    on.keydown.escape={if event.repeat { event.prevent_default() }}
+    ...
+  >
+    children()
+  </dialog.Dialog>
 }
