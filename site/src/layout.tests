@@ -105,3 +105,42 @@ test "the help opens at its top, though it's longer than the window" {
   tab.press("?")
   expect tab.bounding_box(css("dialog h2")).y > 0.0 and tab.is_focused("Back to the carpet")
 }
+
+fn is_within(inner: BoundingBox, outer: BoundingBox) -> Bool {
+  outer.x <= inner.x <= outer.x + outer.width - inner.width
+    and outer.y <= inner.y <= outer.y + outer.height - inner.height
+}
+
+// The help's words show only inside the box that they scroll in.
+const help_pane = ":is(.help, .help *):has(> h2)"
+
+fn shows_in_help(tab: BrowserTab, line: Str) -> Bool {
+  is_within(tab.bounding_box(line), tab.bounding_box(css(help_pane)))
+}
+
+fn has_button_clear_of_help(tab: BrowserTab, width: Int, height: Int) -> Bool {
+  window = BoundingBox { x: 0.0, y: 0.0, width: F64(width), height: F64(height) }
+  (pane, button) = (tab.bounding_box(css(help_pane)), tab.bounding_box("Back to the carpet"))
+  is_within(pane, window)
+    and is_within(button, window)
+    and is_within(button, tab.bounding_box(css(".help")))
+    and not button.overlaps(pane)
+}
+
+test "the help's button is in view and clear of its words, which the keys scroll to the end" {
+  set_time_limit(10m)
+  (width, height) = each((1100, 660), (1440, 800), (390, 780), (667, 375), (320, 260))
+  (first, last) = (css(".help h2"), css(".help dt", text: "How to play"))
+  tab = test_tabs.open_tab("/")
+  tab.resize(width, height)
+  tab.press("?")
+  expect shows_in_help(tab, first) and has_button_clear_of_help(tab, width, height)
+
+  hidden = tab.bounding_box(last).y - tab.bounding_box(css(help_pane)).height
+  tab.scroll_by(css(help_pane), 0.0, hidden / 2.0)
+  expect not shows_in_help(tab, first) and not shows_in_help(tab, last)
+  expect has_button_clear_of_help(tab, width, height)
+
+  tab.press("end")
+  expect shows_in_help(tab, last) and has_button_clear_of_help(tab, width, height)
+}
