@@ -144,3 +144,34 @@ test "the help's button is in view and clear of its words, which the keys scroll
   tab.press("end")
   expect shows_in_help(tab, last) and has_button_clear_of_help(tab, width, height)
 }
+
+// Whether any of a dialog's buttons lies on words, other than its own, that show in the pane.
+fn has_button_on_words(tab: BrowserTab, pane: Str) -> Bool {
+  (shown, buttons) = (tab.bounding_box(pane), tab.bounding_boxes(css("dialog button")))
+  tab.bounding_boxes(css("dialog :is(h2, h3, p, li, dt, dd):not(:has(button))"))
+    .any(words => buttons.any(button => button.overlaps(words) and button.overlaps(shown)))
+}
+
+test "no button lies on the help's or the scrapbook's words, in any window, however it's scrolled" {
+  set_time_limit(20m)
+  (key, pane) = each(("?", css(help_pane)), ("b", css(".album")))
+  tab = test_tabs.open_blank_tab()
+  if each(false, true) { tab.add_touch_screen() }
+  tab.visit("/")
+  for room in 1..=3 { looking.save_crossing(tab, room) }
+  for width in [320, 412, 740, 1920] {
+    for height in [260, 481, 780, 1200] {
+      tab.resize(width, height)
+      tab.press(key)
+      expect is_within(tab.bounding_box(css("dialog h2")), tab.bounding_box(pane))
+      expect not tab.overflows_horizontally(pane)
+      for distance in [0.0, 130.0, 2000.0] {
+        tab.scroll_by(pane, 0.0, distance)
+        expect not has_button_on_words(tab, pane)
+        if key == "?" { expect has_button_clear_of_help(tab, width, height) }
+      }
+
+      tab.press("escape")
+    }
+  }
+}
