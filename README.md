@@ -28,6 +28,8 @@ Once Show me has been on, the visit is practice, and records nothing. Nor does o
 
 **Back in the room** from the help, the scrapbook or the arrival, the keys play the game, with no click needed first. The key or click that closed it does nothing else. Space presses a button only once you've moved to it again.
 
+**The help** (?) opens at its first line, and its words scroll above "Back to the carpet". The arrows, Page Up, Page Down, Home and End scroll them while that button keeps the focus.
+
 ## The rules
 
 The rules are in site/src/rules, in whole numbers, and the page runs that same code on every tuft. A *knot* is the distance between two tufts at rest. These are proved:
@@ -69,7 +71,7 @@ These are only tested:
 - That the page turns a mouse, keys and fingers into the right inputs, and ticks at the right rate. Generated sequences of gestures try what's still held down, Shift, the zoom and presses outside the house. On Chromium's emulated touch screen, the tests press, drag, steer and throw, with one finger and with two.
 - How fast each colour really goes, how far a sock flies and how long it tempts, the perches' shapes and the weaves.
 - The picture. Tests with a GPU compare it with the pattern and the furniture's places, and look for bare boards, the heap, you, socks, marbles and pearls, hearts, chalk, and the kettle's steam and flame. That GPU is software, so the frame rate on a real one hasn't been measured.
-- The layout. In the ordinary view, the whole house and every word and button are in the window, and none lies on the house. That's tried in 24 windows, from 320 by 260 up. In a much smaller one, the words leave no room for the house.
+- The layout. In the ordinary view, the whole house and every word and button are in the window, and none lies on the house. That's tried in 24 windows, from 320 by 260 up. In a much smaller one, the words leave no room for the house. In 16 windows, no button lies on the help's or the scrapbook's words as they're scrolled, and the help's button stays in view.
 
 ## Choices where the brief is silent
 

@@ -55,8 +55,6 @@ nav .practice { border-radius: var(--radius); background: #9dffd6; color: #241a2
 .apology { position: fixed; inset: 45% 0 auto; text-align: center; font-size: 1.2rem; }
 dialog { background: #2f2238; }
 dialog h2 { font: italic bold 1.6rem var(--font-heading); color: #ffd57a; }
-/* The help's button has the focus, and would otherwise scroll its first lines out of sight. */
-.help > button { position: sticky; bottom: 0; }
 .stats { margin-block: 1rem; }
 .trouble, .advice .trouble { display: block; color: #ffb199; }
 
@@ -74,6 +72,16 @@ dialog h2 { font: italic bold 1.6rem var(--font-heading); color: #ffd57a; }
 .rosette.marbles { --silk: #5fe0ad; --fold: #1c9a6c; }
 .ribbons { display: inline-flex; gap: 0.2em; vertical-align: top; }
 nav .ribbons { margin: 0.2em 0 0 0.6em; font-size: 0.47rem; }
+
+/* The help's words scroll in a box of their own, above its button. */
+.help[open] { display: flex; flex-direction: column; padding: 0; }
+.help section { margin: 0; padding: 1.5rem 1.5rem 0; overflow-y: auto; border-bottom: 1px solid #6b5875; border-radius: inherit; border-end-start-radius: 0; border-end-end-radius: 0; outline-offset: -3px; }
+/* A glow at its foot shows that there's more, and the end of the words covers it. */
+.help section { background: linear-gradient(transparent, #2f2238 50%) bottom / 100% 3rem no-repeat local, linear-gradient(transparent, #6b587590) bottom / 100% 1.5rem no-repeat; }
+.help section > * { margin-block: 0 1rem; }
+.help section > :is(h2, h3) { margin-bottom: 0.5rem; }
+.help h2 + p { color: var(--muted-foreground); }
+.help > button { flex: none; align-self: start; margin: 0.75rem 1.5rem; }
 
 .arrival { width: min(36rem, 100% - 1rem); }
 .arrival .stats { grid-template-columns: repeat(auto-fit, minmax(6.5rem, 1fr)); gap: 0.5rem; }

@@ -175,3 +175,23 @@ test "no button lies on the help's or the scrapbook's words, in any window, howe
     }
   }
 }
+
+test "the keys scroll the help both ways, missing no line, and Enter or Space still closes it" {
+  set_time_limit(10m)
+  (back, on, closer) = each(("up", "down", "enter"), ("pageup", "pagedown", "space"))
+  tab = test_tabs.open_tab("/")
+  tab.resize(320, 260)
+  tab.press("?")
+  top = tab.bounding_box(css(".help h2")).y
+  tab.press(on)
+  expect 0.0 < top - tab.bounding_box(css(".help h2")).y < tab.bounding_box(css(help_pane)).height
+  tab.press(back)
+  expect tab.bounding_box(css(".help h2")).y == top
+
+  for _ in 0..40 { tab.press(on) }
+  expect shows_in_help(tab, css(".help dt", text: "How to play"))
+  tab.press("home")
+  expect tab.bounding_box(css(".help h2")).y == top
+  tab.press(closer)
+  expect tab.count(css("dialog")) == 0
+}
