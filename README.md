@@ -79,6 +79,7 @@ These are only tested:
 - A tuft hears what's near its home. It prefers the newest sock, then a dangled foot, then running feet. The heap takes two thirds of a second to notice that a foot has gone, which is your head start.
 - A thrown sock is gone until the next room, or until you start over. A hug doesn't reset the carpet.
 - Of several fingers, a mouse and the arrows, only what was pressed last drags or steers, and a press that throws a sock does neither. Space, X and Show me take over from whatever is still down. A held key runs its command once.
+- Only the first half of a double click closes a dialog. If the second lands on the carpet, it's a press there.
 - A press outside the walls does nothing, and one near two marbles goes for the nearer. Whatever you press before a room is shown, or while the GPU is lost, is forgotten.
 - A reload restarts the room, so the room that the game chooses is put in the address. An address whose room makes no sense counts as having none.
 - Times are kept and compared in tenths, as they're shown, so 35.6 never beats 35.6.
