@@ -65,7 +65,7 @@ These are only tested:
 - Seeds give rooms without a panic, and without falling back on the spare room.
 - That the page saves a crossing once, on arrival, and shows what's saved: after a reload, in two tabs, when two cross the same room at once, and after "Forget everything". It plays on, and says so, when storage is full, damaged, refused or silent.
 - Pausing. A game that's paused with a sock out or in a hug, while keys are pressed, ends with the same tally as one that wasn't, and the same colours at 230 places in the picture. Generated keys that go down in a pause, and repeat or come up after it, change neither your steering nor your aim.
-- That the keys play once you're back in the room. Five ways of opening the help or the scrapbook are each tried with six ways of closing it, and so are choosing a room and five ways of leaving the arrival.
+- That the keys play once you're back in the room. Five ways of opening the help or the scrapbook are each tried with six ways of closing it. Choosing a room, and five ways of leaving the arrival, are each tried once.
 - The scrapbook's words, total and swatches, by keyboard and in a phone's window. With 500 rooms it opens in about a quarter of a second of the page's own work. Painting it takes over a second the first time if the browser paints through a software GPU.
 - The first room's targets. A press on the middle of each, or on any of eight places round its rim, clears the way once the carpet is still.
 - That the page turns a mouse, keys and fingers into the right inputs, and ticks at the right rate. Generated sequences of gestures try what's still held down, Shift, the zoom and presses outside the house. On Chromium's emulated touch screen, the tests press, drag, steer and throw, with one finger and with two.

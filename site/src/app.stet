@@ -134,7 +134,12 @@ fn scroll_help(key: KeyEvent) {
 }
 
 view Help() {
-  <Overlay class="help" aria-label="How to play" on.close={session.resume()} on.keydown={scroll_help(event)}>
+  <Overlay
+    class="help"
+    aria-label="How to play"
+    on.close={session.resume()}
+    on.keydown={scroll_help(event)}
+  >
     <section tabindex="0" aria-label="Rules and keys">
       <h2>"How to play"</h2>
       <p>"Get from the sofa to the kitchen without being touched by a tuft."</p>
