@@ -7,6 +7,7 @@ The carpet is eighty thousand affectionate tufts who want to hug your feet. You'
 - **Press the carpet** to dangle a foot that way. It stays out until you do something else.
 - **Press the next perch**, or Space, to dash for it. Drag or use the arrow keys to steer. On a perch the arrows walk and dangle, and with Shift they step off the edge.
 - **Right-click**, or use the button, to throw one of your two socks. It's a decoy for nine seconds. T throws one at the pointer, or where you've aimed with the arrows after the button.
+- **Get a sock back** once those nine seconds have left it flat. Come within eight knots of it, on the floor or on a perch, and it's on your foot at once, to throw again as good as new. You can't in a hug, or with a dangled foot, but a later hug doesn't take it away.
 - **Read the pattern.** Reds sprint, and hear from far away. Blues dawdle, and those that don't hear you are left as islands. Golds follow a red or a blue neighbour.
 - Three marbles are lost under each carpet, if you'll risk a detour. **Show me** crosses the room for you, and **Look closer** shows the tufts' faces.
 
@@ -19,7 +20,7 @@ Each room's number is its seed, as in `?room=7`, and gives it its furniture and 
 A visit is judged once, as you reach the kitchen. Each room has three **rosettes**:
 
 - **Tea:** you arrived before the kettle boiled. A tie loses. Socks and hugs are allowed.
-- **Tiptoe:** you had no hug, and threw no sock.
+- **Tiptoe:** you had no hug, and threw no sock, not even one that you got back.
 - **Marbles:** each of the room's three has been brought to the kitchen, in one visit or over several. Those that you've collected still lie there, but are pearly.
 
 Once Show me has been on, the visit is practice, and records nothing. Nor does one that you abandon. Tiptoe and Marbles can be won in every room. **Tea isn't promised for every room, and nor is crossing by the arrows alone.**
@@ -77,7 +78,9 @@ These are only tested:
 
 - Tufts run under the furniture, and can't touch you until the tick when they come out. A dangled foot is out of their reach.
 - A tuft hears what's near its home. It prefers the newest sock, then a dangled foot, then running feet. The heap takes two thirds of a second to notice that a foot has gone, which is your head start.
-- A thrown sock is gone until the next room, or until you start over. A hug doesn't reset the carpet.
+- A thrown sock lies where it landed until you pick it up, leave the room or start over. A hug doesn't reset the carpet.
+- The step that gets you hugged picks up no sock, just as it picks up no marble. When the hug ends, you get any flat sock that's in reach of the middle of your perch.
+- A press on a sock is an ordinary press, and Show me makes no detour for one, though it picks up any that it passes. "Socks still on" is what you wore as you reached the kitchen.
 - Of several fingers, a mouse and the arrows, only what was pressed last drags or steers, and a press that throws a sock does neither. Space, X and Show me take over from whatever is still down. A held key runs its command once.
 - Only the first half of a double click closes a dialog. If the second lands on the carpet, it's a press there.
 - A press outside the walls does nothing, and one near two marbles goes for the nearer. Whatever you press before a room is shown, or while the GPU is lost, is forgotten.
