@@ -4,7 +4,6 @@ import ./hud
 import ./keys
 import ./overlay { Overlay }
 import ./prizes { Ribbon, in_seconds }
-import ./rules/game { pair }
 import ./rules/marbles { marble_count }
 import ./rules/race { Finish }
 import ./rules/scrapbook { Rosette }
@@ -35,7 +34,7 @@ pub view Arrival(finish: Finish, verdict: Verdict?) {
       <dl class="stats">
         <div><dt>"Time"</dt><dd>{in_seconds(scrapbook.in_tenths(finish.ticks))}</dd></div>
         <div><dt>"Hugs"</dt><dd>{finish.hugs}</dd></div>
-        <div><dt>"Socks still on"</dt><dd>{pair - finish.socks_thrown}</dd></div>
+        <div><dt>"Socks still on"</dt><dd>{finish.socks_on}</dd></div>
         <div>
           <dt>"Marbles brought"</dt>
           <dd>"{finish.marbles.count(is_brought => is_brought)} of {marble_count}"</dd>

@@ -20,7 +20,7 @@ pub data Status {
 pub fn Status.of(visit: Visit) -> Status {
   game = visit.game
   Status {
-    socks_left: pair - game.socks.size,
+    socks_left: game.socks_on(),
     hugs: game.hugs,
     marbles: visit.marbles.count(marble => marble.whereabouts == :pocketed),
     seconds: visit.race.ticks / ticks_per_second,

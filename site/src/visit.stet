@@ -46,6 +46,7 @@ pub type Visit {
     @is_told(:stay)
       and @game.player == Player.on(@game.room.perches, 0)
       and @game.socks.is_empty()
+      and @game.throws == 0
       and @game.carpet.is_home()
   }
   // A visit is judged just when it reaches the kitchen, on what had really happened, and only once.
@@ -54,7 +55,7 @@ pub type Visit {
     finish.ticks == @race.ticks
       and finish.beat_the_kettle == (@race.ticks < 8 * 30 * @game.room.hops.size)
       and finish.hugs == @game.hugs
-      and 0 <= finish.socks_thrown <= @game.socks.size
+      and 0 <= finish.socks_thrown <= @game.throws
       and finish.is_practice == @race.is_practice
       and every number in 0..3 {
         finish.marbles[number] == (@marbles[number].whereabouts == :pocketed)
@@ -65,7 +66,7 @@ pub type Visit {
   claim @guide is none or @race.is_practice or @game.has_arrived()
 
 pub fn Visit.new(seed: u32) -> Visit {
-  claim result.is_told(:stay) and result.game.hugs == 0 and result.game.socks.is_empty()
+  claim result.is_told(:stay) and result.game.hugs == 0 and result.game.throws == 0
   claim result.game.player.perch == 0 and not result.game.player.is_on_floor
   claim not result.race.has_started and not result.race.is_practice
 
@@ -116,7 +117,9 @@ pub fn Visit.hear(edit self, input: Input) {
 
   claim @race.is_practice
     == (old @race.is_practice or (input == :toggle_guide and not @game.has_arrived()))
-  claim never panics
+
+  // The exception is the count of throws, which could overflow in a trillion years.
+  claim never panics except [Game.throw_sock]
 
   if input.starts_the_clock() { @race.start() }
   was_guided = @guide.take() is not none
@@ -183,9 +186,9 @@ pub fn Visit.tick(edit self) {
   claim @race.ticks
     == old @race.ticks + if @race.has_started and not @game.has_arrived() { 1 } else { 0 }
 
-  // The socks that count are those that were thrown before you arrived.
+  // Every throw before you arrived counts, and the socks still on are those that you arrived in.
   claim if old @race.finish is none and @race.finish is some(finish) {
-    finish.socks_thrown == @game.socks.size
+    finish.socks_thrown == @game.throws and finish.socks_on == 2 - @game.socks.size
   }
 
   // The exceptions are the counts of ticks and hugs, which could overflow in ten billion years.

@@ -106,7 +106,7 @@ test "the guide crosses a room of each style in under two minutes, unhugged and 
   var visit = Visit(each(1, 2, 3, 4, 4_000_000_000))
   visit.hear(:toggle_guide)
   while not visit.game.has_arrived() and visit.race.ticks < 120 * 30 { visit.tick() }
-  expect visit.game.has_arrived() and visit.game.hugs == 0 and visit.game.socks.is_empty()
+  expect visit.game.has_arrived() and visit.game.hugs == 0 and visit.game.throws == 0
 
   // The clock stops, and the carpet that's left behind mends itself.
   ticks = visit.race.ticks

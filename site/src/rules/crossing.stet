@@ -10,7 +10,7 @@ import ./room { Dash, Ring, Room, Ticks }
 import ./sock
 
 pub fn cross(take room: Room, take carpet: Carpet) -> Game {
-  claim result.has_arrived() and result.hugs == 0 and result.socks.is_empty()
+  claim result.has_arrived() and result.hugs == 0 and result.throws == 0
   claim terminates
 
   var game = Game(room, carpet)

@@ -12,17 +12,21 @@ pub const hug_length = 3 * floor.ticks_per_second
 
 pub type HugTicks = Int where 0 <= it <= hug_length
 
-// `socks` are the ones that have been thrown.
+// `socks` are the ones that are out in the room, newest first, and the rest of the pair are on your
+// feet. `throws` counts every throw, whatever became of its sock.
 pub type Game {
   pub readonly room: Room,
   pub readonly carpet: Carpet,
   pub readonly player: Player,
   pub readonly socks: List<Sock> = [],
+  pub readonly throws: Int = 0,
   pub readonly hug_left: HugTicks = 0,
   pub readonly hugs: Int = 0,
 }
   claim @player.perch < @room.perches.size
-  claim @socks.size <= 2
+  // There are two socks, each on your foot or out, and none is out that wasn't thrown.
+  claim @socks_on() >= 0 and @socks_on() + @socks.size == 2
+  claim @socks.size <= @throws
   // You never count as being on the floor while you stand on a perch.
   claim if @player.is_on_floor {
     every perch in @room.perches { not perch.holds(@player.at) }
@@ -40,7 +44,9 @@ pub type Game {
   // No method makes a tuft come, go or jump, including one that's added later.
   claim every method { @carpet.follows(old @carpet) }
   // Nothing but a tick can move you or hug you, so the claims of `step` tell the whole story.
-  claim every pub method except [step] { identical(self, Game { ..old self, socks: @socks }) }
+  claim every pub method except [step] {
+    identical(self, Game { ..old self, socks: @socks, throws: @throws })
+  }
 
 pub fn Game.new(take room: Room, take carpet: Carpet) -> Game {
   claim result.player.perch == 0 and not result.player.is_on_floor
@@ -48,6 +54,8 @@ pub fn Game.new(take room: Room, take carpet: Carpet) -> Game {
 
   Game { player: Player.on(room.perches, 0), room, carpet }
 }
+
+pub fn Game.socks_on(self) -> Int { pair - @socks.size }
 
 pub fn Game.is_hugged(self) -> Bool { @hug_left > 0 }
 
@@ -80,13 +88,16 @@ pub fn Game.lures(self) -> List<Point> {
 pub fn Game.throw_sock(edit self, aim: Point) {
   claim @has_thrown_a_sock(old self)
 
-  if @socks.size < pair and not @is_hugged() { @socks.insert(0, Sock.thrown(@player.at, aim)) }
+  if @socks_on() == 0 or @is_hugged() { return }
+  @socks.insert(0, Sock.thrown(@player.at, aim))
+  @throws += 1
 }
 
 // One more sock is out, unless you had none left or were in a hug, and nothing else has changed.
 pub spec fn Game.has_thrown_a_sock(self, before: Game) -> Bool {
   can_throw = before.socks.size < 2 and not before.is_hugged()
   @socks.size == before.socks.size + (if can_throw { 1 } else { 0 })
+    and @throws == before.throws + (if can_throw { 1 } else { 0 })
     and identical(@room, before.room)
     and identical(@carpet, before.carpet)
     and @player == before.player
@@ -104,6 +115,7 @@ spec fn Game.is_in_the_open(self, at: Point) -> Bool {
 pub spec fn Game.is_one_tick_from(self, before: Game, order: Order) -> Bool {
   identical(@room, before.room)
     and @carpet.tufts == before.carpet.tufts
+    and @throws == before.throws
     and sock.have_aged(@socks, before.socks)
     and if before.is_hugged() { @has_endured(before) } else { @has_played(before, order) }
 }
@@ -167,7 +179,7 @@ pub fn Game.step(edit self, order: Order) {
 fn Game.play(edit self, order: Order) {
   proved require not @is_hugged()
   claim @has_played(old self, order)
-  claim identical(@room, old @room) and identical(@socks, old @socks)
+  claim identical(@room, old @room) and identical(@socks, old @socks) and @throws == old @throws
 
   @player.obey(@allowed(order), @room.perches)
   @carpet.step(@lures())
@@ -186,7 +198,7 @@ fn Game.allowed(self, order: Order) -> Order {
 fn Game.endure_hug(edit self) {
   require @is_hugged()
   claim @has_endured(old self)
-  claim identical(@room, old @room) and identical(@socks, old @socks)
+  claim identical(@room, old @room) and identical(@socks, old @socks) and @throws == old @throws
 
   @carpet.step([@player.at])
   @hug_left -= 1

@@ -79,4 +79,5 @@ test "there are only two socks, and a throw only goes so far" {
   far = Point { x: 400 * knot, y: game.player.at.y }
   for _ in 0..3 { game.throw_sock(far) }
   expect game.socks.map(sock => sock.to.x) == [174 * knot, 174 * knot]
+  expect game.throws == 2 and game.socks_on() == 0
 }

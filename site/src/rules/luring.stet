@@ -13,7 +13,8 @@ pub const longest_wait = 3 * longest_walk
 pub spec fn is_unscathed(game: Game, start: Game) -> Bool {
   identical(game.room, start.room)
     and game.hugs == start.hugs
-    and game.socks.size == start.socks.size
+    and game.throws == start.throws
+    and game.socks.size <= start.socks.size
 }
 
 pub spec fn is_perched(game: Game, on: Int) -> Bool {

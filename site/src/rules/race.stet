@@ -20,6 +20,7 @@ pub data Finish {
   beat_the_kettle: Bool,
   hugs: Int,
   socks_thrown: Int,
+  socks_on: Int,
   marbles: Haul,
   is_practice: Bool,
 } where ticks >= 0
@@ -53,7 +54,8 @@ pub fn Race.follow(edit self, game: Game, marbles: [Marble]) {
       ticks: @ticks,
       beat_the_kettle: not @has_boiled(game.room),
       hugs: game.hugs,
-      socks_thrown: game.socks.size,
+      socks_thrown: game.throws,
+      socks_on: game.socks_on(),
       marbles: [marbles[0].is_pocketed(), marbles[1].is_pocketed(), marbles[2].is_pocketed()],
       is_practice: @is_practice,
     }

@@ -55,6 +55,7 @@ test "a visit is judged as it reaches the kitchen, and nothing that's done there
     beat_the_kettle: true,
     hugs: 0,
     socks_thrown: 0,
+    socks_on: 2,
     marbles: [false, false, false],
     is_practice: false,
   }
@@ -63,6 +64,7 @@ test "a visit is judged as it reaches the kitchen, and nothing that's done there
   visit.hear(:throw(on_the_carpet))
   visit.hear(:toggle_guide)
   pass(edit visit, 200)
+  expect visit.game.throws == 1
   expect visit.game.socks.size == 1 and visit.race.finish == judged and not visit.race.is_practice
 }
 

@@ -6,6 +6,7 @@ fn finish_at(ticks: Int, hugs: Int = 0, socks_thrown: Int = 0) -> Finish {
     beat_the_kettle: ticks < 1200,
     hugs,
     socks_thrown,
+    socks_on: 2 - socks_thrown,
     marbles: no_marbles,
     is_practice: false,
   }

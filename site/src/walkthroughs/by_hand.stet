@@ -12,7 +12,7 @@ pub type WayToDash = space | press_on_next_perch
 
 // Only inputs and ticks can change a Visit, so there's nothing here that a player couldn't do.
 pub fn cross(seed: u32, way: WayToDash) -> Visit {
-  claim result.game.has_arrived() and result.game.hugs == 0 and result.game.socks.is_empty()
+  claim result.game.has_arrived() and result.game.hugs == 0 and result.game.throws == 0
   claim perch.kitchen.holds(result.game.player.at) and not result.race.is_practice
 
   var visit = Visit(seed)

@@ -12,7 +12,7 @@ import ./by_hand { has_lost_nothing, is_free }
 
 // In any room, one sock is enough to fetch any one marble and bring it to the kitchen unhugged.
 pub fn bring_to_kitchen(seed: u32, number: Size) -> Visit {
-  claim result.game.has_arrived() and result.game.hugs == 0 and result.game.socks.size <= 1
+  claim result.game.has_arrived() and result.game.hugs == 0 and result.game.throws <= 1
   claim if number < 3 { result.marbles[number].whereabouts == :pocketed }
   claim not result.race.is_practice
   claim terminates
@@ -29,7 +29,7 @@ fn fetch(edit visit: Visit, number: Size) {
   proved require visit.game.socks.size < pair
   claim is_free(visit) and visit.game.hugs == old visit.game.hugs
   claim visit.race.is_practice == old visit.race.is_practice
-  claim visit.game.socks.size <= old visit.game.socks.size + 1
+  claim visit.game.throws <= old visit.game.throws + 1
   claim visit.keeps_marbles(old visit) and visit.marbles[number].whereabouts == :pocketed
 
   errand = visit.marbles[number].errand
@@ -82,7 +82,7 @@ fn set_off(edit visit: Visit, number: Size) {
   claim visit.keeps_marbles(old visit) and is_fetching(visit, number, starter(visit, number), 0)
   claim visit.game.hugs == old visit.game.hugs
     and visit.race.is_practice == old visit.race.is_practice
-  claim visit.game.socks.size == old visit.game.socks.size + 1
+  claim visit.game.throws == old visit.game.throws + 1
 
   spec route = route_to(visit, number)
   visit.hear(:throw(visit.game.player.toe))

@@ -1,7 +1,7 @@
 test "the farthest marble is fetched with a sock, and brought to the kitchen" {
   set_time_limit(3m)
   visit = bring_to_kitchen(8, 2)
-  expect visit.marbles[2].whereabouts == :pocketed and visit.game.socks.size == 1
+  expect visit.marbles[2].whereabouts == :pocketed and visit.game.throws == 1
   expect visit.game.has_arrived() and visit.game.hugs == 0
 }
 

@@ -10,8 +10,7 @@ import ../visit { Visit }
 pub fn cross(edit visit: Visit) {
   proved require not visit.game.player.is_on_floor and visit.guide is none
   claim visit.game.has_arrived() and not visit.game.player.is_on_floor
-  claim visit.game.hugs == old visit.game.hugs
-    and visit.game.socks.size == old visit.game.socks.size
+  claim visit.game.hugs == old visit.game.hugs and visit.game.throws == old visit.game.throws
   claim terminates
 
   visit.hear(:toggle_guide)
