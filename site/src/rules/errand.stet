@@ -1,14 +1,11 @@
 // A safe way to fetch a marble, at the cost of one sock.
 import math { tau }
-import ./floor { Point, distance, knot }
+import ./floor { Point, distance }
 import ./furnishing { beside }
 import ./perch { Perch, find_underfoot }
-import ./player
+import ./player { grasp }
 import ./room { Ring, Ticks }
 import ./sock { Sock }
-
-// You pick a marble up from this far away.
-pub const grasp = 8 * knot
 
 pub const longest_errand = 3 * floor.ticks_per_second
 

@@ -3,7 +3,7 @@ must only panic explicitly
 
 import ./carpet { Carpet }
 import ./floor { Point, distance, knot }
-import ./player { Order, Player }
+import ./player { Order, Player, grasp }
 import ./room { Room, touching }
 import ./sock { Sock }
 
@@ -111,12 +111,17 @@ spec fn Game.is_in_the_open(self, at: Point) -> Bool {
   }
 }
 
+// Its flight and its nine seconds are over, you stand within eight knots, and you aren't in a hug.
+spec fn Game.gets_back(self, sock: Sock) -> Bool {
+  sock.age >= 20 + 9 * 30 and distance(sock.to, @player.at) <= 8 * knot and @hug_left == 0
+}
+
 // All that the proofs about many ticks need to know about one.
 pub spec fn Game.is_one_tick_from(self, before: Game, order: Order) -> Bool {
   identical(@room, before.room)
     and @carpet.tufts == before.carpet.tufts
     and @throws == before.throws
-    and sock.have_aged(@socks, before.socks)
+    and @socks == sock.aged(before.socks).filter(sock => not @gets_back(sock))
     and if before.is_hugged() { @has_endured(before) } else { @has_played(before, order) }
 }
 
@@ -167,6 +172,17 @@ pub fn Game.step(edit self, order: Order) {
       and not @player.is_on_floor
   }
 
+  // A sock comes back exactly when it's flat and in reach outside a hug. The rest lie as they did.
+  claim @socks == sock.aged(old @socks).filter(sock => not @gets_back(sock))
+
+  // So nothing takes a sock off your foot, and getting one back doesn't undo its throw.
+  claim @socks_on() >= old @socks_on() and @throws == old @throws
+
+  // Nor do you ever lose a decoy that you were counting on.
+  claim every before in old @socks {
+    if before.age + 1 < sock.worn_out { @socks.has(Sock { ..before, age: before.age + 1 }) }
+  }
+
   // Nothing that happens to you moves a tuft by more than its own step, or replaces one.
   claim @carpet.follows(old @carpet)
   claim if not old @is_hugged() { @carpet.is_one_step_from(old @carpet, @lures()) }
@@ -174,6 +190,12 @@ pub fn Game.step(edit self, order: Order) {
 
   for edit sock in @socks { sock.step() }
   if @is_hugged() { @endure_hug() } else { @play(order) }
+  if not @is_hugged() { @pick_up_socks() }
+}
+
+fn Game.pick_up_socks(edit self) {
+  at = @player.at
+  @socks.retain(sock => not (sock.is_flat() and distance(sock.to, at) <= grasp))
 }
 
 fn Game.play(edit self, order: Order) {

@@ -1,10 +1,11 @@
 // Three marbles have been lost under each carpet, a little off the safe way across. They're only
 // for the daring, and nothing but their rosette depends on them.
 import random { Rng }
-import ./errand { Errand, grasp }
+import ./errand { Errand }
 import ./floor { Point, distance, knot }
 import ./furnishing
 import ./game { Game }
+import ./player { grasp }
 import ./room { Room }
 
 pub const marble_count = 3

@@ -1,5 +1,5 @@
 // You: standing on a perch, dangling a foot from it, or running for the next.
-import ./floor { Point }
+import ./floor { Point, knot }
 import ./perch { Perch }
 
 // You're faster than most reds, but not than all of them.
@@ -7,6 +7,9 @@ pub const pace = 210
 
 // Tufts go on hugging the place where a foot was dangled for this many ticks. It's your head start.
 pub const head_start = 20
+
+// You pick up a marble or a flat sock from this far away.
+pub const grasp = 8 * knot
 
 pub type Order = stay | reach(Point) | run(Point)
 

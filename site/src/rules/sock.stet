@@ -1,4 +1,5 @@
-// A thrown sock. The tufts prefer it to you until they've loved it flat.
+// A thrown sock. The tufts prefer it to you until they've loved it flat, and then you can
+// pick it up.
 import ./floor { Point, knot, ticks_per_second }
 
 pub const flight = ticks_per_second * 2 / 3
@@ -16,14 +17,13 @@ pub fn Sock.thrown(from: Point, aim: Point) -> Sock {
 
 pub fn Sock.is_tempting(self) -> Bool { flight <= @age < worn_out }
 
+pub fn Sock.is_flat(self) -> Bool { @age == worn_out }
+
 pub fn Sock.step(edit self) { @age = min(@age + 1, worn_out) }
 
 // Each sock lies where it did, and is one tick nearer to being worn out.
-pub spec fn have_aged(socks: [Sock], before: [Sock]) -> Bool {
-  socks.size == before.size and every number in 0..socks.size {
-    socks[number].to == before[number].to
-      and socks[number].age == min(before[number].age + 1, worn_out)
-  }
+pub spec fn aged(socks: [Sock]) -> [Sock] {
+  socks.map(sock => Sock { ..sock, age: min(sock.age + 1, worn_out) })
 }
 
 // No sock has been thrown for this many ticks.

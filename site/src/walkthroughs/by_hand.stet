@@ -1,10 +1,10 @@
 // The proof that every room can be crossed by the presses and keys that a player has.
 import ../guide
 import ../rules/crossing { is_dashing }
-import ../rules/errand
 import ../rules/floor { Point }
 import ../rules/luring { has_gathered, is_luring, is_perched, is_unscathed, lure_for }
 import ../rules/perch { find_underfoot }
+import ../rules/player
 import ../rules/room
 import ../visit { Visit }
 
@@ -97,7 +97,7 @@ pub fn press_perch(edit visit: Visit, number: Size) {
 
   centre = visit.game.room.perches[number].centre
   prove every marble in visit.marbles { not marble.is_pressed(visit.game, centre) } by {
-    prove visit.game.room.perches[number].gap_to(marble.at) > errand.grasp
+    prove visit.game.room.perches[number].gap_to(marble.at) > player.grasp
   }
 
   proof room.one_perch_holds(visit.game.room, number, centre)
