@@ -149,7 +149,7 @@ view Help() {
           "Press another perch to dash for it, and drag to steer. The heap takes a moment to notice that you've gone."
         </li>
         <li>
-          "A right click throws a sock. They prefer it to you for nine seconds, and you don't get it back."
+          "A right click throws a sock. They prefer it to you for nine seconds, and then it's flat. Walk or run up to a flat sock to get it back."
         </li>
         <li>
           "Three marbles are lost under the carpet. Press one that shows, and carry it to a perch."

@@ -41,6 +41,7 @@ test "the help opens and closes" {
   expect tab.is_visible("Dash for the next perch")
   for rule in [
     "eight seconds", "Tea:", "Tiptoe:", "Marbles:", "scrapbook", "practice", "stands still",
+    "Walk or run up to a flat sock to get it back.",
   ] {
     expect tab.has_text(css("dialog"), rule)
   }
