@@ -88,6 +88,13 @@ pub fn Game.lures(self) -> List<Point> {
 pub fn Game.throw_sock(edit self, aim: Point) {
   claim @has_thrown_a_sock(old self)
 
+  // However often it has been thrown before, it starts afresh, and the other sock stays as it was.
+  claim if @throws == old @throws {
+    @socks == old @socks
+  } else {
+    @socks[0].age == 0 and @socks[1..] == old @socks
+  }
+
   if @socks_on() == 0 or @is_hugged() { return }
   @socks.insert(0, Sock.thrown(@player.at, aim))
   @throws += 1

@@ -42,7 +42,9 @@ pub proof fn keeps_calming(before: Game, after: Game, order: Order, ticks: Int) 
   require before.is_hugged() or not (after.player.is_on_floor or after.player.is_dangling())
   claim is_calming(after, ticks + 1)
 
+  prove sock.are_as_old_as(after.socks, ticks + 1)
   if ticks >= sock.worn_out {
+    prove every thrown in after.socks { not thrown.is_tempting() }
     prove after.lures() == []
     settling.keeps_settling(before.carpet, after.carpet, [], ticks - sock.worn_out)
   }
