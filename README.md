@@ -39,15 +39,16 @@ The rules are in site/src/rules, in whole numbers, and the page runs that same c
 - **A gold follows another tuft.** It makes for its leader, a red or a blue neighbour, whenever that one has heard something, and otherwise for home (carpet.stet).
 - **You lose only when one that's out in the open touches you.** A hug starts exactly when you're on the floor, and a tuft's middle is within four knots of your feet and under no piece of furniture. A piece covers just the places where you could stand on it. The kitchen isn't furniture, so a tuft on its threshold counts. The game's measure of distance is never less than a ruler's (game.stet).
 - **You're on the floor exactly when no perch is under you.** A hug holds you for three seconds, and ends with you in the middle of the perch that you last stood on (game.stet). No two perches overlap (room.stet).
-- **You have two socks.** A throw spends one, unless you have none or are in a hug, and it neither moves you or a tuft nor changes the count of hugs (game.stet, visit.stet).
+- **There are always two socks,** each on your foot or out in the room. A throw puts one out with all its time ahead of it, unless you have none or are in a hug, and it neither moves you or a tuft nor changes the count of hugs. Nothing else takes one off your foot (game.stet, visit.stet).
+- **A sock comes back exactly when it's flat and in reach, outside a hug.** That's on any tick that ends with you standing within eight knots of it, once its two thirds of a second in the air and its nine seconds are over. Every other sock stays where it is. Picking one up changes neither your step nor the count of your throws (game.stet).
 - **An ignored carpet restores its pattern perfectly.** However the tufts are scattered, each is exactly on its own knot:
   - after 67 seconds with nothing to lure them (settling.stet);
   - after 77 seconds in which you stay put, starting on a perch or in a hug, whatever you've just dangled or thrown (peace.stet);
   - after 144 seconds with no input, if Show me is off and you're in a hug, or on a perch with no arrow held and a last order that keeps both feet on it. X does, and so does a dash that has landed on the perch that it was for (left_alone.stet). A foot that you leave dangling goes on luring them.
 - **Every room can be crossed without a sock,** and without a hug, on any carpet (crossing.stet). A player can do it from any perch, whatever has happened so far: press or drag to dangle a foot, wait until the carpet is still, and press the next perch or Space (by_hand.stet). Show me does it too, if it's started on a perch (guided.stet). Started on the floor, it runs for the next perch and may be hugged, but it runs from a perch only in a dash that began on a still carpet (guide.stet).
-- **Each marble can be fetched.** From the start of any room, presses and one sock bring any one of its marbles to the kitchen, with no hug (fetching.stet).
+- **Each marble can be fetched.** From the start of any room, presses and one throw bring any one of its marbles to the kitchen, with no hug (fetching.stet).
 - **The clock gives no head start.** Just the inputs named above start it, and until then neither you nor a tuft has moved. After that it counts every tick until the kitchen (visit.stet).
-- **A visit earns just what the rules above say.** It's judged on the tick that reaches the kitchen, by the clock, hugs, socks and marbles of that moment, and nothing afterward changes that (visit.stet). It earns nothing exactly when Show me was pressed before then (scrapbook.stet). A rosette or a time is called new exactly when the room's entry gains it (verdict.stet).
+- **A visit earns just what the rules above say.** It's judged on the tick that reaches the kitchen, by the clock, hugs, throws, socks and marbles of that moment, and nothing afterward changes that (visit.stet). It earns nothing exactly when Show me was pressed before then (scrapbook.stet). A rosette or a time is called new exactly when the room's entry gains it (verdict.stet).
 - **The scrapbook is the best of the crossings that were saved,** in whatever order they came. Every rosette, marble and best time that they earned is in it, and all that a room's entry has was earned in that room. So one more crossing makes nothing worse, and changes no other room. The rooms are listed in order, and the one to start in is the lowest that's missing (scrapbook.stet). "Forget everything" runs only after a yes (app.stet). Saving and reading the crossings is only tested.
 - **Tiptoe and Marbles can be won in every room.** Every room has three marbles (marbles.stet). One visit's presses and keys win Tiptoe, and three visits' win Marbles (winning.stet).
 - **No input panics, and no tick panics or hangs,** short of a 64-bit count overflowing (visit.stet).
@@ -68,9 +69,10 @@ These are only tested:
 - Pausing. A game that's paused with a sock out or in a hug, while keys are pressed, ends with the same tally as one that wasn't, and the same colours at 230 places in the picture. Generated keys that go down in a pause, and repeat or come up after it, change neither your steering nor your aim.
 - That the keys play once you're back in the room. Five ways of opening the help or the scrapbook are each tried with six ways of closing it. Choosing a room, and five ways of leaving the arrival, are each tried once.
 - The scrapbook's words, total and swatches, by keyboard and in a phone's window. With 500 rooms it opens in about a quarter of a second of the page's own work. Painting it takes over a second the first time if the browser paints through a software GPU.
+- That a press on a sock is an ordinary press, that Show me makes no detour for one, and that the tally, the picture and the arrival show the socks that you've got back.
 - The first room's targets. A press on the middle of each, or on any of eight places round its rim, clears the way once the carpet is still.
 - That the page turns a mouse, keys and fingers into the right inputs, and ticks at the right rate. Generated sequences of gestures try what's still held down, Shift, the zoom and presses outside the house. On Chromium's emulated touch screen, the tests press, drag, steer and throw, with one finger and with two.
-- How fast each colour really goes, how far a sock flies and how long it tempts, the perches' shapes and the weaves.
+- How fast each colour really goes, how far a sock flies, that it tempts until it's flat and does so again when it's thrown again, the perches' shapes and the weaves.
 - The picture. Tests with a GPU compare it with the pattern and the furniture's places, and look for bare boards, the heap, you, socks, marbles and pearls, hearts, chalk, and the kettle's steam and flame. That GPU is software, so the frame rate on a real one hasn't been measured.
 - The layout. In the ordinary view, the whole house and every word and button are in the window, and none lies on the house. That's tried in 24 windows, from 320 by 260 up. In a much smaller one, the words leave no room for the house. In 16 windows, no button lies on the help's or the scrapbook's words as they're scrolled, and the help's button stays in view.
 
