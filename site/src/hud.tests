@@ -40,7 +40,13 @@ test "the help opens and closes" {
   tab.press("?")
   expect tab.is_visible("Dash for the next perch")
   for rule in [
-    "eight seconds", "Tea:", "Tiptoe:", "Marbles:", "scrapbook", "practice", "stands still",
+    "eight seconds",
+    "Tea:",
+    "Tiptoe:",
+    "Marbles:",
+    "scrapbook",
+    "practice",
+    "stands still",
     "Walk or run up to a flat sock to get it back.",
   ] {
     expect tab.has_text(css("dialog"), rule)

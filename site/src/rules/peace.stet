@@ -43,6 +43,7 @@ pub proof fn keeps_calming(before: Game, after: Game, order: Order, ticks: Int) 
   claim is_calming(after, ticks + 1)
 
   prove sock.are_as_old_as(after.socks, ticks + 1)
+
   if ticks >= sock.worn_out {
     prove every thrown in after.socks { not thrown.is_tempting() }
     prove after.lures() == []
