@@ -7,7 +7,7 @@ The carpet is eighty thousand affectionate tufts who want to hug your feet. You'
 - **Press the carpet** to dangle a foot that way. It stays out until you do something else.
 - **Press the next perch**, or Space, to dash for it. Drag or use the arrow keys to steer. On a perch the arrows walk and dangle, and with Shift they step off the edge.
 - **Right-click**, or use the button, to throw one of your two socks. It's a decoy for nine seconds. T throws one at the pointer, or where you've aimed with the arrows after the button.
-- **Get a sock back** once those nine seconds have left it flat. Come within eight knots of it, on the floor or on a perch, and it's on your foot at once, to throw again as good as new. You can't in a hug, or with a dangled foot, but a later hug doesn't take it away.
+- **Get a sock back** once those nine seconds have left it flat. Walk or run to within eight knots of it, on the floor or on a perch, and it's on your foot at once, to throw again as good as new. That's measured from where you stand, so a dangled foot fetches nothing. You pick none up in a hug, but a later hug doesn't take one away.
 - **Read the pattern.** Reds sprint, and hear from far away. Blues dawdle, and those that don't hear you are left as islands. Golds follow a red or a blue neighbour.
 - Three marbles are lost under each carpet, if you'll risk a detour. **Show me** crosses the room for you, and **Look closer** shows the tufts' faces.
 
@@ -40,7 +40,7 @@ The rules are in site/src/rules, in whole numbers, and the page runs that same c
 - **You lose only when one that's out in the open touches you.** A hug starts exactly when you're on the floor, and a tuft's middle is within four knots of your feet and under no piece of furniture. A piece covers just the places where you could stand on it. The kitchen isn't furniture, so a tuft on its threshold counts. The game's measure of distance is never less than a ruler's (game.stet).
 - **You're on the floor exactly when no perch is under you.** A hug holds you for three seconds, and ends with you in the middle of the perch that you last stood on (game.stet). No two perches overlap (room.stet).
 - **There are always two socks,** each on your foot or out in the room. A throw puts one out with all its time ahead of it, unless you have none or are in a hug, and it neither moves you or a tuft nor changes the count of hugs. Nothing else takes one off your foot (game.stet, visit.stet).
-- **A sock comes back exactly when it's flat and in reach, outside a hug.** That's on any tick that ends with you standing within eight knots of it, once its two thirds of a second in the air and its nine seconds are over. Every other sock stays where it is. Picking one up changes neither your step nor the count of your throws (game.stet).
+- **A sock comes back exactly when it's flat and in reach, outside a hug.** That's on any tick that ends with you standing within eight knots of it by the game's measure, once its two thirds of a second in the air and its nine seconds are over. Every other sock stays where it is. Picking one up changes neither your step nor the count of your throws (game.stet).
 - **An ignored carpet restores its pattern perfectly.** However the tufts are scattered, each is exactly on its own knot:
   - after 67 seconds with nothing to lure them (settling.stet);
   - after 77 seconds in which you stay put, starting on a perch or in a hug, whatever you've just dangled or thrown (peace.stet);
