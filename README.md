@@ -33,31 +33,35 @@ Once Show me has been on, the visit is practice, and records nothing. Nor does o
 
 ## The rules
 
-The rules are in site/src/rules, in whole numbers, and the page runs that same code on every tuft. A *knot* is the distance between two tufts at rest. These are proved:
+The rules are in site/src/rules, in whole numbers, and the page runs that same code on every tuft. A *knot* is the distance between two tufts at rest, a *tick* is one step of the game, and a *perch* is a piece of furniture or the kitchen. These are proved:
 
 - **Tufts never appear or disappear.** After every tick and every input there are the same 80,000, each with its own colour and home, and none has moved as much as three knots (carpet.stet, game.stet). Each one's home is a knot of its own, and its colour is the design's there, except that a gold may be woven as red, to give other golds a leader (loom.stet).
 - **A gold follows another tuft.** It makes for its leader, a red or a blue neighbour, whenever that one has heard something, and otherwise for home (carpet.stet).
-- **You lose only when one that's out in the open touches you.** A hug starts exactly when you're on the floor, and a tuft's middle is within four knots of your feet and under no piece of furniture. A piece covers just the places where you could stand on it. The kitchen isn't furniture, so a tuft on its threshold counts. The game's measure of distance is never less than a ruler's (game.stet).
+- **You lose only when one that's out in the open touches you.** A hug starts exactly when you're on the floor, and a tuft's middle is within four knots of your feet and under no piece of furniture. A piece covers just the places where you could stand on it. The kitchen isn't furniture, so a tuft on its threshold counts (game.stet).
 - **You're on the floor exactly when no perch is under you.** A hug holds you for three seconds, and ends with you in the middle of the perch that you last stood on (game.stet). No two perches overlap (room.stet).
-- **There are always two socks,** each on your foot or out in the room. A throw puts one out with all its time ahead of it, unless you have none or are in a hug, and it neither moves you or a tuft nor changes the count of hugs. Nothing else takes one off your foot (game.stet, visit.stet).
-- **A sock comes back exactly when it's flat and in reach, outside a hug.** That's on any tick that ends with you standing within eight knots of it by the game's measure, once its two thirds of a second in the air and its nine seconds are over. Every other sock stays where it is. Picking one up changes neither your step nor the count of your throws (game.stet).
+- **There are always two socks,** each on your foot or out in the room. Unless you have none on or are in a hug, a throw puts one out, as good as new. It doesn't move you or a tuft, or change the count of hugs. Nothing else takes a sock off your foot (game.stet, visit.stet).
+- **A sock comes back exactly when it's flat and in reach, outside a hug.** It's flat after two thirds of a second in the air and nine seconds on the ground, and in reach when you stand within eight knots of it. Every other sock stays where it is. Picking one up changes neither your step nor the count of your throws (game.stet).
 - **An ignored carpet restores its pattern perfectly.** However the tufts are scattered, each is exactly on its own knot:
   - after 67 seconds with nothing to lure them (settling.stet);
-  - after 77 seconds in which you stay put, starting on a perch or in a hug, whatever you've just dangled or thrown (peace.stet);
-  - after 144 seconds with no input, if Show me is off and you're in a hug, or on a perch with no arrow held and a last order that keeps both feet on it. X does, and so does a dash that has landed on the perch that it was for (left_alone.stet). A foot that you leave dangling goes on luring them.
-- **Every room can be crossed without a sock,** and without a hug, on any carpet (crossing.stet). A player can do it from any perch, whatever has happened so far: press or drag to dangle a foot, wait until the carpet is still, and press the next perch or Space (by_hand.stet). Show me does it too, if it's started on a perch (guided.stet). Started on the floor, it runs for the next perch and may be hugged, but it runs from a perch only in a dash that began on a still carpet (guide.stet).
+  - after 77 seconds in which you keep still with your feet in, starting on a perch or in a hug, whatever you've just dangled or thrown (peace.stet);
+  - 144 seconds after you let go of the controls, with Show me off. You have to be in a hug or on a perch. On a perch, your last move has to be X, a walk that puts no foot out, or a dash that was aimed at that perch (left_alone.stet). A foot that you leave dangling goes on luring them.
+- **Every room can be crossed without a sock,** and without a hug, on any carpet (crossing.stet). Whatever has happened so far, each perch has a right place to dangle a foot. Press or drag it there, wait until the carpet is still, and press the next perch or Space (by_hand.stet). A foot that's dangled anywhere else may not clear the way.
+- **Show me crosses every room** in that way, if it's started on a perch and left to play (guided.stet). Started on the floor, it may be hugged. Either way, it dashes from a perch only once the carpet is still (guide.stet).
 - **Each marble can be fetched.** From the start of any room, presses and one throw bring any one of its marbles to the kitchen, with no hug (fetching.stet).
-- **The clock gives no head start.** Just the inputs named above start it, and until then neither you nor a tuft has moved. After that it counts every tick until the kitchen (visit.stet).
-- **A visit earns just what the rules above say.** It's judged on the tick that reaches the kitchen, by the clock, hugs, throws, socks and marbles of that moment, and nothing afterward changes that (visit.stet). It earns nothing exactly when Show me was pressed before then (scrapbook.stet). A rosette or a time is called new exactly when the room's entry gains it (verdict.stet).
-- **The scrapbook is the best of the crossings that were saved,** in whatever order they came. Every rosette, marble and best time that they earned is in it, and all that a room's entry has was earned in that room. So one more crossing makes nothing worse, and changes no other room. The rooms are listed in order, and the one to start in is the lowest that's missing (scrapbook.stet). "Forget everything" runs only after a yes (app.stet). Saving and reading the crossings is only tested.
+- **The clock gives no head start.** Only a press, a dash, a steering arrow, a throw or Show me starts it, and until then neither you nor a tuft has moved. After that it counts every tick until the kitchen (visit.stet).
+- **A visit earns just what the rules above say.** It's judged on the tick that reaches the kitchen, by the clock, hugs, throws, socks and marbles of that moment, and nothing afterward changes that (visit.stet). It counts unless Show me was pressed before then (scrapbook.stet). A rosette or a time is called new exactly when it improves on the room's entry (verdict.stet).
+- **The scrapbook is the best of the crossings that were saved,** in whatever order they came. Every rosette, marble and best time that they earned is in it, and all that a room's entry has was earned in that room. So one more crossing makes nothing worse, and changes no other room. The rooms are listed in order, and the one to start in is the lowest that's missing (scrapbook.stet). "Forget everything" runs only after a yes (app.stet).
 - **Tiptoe and Marbles can be won in every room.** Every room has three marbles (marbles.stet). One visit's presses and keys win Tiptoe, and three visits' win Marbles (winning.stet).
-- **No input panics, and no tick panics or hangs,** short of a 64-bit count overflowing (visit.stet).
+- **The rules never crash on an input, and never crash or hang on a tick,** short of a 64-bit count overflowing (visit.stet).
 
 This is where those proofs stop:
 
 - They're about rooms that have been made. Each arrangement of furniture and each marble's place is checked as it's chosen, and another is tried if it fails. If none passes, the one spare room is used, with its own three marbles.
-- They start from inputs such as "a press at this place on the floor". They press exact places, turn at a marble on an exact tick, and may wait 200 seconds on a perch. Nothing says how much slack a hand has, and the places that they press lie at the very edge of what's safe.
-- They count ticks, 30 to a second, and take each perch's shape from the code.
+- They're about the rules, and start from inputs such as "a press at this place on the floor". Turning your clicks and keys into those inputs is only tested, and so are the picture and the words on the page. REVIEWS.md lists the controls' known faults.
+- Saving, reading and erasing crossings are only tested, and so is finding the entry that a visit is compared with. So the scrapbook's rules, and what's called new, are proved only of the crossings that the page has read.
+- The proofs that you can cross, fetch a marble or win a rosette play perfectly. They press exact places at the very edge of what's safe, turn at a marble on an exact tick, and may wait 200 seconds on a perch. Nothing says how much slack a hand has.
+- Distances are by the game's own measure. It's proved never to be less than a ruler's, so nothing touches you from farther than four knots. That it's at most 2.2 percent more is only tested, and a sock that's 7.9 knots away by a ruler can be out of reach.
+- Times are counted in ticks, 30 to a second, and each perch's shape is taken from the code.
 
 These are only tested:
 
