@@ -49,6 +49,14 @@ pub fn slide_to(tab: BrowserTab, x: Int, y: Int, finger: Int = 1) {
   tab.finger_move(css("canvas"), F64((x + 16) * 2), F64((y + 38) * 2), finger: finger)
 }
 
+pub fn tab_to(tab: BrowserTab, button: Str) {
+  for _ in 0..12 {
+    if not tab.is_focused(button) { tab.press("tab") }
+  }
+
+  expect tab.is_focused(button)
+}
+
 pub fn colour_at(tab: BrowserTab, x: Int, y: Int) -> TestColor {
   tab.color_at(css("canvas"), F64((x + 16) * 2), F64((y + 38) * 2))
 }

@@ -1,6 +1,6 @@
 // Coming back to the room from the help, the scrapbook or the arrival.
 import test_tabs { BrowserTab, css }
-import ./looking { open_room, pass_time, run, save_crossing }
+import ./looking { open_room, pass_time, run, save_crossing, tab_to }
 import ./session { Reading }
 
 with test_tabs
@@ -9,14 +9,6 @@ fn click_outside(tab: BrowserTab) {
   tab.point_at(css("dialog"), -4.0, 100.0)
   tab.pointer_down()
   tab.pointer_up()
-}
-
-fn tab_to(tab: BrowserTab, button: Str) {
-  for _ in 0..12 {
-    if not tab.is_focused(button) { tab.press("tab") }
-  }
-
-  expect tab.is_focused(button)
 }
 
 // Keys are heard once a frame, which here is three ticks, so this run takes a tenth longer.
