@@ -1,10 +1,10 @@
 // What presses a button, and what mustn't.
 import test_tabs { BrowserTab, css }
-import ./looking { open_room, pass_time, point_at, run, tab_to }
+import ./looking { is_guided, open_room, pass_time, point_at, run, slide_to, tab_to }
 
 with test_tabs
 
-type Cancelling = slide_off | right_click
+type Cancelling = slide_off | right_click | finger_slides_off | touch_is_interrupted
 
 fn cancel_click(tab: BrowserTab, button: Str, way: Cancelling) {
   match way {
@@ -15,6 +15,15 @@ fn cancel_click(tab: BrowserTab, button: Str, way: Cancelling) {
       tab.pointer_up()
     }
     :right_click => tab.right_click(button)
+    :finger_slides_off => {
+      tab.finger_down(button, 10.0, 10.0)
+      slide_to(tab, 200, 100)
+      tab.finger_up()
+    }
+    :touch_is_interrupted => {
+      tab.finger_down(button, 10.0, 10.0)
+      tab.cancel_touch()
+    }
   }
 }
 
@@ -54,4 +63,35 @@ test "Space starts over once you've moved to that button by Tab" {
   pass_time(tab, 1.5s)
   expect tab.texts(css(".clock")) == ["0:00"] and tab.is_visible("0 hugs")
   expect tab.has_text(css(".advice span"), "Press the white target")
+}
+
+fn buttons_round_the_room(tab: BrowserTab) -> List<Text> {
+  buttons = ["nav", "footer"].flat_map(group => {
+    List.filled_by(
+      tab.count(css("{group} button")),
+      n => css("{group} button:nth-of-type({n + 1})"),
+    )
+  })
+
+  expect buttons.size == tab.count(css("button:not(dialog *)"))
+  buttons
+}
+
+// Any move takes over from Show me, so its button tells at once whether Space was played.
+test "a cancelled click on any button does nothing, and then the keys play, whatever had the focus" {
+  set_time_limit(40m)
+  way = each(Cancelling.all)
+  tab = open_room("/?room=2")
+  for button in buttons_round_the_room(tab) {
+    for focused in [css("#room"), button, "Look closer"] {
+      tab.press("g")
+      tab.focus(focused)
+      cancel_click(tab, button, way)
+      tab.press("enter")
+      expect is_guided(tab)
+      tab.press("space")
+      expect not is_guided(tab) and tab.is_visible("Practice visit")
+      expect tab.count(css("dialog, [aria-pressed=true]")) == 0 and tab.address() == "/?room=2"
+    }
+  }
 }

@@ -121,6 +121,11 @@ pub fn run(tab: BrowserTab, holds: [Int]) {
 
 pub fn is_running(tab: BrowserTab) -> Bool { tab.has_text(css(".advice span"), "Run!") }
 
+pub fn is_guided(tab: BrowserTab) -> Bool {
+  pass_time(tab, 100ms)
+  tab.attribute("Show me", "aria-pressed") == "true"
+}
+
 pub const plain_entry = Entry {
   tenths: 666,
   has_tea: false,

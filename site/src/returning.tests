@@ -1,6 +1,6 @@
 // Coming back to the room from the help, the scrapbook or the arrival.
 import test_tabs { BrowserTab, css }
-import ./looking { open_room, pass_time, run, save_crossing, tab_to }
+import ./looking { is_guided, open_room, pass_time, run, save_crossing, tab_to }
 import ./session { Reading }
 
 with test_tabs
@@ -119,11 +119,6 @@ fn close(tab: BrowserTab, button: Str, closing: Closing) {
 table controls_of(shown: Reading) -> (Str, Str, Str) {
   :help      => ("How to play", "?", "Back to the carpet")
   :scrapbook => ("Scrapbook", "b", "Close the scrapbook")
-}
-
-fn is_guided(tab: BrowserTab) -> Bool {
-  pass_time(tab, 100ms)
-  tab.attribute("Show me", "aria-pressed") == "true"
 }
 
 // Any move takes over from Show me, so its button tells at once whether one was played.
