@@ -27,7 +27,9 @@ Once Show me has been on, the visit is practice, and records nothing. Nor does o
 
 **The scrapbook** (B) lists each room that you've crossed, with its rosettes, marbles and best time, and choosing one starts it afresh. The browser keeps it, and tabs share it. Nothing in it is lost or made worse, short of "Forget everything". While it or the help is open, everything stands still.
 
-**Back in the room** from the help, the scrapbook or the arrival, the keys play the game, with no click needed first. The key or click that closed it does nothing else. Space presses a button only once you've moved to it again.
+**Back in the room** from the help, the scrapbook or the arrival, the keys play the game, with no click needed first. The key or click that closed it does nothing else.
+
+**A button** is pressed by a finished click or tap on it. A key presses one of those round the room only once you've moved to it by keyboard, so after a cancelled click or a right click the keys play the game.
 
 **The help** (?) opens at its first line, and its words scroll above "Back to the carpet". The arrows, Page Up, Page Down, Home and End scroll them while that button keeps the focus.
 
@@ -72,6 +74,7 @@ These are only tested:
 - That the page saves a crossing once, on arrival, and shows what's saved: after a reload, in two tabs, when two cross the same room at once, and after "Forget everything". It plays on, and says so, when storage is full, damaged, refused or silent.
 - Pausing. A game that's paused with a sock out or in a hug, while keys are pressed, ends with the same tally as one that wasn't, and the same colours at 230 places in the picture. Generated keys that go down in a pause, and repeat or come up after it, change neither your steering nor your aim.
 - That the keys play once you're back in the room. Five ways of opening the help or the scrapbook are each tried with six ways of closing it. Choosing a room, and five ways of leaving the arrival, are each tried once.
+- That the keys play after a cancelled click. On each button round the room, a mouse and a finger slide off, a touch is interrupted, and the right button is clicked.
 - The scrapbook's words, total and swatches, by keyboard and in a phone's window. With 500 rooms it opens in about a quarter of a second of the page's own work. Painting it takes over a second the first time if the browser paints through a software GPU.
 - That a press on a sock is an ordinary press, that Show me makes no detour for one, and that the tally, the picture and the arrival show the socks that you've got back.
 - The first room's targets. A press on the middle of each, or on any of eight places round its rim, clears the way once the carpet is still.

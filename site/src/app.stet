@@ -37,6 +37,10 @@ fn presses_a_button(key: KeyEvent) -> Bool {
   key.key == " " and browser.document.active_element is some(focused) and focused.matches("button")
 }
 
+fn is_on_button_round_room(event: PointerEvent) -> Bool {
+  browser.event_of(event.handle)?.target?.as<Element>()?.closest("button:not(dialog *)") is not none
+}
+
 view Page() {
   var listener = shortcuts.Listener()
 
@@ -49,6 +53,11 @@ view Page() {
       if keys.action_for(edit @listener, event) is some(action) { perform(action) }
     }
     on.keyup={hands.hear_key(event, is_down: false)}
+    // A browser would focus the button as a click began, and leave it so if that was cancelled.
+    on.mousedown={if is_on_button_round_room(event) { event.prevent_default() }}
+    on.pointerdown={if is_on_button_round_room(event) { Window.focus("room") }}
+    // A finger's long press focuses it with no `mousedown`.
+    on.contextmenu={if is_on_button_round_room(event) { Window.focus("room") }}
   >
     <canvas
       id="room"

@@ -95,3 +95,16 @@ test "a cancelled click on any button does nothing, and then the keys play, what
     }
   }
 }
+
+// The test's browser has no long press, so this does what a phone's does.
+test "Space plays after a finger's long press on a button" {
+  set_time_limit(15m)
+  tab = open_room()
+  tab.press("g")
+  tab.finger_down("Start over", 10.0, 10.0)
+  tab.focus("Start over")
+  tab.fire_event("Start over", "contextmenu")
+  tab.cancel_touch()
+  tab.press("space")
+  expect not is_guided(tab) and tab.is_visible("Practice visit")
+}
