@@ -177,3 +177,21 @@ test "with only a keyboard, you can choose where a sock lands" {
   look(tab)
   expect is_near(tab, :green, 121, 60) and is_near(tab, :pyjamas, 24, 116)
 }
+
+test "a mouse that stays down on a marble behind the footstool fetches it, and you stop there" {
+  set_time_limit(30m)
+  tab = open_room()
+  looking.run(tab, [10])
+  looking.press_at(tab, 73, 112)
+  pass_time(tab, 10s)
+  point_at(tab, 77, 166)
+  tab.pointer_down()
+  for wobble in 0..25 {
+    pass_time(tab, 200ms)
+    point_at(tab, 76 + wobble % 3, 166)
+  }
+
+  look(tab)
+  expect tab.texts(css(".tally li"))[1..3] == ["0 hugs", "1 of 3 marbles"]
+  expect is_near(tab, :pyjamas, 101, 140)
+}

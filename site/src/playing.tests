@@ -1,5 +1,6 @@
 // Helpers for tests that play a visit by its inputs.
 import ./controls { Steering }
+import ./rules/floor { Point, knot }
 import ./visit { Visit }
 
 pub const left = Steering { across: -1, down: 0 }
@@ -22,4 +23,11 @@ pub fn run(edit visit: Visit, holds: [Int]) {
     pass(edit visit, seconds * 30)
     dash(edit visit)
   }
+}
+
+// In the first room, this hops to the footstool and uncovers a marble on each side of it.
+pub fn bare_floor_round_footstool(edit visit: Visit) {
+  run(edit visit, [10])
+  visit.hear(:press(Point { x: 73 * knot, y: 112 * knot }))
+  pass(edit visit, 300)
 }

@@ -1,5 +1,6 @@
 import random
 import ./controls { Sign }
+import ./playing
 import ./rules/floor { knot }
 import ./rules/room { Hop }
 import ./walkthroughs/by_hand
@@ -204,4 +205,57 @@ test "a press that wobbles on every tick ends as a still one does, whatever it's
     expect shaky.game.hugs == 0 and shaky.game.player.perch == still.game.player.perch
     expect shaky.marbles == still.marbles
   }
+}
+
+fn has_marble_on(visit: Visit, perch: Int) -> Bool {
+  visit.game.hugs == 0
+    and not visit.game.player.is_on_floor
+    and visit.game.player.perch == perch
+    and visit.marbles.count(marble => marble.is_pocketed()) == 1
+}
+
+test "a run for a marble behind the footstool ends on the footstool, though the mouse stays down" {
+  set_time_limit(2m)
+  wobbles = each(false, true)
+  var visit = Visit(1)
+  playing.bare_floor_round_footstool(edit visit)
+  visit.hear(:press(knots(77, 166)))
+  for tick in 0..150 {
+    if wobbles { visit.hear(:drag(knots(76 + tick % 3, 166))) }
+    visit.tick()
+  }
+
+  expect has_marble_on(visit, 1)
+}
+
+test "with a marble in hand, a press on the trunk, Space or steering takes you over the footstool" {
+  set_time_limit(2m)
+  var visit = Visit(1)
+  playing.bare_floor_round_footstool(edit visit)
+  visit.hear(:press(knots(77, 166)))
+  while visit.marbles[0].whereabouts == :lying { visit.tick() }
+  visit.hear(
+    each(
+      Input.press(knots(183, 124)),
+      :dash,
+      :drag(knots(183, 124)),
+      :steer(Steering { across: 1, down: -1, leaps: true }),
+    )
+  )
+
+  playing.pass(edit visit, 75)
+  expect visit.game.hugs == 1 and visit.game.player.perch == 1 and visit.marbles[0].is_pocketed()
+}
+
+test "a run for a marble that's on the way goes on to the next perch" {
+  set_time_limit(2m)
+  var from_sofa = Visit(1)
+  act(edit from_sofa, :press(knots(0, 170)), 300)
+  act(edit from_sofa, :press(knots(77, 166)), 150)
+  expect has_marble_on(from_sofa, 1)
+
+  var from_footstool = Visit(1)
+  playing.bare_floor_round_footstool(edit from_footstool)
+  act(edit from_footstool, :press(knots(133, 115)), 150)
+  expect has_marble_on(from_footstool, 2)
 }
