@@ -9,7 +9,8 @@ The carpet is eighty thousand affectionate tufts who want to hug your feet. You'
 - **Right-click**, or use the button, to throw one of your two socks. It's a decoy for nine seconds. T throws one at the pointer, or where you've aimed with the arrows after the button.
 - **Get a sock back** once those nine seconds have left it flat. Walk or run to within eight knots of it, on the floor or on a perch, and it's on your foot at once, to throw again as good as new. That's measured from where you stand, so a dangled foot fetches nothing. You pick none up in a hug, but a later hug doesn't take one away.
 - **Read the pattern.** Reds sprint, and hear from far away. Blues dawdle, and those that don't hear you are left as islands. Golds follow a red or a blue neighbour.
-- Three marbles are lost under each carpet, if you'll risk a detour. **Show me** crosses the room for you, and **Look closer** shows the tufts' faces.
+- **Press a marble** that shows, if you'll risk a detour. Three are lost under each carpet. With it in hand you run on by yourself toward the next perch, and stop on the first perch that you reach, unless you press, dash or steer.
+- **Show me** crosses the room for you, and **Look closer** shows the tufts' faces.
 
 Each room's number is its seed, as in `?room=7`, and gives it its furniture and one of five weaves. With no room in the address, the game starts in the lowest that you haven't crossed, counting from 1.
 
@@ -46,10 +47,11 @@ The rules are in site/src/rules, in whole numbers, and the page runs that same c
 - **An ignored carpet restores its pattern perfectly.** However the tufts are scattered, each is exactly on its own knot:
   - after 67 seconds with nothing to lure them (settling.stet);
   - after 77 seconds in which you keep still with your feet in, starting on a perch or in a hug, whatever you've just dangled or thrown (peace.stet);
-  - 144 seconds after you let go of the controls, with Show me off. You have to be in a hug or on a perch. On a perch, your last move has to be X, a walk that puts no foot out, or a dash that was aimed at that perch (left_alone.stet). A foot that you leave dangling goes on luring them.
+  - 144 seconds after you let go of the controls, with Show me off. You have to be in a hug or on a perch. On a perch, your last move has to be X, a walk that puts no foot out, a dash that was aimed at that perch, or a run that turned by itself at a marble (left_alone.stet). A foot that you leave dangling goes on luring them.
 - **Every room can be crossed without a sock,** and without a hug, on any carpet (crossing.stet). Whatever has happened so far, each perch has a right place to dangle a foot. Press or drag it there, wait until the carpet is still, and press the next perch or Space (by_hand.stet). A foot that's dangled anywhere else may not clear the way.
 - **Show me crosses every room** in that way, if it's started on a perch and left to play (guided.stet). Started on the floor, it may be hugged. Either way, it dashes from a perch only once the carpet is still (guide.stet).
 - **Each marble can be fetched.** From the start of any room, presses and one throw bring any one of its marbles to the kitchen, with no hug (fetching.stet).
+- **A run that turns by itself at a marble never takes you off a perch.** As you pick up the marble that you ran for, you turn for the next perch (visit.stet). Until you give another order, you stay on the first perch that you stand on, even if you throw, let go of the arrows or drag within eight knots of the marble's place (carrying.stet). You may be hugged before you reach one.
 - **The clock gives no head start.** Only a press, a dash, a steering arrow, a throw or Show me starts it, and until then neither you nor a tuft has moved. After that it counts every tick until the kitchen (visit.stet).
 - **A visit earns just what the rules above say.** It's judged on the tick that reaches the kitchen, by the clock, hugs, throws, socks and marbles of that moment, and nothing afterward changes that (visit.stet). It counts unless Show me was pressed before then (scrapbook.stet). A rosette or a time is called new exactly when it improves on the room's entry (verdict.stet).
 - **The scrapbook is the best of the crossings that were saved,** in whatever order they came. Every rosette, marble and best time that they earned is in it, and all that a room's entry has was earned in that room. So one more crossing makes nothing worse, and changes no other room. The rooms are listed in order, and the one to start in is the lowest that's missing (scrapbook.stet). "Forget everything" runs only after a yes (app.stet).
@@ -77,6 +79,7 @@ These are only tested:
 - That the keys play after a cancelled click. On each button round the room, a mouse and a finger slide off, a touch is interrupted, and the right button is clicked.
 - The scrapbook's words, total and swatches, by keyboard and in a phone's window. With 500 rooms it opens in about a quarter of a second of the page's own work. Painting it takes over a second the first time if the browser paints through a software GPU.
 - That a press on a sock is an ordinary press, that Show me makes no detour for one, and that the tally, the picture and the arrival show the socks that you've got back.
+- That a press, Space or steering is still obeyed once you have a marble, even if it takes you across a perch.
 - The first room's targets. A press on the middle of each, or on any of eight places round its rim, clears the way once the carpet is still.
 - That the page turns a mouse, keys and fingers into the right inputs, and ticks at the right rate. Generated sequences of gestures try what's still held down, Shift, the zoom and presses outside the house. On Chromium's emulated touch screen, the tests press, drag, steer and throw, with one finger and with two.
 - How fast each colour really goes, how far a sock flies, that it tempts until it's flat and does so again when it's thrown again, the perches' shapes and the weaves.

@@ -161,7 +161,7 @@ view Help() {
           "A right click throws a sock. They prefer it to you for nine seconds, and then it's flat. Walk or run up to a flat sock to get it back."
         </li>
         <li>
-          "Three marbles are lost under the carpet. Press one that shows, and carry it to a perch."
+          "Three marbles are lost under the carpet. Press one that shows to fetch it. You then run on by yourself toward the next perch, and stop on the first that you reach, where it's yours."
         </li>
         <li>
           "The arrow keys walk, dangle and steer too. With Shift, they step off the edge, and after Throw a sock, they aim it."

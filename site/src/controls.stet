@@ -3,6 +3,7 @@ import ./rules/floor { Point, knot }
 import ./rules/game { Game }
 import ./rules/perch { find_underfoot }
 import ./rules/player { Order }
+import ./rules/room
 
 // You stop short of the kitchen counter.
 const counter = 428 * knot
@@ -13,7 +14,13 @@ pub type Sign = Int where -1 <= it <= 1
 pub data Steering { across: Sign, down: Sign, leaps: Bool = false }
 
 // An order stands until the next, so a foot stays dangled while you line up your dash.
-pub type Controls { pub readonly order: Order = :stay, pub readonly steering: Steering? = none }
+// While `is_running_on`, it's a run that you didn't choose, and any perch ends it.
+pub type Controls {
+  pub readonly order: Order = :stay,
+  pub readonly steering: Steering? = none,
+  pub readonly is_running_on: Bool = false,
+}
+  claim if @is_running_on { @order is :run(_) }
 
 pub fn Controls.new() -> Controls { Controls {} }
 
@@ -49,7 +56,18 @@ pub fn Controls.dash(edit self, game: Game) {
   @press(game, next.centre)
 }
 
-pub fn Controls.give(edit self, order: Order) { (@order, @steering) = (order, none) }
+pub fn Controls.run_on(edit self, game: Game) {
+  spec next = game.player.perch + 1
+  proved require game.player.is_on_floor and not game.is_hugged()
+  claim @is_running_on and @steering is none
+  claim @order == :run(game.room.perches[next].core_near(game.player.at))
+
+  proof room.one_perch_holds(game.room, next, game.room.perches[next].centre)
+  @dash(game)
+  @is_running_on = true
+}
+
+pub fn Controls.give(edit self, order: Order) { self = Controls { order } }
 
 pub fn Controls.stop_steering(edit self) { @steering = none }
 
@@ -58,12 +76,18 @@ pub fn Controls.steer(edit self, steering: Steering) {
 }
 
 pub fn Controls.next_order(edit self, game: Game) -> Order {
+  // You land as you would from a dash for this perch.
+  if @is_running_on and not game.player.is_on_floor {
+    landing = game.room.perches[game.player.perch].core_near(game.player.at)
+    (@order, @is_running_on) = (:run(landing), false)
+  }
+
   if game.is_hugged() {
     @give(:stay)
   } else if game.has_arrived() and @order is :run(_) {
     @order = :reach(Point { ..game.player.at, x: counter - 8 * knot })
   } else if @steering is some(steering) {
-    @order = steering.order(game)
+    (@order, @is_running_on) = (steering.order(game), false)
   }
 
   @order

@@ -48,6 +48,7 @@ test "the help opens and closes" {
     "practice",
     "stands still",
     "Walk or run up to a flat sock to get it back.",
+    "You then run on by yourself",
   ] {
     expect tab.has_text(css("dialog"), rule)
   }

@@ -80,9 +80,12 @@ pub fn Visit.new(seed: u32) -> Visit {
 
 pub fn Visit.is_lesson(self) -> Bool { @seed == 1 }
 
-// This order stands, and neither the guide nor an arrow key will replace it.
+// This order stands, and neither the guide, an arrow key nor a landing will replace it.
 pub spec fn Visit.is_told(self, order: Order) -> Bool {
-  @guide is none and @controls.steering is none and @controls.order == order
+  @guide is none
+    and @controls.steering is none
+    and not @controls.is_running_on
+    and @controls.order == order
 }
 
 // The same marbles are in the room, and none has left your pocket.
@@ -169,13 +172,22 @@ pub spec fn Visit.decided(self) -> Visit {
   visit
 }
 
+// This order was to run for a marble that's now in your hand.
+spec fn Visit.has_fetched(self, order: Order) -> Bool {
+  any marble in @marbles { marble.whereabouts == :carried and order == :run(marble.at) }
+}
+
 pub fn Visit.tick(edit self) {
   spec decided = (old self).decided()
   claim @game.is_one_tick_from(old @game, decided.controls.order) and @guide == decided.guide
 
-  // The order stands, unless it was to run for a marble that you now have.
-  claim @controls == decided.controls or any marble in @marbles {
-    marble.whereabouts == :carried and decided.controls.order == :run(marble.at)
+  // The order stands, unless it has fetched a marble. Then you turn for the next perch.
+  claim if not @has_fetched(decided.controls.order) { @controls == decided.controls }
+  claim if @has_fetched(decided.controls.order) {
+    @controls.is_running_on
+      and @controls.steering is none
+      and @controls.order
+        == :run(@game.room.perches[@game.player.perch + 1].core_near(@game.player.at))
   }
 
   claim @marbles.size == old @marbles.size
@@ -200,8 +212,7 @@ pub fn Visit.tick(edit self) {
   for edit marble in @marbles { marble.follow(@game) }
   @race.follow(@game, @marbles)
 
-  // Someone who ran for a marble and has got it runs on to the next perch.
   if @marbles.any(marble => marble.whereabouts == :carried and @controls.order == :run(marble.at)) {
-    @controls.dash(@game)
+    @controls.run_on(@game)
   }
 }

@@ -1,8 +1,11 @@
 // The proof that a run which turns by itself at a marble never takes you off a perch afterward.
 import ../controls { Steering }
+import ../rules/crossing
 import ../rules/floor { Point, distance, knot }
 import ../rules/luring { is_perched }
+import ../rules/room
 import ../visit { Visit }
+import ./left_alone
 
 // What may happen without your giving a new order. A `wobble` is a drag on the marble's place.
 pub type Happening = tick | wobble(Point) | throw(Point) | let_go_of_arrows
@@ -18,6 +21,10 @@ pub fn run_on(edit visit: Visit, number: Size, happenings: [Happening]) -> Size?
 
   var first: Size? = none
   for happening in happenings {
+    invariant visit.guide is none and visit.controls.steering is none
+    invariant number < visit.marbles.size
+    invariant if first is some(perch) { will_stay(visit, perch) } else { is_on_way(visit, number) }
+
     go_through(edit visit, number, happening)
     if first is none and not visit.game.player.is_on_floor { first = visit.game.player.perch }
   }
@@ -25,11 +32,43 @@ pub fn run_on(edit visit: Visit, number: Size, happenings: [Happening]) -> Size?
   first
 }
 
+spec fn is_on_way(visit: Visit, number: Size) -> Bool {
+  marble = visit.marbles.get(number) else return false
+  visit.game.is_hugged() or (visit.controls.is_running_on and marble.whereabouts == :carried)
+}
+
+spec fn will_stay(visit: Visit, perch: Size) -> Bool {
+  game = visit.game
+  is_perched(game, perch)
+    and (visit.controls.is_running_on or game.has_arrived() or match visit.controls.order {
+      :run(goal) => goal == game.room.perches[perch].core_near(game.player.at)
+      else => true
+    })
+}
+
 fn go_through(edit visit: Visit, number: Size, happening: Happening) {
+  spec perch = old visit.game.player.perch
+  proved require visit.guide is none and visit.controls.steering is none
+  proved require number < visit.marbles.size
+  proved require is_on_way(visit, number) or will_stay(visit, visit.game.player.perch)
+  claim visit.guide is none and visit.controls.steering is none
+  claim is_on_way(visit, number) or will_stay(visit, visit.game.player.perch)
+  claim if not old visit.game.player.is_on_floor { is_perched(visit.game, perch) }
+
+  spec before = visit.game
+  spec order = visit.decided().controls.order
   match happening {
     :tick => visit.tick()
     :wobble(at) => if distance(visit.marbles[number].at, at) <= 8 * knot { visit.hear(:drag(at)) }
     :throw(at) => visit.hear(:throw(at))
     :let_go_of_arrows => visit.hear(:steer(Steering { across: 0, down: 0 }))
+  }
+
+  proof left_alone.dash_keeps_its_goal(before.room.perches[perch], before.player.at)
+  proof {
+    if happening == :tick and not before.player.is_on_floor and order is :run(goal) {
+      crossing.runs_one_step(before, visit.game, goal)
+      room.one_perch_holds(before.room, perch, visit.game.player.at)
+    }
   }
 }

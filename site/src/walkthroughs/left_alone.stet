@@ -17,6 +17,7 @@ pub fn is_idle(visit: Visit) -> Bool {
   stays_on_perch = match visit.controls.order {
     :stay => true
     :reach(aim) => perch.holds(aim)
+    :run(_) if visit.controls.is_running_on => true
     :run(goal) => game.has_arrived() or goal == perch.core_near(game.player.at)
   }
 
