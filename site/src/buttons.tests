@@ -108,3 +108,22 @@ test "Space plays after a finger's long press on a button" {
   tab.press("space")
   expect not is_guided(tab) and tab.is_visible("Practice visit")
 }
+
+test "a Space that's held from the last dash leaves the arrival showing, and the next moves on" {
+  set_time_limit(40m)
+  tab = open_room()
+  run(tab, [10, 10, 10, 10])
+  hold_left(tab, 10s)
+  tab.key_down("space")
+  for _ in 0..20 {
+    pass_time(tab, 200ms)
+    tab.key_repeat("space")
+  }
+
+  tab.key_up("space")
+  pass_time(tab, 300ms)
+  expect tab.address() == "/?room=1" and tab.is_visible("You reached the kitchen!")
+
+  tab.press("space")
+  expect tab.address() == "/?room=2" and tab.count(css("dialog")) == 0
+}
