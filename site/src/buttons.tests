@@ -127,3 +127,56 @@ test "a Space that's held from the last dash leaves the arrival showing, and the
   tab.press("space")
   expect tab.address() == "/?room=2" and tab.count(css("dialog")) == 0
 }
+
+type Destination = help | scrapbook | question | button_round_room
+
+fn move_focus(tab: BrowserTab, to: Destination) {
+  match to {
+    :help => tab.click("How to play")
+    :scrapbook => tab.click("Scrapbook")
+    :question => for button in ["Scrapbook", "Forget everything"] { tab.click(button) }
+    :button_round_room => tab.focus("Throw a sock")
+  }
+}
+
+fn leaves_page_alone(tab: BrowserTab, held: Str) -> Bool {
+  before = tab.screen()
+  for _ in 0..3 {
+    tab.key_repeat(held)
+    if tab.screen() != before { return false }
+  }
+
+  tab.key_up(held)
+  tab.screen() == before
+}
+
+test "a key that went down elsewhere presses nothing, however it repeats, but a fresh one does" {
+  set_time_limit(30m)
+  destination = each(Destination.all)
+  tab = open_room("/?room=1")
+  looking.save_crossing(tab, 2)
+  for key in ["space", "enter", "escape"] {
+    tab.key_down(key)
+    move_focus(tab, destination)
+    expect leaves_page_alone(tab, key)
+
+    before = tab.screen()
+    tab.press(key)
+    expect tab.screen() != before or (destination, key) == (:button_round_room, "escape")
+    tab.press("escape")
+  }
+}
+
+test "an Enter that's held on a button opens its dialog, and presses nothing in it" {
+  set_time_limit(15m)
+  tab = open_room("/?room=1")
+  looking.save_crossing(tab, 2)
+  for button in ["How to play", "Scrapbook", "Forget everything"] {
+    if button == "Forget everything" { tab.press("b") }
+    dialogs = tab.count(css("dialog"))
+    tab.focus(button)
+    tab.key_down("enter")
+    expect tab.count(css("dialog")) == dialogs + 1 and leaves_page_alone(tab, "enter")
+    tab.press("escape")
+  }
+}
