@@ -30,7 +30,7 @@ Once Show me has been on, the visit is practice, and records nothing. Nor does o
 
 **Back in the room** from the help, the scrapbook or the arrival, the keys play the game, with no click needed first. The key or click that closed it does nothing else.
 
-**A button** is pressed by a finished click or tap on it. A key presses one of those round the room only once you've moved to it by keyboard, so after a cancelled click or a right click the keys play the game.
+**A button** is pressed by a finished click or tap on it. A key presses one of those round the room only once you've moved to it by keyboard, so after a cancelled click or a right click the keys play the game. A key presses only the button that had the focus as it went down, so one that's held as a dialog opens presses nothing in it.
 
 **The help** (?) opens at its first line, and its words scroll above "Back to the carpet". The arrows, Page Up, Page Down, Home and End scroll them while that button keeps the focus.
 
@@ -76,7 +76,8 @@ These are only tested:
 - That the page saves a crossing once, on arrival, and shows what's saved: after a reload, in two tabs, when two cross the same room at once, and after "Forget everything". It plays on, and says so, when storage is full, damaged, refused or silent.
 - Pausing. A game that's paused with a sock out or in a hug, while keys are pressed, ends with the same tally as one that wasn't, and the same colours at 230 places in the picture. Generated keys that go down in a pause, and repeat or come up after it, change neither your steering nor your aim.
 - That the keys play once you're back in the room. Five ways of opening the help or the scrapbook are each tried with six ways of closing it. Choosing a room, and five ways of leaving the arrival, are each tried once.
-- That the keys play after a cancelled click. On each button round the room, a mouse and a finger slide off, a touch is interrupted, and the right button is clicked.
+- That the keys play after a cancelled click. On each button round the room, a mouse and a finger slide off, a touch is interrupted, and the right button is clicked. A phone's long press is only imitated.
+- That a held key presses nothing. Space, Enter and Escape are each held as the help, the scrapbook or its question opens, or a button gets the focus, and Space as the arrival opens.
 - The scrapbook's words, total and swatches, by keyboard and in a phone's window. With 500 rooms it opens in about a quarter of a second of the page's own work. Painting it takes over a second the first time if the browser paints through a software GPU.
 - That a press on a sock is an ordinary press, that Show me makes no detour for one, and that the tally, the picture and the arrival show the socks that you've got back.
 - That a press, Space or steering is still obeyed once you have a marble, even if it takes you across a perch.

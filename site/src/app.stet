@@ -37,6 +37,18 @@ fn presses_a_button(key: KeyEvent) -> Bool {
   key.key == " " and browser.document.active_element is some(focused) and focused.matches("button")
 }
 
+// A key's repeats go to whatever has the focus by then, which it wasn't meant for. This listens on
+// their way in, since a key's event never leaves a dialog.
+task disarm_held_keys {
+  document.on_keydown(key => {
+    is_on_button = document.active_element?.matches("button") else false
+    would_press = key.key == "Escape" or (is_on_button and key.key is " " | "Enter")
+    if key.repeat and would_press { key.prevent_default() }
+  }, capture: true)
+
+  await until false
+}
+
 fn is_on_button_round_room(event: PointerEvent) -> Bool {
   browser.event_of(event.handle)?.target?.as<Element>()?.closest("button:not(dialog *)") is not none
 }

@@ -9,12 +9,5 @@ pub view Overlay(on.close, children: view(), ...dialog) {
     await until false
   }
 
-  // An Escape that's still down from closing another dialog isn't meant for this one.
-  <dialog.Dialog
-    on.close={on.close()}
-    on.keydown.escape={if event.repeat { event.prevent_default() }}
-    ...
-  >
-    children()
-  </dialog.Dialog>
+  <dialog.Dialog on.close={on.close()} ...>children()</dialog.Dialog>
 }
