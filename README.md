@@ -77,6 +77,7 @@ These are only tested:
 - Pausing. A game that's paused with a sock out or in a hug, while keys are pressed, ends with the same tally as one that wasn't, and the same colours at 230 places in the picture. Generated keys that go down in a pause, and repeat or come up after it, change neither your steering nor your aim.
 - That the keys play once you're back in the room. Five ways of opening the help or the scrapbook are each tried with six ways of closing it. Choosing a room, and five ways of leaving the arrival, are each tried once.
 - That the keys play after a cancelled click. On each button round the room, a mouse and a finger slide off, a touch is interrupted, and the right button is clicked. A phone's long press is only imitated.
+- That T throws at where the mouse is, after it has moved over each dialog or a button.
 - That a held key presses nothing. Space, Enter and Escape are each held as the help, the scrapbook or its question opens, or a button gets the focus, and Space as the arrival opens.
 - The scrapbook's words, total and swatches, by keyboard and in a phone's window. With 500 rooms it opens in about a quarter of a second of the page's own work. Painting it takes over a second the first time if the browser paints through a software GPU.
 - That a press on a sock is an ordinary press, that Show me makes no detour for one, and that the tally, the picture and the arrival show the socks that you've got back.
@@ -95,6 +96,7 @@ These are only tested:
 - The step that gets you hugged picks up no sock, just as it picks up no marble. When the hug ends, you get any flat sock that's in reach of the middle of your perch.
 - A press on a sock is an ordinary press, and Show me makes no detour for one, though it picks up any that it passes. "Socks still on" is what you wore as you reached the kitchen.
 - Of several fingers, a mouse and the arrows, only what was pressed last drags or steers, and a press that throws a sock does neither. Space, X and Show me take over from whatever is still down. A held key runs its command once.
+- T throws at the mouse even if it moved over a dialog or a button. While you're aiming by the keys, only a move over the room takes the aim from them.
 - Only the first half of a double click closes a dialog. If the second lands on the carpet, it's a press there.
 - A press outside the walls does nothing, and one near two marbles goes for the nearer. Whatever you press before a room is shown, or while the GPU is lost, is forgotten.
 - A reload restarts the room, so the room that the game chooses is put in the address. An address whose room makes no sense counts as having none.

@@ -16,9 +16,11 @@ pub table Arrow | x: F32 | y: F32 {
 // A mouse, a pen or a finger. Its `spot` on the canvas runs from (0, 0) to (1, 1).
 pub data Pointer { id: Int, spot: Vec2 }
 
+// A `move` is over the room. A `hover` may be over anything, such as a dialog or a button.
 pub type Gesture =
   | press(Pointer)
   | move(Pointer)
+  | hover(spot: Vec2)
   | release(Pointer)
   | right_click(Pointer)
   | hold(arrow: Arrow, with_shift: Bool)
@@ -37,10 +39,12 @@ pub type Gesture =
 type Grip = nothing | pointer(id: Int) | arrows(held: List<Arrow>, leaps: Bool)
 
 // While `is_aiming`, the next press throws a sock, and the arrows move `pointed_at`.
+// `is_at_pointer` says that the pointer put it where it is.
 // `may_repeat` has the arrows that are down, apart from any that went down in a pause.
 pub type Hands {
   pub readonly is_aiming: Bool = false,
   pub readonly pointed_at: Vec2 = vec2(0.5, 0.5),
+  is_at_pointer: Bool = false,
   grip: Grip = :nothing,
   may_repeat: Set<Arrow> = Set(),
 }
@@ -48,7 +52,9 @@ pub type Hands {
 pub fn Hands.new() -> Hands { Hands {} }
 
 // This forgets everything but where the pointer is.
-pub fn Hands.start_afresh(edit self) { self = Hands { pointed_at: @pointed_at } }
+pub fn Hands.start_afresh(edit self) {
+  self = Hands { pointed_at: @pointed_at, is_at_pointer: @is_at_pointer }
+}
 
 pub fn Hands.make(edit self, gesture: Gesture, camera: Camera) -> Input? {
   if gesture is :hold(arrow, _) { _ = @may_repeat.add(arrow) }
@@ -62,8 +68,13 @@ pub fn Hands.make(edit self, gesture: Gesture, camera: Camera) -> Input? {
       :press(camera.point_under(pointer.spot))
     }
     :move(pointer) => {
-      @pointed_at = pointer.spot
+      @point_at(pointer.spot)
       if @grip == :pointer(pointer.id) { :drag(camera.point_under(pointer.spot)) } else { none }
+    }
+    :hover(spot) => {
+      // Reaching for a dialog's button doesn't spoil an aim that you're taking by the keys.
+      if @is_at_pointer or not @is_aiming { @point_at(spot) }
+      none
     }
     :release(pointer) => {
       if @grip == :pointer(pointer.id) { @grip = :nothing }
@@ -100,10 +111,10 @@ pub fn Hands.pause(edit self) {
   if @grip is :pointer(_) { @grip = :nothing }
 }
 
-// During a pause you can let go of keys, but nothing that you press is heard.
+// During a pause you can let go of keys and move the mouse, but nothing that you press is heard.
 pub fn Hands.make_while_paused(edit self, gesture: Gesture, camera: Camera) -> Input? {
   match gesture {
-    :let_go(_, _) | :shift(false) | :leave_window => @make(gesture, camera)
+    :let_go(_, _) | :shift(false) | :leave_window | :hover(_) => @make(gesture, camera)
     else => none
   }
 }
@@ -118,11 +129,14 @@ fn Hands.throw_at(edit self, spot: Vec2, camera: Camera) -> Input {
   :throw(camera.point_under(spot))
 }
 
+fn Hands.point_at(edit self, spot: Vec2) { (@pointed_at, @is_at_pointer) = (spot, true) }
+
 const knots_per_tap = 5
 
 fn Hands.nudge_aim(edit self, arrow: Arrow, camera: Camera) {
   pixels = vec2(arrow.x, arrow.y) * knots_per_tap / camera.pixel()
   @pointed_at = (@pointed_at + pixels / camera.window).max(Vec2.zero()).min(vec2(1, 1))
+  @is_at_pointer = false
 }
 
 fn Hands.held(self) -> List<Arrow> {
