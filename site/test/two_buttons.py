@@ -1,6 +1,6 @@
 #!/usr/bin/env python3
 """A press works as usual while another of the mouse's buttons is down, which a page test can't try."""
-import time
+import itertools, time
 from chromium import open_page
 
 # The game gets a frame only when it's given one, and draws nothing, so its time is exact and cheap.
@@ -17,7 +17,7 @@ window.play = async seconds => {
 }
 """
 BITS = {"left": 1, "right": 2, "middle": 4}
-FOOTSTOOL = (101, 140)
+SOFA, FLOOR, FOOTSTOOL = (40, 116), (70, 116), (101, 140)
 
 
 class Player:
@@ -61,6 +61,14 @@ class Player:
         self.play(seconds)
         self.key("keyUp", "ArrowLeft")
 
+    def place_of(self, label):
+        box = self.tab.evaluate(f"document.querySelector('[aria-label=\"{label}\"]').getBoundingClientRect().toJSON()")
+        return (box["x"] + box["width"] / 2) / 2 - 16, (box["y"] + box["height"] / 2) / 2 - 38
+
+    def has_foot_out(self):
+        self.play(0.5)
+        return self.sees("When the way is bare")
+
     def start_over(self):
         self.key("keyDown", "r")
         self.key("keyUp", "r")
@@ -84,7 +92,50 @@ def dashes_while_throwing(player, releases):
         assert player.sees(words), f"expected {words!r} after letting go of {releases}"
 
 
+def foot_follows(player, changes):
+    """Each change is a button going down or up. Any but the right presses, and drags until they're all up."""
+    player.start_over()
+    player.move(FLOOR)
+    foot = SOFA
+    for number, button in enumerate(changes):
+        if button in player.down:
+            player.release(button)
+        else:
+            player.press(button)
+            foot = foot if button == "right" else player.at
+        assert player.has_foot_out() == (foot == FLOOR), f"the foot is wrong after {changes[:number + 1]}"
+
+        player.move(SOFA if foot == FLOOR else FLOOR)
+        foot = player.at if set(player.down) - {"right"} else foot
+        assert player.has_foot_out() == (foot == FLOOR), f"the drag is wrong after {changes[:number + 1]}"
+
+
+def works_round_the_room(player, right_down_at):
+    """A drag that's let go over a button ends and doesn't press it, but a click on it does."""
+    player.start_over()
+    player.move(right_down_at)
+    player.press("right")
+    player.move(FLOOR)
+    player.press("left")
+    assert player.has_foot_out()
+    player.move(player.place_of("Start over"))
+    player.release("left")
+    player.move(SOFA)
+    assert player.has_foot_out(), "the drag didn't just end"
+
+    player.move(player.place_of("Start over"))
+    player.press("left")
+    player.release("left")
+    assert not player.has_foot_out() and player.sees("0:00"), "the click was lost"
+    player.release("right")
+
+
 with open_page(968, 552, first=FRAMES_BY_HAND) as tab:
     player = Player(tab)
     dashes_while_throwing(player, ["left", "right"])
     dashes_while_throwing(player, ["right", "left"])
+    for pair in itertools.combinations(BITS, 2):
+        for changes in sorted(set(itertools.permutations(pair * 2))):
+            foot_follows(player, changes)
+    works_round_the_room(player, FLOOR)
+    works_round_the_room(player, player.place_of("Look closer"))
