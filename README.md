@@ -83,7 +83,7 @@ These are only tested:
 - That a press on a sock is an ordinary press, that Show me makes no detour for one, and that the tally, the picture and the arrival show the socks that you've got back.
 - That a press, Space or steering is still obeyed once you have a marble, even if it takes you across a perch.
 - The first room's targets. A press on the middle of each, or on any of eight places round its rim, clears the way once the carpet is still.
-- That the page turns a mouse, keys and fingers into the right inputs, and ticks at the right rate. Generated sequences of gestures try what's still held down, Shift, the zoom and presses outside the house. On Chromium's emulated touch screen, the tests press, drag, steer and throw, with one finger and with two.
+- That the page turns a mouse, keys and fingers into the right inputs, and ticks at the right rate. Generated sequences of gestures try what's still held down, Shift, the zoom and presses outside the house. On Chromium's emulated touch screen, the tests press, drag, steer and throw, with one finger and with two. A script tries each order in which two of a mouse's three buttons go down and up.
 - How fast each colour really goes, how far a sock flies, that it tempts until it's flat and does so again when it's thrown again, the perches' shapes and the weaves.
 - The picture. Tests with a GPU compare it with the pattern and the furniture's places, and look for bare boards, the heap, you, socks, marbles and pearls, hearts, chalk, and the kettle's steam and flame. That GPU is software, so the frame rate on a real one hasn't been measured.
 - The layout. In the ordinary view, the whole house and every word and button are in the window, and none lies on the house. That's tried in 24 windows, from 320 by 260 up. In a much smaller one, the words leave no room for the house. In 16 windows, no button lies on the help's or the scrapbook's words as they're scrolled, and the help's button stays in view.
@@ -96,6 +96,7 @@ These are only tested:
 - The step that gets you hugged picks up no sock, just as it picks up no marble. When the hug ends, you get any flat sock that's in reach of the middle of your perch.
 - A press on a sock is an ordinary press, and Show me makes no detour for one, though it picks up any that it passes. "Socks still on" is what you wore as you reached the kitchen.
 - Of several fingers, a mouse and the arrows, only what was pressed last drags or steers, and a press that throws a sock does neither. Space, X and Show me take over from whatever is still down. A held key runs its command once.
+- A press presses, drags and lets go as usual while another of the mouse's buttons is down.
 - T throws at the mouse even if it moved over a dialog or a button. While you're aiming by the keys, only a move over the room takes the aim from them.
 - Only the first half of a double click closes a dialog. If the second lands on the carpet, it's a press there.
 - A press outside the walls does nothing, and one near two marbles goes for the nearer. Whatever you press before a room is shown, or while the GPU is lost, is forgotten.

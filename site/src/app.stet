@@ -79,7 +79,6 @@ view Page() {
       on.mount={await session.run(element)}
       on.pointerdown={hands.press(event)}
       on.mousedown={hands.press_button(event)}
-      on.pointermove={hands.move(event)}
       on.contextmenu={event.prevent_default()}
       on.pointerup={hands.release(event)}
       on.pointercancel={hands.release(event)}

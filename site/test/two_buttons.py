@@ -17,7 +17,7 @@ window.play = async seconds => {
 }
 """
 BITS = {"left": 1, "right": 2, "middle": 4}
-SOFA, FLOOR, FOOTSTOOL = (40, 116), (70, 116), (101, 140)
+SOFA, FLOOR, FOOTSTOOL = (43, 116), (50, 116), (101, 140)
 
 
 class Player:
@@ -66,8 +66,14 @@ class Player:
         return (box["x"] + box["width"] / 2) / 2 - 16, (box["y"] + box["height"] / 2) / 2 - 38
 
     def has_foot_out(self):
-        self.play(0.5)
+        self.play(0.2)
         return self.sees("When the way is bare")
+
+    def stand_by_edge(self):
+        self.move(SOFA)
+        self.press("left")
+        self.release("left")
+        self.play(0.5)
 
     def start_over(self):
         self.key("keyDown", "r")
@@ -94,7 +100,7 @@ def dashes_while_throwing(player, releases):
 
 def foot_follows(player, changes):
     """Each change is a button going down or up. Any but the right presses, and drags until they're all up."""
-    player.start_over()
+    player.stand_by_edge()
     player.move(FLOOR)
     foot = SOFA
     for number, button in enumerate(changes):
@@ -112,7 +118,7 @@ def foot_follows(player, changes):
 
 def works_round_the_room(player, right_down_at):
     """A drag that's let go over a button ends and doesn't press it, but a click on it does."""
-    player.start_over()
+    player.stand_by_edge()
     player.move(right_down_at)
     player.press("right")
     player.move(FLOOR)
@@ -121,12 +127,14 @@ def works_round_the_room(player, right_down_at):
     player.move(player.place_of("Start over"))
     player.release("left")
     player.move(SOFA)
+    player.play(1)
     assert player.has_foot_out(), "the drag didn't just end"
 
     player.move(player.place_of("Start over"))
     player.press("left")
     player.release("left")
-    assert not player.has_foot_out() and player.sees("0:00"), "the click was lost"
+    player.play(0.5)
+    assert player.sees("Press the white target") and player.sees("0:00"), "the click was lost"
     player.release("right")
 
 
@@ -134,6 +142,7 @@ with open_page(968, 552, first=FRAMES_BY_HAND) as tab:
     player = Player(tab)
     dashes_while_throwing(player, ["left", "right"])
     dashes_while_throwing(player, ["right", "left"])
+    player.start_over()
     for pair in itertools.combinations(BITS, 2):
         for changes in sorted(set(itertools.permutations(pair * 2))):
             foot_follows(player, changes)
