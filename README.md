@@ -6,7 +6,7 @@ The carpet is eighty thousand affectionate tufts who want to hug your feet. You'
 
 - **Press the carpet** to dangle a foot that way. It stays out until you do something else.
 - **Press the next perch**, or Space, to dash for it. Drag or use the arrow keys to steer. On a perch the arrows walk and dangle, and with Shift they step off the edge.
-- **Right-click**, or use the button, to throw one of your two socks. It's a decoy for nine seconds. T throws one at the pointer, or where you've aimed with the arrows after the button.
+- **Right-click**, or use the button, to throw one of your two socks. It's a decoy for nine seconds. T throws one at the pointer, or where you've aimed with the arrows after the button. A sock flies 150 knots at most.
 - **Get a sock back** once those nine seconds have left it flat. Walk or run to within eight knots of it, on the floor or on a perch, and it's on your foot at once, to throw again as good as new. That's measured from where you stand, so a dangled foot fetches nothing. You pick none up in a hug, but a later hug doesn't take one away.
 - **Read the pattern.** Reds sprint, and hear from far away. Blues dawdle, and those that don't hear you are left as islands. Golds follow a red or a blue neighbour.
 - **Press a marble** that shows, if you'll risk a detour. Three are lost under each carpet. With it in hand you run on by yourself toward the next perch, and stop on the first perch that you reach, unless you press, dash or steer.
@@ -61,7 +61,7 @@ The rules are in site/src/rules, in whole numbers, and the page runs that same c
 This is where those proofs stop:
 
 - They're about rooms that have been made. Each arrangement of furniture and each marble's place is checked as it's chosen, and another is tried if it fails. If none passes, the one spare room is used, with its own three marbles.
-- They're about the rules, and start from inputs such as "a press at this place on the floor". Turning your clicks and keys into those inputs is only tested, and so are the picture and the words on the page. REVIEWS.md lists the controls' known faults.
+- They're about the rules, and start from inputs such as "a press at this place on the floor". Turning your clicks and keys into those inputs is only tested, and so are the picture and the words on the page.
 - Saving, reading and erasing crossings are only tested, and so is finding the entry that a visit is compared with. So the scrapbook's rules, and what's called new, are proved only of the crossings that the page has read.
 - The proofs that you can cross, fetch a marble or win a rosette play perfectly. They press exact places at the very edge of what's safe, turn at a marble on an exact tick, and may wait 200 seconds on a perch. Nothing says how much slack a hand has.
 - Distances are by the game's own measure. It's proved never to be less than a ruler's, so nothing touches you from farther than four knots. That it's at most 2.2 percent more is only tested, and a sock that's 7.9 knots away by a ruler can be out of reach.
@@ -92,24 +92,25 @@ These are only tested:
 
 - Tufts run under the furniture, and can't touch you until the tick when they come out. A dangled foot is out of their reach.
 - A tuft hears what's near its home. It prefers the newest sock, then a dangled foot, then running feet. The heap takes two thirds of a second to notice that a foot has gone, which is your head start.
-- A thrown sock lies where it landed until you pick it up, leave the room or start over. A hug doesn't reset the carpet.
+- A thrown sock lies where it landed until you pick it up, leave the room or start over. One that's thrown from the kitchen may land out of reach, which is by the game's own measure. A hug doesn't reset the carpet.
 - The step that gets you hugged picks up no sock, just as it picks up no marble. When the hug ends, you get any flat sock that's in reach of the middle of your perch.
 - A press on a sock is an ordinary press, and Show me makes no detour for one, though it picks up any that it passes. "Socks still on" is what you wore as you reached the kitchen.
 - Of several fingers, a mouse and the arrows, only what was pressed last drags or steers, and a press that throws a sock does neither. Space, X and Show me take over from whatever is still down. A held key runs its command once.
-- A press presses, drags and lets go as usual while another of the mouse's buttons is down.
+- An arrow takes over from a dash, and one that goes down in a hug has to be pressed again. The Shift that you hold for ? counts as Shift. R and ? do nothing while the arrival shows.
+- A press presses, drags and lets go as usual while another of the mouse's buttons is down, and a middle click is a press. A finger can't tap a button while another is down.
 - T throws at the mouse even if it moved over a dialog or a button. While you're aiming by the keys, only a move over the room takes the aim from them.
 - Only the first half of a double click closes a dialog. If the second lands on the carpet, it's a press there.
-- A press outside the walls does nothing, and one near two marbles goes for the nearer. Whatever you press before a room is shown, or while the GPU is lost, is forgotten.
+- A press outside the walls does nothing, though a right click there throws a sock. A press near two marbles goes for the nearer. Whatever you press before a room is shown, or while the GPU is lost, is forgotten.
 - A reload restarts the room, so the room that the game chooses is put in the address. An address whose room makes no sense counts as having none.
 - Times are kept and compared in tenths, as they're shown, so 35.6 never beats 35.6.
 - Once a room's three marbles are collected, each later arrival shows Marbles as won, though not as new. Show me in the kitchen comes too late to make a visit practice.
-- Each crossing is saved by itself and never rewritten, and the scrapbook is added up from them. One that can't be saved still shows, and is saved with the next if the page stays open. One that can't be read is left alone. The game waits five seconds at most for the scrapbook before it chooses a room.
+- Each crossing is saved by itself and never rewritten, and the scrapbook is added up from them. One that can't be saved still shows, and is saved with the next if the page stays open. "Forget everything" in another tab doesn't reach it. One that can't be read is left alone. The game waits five seconds at most for the scrapbook before it chooses a room.
 - An arrow that's held right through a pause goes on steering. One that goes down in a pause has to be pressed again, and a Shift that does counts only for arrows that are pressed afterward. A drag ends when the pause begins.
 - A few tufts are drawn larger than the rest, so that their faces show, and those in a heap bounce. Neither changes who touches you.
 - The house moves and shrinks only as far as it must to clear the words, and holds still when the advice changes. The words may lie over a close-up or a hug.
 
 ## The code
 
-Beside rules/, weaves/ designs the patterns and picture/ draws everything. visit.stet joins a game to its controls and its race, gestures.stet and keys.stet turn what hands do into its inputs, session.stet runs the frames, and keeping.stet saves the scrapbook. app.stet, hud.stet, arrival.stet, album.stet and prizes.stet are the page, whose dialogs are drawn through overlay.stet so that the room gets the keys back. walkthroughs/ isn't part of the page: it plays a visit by its inputs, to prove what a player can do.
+Beside rules/, weaves/ designs the patterns and picture/ draws everything. visit.stet joins a game to its controls and its race, hands.stet, gestures.stet and keys.stet turn what hands do into its inputs, session.stet runs the frames, and keeping.stet saves the scrapbook. app.stet, hud.stet, arrival.stet, album.stet and prizes.stet are the page, whose dialogs are drawn through overlay.stet so that the room gets the keys back. walkthroughs/ isn't part of the page: it plays a visit by its inputs, to prove what a player can do.
 
 The page uses Stet's look, icons, dialog, tooltips and shortcuts. It leaves out extra/zoomable, which takes over the dragging and the arrow keys that the game is played with, and toasts, since the advice has to stay for as long as it applies. The scrapbook is a grid of picture cards in one fixed order, so it leaves out extra/data_table, which is for sorting and filtering rows, and a loop's `row_height`, which can't do a grid.

@@ -1,5 +1,7 @@
 # Reviews
 
+The bugs in these two reviews have since been fixed, and README.md gives the owner's answers to their questions.
+
 ## 2027-01-08, of e2784bf
 
 I found three bugs, all in the controls. None loses anything that's saved, and I found no way to break a rule of SPEC.md or of the sock ticket.
