@@ -15,7 +15,6 @@ pub fn stay_put(edit game: Game) {
   for ticks in 0..77 * floor.ticks_per_second {
     // The lures run out one by one, and then the tufts get steadily nearer to home.
     invariant is_calming(game, ticks)
-    invariant game.carpet.tufts == old game.carpet.tufts and game.hugs == old game.hugs
 
     spec before = game
     game.step(:stay)

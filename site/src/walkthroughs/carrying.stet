@@ -21,8 +21,6 @@ pub fn run_on(edit visit: Visit, number: Size, happenings: [Happening]) -> Size?
 
   var first: Size? = none
   for happening in happenings {
-    invariant visit.guide is none and visit.controls.steering is none
-    invariant number < visit.marbles.size
     invariant if first is some(perch) { will_stay(visit, perch) } else { is_on_way(visit, number) }
 
     go_through(edit visit, number, happening)

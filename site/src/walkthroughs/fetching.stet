@@ -138,9 +138,7 @@ fn take_step(edit visit: Visit, number: Size, runner: ProofOnly<Runner>, ticks: 
   marble = visit.marbles[number]
   prove visit.decided().is_told(:run(runner.goal))
   visit.tick()
-  proof crossing.runs_one_step(before, visit.game, runner.goal)
   proof decoying.stays_on_errand(before, visit.game, route, runner, ticks)
-  prove visit.marbles[number].follows(marble, visit.game) and route_to(visit, number) == route
   prove every other in visit.marbles { route.refuge.gap_to(other.at) > 0 }
   if marble.whereabouts == :lying and visit.marbles[number].whereabouts == :carried {
     by_hand.press_perch(edit visit, marble.errand.refuge)

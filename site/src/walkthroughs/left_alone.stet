@@ -33,6 +33,7 @@ pub fn walk_away(edit visit: Visit) {
 
   let_foot_come_in(edit visit)
   for ticks in 0..77 * floor.ticks_per_second {
+    // Your foot stays in, so the carpet goes on calming down.
     invariant way_in(visit) == 0 and is_calming(visit.game, ticks)
 
     spec before = visit
