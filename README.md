@@ -9,7 +9,7 @@ The carpet is eighty thousand affectionate tufts who want to hug your feet. You'
 - **Right-click**, or use the button, to throw one of your two socks. It's a decoy for nine seconds. T throws one at the pointer, or where you've aimed with the arrows after the button. A sock flies 150 knots at most.
 - **Get a sock back** once those nine seconds have left it flat. Walk or run to within eight knots of it, on the floor or on a perch, and it's on your foot at once, to throw again as good as new. That's measured from where you stand, so a dangled foot fetches nothing. You pick none up in a hug, but a later hug doesn't take one away.
 - **Read the pattern.** Reds sprint, and hear from far away. Blues dawdle, and those that don't hear you are left as islands. Golds follow a red or a blue neighbour.
-- **Press a marble** that shows, if you'll risk a detour. Three are lost under each carpet. With it in hand you run on by yourself toward the next perch, and stop on the first perch that you reach, unless you press, dash or steer.
+- **Press a marble** that shows, if you'll risk a detour. Three are lost under each carpet. With it in hand you run on by yourself toward the next perch, and stop on the first perch that you reach, unless you press, dash or steer. A run that stops on a perch walks in from its edge.
 - **Show me** crosses the room for you, and **Look closer** shows the tufts' faces.
 
 Each room's number is its seed, as in `?room=7`, and gives it its furniture and one of five weaves. With no room in the address, the game starts in the lowest that you haven't crossed, counting from 1.
@@ -30,7 +30,7 @@ Once Show me has been on, the visit is practice, and records nothing. Nor does o
 
 **Back in the room** from the help, the scrapbook or the arrival, the keys play the game, with no click needed first. The key or click that closed it does nothing else.
 
-**A button** is pressed by a finished click or tap on it. A key presses one of those round the room only once you've moved to it by keyboard, so after a cancelled click or a right click the keys play the game. A key presses only the button that had the focus as it went down, so one that's held as a dialog opens presses nothing in it.
+**A button** is pressed by a finished click or tap on it. A key presses one of those round the room only once you've moved to it by keyboard, so after a cancelled click or a right click the keys play the game. Inside a dialog, a cancelled click gives that button the focus, so Space then presses it, even if it's "Forget it all". A key presses only the button that had the focus as it went down, so one that's held as a dialog opens presses nothing in it.
 
 **The help** (?) opens at its first line, and its words scroll above "Back to the carpet". The arrows, Page Up, Page Down, Home and End scroll them while that button keeps the focus.
 
@@ -98,7 +98,7 @@ These are only tested:
 - Of several fingers, a mouse and the arrows, only what was pressed last drags or steers, and a press that throws a sock does neither. Space, X and Show me take over from whatever is still down. A held key runs its command once.
 - An arrow takes over from a dash, and one that goes down in a hug has to be pressed again. The Shift that you hold for ? counts as Shift. R and ? do nothing while the arrival shows.
 - A press presses, drags and lets go as usual while another of the mouse's buttons is down, and a middle click is a press. A finger can't tap a button while another is down.
-- T throws at the mouse even if it moved over a dialog or a button. While you're aiming by the keys, only a move over the room takes the aim from them.
+- T throws at the mouse even if it moved over a dialog or a button. An aim that's being taken by the keys ignores a mouse over a dialog or a button, but a move over the room takes it over.
 - Only the first half of a double click closes a dialog. If the second lands on the carpet, it's a press there.
 - A press outside the walls does nothing, though a right click there throws a sock. A press near two marbles goes for the nearer. Whatever you press before a room is shown, or while the GPU is lost, is forgotten.
 - A reload restarts the room, so the room that the game chooses is put in the address. An address whose room makes no sense counts as having none.
