@@ -1,4 +1,5 @@
 import shading { vec2 }
+import ./playing { pass }
 import ./visit { Visit }
 
 // In a window of this size a knot is two pixels wide.
@@ -16,7 +17,7 @@ fn Play.new() -> Play { Play { visit: Visit(1) } }
 
 fn Play.make(edit self, gesture: Gesture, ticks: Int = 0) {
   if @hands.make(gesture, wide) is some(input) { @visit.hear(input) }
-  for _ in 0..ticks { @visit.tick() }
+  pass(edit @visit, ticks)
 }
 
 fn Play.has_landed(self) -> Bool { @visit.game.player.perch == 1 and @visit.game.hugs == 0 }
@@ -59,7 +60,7 @@ test "an arrow that's let go after Space in the kitchen stops steering" {
   play.make(:dash)
   play.make(:let_go(:up, with_shift: false), ticks: 2)
   stopped_at = play.visit.game.player.at
-  for _ in 0..10 { play.visit.tick() }
+  pass(edit play.visit, 10)
   expect play.visit.game.player.at == stopped_at
 }
 

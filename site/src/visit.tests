@@ -1,15 +1,13 @@
 import random
 import ./controls { Sign }
-import ./playing
+import ./playing { dash, knots, pass }
 import ./rules/floor { knot }
 import ./rules/room { Hop }
 import ./walkthroughs/by_hand
 
-fn knots(x: Int, y: Int) -> Point { Point { x: x * knot, y: y * knot } }
-
 fn act(edit visit: Visit, input: Input, ticks: Int) {
   visit.hear(input)
-  for _ in 0..ticks { visit.tick() }
+  pass(edit visit, ticks)
 }
 
 test "a press on the carpet dangles a foot, and a press on the footstool runs for it" {
@@ -33,28 +31,20 @@ test "after a hug you stay on your perch, and don't run straight back in" {
   expect visit.game.hugs == 1 and visit.game.player.at == knots(24, 116)
 }
 
-// Dashes for the next perch, and returns how many ticks it takes to land there or be hugged.
-fn dash(edit visit: Visit) -> Int {
-  (from, start) = (visit.game.player.perch, visit.race.ticks)
-  visit.hear(:dash)
-  while visit.game.player.perch == from and not visit.game.is_hugged() { visit.tick() }
-  visit.race.ticks - start
-}
-
 test "a dash over bare boards lands, though tufts lie under the edge of the footstool or the sofa" {
   set_time_limit(2m)
   (seed, row, ticks) = each((50, 0, 600), (2, 194, 210), (3, 49, 210))
   var visit = Visit(u32(seed))
   act(edit visit, :press(knots(24, row)), ticks)
-  _ = dash(edit visit)
+  dash(edit visit)
   expect visit.game.hugs == 0 and visit.game.player.perch == 1
 }
 
 test "a dash that gets past the tufts under the sofa is still caught by one in the open" {
   var visit = Visit(2)
   act(edit visit, :press(knots(24, 194)), 180)
-  ticks = dash(edit visit)
-  expect ticks == 17 and visit.game.hugs == 1
+  dash(edit visit)
+  expect visit.race.ticks == 180 + 17 and visit.game.hugs == 1
 }
 
 test "you're hugged on your first step off the sofa, onto the resting carpet or into your own heap" {
@@ -95,7 +85,7 @@ test "the arrow keys and Space cross a room, with no pointer" {
 
     expect has_foot_well_placed(visit.game)
     while not guide.is_ready(visit.game, visit.game.player.toe) { visit.tick() }
-    _ = dash(edit visit)
+    dash(edit visit)
     expect visit.game.player.perch == from + 1 and visit.game.hugs == 0
   }
 
@@ -111,7 +101,7 @@ test "the guide crosses a room of each style in under two minutes, unhugged and 
 
   // The clock stops, and the carpet that's left behind mends itself.
   ticks = visit.race.ticks
-  for _ in 0..20 * 30 { visit.tick() }
+  pass(edit visit, 20 * 30)
   expect visit.race.ticks == ticks
   expect visit.game.carpet.places == Visit(visit.seed).game.carpet.places
 }
@@ -243,7 +233,7 @@ test "with a marble in hand, a press on the trunk, Space or steering takes you o
     )
   )
 
-  playing.pass(edit visit, 75)
+  pass(edit visit, 75)
   expect visit.game.hugs == 1 and visit.game.player.perch == 1 and visit.marbles[0].is_pocketed()
 }
 

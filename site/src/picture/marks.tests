@@ -1,6 +1,7 @@
 import math
 import shading { direction, vec2 }
 import ../guide
+import ../playing
 import ../rules/floor { Point, knot }
 import ../visit { Visit }
 
@@ -11,10 +12,7 @@ fn follow_lesson(edit visit: Visit, miss: Vec2) {
   pressed = Point.nearest(at.x.to_int_clamped(), at.y.to_int_clamped())
   visit.hear(:press(pressed))
   while not guide.is_ready(visit.game, pressed) and visit.game.hugs == 0 { visit.tick() }
-
-  from = visit.game.player.perch
-  visit.hear(:dash)
-  while visit.game.player.perch == from and visit.game.hugs == 0 { visit.tick() }
+  playing.dash(edit visit)
 }
 
 test "a press on the inner ring of the footstool's target clears the way to the trunk" {

@@ -1,6 +1,4 @@
-import ./floor { knot }
-
-fn knots(x: Int, y: Int) -> Point { Point { x: x * knot, y: y * knot } }
+import ../playing { knots }
 
 const perches = [
   Perch { kind: :footstool, centre: knots(100, 100) },

@@ -1,10 +1,9 @@
 import ../controls { Steering }
-import ../playing { left, pass, run }
+import ../playing { hold_left, knots, left, pass, run }
 import ../visit { Input, Visit }
-import ./floor { Point, knot }
 import ./furnishing
 
-const on_the_carpet = Point { x: 70 * knot, y: 30 * knot }
+const on_the_carpet = knots(70, 30)
 
 test "the kettle takes eight seconds for each hop" {
   seconds = [1, 2, 3, 4, 5].map(seed => boiling_time(furnishing.furnish(u32(seed))) / 30)
@@ -72,8 +71,7 @@ test "an arrival with 1,199 ticks on the clock beats the kettle, and one with 1,
   set_time_limit(3m)
   (ticks, is_in_time) = each((1199, true), (1200, false))
   var visit = Visit(1)
-  visit.hear(:steer(left))
-  pass(edit visit, ticks - 1068)
+  hold_left(edit visit, ticks - 1068)
   run(edit visit, [5, 7, 7, 6, 4])
   expect visit.race.finish?.ticks == ticks and visit.race.finish?.beat_the_kettle == is_in_time
 }

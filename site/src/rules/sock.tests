@@ -1,11 +1,9 @@
 // Getting a sock back. Each visit is to room 1, where you start at (24, 116).
 import ../controls { Steering }
-import ../playing { dash, left, pass, run }
+import ../playing { dash, hold_left, knots, pass, run }
 import ../visit { Visit }
 import ./player { Player }
 import ./scrapbook { Entry }
-
-fn knots(x: Int, y: Int) -> Point { Point.nearest(x * knot, y * knot) }
 
 fn having_thrown(aims: [Point]) -> Visit {
   var visit = Visit(1)
@@ -43,8 +41,7 @@ test "a dash gets the sock that's 6 knots away and not the one that's 12, or bot
 test "a sock that you run over while it's tempting stays where it is" {
   set_time_limit(2m)
   var visit = Visit(1)
-  visit.hear(:steer(left))
-  pass(edit visit, 12 * 30)
+  hold_left(edit visit, 12 * 30)
   visit.hear(:throw(on_the_way))
   dash(edit visit)
   expect visit.game.player.perch == 1 and visit.game.hugs == 0 and visit.game.socks_on() == 1

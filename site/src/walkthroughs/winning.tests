@@ -24,8 +24,7 @@ test "well-timed dashes win Tea and Tiptoe in one visit to each of the first fiv
   (room, tenths) = each((1, 276), (2, 283), (3, 359), (4, 421), (5, 423))
   var visit = Visit(u32(room))
   for ticks in well_timed(room) {
-    visit.hear(:steer(playing.left))
-    playing.pass(edit visit, ticks)
+    playing.hold_left(edit visit, ticks)
     playing.dash(edit visit)
   }
 
