@@ -1,5 +1,5 @@
 import test_tabs { BrowserTab, css, open_tab, wait }
-import ./looking { open_room, pass_time, plain_entry, save_crossing, sight_of }
+import ./looking { Tally, open_room, pass_time, plain_entry, save_crossing, sight_of, tally }
 
 with test_tabs
 
@@ -107,10 +107,9 @@ test "choosing a room with the keyboard starts it afresh, even if it's the one t
   tab.press("space")
   pass_time(tab, 1.5s)
   expect tab.address() == "/?room={room}" and tab.count(css("dialog")) == 0
-  expect tab.texts(css(".tally li"))
-    == ["2 socks", "0 hugs", "0 of 3 marbles", "0:00 kettle {kettle}"]
+  expect tally(tab) == Tally { kettle: "kettle {kettle}" }
 
   tab.press("t")
   pass_time(tab, 200ms)
-  expect tab.is_visible("1 sock")
+  expect tally(tab).socks == "1 sock"
 }

@@ -1,5 +1,8 @@
 import test_tabs { BrowserTab, css, open_tab }
-import ./looking { is_near, look, open_room, pass_time, press_at, sight_at, sight_of }
+import ./looking {
+  colour_at, hold, is_near, look, open_room, pass_time, point_at, press_at, sight_at, sight_of,
+  tally,
+}
 import ./rules/floor { Point, distance, knot }
 import ./rules/furnishing
 import ./rules/loom { Pattern }
@@ -127,9 +130,7 @@ test "dashing too soon buries you, and then you're back on the sofa" {
 test "the arrow keys move you, and the game goes on from there if the GPU is lost" {
   set_time_limit(15m)
   tab = open_room()
-  tab.key_down("up")
-  pass_time(tab, 300ms)
-  tab.key_up("up")
+  hold(tab, "up", 300ms)
   pass_time(tab, 500ms)
   tab.lose_gpu(missing_for: 1s)
   pass_time(tab, 3s)
@@ -146,10 +147,10 @@ test "a thrown sock lies on top of the heap that it gathers" {
   pass_time(tab, 3s)
   look(tab)
   expect is_near(tab, :green, 140, 60) and sight_at(tab, 280, 150) == :boards
-  expect tab.is_visible("1 sock") and is_near(tab, :pyjamas, 24, 116)
+  expect tally(tab).socks == "1 sock" and is_near(tab, :pyjamas, 24, 116)
   expect sight_at(tab, 29, 113) == :skin and sight_at(tab, 29, 118) != :skin
 
-  looking.point_at(tab, 70, 30)
+  point_at(tab, 70, 30)
   tab.press("t")
   pass_time(tab, 1s)
   look(tab)
@@ -168,7 +169,7 @@ test "a close-up is centred on you, and the pointer still means what's under it"
   press_at(tab, 265, 150)
   pass_time(tab, 2.5s)
   look(tab)
-  expect tab.is_visible("1 hug")
+  expect tally(tab).hugs == "1 hug"
 
   // There's no chalk during a hug, so these are the whites of the heap's eyes.
   expect [90, 100, 110].any(y => is_near(tab, :white, 155, y))
@@ -188,12 +189,12 @@ test "a marble shows once the carpet has left it, and is gone once you've fetche
   press_at(tab, 77, 166)
   pass_time(tab, 2s)
   look(tab)
-  expect not is_near(tab, :green, 77, 166) and tab.is_visible("1 of 3 marbles")
+  expect not is_near(tab, :green, 77, 166) and tally(tab).marbles == "1 of 3 marbles"
 }
 
 fn by_the_stove(tab: BrowserTab) -> List<Int> {
   look(tab)
-  List.filled_by(14 * 14, n => looking.colour_at(tab, 411 + n % 14 * 2, 52 + n / 14 * 2).b)
+  List.filled_by(14 * 14, n => colour_at(tab, 411 + n % 14 * 2, 52 + n / 14 * 2).b)
 }
 
 test "the kettle steams harder as the clock runs, and then boils over a flame" {
@@ -210,5 +211,5 @@ test "the kettle steams harder as the clock runs, and then boils over a flame" {
   }
 
   expect 0 < steam[0] and 2 * steam[0] < steam[1] and 2 * steam[1] < steam[2]
-  expect flames == [false, false, true] and tab.is_visible("boiled 0:40")
+  expect flames == [false, false, true] and tally(tab).kettle == "boiled 0:40"
 }

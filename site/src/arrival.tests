@@ -1,5 +1,5 @@
 import test_tabs { BrowserTab, css }
-import ./looking { is_near, look, open_room, pass_time, press_at, run, sight_at }
+import ./looking { is_near, look, open_room, pass_time, press_at, run, sight_at, tally }
 
 with test_tabs
 
@@ -12,7 +12,7 @@ fn cross(tab: BrowserTab, holds: [Int]) -> List<Text> {
 fn try_again(tab: BrowserTab) {
   tab.press_in("Try again", "space")
   pass_time(tab, 300ms)
-  expect tab.texts(css(".clock, .kettle")) == ["0:00", "kettle 0:40"]
+  expect tally(tab).clock == "0:00" and tally(tab).kettle == "kettle 0:40"
 }
 
 // Keys are heard once a frame, which here is three ticks, so these runs take a tenth longer.
@@ -26,7 +26,7 @@ test "an arrival says which rosettes are new, and whether its time is the best" 
     "Tiptoe New!",
     "Marbles 0 of 3 collected",
   ]
-  expect tab.texts(css(".kettle")) == ["boiled 0:40"]
+  expect tally(tab).kettle == "boiled 0:40"
 
   try_again(tab)
   expect cross(tab, [5, 7, 7, 6, 4]) == [
@@ -54,7 +54,7 @@ fn fetch_first_marble(tab: BrowserTab, is_collected: Bool) {
 
   press_at(tab, 77, 166)
   pass_time(tab, 2s)
-  expect tab.is_visible("1 of 3 marbles")
+  expect tally(tab).marbles == "1 of 3 marbles"
 }
 
 test "a marble is collected only in the kitchen, and then looks different but can still be fetched" {

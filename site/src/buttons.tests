@@ -1,6 +1,9 @@
 // What presses a button, and what mustn't.
 import test_tabs { BrowserTab, css }
-import ./looking { is_guided, open_room, pass_time, point_at, run, slide_to, tab_to }
+import ./looking {
+  advice, hold, is_guided, next_perch, open_room, pass_time, point_at, run, save_crossing, slide_to,
+  tab_to, tally,
+}
 
 with test_tabs
 
@@ -27,12 +30,6 @@ fn cancel_click(tab: BrowserTab, button: Str, way: Cancelling) {
   }
 }
 
-fn hold_left(tab: BrowserTab, time: Duration) {
-  tab.key_down("left")
-  pass_time(tab, time)
-  tab.key_up("left")
-}
-
 test "after a click that you've thought better of, Space dashes from the trunk to the pouf" {
   set_time_limit(30m)
   (button, way): (Str, Cancelling) =
@@ -40,29 +37,28 @@ test "after a click that you've thought better of, Space dashes from the trunk t
 
   tab = open_room()
   run(tab, [10, 10])
-  hold_left(tab, 10s)
-  expect tab.has_text(css(".advice span"), "press the knitted pouf")
+  hold(tab, "left", 10s)
+  expect next_perch(tab) == "knitted pouf"
   cancel_click(tab, button, way)
   tab.press("space")
   pass_time(tab, 2s)
 
-  // The advice names the next perch once a foot is out.
-  hold_left(tab, 1s)
-  expect tab.is_visible("0 hugs") and tab.has_text(css(".advice span"), "press the pile of books")
-  expect tab.texts(css(".clock")) == ["0:35"] and tab.address() == "/?room=1"
+  hold(tab, "left", 1s)
+  expect tally(tab).hugs == "0 hugs" and next_perch(tab) == "pile of books"
+  expect tally(tab).clock == "0:35" and tab.address() == "/?room=1"
   expect tab.count(css("dialog, .practice")) == 0
 }
 
 test "Space starts over once you've moved to that button by Tab" {
   set_time_limit(15m)
   tab = open_room()
-  hold_left(tab, 5s)
-  expect tab.texts(css(".clock")) == ["0:05"]
+  hold(tab, "left", 5s)
+  expect tally(tab).clock == "0:05"
   tab_to(tab, "Start over")
   tab.press("space")
   pass_time(tab, 1.5s)
-  expect tab.texts(css(".clock")) == ["0:00"] and tab.is_visible("0 hugs")
-  expect tab.has_text(css(".advice span"), "Press the white target")
+  expect tally(tab).clock == "0:00" and tally(tab).hugs == "0 hugs"
+  expect advice(tab).contains("Press the white target")
 }
 
 fn buttons_round_the_room(tab: BrowserTab) -> List<Text> {
@@ -113,7 +109,7 @@ test "a Space that's held from the last dash leaves the arrival showing, and the
   set_time_limit(40m)
   tab = open_room()
   run(tab, [10, 10, 10, 10])
-  hold_left(tab, 10s)
+  hold(tab, "left", 10s)
   tab.key_down("space")
   for _ in 0..20 {
     pass_time(tab, 200ms)
@@ -154,7 +150,7 @@ test "a key that went down elsewhere presses nothing, however it repeats, but a 
   set_time_limit(30m)
   destination = each(Destination.all)
   tab = open_room("/?room=1")
-  looking.save_crossing(tab, 2)
+  save_crossing(tab, 2)
   for key in ["space", "enter", "escape"] {
     tab.key_down(key)
     move_focus(tab, destination)
@@ -170,7 +166,7 @@ test "a key that went down elsewhere presses nothing, however it repeats, but a 
 test "an Enter that's held on a button opens its dialog, and presses nothing in it" {
   set_time_limit(15m)
   tab = open_room("/?room=1")
-  looking.save_crossing(tab, 2)
+  save_crossing(tab, 2)
   for button in ["How to play", "Scrapbook", "Forget everything"] {
     if button == "Forget everything" { tab.press("b") }
     dialogs = tab.count(css("dialog"))

@@ -1,4 +1,5 @@
 import shading { vec2 }
+import ./looking
 import ./playing { pass }
 import ./visit { Visit }
 
@@ -6,7 +7,8 @@ import ./visit { Visit }
 const wide = Camera { window: vec2(968, 552) }
 
 fn pointer_at(x: Int, y: Int, id: Int = 1) -> Pointer {
-  Pointer { id, spot: vec2(F32(x + 16) / 484, F32(y + 38) / 276) }
+  (across, down) = looking.in_pixels(x, y)
+  Pointer { id, spot: vec2(F32(across), F32(down)) / wide.window }
 }
 
 // Someone playing the first room, where a foot dangled at (24, 195) clears the way to the

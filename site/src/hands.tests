@@ -1,6 +1,9 @@
 // In the first room, the sofa's right edge is at 46, and a foot reaches from there to 63.
 import test_tabs { BrowserTab, css }
-import ./looking { is_near, look, open_room, pass_time, point_at, slide_to, touch_at }
+import ./looking {
+  advice, has_foot_out, hold, is_near, look, next_perch, open_room, pass_time, point_at, press_at,
+  run, slide_to, tally, touch_at,
+}
 
 with test_tabs
 
@@ -10,12 +13,12 @@ fn has_foot_out_at(tab: BrowserTab, y: Int) -> Bool {
   is_near(tab, :green, 63, y) and is_near(tab, :pyjamas, 45, y)
 }
 
-// The advice names the next perch once a foot is out, so this dangles one after the dash.
+// This dangles a foot after the dash, so that the advice names the next perch.
 fn lands_before(tab: BrowserTab, next: Str) -> Bool {
   pass_time(tab, 1.5s)
   touch_at(tab, 70, 100, finger: 3)
   pass_time(tab, 1s)
-  tab.is_visible("0 hugs") and tab.has_text(css(".advice p"), "press the {next}")
+  tally(tab).hugs == "0 hugs" and next_perch(tab) == next
 }
 
 test "a finger drags a dangled foot along the sofa, and it stays out when the finger lifts" {
@@ -26,7 +29,7 @@ test "a finger drags a dangled foot along the sofa, and it stays out when the fi
 
   slide_to(tab, 101, 140)  // This is the footstool, which only a press would dash for.
   tab.finger_up()
-  expect has_foot_out_at(tab, 140) and tab.is_visible("0 hugs")
+  expect has_foot_out_at(tab, 140) and tally(tab).hugs == "0 hugs"
 }
 
 test "a finger dashes for the footstool, and can steer that dash back to the sofa" {
@@ -58,7 +61,7 @@ test "a finger throws one sock where it comes down, and sliding on doesn't move 
   expect has_foot_out_at(tab, 80) and is_near(tab, :green, 140, 60)
 
   touch_at(tab, 70, 120)
-  expect has_foot_out_at(tab, 120) and tab.is_visible("1 sock")
+  expect has_foot_out_at(tab, 120) and tally(tab).socks == "1 sock"
 }
 
 test "one finger keeps hold of your foot while another throws a sock" {
@@ -69,7 +72,7 @@ test "one finger keeps hold of your foot while another throws a sock" {
   touch_at(tab, 140, 130, finger: 2)
   slide_to(tab, 141, 131, finger: 2)
   tab.finger_up(finger: 2)
-  expect has_foot_out_at(tab, 80) and tab.is_visible("1 sock")
+  expect has_foot_out_at(tab, 80) and tally(tab).socks == "1 sock"
 
   slide_to(tab, 70, 110)
   expect has_foot_out_at(tab, 110)
@@ -106,31 +109,31 @@ test "a mouse drags your foot only while its button is down, and a right click t
   tab.pointer_up()
   point_at(tab, 140, 110)
   tab.right_click(css("canvas"))
-  expect has_foot_out_at(tab, 80) and is_near(tab, :green, 140, 110) and tab.is_visible("1 sock")
+  expect has_foot_out_at(tab, 80)
+    and is_near(tab, :green, 140, 110)
+    and tally(tab).socks == "1 sock"
 }
 
 test "an arrow dangles a foot, X pulls it in, and with Shift an arrow steps off the edge" {
   set_time_limit(15m)
   tab = open_room()
-  tab.key_down("right")
-  pass_time(tab, 1.5s)
-  tab.key_up("right")
-  expect tab.has_text(css(".advice p"), "When the way is bare") and tab.is_visible("0 hugs")
+  hold(tab, "right", 1.5s)
+  expect has_foot_out(tab) and tally(tab).hugs == "0 hugs"
 
   tab.press("x")
   pass_time(tab, 500ms)
-  expect tab.has_text(css(".advice p"), "to dangle a foot")
+  expect advice(tab).contains("to dangle a foot")
 
   tab.key_down("shift")
   tab.key_down("right")
   pass_time(tab, 500ms)
-  expect tab.is_visible("1 hug")
+  expect tally(tab).hugs == "1 hug"
 }
 
 test "keys that are held long enough to repeat dash once, and throw one sock" {
   set_time_limit(15m)
   tab = open_room()
-  looking.press_at(tab, 24, 195)
+  press_at(tab, 24, 195)
   pass_time(tab, 9s)
   tab.key_down("space")
   pass_time(tab, 1.8s)
@@ -141,7 +144,7 @@ test "keys that are held long enough to repeat dash once, and throw one sock" {
   tab.key_down("t")
   tab.key_repeat("t")
   pass_time(tab, 200ms)
-  expect tab.texts(css(".tally li"))[..2] == ["1 sock", "0 hugs"]
+  expect tally(tab).socks_and_hugs() == "1 sock, 0 hugs"
 }
 
 test "Shift steps you off the edge for as long as it's down, and you can throw a sock meanwhile" {
@@ -153,11 +156,11 @@ test "Shift steps you off the edge for as long as it's down, and you can throw a
   tab.press("t")
   tab.key_up("shift")
   pass_time(tab, 1.5s)
-  expect tab.texts(css(".tally li"))[..2] == ["1 sock", "0 hugs"]
+  expect tally(tab).socks_and_hugs() == "1 sock, 0 hugs"
 
   tab.key_down("shift")
   pass_time(tab, 500ms)
-  expect tab.is_visible("1 hug")
+  expect tally(tab).hugs == "1 hug"
 }
 
 test "with only a keyboard, you can choose where a sock lands" {
@@ -181,8 +184,8 @@ test "with only a keyboard, you can choose where a sock lands" {
 test "a mouse that stays down on a marble behind the footstool fetches it, and you stop there" {
   set_time_limit(30m)
   tab = open_room()
-  looking.run(tab, [10])
-  looking.press_at(tab, 73, 112)
+  run(tab, [10])
+  press_at(tab, 73, 112)
   pass_time(tab, 10s)
   point_at(tab, 77, 166)
   tab.pointer_down()
@@ -192,6 +195,6 @@ test "a mouse that stays down on a marble behind the footstool fetches it, and y
   }
 
   look(tab)
-  expect tab.texts(css(".tally li"))[1..3] == ["0 hugs", "1 of 3 marbles"]
+  expect tally(tab).hugs == "0 hugs" and tally(tab).marbles == "1 of 3 marbles"
   expect is_near(tab, :pyjamas, 101, 140)
 }

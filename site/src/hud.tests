@@ -1,13 +1,15 @@
 import test_tabs { becomes_true, css }
-import ./looking { look, open_room, pass_time, press_at, sight_at }
+import ./looking {
+  Tally, advice, look, next_perch, open_room, pass_time, press_at, sight_at, tally,
+}
 
 with test_tabs
 
 test "the page gives advice and counts hugs and time, until you start over" {
   set_time_limit(15m)
   tab = open_room()
-  expect tab.texts(css(".tally li")) == ["2 socks", "0 hugs", "0 of 3 marbles", "0:00 kettle 0:40"]
-  expect tab.has_text(css(".advice p"), "Press the white target to dangle a foot")
+  expect tally(tab) == Tally {}
+  expect advice(tab).contains("Press the white target to dangle a foot")
 
   press_at(tab, 70, 116)
   pass_time(tab, 1s)
@@ -18,11 +20,11 @@ test "the page gives advice and counts hugs and time, until you start over" {
   press_at(tab, 101, 140)
   pass_time(tab, 1.5s)
   expect tab.is_visible("Got you! The carpet loves you.")
-  expect tab.texts(css(".tally li")) == ["2 socks", "1 hug", "0 of 3 marbles", "0:02 kettle 0:40"]
+  expect tally(tab) == Tally { hugs: "1 hug", clock: "0:02" }
 
   tab.click("Start over")
   pass_time(tab, 500ms)
-  expect tab.texts(css(".tally li")) == ["2 socks", "0 hugs", "0 of 3 marbles", "0:00 kettle 0:40"]
+  expect tally(tab) == Tally {}
 }
 
 test "the address names the room, and one that makes no sense is the first" {
@@ -32,7 +34,7 @@ test "the address names the room, and one that makes no sense is the first" {
   tab.click("Skip this room")
   expect tab.address() == "/?room=2" and tab.is_visible("Bokhara guls")
   pass_time(tab, 500ms)
-  expect tab.has_text(css(".advice p"), "Press the carpet to dangle a foot.")
+  expect advice(tab).contains("Press the carpet to dangle a foot.")
 }
 
 test "the help opens and closes" {
@@ -71,7 +73,7 @@ test "Show me reaches the kitchen, which leads on to the next room's carpet" {
   tab.click("Next room")
   pass_time(tab, 500ms)
   look(tab)
-  expect not tab.is_visible("You reached the kitchen!") and tab.is_visible("0:00")
+  expect not tab.is_visible("You reached the kitchen!") and tally(tab).clock == "0:00"
   expect sight_at(tab, 102, 80) == :green and sight_at(tab, 200, 125) == :red
 }
 
@@ -89,7 +91,7 @@ test "letting go of the arrows one at a time doesn't spoil a dash" {
   pass_time(tab, 2s)
   press_at(tab, 101, 190)
   pass_time(tab, 1s)
-  expect tab.is_visible("0 hugs") and tab.has_text(css(".advice p"), "press the steamer trunk")
+  expect tally(tab).hugs == "0 hugs" and next_perch(tab) == "steamer trunk"
 }
 
 test "Space presses the button that you've tabbed to, and doesn't dash" {
@@ -97,7 +99,7 @@ test "Space presses the button that you've tabbed to, and doesn't dash" {
   tab = open_room()
   tab.press_in("Throw a sock", "space")
   pass_time(tab, 1s)
-  expect tab.is_visible("0 hugs") and tab.is_visible("Press where the sock should land.")
+  expect tally(tab).hugs == "0 hugs" and tab.is_visible("Press where the sock should land.")
 }
 
 test "Space does to every button just what Enter does" {
@@ -129,7 +131,7 @@ test "a press on the clock, or one that just misses a button, doesn't dash for t
     tab.pointer_down()
     tab.pointer_up()
     pass_time(tab, 1s)
-    expect tab.is_visible("0 hugs")
+    expect tally(tab).hugs == "0 hugs"
   }
 }
 
@@ -140,11 +142,11 @@ test "keys that you press at a blank screen don't cost a sock or a hug once the 
   pass_time(tab, 500ms)
   for key in ["t", "space", "r"] { tab.press(key) }
   pass_time(tab, 6s)
-  expect tab.texts(css(".tally li")) == ["2 socks", "0 hugs", "0 of 3 marbles", "0:00 kettle 0:40"]
+  expect tally(tab) == Tally {}
 
   press_at(tab, 70, 30)
   pass_time(tab, 2.5s)
-  expect tab.texts(css(".tally li")) == ["2 socks", "0 hugs", "0 of 3 marbles", "0:02 kettle 0:40"]
+  expect tally(tab) == Tally { clock: "0:02" }
 }
 
 test "the first press in a new room doesn't throw a sock that was aimed in the last" {
@@ -155,7 +157,7 @@ test "the first press in a new room doesn't throw a sock that was aimed in the l
   pass_time(tab, 500ms)
   press_at(tab, 70, 30)
   pass_time(tab, 500ms)
-  expect tab.is_visible("2 socks")
+  expect tally(tab).socks == "2 socks"
 }
 
 type Interruption = start_over | next_room | lost_gpu
@@ -175,8 +177,8 @@ test "whatever you were in the middle of, play starts with your hands off the co
     if interruption == :next_room { tab.click("Skip this room") }
 
     pass_time(tab, 3.5s)
-    expect tab.texts(css(".tally li"))[..2] == ["2 socks", "0 hugs"]
-    expect tab.has_text(css(".advice p"), "to dangle a foot")
+    expect tally(tab).socks_and_hugs() == "2 socks, 0 hugs"
+    expect advice(tab).contains("to dangle a foot")
   }
 }
 
@@ -190,13 +192,13 @@ test "the clock waits while you study the pattern, and has the kettle's time bes
   tab.pointer_up()
   tab.click("Look closer")
   pass_time(tab, 2s)
-  expect tab.texts(css(".clock, .kettle")) == ["0:00", "kettle 0:40"]
+  expect tally(tab).clock == "0:00" and tally(tab).kettle == "kettle 0:40"
 
   tab.press("left")
   pass_time(tab, 1.5s)
-  expect tab.texts(css(".clock")) == ["0:01"]
+  expect tally(tab).clock == "0:01"
 
   tab.visit("/?room=3")
   pass_time(tab, 300ms)
-  expect tab.texts(css(".clock, .kettle")) == ["0:00", "kettle 0:48"]
+  expect tally(tab).clock == "0:00" and tally(tab).kettle == "kettle 0:48"
 }

@@ -1,6 +1,6 @@
 import test_tabs { BrowserTab, becomes_true, css, open_tab, role, wait }
 import ./looking {
-  is_running, open_room, pass_time, plain_entry, rosettes_by_the_number, run, save_crossing,
+  is_running, open_room, pass_time, plain_entry, rosettes_by_the_number, run, save_crossing, tally,
 }
 
 with test_tabs
@@ -14,7 +14,7 @@ test "a crossing is kept from the moment of arrival, whatever is done in the kit
 
   tab.press("t")
   pass_time(tab, 200ms)
-  expect tab.is_visible("1 sock") and tab.has_text(css("nav h2"), "Room 1")
+  expect tally(tab).socks == "1 sock" and tab.has_text(css("nav h2"), "Room 1")
   tab.reload()
   pass_time(tab, 300ms)
   expect tab.address() == "/?room=1" and rosettes_by_the_number(tab) == "Rosettes: Tea, Tiptoe"
@@ -48,7 +48,7 @@ test "a crossing that can't be read is left alone, and the page says so" {
 
   tab.press("t")
   pass_time(tab, 200ms)
-  expect tab.has_text(css("nav h2"), "Room 2") and tab.is_visible("1 sock")
+  expect tab.has_text(css("nav h2"), "Room 2") and tally(tab).socks == "1 sock"
   expect tab.stored_file("crossings/torn") is not none
 }
 

@@ -1,6 +1,6 @@
 // Where the words and buttons are, against where the house is really drawn.
 import test_tabs { BoundingBox, BrowserTab, css }
-import ./looking { look, open_room, pass_time }
+import ./looking { look, open_room, pass_time, save_crossing, tally }
 
 with test_tabs
 
@@ -86,7 +86,7 @@ test "a house that has made way for the words holds still, and a press means wha
   tab.pointer_down()
   tab.pointer_up()
   pass_time(tab, 1s)
-  expect tab.is_visible("1 hug")
+  expect tally(tab).hugs == "1 hug"
 }
 
 test "they keep apart in practice, with the longest room number and a scrapbook in trouble" {
@@ -158,7 +158,7 @@ test "no button lies on the help's or the scrapbook's words, in any window, howe
   tab = test_tabs.open_blank_tab()
   if each(false, true) { tab.add_touch_screen() }
   tab.visit("/")
-  for room in 1..=3 { looking.save_crossing(tab, room) }
+  for room in 1..=3 { save_crossing(tab, room) }
   for width in [320, 412, 740, 1920] {
     for height in [260, 481, 780, 1200] {
       tab.resize(width, height)

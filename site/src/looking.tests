@@ -1,7 +1,9 @@
-// Helpers for tests that look at the page. Places are in knots from the carpet's top left corner.
+// Helpers for tests that play the page and look at it. Places are in knots from the carpet's top
+// left corner.
 import json
 import test_tabs { BrowserTab, TestColor, becomes_true, css, open_blank_tab, wait }
 import ./rules/scrapbook { Crossing, Entry }
+import ./session { Reading }
 
 pub type Sight = red | blue | gold | boards | green | pyjamas | skin | white | heart | other
 
@@ -28,8 +30,12 @@ pub fn pass_time(tab: BrowserTab, time: Duration) {
   wait(time)
 }
 
+// Where a place shows in the window that `open_room` opens.
+pub fn in_pixels(x: Int, y: Int) -> (F64, F64) { (F64((x + 16) * 2), F64((y + 38) * 2)) }
+
 pub fn point_at(tab: BrowserTab, x: Int, y: Int) {
-  tab.point_at(css("canvas"), F64((x + 16) * 2), F64((y + 38) * 2))
+  (across, down) = in_pixels(x, y)
+  tab.point_at(css("canvas"), across, down)
 }
 
 pub fn press_at(tab: BrowserTab, x: Int, y: Int) {
@@ -41,12 +47,14 @@ pub fn press_at(tab: BrowserTab, x: Int, y: Int) {
 
 pub fn touch_at(tab: BrowserTab, x: Int, y: Int, finger: Int = 1) {
   tab.set_gpu_drawing(false)
-  tab.finger_down(css("canvas"), F64((x + 16) * 2), F64((y + 38) * 2), finger: finger)
+  (across, down) = in_pixels(x, y)
+  tab.finger_down(css("canvas"), across, down, finger: finger)
 }
 
 pub fn slide_to(tab: BrowserTab, x: Int, y: Int, finger: Int = 1) {
   tab.set_gpu_drawing(false)
-  tab.finger_move(css("canvas"), F64((x + 16) * 2), F64((y + 38) * 2), finger: finger)
+  (across, down) = in_pixels(x, y)
+  tab.finger_move(css("canvas"), across, down, finger: finger)
 }
 
 pub fn tab_to(tab: BrowserTab, button: Str) {
@@ -58,7 +66,8 @@ pub fn tab_to(tab: BrowserTab, button: Str) {
 }
 
 pub fn colour_at(tab: BrowserTab, x: Int, y: Int) -> TestColor {
-  tab.color_at(css("canvas"), F64((x + 16) * 2), F64((y + 38) * 2))
+  (across, down) = in_pixels(x, y)
+  tab.color_at(css("canvas"), across, down)
 }
 
 pub fn sight_at(tab: BrowserTab, x: Int, y: Int) -> Sight { sight_of(colour_at(tab, x, y)) }
@@ -106,8 +115,14 @@ table sight_for(hue: Int, saturation: Int) -> Sight {
   _         | _        => :other
 }
 
-// On each perch in turn, this holds Left for so many seconds and then presses Space. The next hold
-// begins on landing.
+pub fn hold(tab: BrowserTab, key: Str, time: Duration) {
+  tab.key_down(key)
+  pass_time(tab, time)
+  tab.key_up(key)
+}
+
+// On each perch in turn, this holds Left for so many seconds, and presses Space before it lets go.
+// The next hold begins on landing.
 pub fn run(tab: BrowserTab, holds: [Int]) {
   for seconds in holds {
     tab.key_down("left")
@@ -119,11 +134,49 @@ pub fn run(tab: BrowserTab, holds: [Int]) {
   }
 }
 
-pub fn is_running(tab: BrowserTab) -> Bool { tab.has_text(css(".advice span"), "Run!") }
+// What the heading counts. The defaults are how a visit to room 1 begins.
+pub data Tally {
+  socks: Text = "2 socks",
+  hugs: Text = "0 hugs",
+  marbles: Text = "0 of 3 marbles",
+  clock: Text = "0:00",
+  kettle: Text = "kettle 0:40",
+}
+
+pub fn tally(tab: BrowserTab) -> Tally {
+  [socks, hugs, marbles, times] = tab.texts(css(".tally li")) else panic("it has four parts")
+  (clock, some(kettle)) = times.cut(' ') else panic("the kettle's time is beside the clock")
+  Tally { socks, hugs, marbles, clock, kettle }
+}
+
+pub fn Tally.socks_and_hugs(self) -> Text { "{@socks}, {@hugs}" }
+
+pub fn advice(tab: BrowserTab) -> Text {
+  [words] = tab.texts(css(".advice span")) else panic("one piece of advice shows")
+  words
+}
+
+pub fn is_running(tab: BrowserTab) -> Bool { advice(tab).contains("Run!") }
+
+pub fn has_foot_out(tab: BrowserTab) -> Bool { advice(tab).contains("When the way is bare") }
+
+// This tells which perch you're on. The advice names the next in this way only while a foot is out.
+pub fn next_perch(tab: BrowserTab) -> Text? {
+  words = advice(tab)
+  Text((try words.strip_prefix("When the way is bare, press the ")).cut_text(" to dash").0)
+}
 
 pub fn is_guided(tab: BrowserTab) -> Bool {
   pass_time(tab, 100ms)
   tab.attribute("Show me", "aria-pressed") == "true"
+}
+
+// The button and the key that open a dialog, and the button that closes it.
+pub data DialogControls { opener: Text, key: Text, closer: Text }
+
+pub table controls_of(shown: Reading) -> DialogControls {
+  :help      => DialogControls { opener: "How to play", key: "?", closer: "Back to the carpet" }
+  :scrapbook => DialogControls { opener: "Scrapbook", key: "b", closer: "Close the scrapbook" }
 }
 
 pub const plain_entry = Entry {

@@ -1,20 +1,23 @@
 // Where the game takes the pointer to be.
 import test_tabs { BrowserTab, css }
-import ./looking { is_near, look, open_room, pass_time, point_at }
+import ./looking {
+  in_pixels, is_near, look, open_room, pass_time, point_at, run, save_crossing, tally,
+}
 
 with test_tabs
 
 // This is `point_at`, for when a dialog or its backdrop is in the way.
 fn point_over_dialog(tab: BrowserTab, x: Int, y: Int, dialog: Str = css("dialog")) {
   box = tab.bounding_box(dialog)
-  tab.point_at(dialog, F64((x + 16) * 2) - box.x, F64((y + 38) * 2) - box.y)
+  (across, down) = in_pixels(x, y)
+  tab.point_at(dialog, across - box.x, down - box.y)
 }
 
 fn throws_at(tab: BrowserTab, x: Int, y: Int) -> Bool {
   tab.press("t")
   pass_time(tab, 1.5s)
   look(tab)
-  tab.is_visible("1 sock") and is_near(tab, :green, x, y)
+  tally(tab).socks == "1 sock" and is_near(tab, :green, x, y)
 }
 
 test "T throws at where the mouse went while the help or the scrapbook was open" {
@@ -32,7 +35,7 @@ test "T throws at where the mouse went while the arrival was showing" {
   set_time_limit(30m)
   tab = open_room()
   point_at(tab, 380, 20)
-  looking.run(tab, [5, 7, 7, 6, 4])
+  run(tab, [5, 7, 7, 6, 4])
   pass_time(tab, 2s)
   point_over_dialog(tab, 330, 140)
   tab.press("escape")
@@ -74,7 +77,7 @@ test "the aim is where the mouse is, whatever it moved over and whatever it was 
   (width, height) = each((968, 552), (552, 968))
   tab = open_room("/?room=1")
   tab.resize(width, height)
-  looking.save_crossing(tab, 2)
+  save_crossing(tab, 2)
   for cover in Cover.all {
     for doing in Doing.all {
       tab.point_at(css("canvas"), 250.0, 250.0)
@@ -92,15 +95,15 @@ test "the aim is where the mouse is, whatever it moved over and whatever it was 
 test "an aim that you've taken by the arrows stays put until the mouse moves over the room" {
   set_time_limit(15m)
   tab = open_room("/?room=1")
-  looking.save_crossing(tab, 2)
+  save_crossing(tab, 2)
   point_at(tab, 100, 40)
   toggle_aiming(tab)
   tab.press("down")
   for cover in Cover.all {
     _ = move_over(tab, cover)
-    expect sights(tab) == (232.0, 166.0)
+    expect sights(tab) == in_pixels(100, 45)
   }
 
   point_at(tab, 130, 180)
-  expect sights(tab) == (292.0, 436.0)
+  expect sights(tab) == in_pixels(130, 180)
 }

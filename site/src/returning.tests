@@ -1,6 +1,8 @@
 // Coming back to the room from the help, the scrapbook or the arrival.
 import test_tabs { BrowserTab, css }
-import ./looking { is_guided, open_room, pass_time, run, save_crossing, tab_to }
+import ./looking {
+  controls_of, hold, is_guided, next_perch, open_room, pass_time, run, save_crossing, tab_to, tally,
+}
 import ./session { Reading }
 
 with test_tabs
@@ -26,19 +28,15 @@ test "someone who has clicked their way through the help can cross by the keys" 
 test "Space dashes over a way that was bared before a look at the scrapbook" {
   set_time_limit(30m)
   tab = open_room()
-  tab.key_down("left")
-  pass_time(tab, 5s)
-  tab.key_up("left")
+  hold(tab, "left", 5s)
   tab.click("Scrapbook")
   close(tab, "Close the scrapbook", each(Closing.escape, Closing.button(:click), Closing.outside))
   tab.press("space")
   pass_time(tab, 2s)
   expect tab.count(css("dialog")) == 0
 
-  // The advice names the next perch once a foot is out.
-  tab.key_down("left")
-  pass_time(tab, 1s)
-  expect tab.is_visible("0 hugs") and tab.has_text(css(".advice span"), "press the steamer trunk")
+  hold(tab, "left", 1s)
+  expect tally(tab).hugs == "0 hugs" and next_perch(tab) == "steamer trunk"
 }
 
 test "a room that's chosen in the scrapbook can be crossed by the keys" {
@@ -66,7 +64,7 @@ test "Space dashes after Try again, though the scrapbook was opened before the a
   pass_time(tab, 300ms)
   tab.press("space")
   pass_time(tab, 1s)
-  expect tab.count(css("dialog")) == 0 and tab.is_visible("1 hug")
+  expect tab.count(css("dialog")) == 0 and tally(tab).hugs == "1 hug"
 }
 
 test "the Space that closes the scrapbook doesn't dash, the next does, and Tab leads back to buttons" {
@@ -77,11 +75,11 @@ test "the Space that closes the scrapbook doesn't dash, the next does, and Tab l
   expect tab.is_focused("Close the scrapbook")
   tab.press("space")
   pass_time(tab, 1.2s)
-  expect tab.count(css("dialog")) == 0 and tab.texts(css(".clock")) == ["0:00"]
+  expect tab.count(css("dialog")) == 0 and tally(tab).clock == "0:00"
 
   tab.press("space")
   pass_time(tab, 1.2s)
-  expect tab.is_visible("1 hug") and tab.texts(css(".clock")) == ["0:01"]
+  expect tally(tab).hugs == "1 hug" and tally(tab).clock == "0:01"
 
   tab.press("r")
   pass_time(tab, 300ms)
@@ -89,7 +87,7 @@ test "the Space that closes the scrapbook doesn't dash, the next does, and Tab l
   tab.press("space")
   pass_time(tab, 1.2s)
   expect tab.is_visible("Press where the sock should land.")
-  expect tab.is_visible("0 hugs") and tab.texts(css(".clock")) == ["0:00"]
+  expect tally(tab).hugs == "0 hugs" and tally(tab).clock == "0:00"
 }
 
 type Way = click | tap | enter | space
@@ -116,25 +114,20 @@ fn close(tab: BrowserTab, button: Str, closing: Closing) {
   }
 }
 
-table controls_of(shown: Reading) -> (Str, Str, Str) {
-  :help      => ("How to play", "?", "Back to the carpet")
-  :scrapbook => ("Scrapbook", "b", "Close the scrapbook")
-}
-
 // Any move takes over from Show me, so its button tells at once whether one was played.
 test "however a pause begins and ends, its end plays nothing, and then Space plays" {
   set_time_limit(40m)
-  (opener, key, closer) = controls_of(each(Reading.all))
+  controls = controls_of(each(Reading.all))
   tab = open_room()
   for opening in openings {
     for closing in closings {
       tab.press("g")
       match opening {
-        :button(way) => press_by(tab, opener, way)
-        :key_on_another_button => tab.press_in("Start over", key)
+        :button(way) => press_by(tab, controls.opener, way)
+        :key_on_another_button => tab.press_in("Start over", controls.key)
       }
 
-      close(tab, closer, closing)
+      close(tab, controls.closer, closing)
       expect tab.count(css("dialog")) == 0 and is_guided(tab)
       tab.press("space")
       expect tab.count(css("dialog")) == 0 and not is_guided(tab)
@@ -158,12 +151,12 @@ test "however the arrival is left, the keys play, though a button had the focus 
   pass_time(tab, 2s)
   close(tab, button, closing)
   pass_time(tab, 300ms)
-  expect tab.count(css("dialog")) == 0 and tab.is_visible("2 socks")
+  expect tab.count(css("dialog")) == 0 and tally(tab).socks == "2 socks"
 
   for key in ["space", "t"] { tab.press(key) }
   pass_time(tab, 1s)
-  expect tab.count(css("dialog")) == 0 and tab.is_visible("1 sock")
-  expect tab.is_visible(if button == "Next room" { "1 hug" } else { "0 hugs" })
+  expect tab.count(css("dialog")) == 0 and tally(tab).socks == "1 sock"
+  expect tally(tab).hugs == if button == "Next room" { "1 hug" } else { "0 hugs" }
 }
 
 test "a key that's held down to close the scrapbook leaves the arrival beneath it alone" {

@@ -1,17 +1,14 @@
 // Pausing.
 import test_tabs { BrowserTab, TestColor, css }
-import ./looking { colour_at, look, open_room, pass_time, point_at }
+import ./looking {
+  Tally, colour_at, controls_of, has_foot_out, look, open_room, pass_time, point_at, tally,
+}
 
 with test_tabs
 
-table key_for(shown: Reading) -> Str {
-  :help      => "?"
-  :scrapbook => "b"
-}
-
 // This opens a dialog, and leaves none of its buttons focused.
 fn open(tab: BrowserTab, shown: Reading) {
-  tab.press(key_for(shown))
+  tab.press(controls_of(shown).key)
   tab.click(css("dialog h2"))
   expect tab.count(css("button:focus")) == 0
 }
@@ -25,9 +22,9 @@ fn picture(tab: BrowserTab) -> List<TestColor> {
 test "a game that's paused with a sock out, or in a hug, goes on just as one that never was" {
   set_time_limit(40m)
   shown = each(Reading.all)
-  (first_key, later, tally) = each(
-    ("t", 9s, "1 sock, 0 hugs, 0 of 3 marbles, 0:11 kettle 0:40"),
-    ("space", 2s, "2 socks, 1 hug, 0 of 3 marbles, 0:04 kettle 0:40"),
+  (first_key, later, expected) = each(
+    ("t", 9s, Tally { socks: "1 sock", clock: "0:11" }),
+    ("space", 2s, Tally { hugs: "1 hug", clock: "0:04" }),
   )
 
   var pictures = List<List<TestColor>>()
@@ -45,7 +42,7 @@ test "a game that's paused with a sock out, or in a hug, goes on just as one tha
 
     pass_time(tab, later)
     pictures.push(picture(tab))
-    expect tab.texts(css(".tally li")).join(", ") == tally
+    expect tally(tab) == expected
     tab.close()
   }
 
@@ -62,7 +59,7 @@ test "an arrow that's let go in a pause stays released, and one that's held goes
   if lets_go { tab.key_up("right") }
   tab.press("escape")
   pass_time(tab, 1.5s)
-  expect tab.has_text(css(".advice span"), "When the way is bare") == not lets_go
+  expect has_foot_out(tab) == not lets_go
 }
 
 test "the press that closes a dialog isn't also a press on the carpet" {
@@ -74,7 +71,7 @@ test "the press that closes a dialog isn't also a press on the carpet" {
   tab.pointer_down()
   tab.pointer_up()
   pass_time(tab, 1.5s)
-  expect tab.count(css("dialog")) == 0 and tab.texts(css(".clock")) == ["0:00"]
+  expect tab.count(css("dialog")) == 0 and tally(tab).clock == "0:00"
 }
 
 test "an arrow that went down in a pause doesn't move your aim as it repeats afterward" {
@@ -98,5 +95,5 @@ test "a Shift that went down in a pause doesn't step you off the edge as it repe
   tab.click("Back to the carpet")
   tab.key_repeat("shift")
   pass_time(tab, 1.5s)
-  expect tab.is_visible("0 hugs")
+  expect tally(tab).hugs == "0 hugs"
 }

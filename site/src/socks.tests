@@ -1,6 +1,8 @@
 // Getting a sock back, as the page shows it. rules/sock.tests tries the rule itself.
 import test_tabs { BrowserTab, becomes_true, css }
-import ./looking { is_near, look, open_room, pass_time, point_at, run, sight_at }
+import ./looking {
+  advice, hold, is_near, look, open_room, pass_time, point_at, run, sight_at, tally,
+}
 
 with test_tabs
 
@@ -8,8 +10,6 @@ fn throw_at(tab: BrowserTab, x: Int, y: Int) {
   point_at(tab, x, y)
   tab.press("t")
 }
-
-fn tally(tab: BrowserTab) -> Text { tab.texts(css(".tally li"))[..2].join(", ") }
 
 fn arrival(tab: BrowserTab) -> List<Text> {
   pass_time(tab, 2s)
@@ -20,21 +20,20 @@ test "a sock that you dash over goes from the boards, and stays yours through a 
   set_time_limit(40m)
   tab = open_room()
   throw_at(tab, 64, 131)
-  tab.key_down("left")
-  pass_time(tab, 19s)
+  hold(tab, "left", 19s)
   look(tab)
-  expect tally(tab) == "1 sock, 0 hugs" and is_near(tab, :green, 64, 131)
+  expect tally(tab).socks_and_hugs() == "1 sock, 0 hugs" and is_near(tab, :green, 64, 131)
 
-  tab.key_up("left")
   run(tab, [1])
   look(tab)
-  expect tally(tab) == "2 socks, 0 hugs" and not is_near(tab, :green, 64, 131)
+  expect tally(tab).socks_and_hugs() == "2 socks, 0 hugs" and not is_near(tab, :green, 64, 131)
 
   tab.press("space")
   pass_time(tab, 2s)
-  expect tab.is_visible("Got you! The carpet loves you.") and tally(tab) == "2 socks, 1 hug"
-  expect becomes_true(3s, () => tab.has_text(css(".advice span"), "to dangle a foot"))
-  expect tally(tab) == "2 socks, 1 hug"
+  expect tab.is_visible("Got you! The carpet loves you.")
+    and tally(tab).socks_and_hugs() == "2 socks, 1 hug"
+  expect becomes_true(3s, () => advice(tab).contains("to dangle a foot"))
+  expect tally(tab).socks_and_hugs() == "2 socks, 1 hug"
 
   run(tab, [12, 12, 12, 12])
   expect arrival(tab) == ["Hugs 1", "Socks still on 2"]
@@ -49,7 +48,7 @@ test "a sock that's out of reach is left lying, and the arrival counts the one t
 
   run(tab, [20])
   look(tab)
-  expect tally(tab) == "1 sock, 0 hugs" and not tab.is_disabled("Throw a sock")
+  expect tally(tab).socks_and_hugs() == "1 sock, 0 hugs" and not tab.is_disabled("Throw a sock")
   expect is_near(tab, :green, 64, 145) and not is_near(tab, :green, 64, 131)
 
   run(tab, [12, 12, 12, 12])
@@ -63,12 +62,13 @@ test "a sock that's thrown at your feet is on your foot again after ten seconds,
     throw_at(tab, 24, 116)
     pass_time(tab, 8.9s)
     look(tab)
-    expect tally(tab) == "1 sock, 0 hugs" and sight_at(tab, 29, 113) == :skin
+    expect tally(tab).socks_and_hugs() == "1 sock, 0 hugs" and sight_at(tab, 29, 113) == :skin
     expect sight_at(tab, 150, 40) == :boards
 
     pass_time(tab, 900ms)
     look(tab)
-    expect tally(tab) == "2 socks, 0 hugs" and sight_at(tab, 29, 113) == sight_at(tab, 29, 118)
+    expect tally(tab).socks_and_hugs() == "2 socks, 0 hugs"
+      and sight_at(tab, 29, 113) == sight_at(tab, 29, 118)
     expect sight_at(tab, 29, 113) != :skin
 
     pass_time(tab, 5s)
