@@ -176,3 +176,38 @@ test "an Enter that's held on a button opens its dialog, and presses nothing in 
     tab.press("escape")
   }
 }
+
+test "Space presses the button that you've tabbed to, and doesn't dash" {
+  set_time_limit(15m)
+  tab = open_room()
+  tab.press_in("Throw a sock", "space")
+  pass_time(tab, 1s)
+  expect tally(tab).hugs == "0 hugs" and tab.is_visible("Press where the sock should land.")
+}
+
+test "Space does to every button just what Enter does" {
+  set_time_limit(30m)
+  (by_enter, by_space) = (open_room("/?room=2"), open_room("/?room=2"))
+  for button in buttons_round_the_room(by_enter) {
+    by_enter.press_in(button, "enter")
+    by_space.press_in(button, "space")
+    test_tabs.wait(400ms)
+    expect by_space.screen() == by_enter.screen()
+
+    // The scrapbook would cover the next button.
+    for tab in [by_enter, by_space] { tab.press("escape") }
+  }
+}
+
+test "a press on the clock, or one that just misses a button, doesn't dash for the kitchen" {
+  set_time_limit(15m)
+  tab = open_room()
+  for near_miss in [css(".tally li:last-child"), "Start over"] {
+    box = tab.bounding_box(near_miss)
+    tab.point_at(css("canvas"), box.x - 2.0, box.y + box.height / 2.0)
+    tab.pointer_down()
+    tab.pointer_up()
+    pass_time(tab, 1s)
+    expect tally(tab).hugs == "0 hugs"
+  }
+}

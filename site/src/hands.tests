@@ -198,3 +198,20 @@ test "a mouse that stays down on a marble behind the footstool fetches it, and y
   expect tally(tab).hugs == "0 hugs" and tally(tab).marbles == "1 of 3 marbles"
   expect is_near(tab, :pyjamas, 101, 140)
 }
+
+test "letting go of the arrows one at a time doesn't spoil a dash" {
+  set_time_limit(15m)
+  tab = open_room()
+  tab.key_down("down")
+  tab.key_down("left")
+  pass_time(tab, 13s)
+  tab.press("space")
+  pass_time(tab, 200ms)
+  tab.key_up("left")
+  pass_time(tab, 200ms)
+  tab.key_up("down")
+  pass_time(tab, 2s)
+  press_at(tab, 101, 190)
+  pass_time(tab, 1s)
+  expect tally(tab).hugs == "0 hugs" and next_perch(tab) == "steamer trunk"
+}

@@ -1,7 +1,8 @@
-// Pausing.
+// Pausing, losing the GPU and starting afresh.
 import test_tabs { BrowserTab, TestColor, css }
 import ./looking {
-  Tally, colour_at, controls_of, has_foot_out, look, open_room, pass_time, point_at, tally,
+  Tally, advice, colour_at, controls_of, has_foot_out, hold, is_near, look, open_room, pass_time,
+  point_at, press_at, sight_at, tally,
 }
 
 with test_tabs
@@ -96,4 +97,62 @@ test "a Shift that went down in a pause doesn't step you off the edge as it repe
   tab.key_repeat("shift")
   pass_time(tab, 1.5s)
   expect tally(tab).hugs == "0 hugs"
+}
+
+test "the arrow keys move you, and the game goes on from there if the GPU is lost" {
+  set_time_limit(15m)
+  tab = open_room()
+  hold(tab, "up", 300ms)
+  pass_time(tab, 500ms)
+  tab.lose_gpu(missing_for: 1s)
+  pass_time(tab, 3s)
+  look(tab)
+  expect is_near(tab, :pyjamas, 24, 97) and sight_at(tab, 150, 40) == :red
+}
+
+test "keys that you press at a blank screen don't cost a sock or a hug once the GPU is back" {
+  set_time_limit(15m)
+  tab = open_room()
+  tab.lose_gpu(missing_for: 3s)
+  pass_time(tab, 500ms)
+  for key in ["t", "space", "r"] { tab.press(key) }
+  pass_time(tab, 6s)
+  expect tally(tab) == Tally {}
+
+  press_at(tab, 70, 30)
+  pass_time(tab, 2.5s)
+  expect tally(tab) == Tally { clock: "0:02" }
+}
+
+test "the first press in a new room doesn't throw a sock that was aimed in the last" {
+  set_time_limit(15m)
+  tab = open_room()
+  tab.click("Throw a sock")
+  tab.click("Skip this room")
+  pass_time(tab, 500ms)
+  press_at(tab, 70, 30)
+  pass_time(tab, 500ms)
+  expect tally(tab).socks == "2 socks"
+}
+
+type Interruption = start_over | next_room | lost_gpu
+
+test "whatever you were in the middle of, play starts with your hands off the controls" {
+  set_time_limit(30m)
+  tab = open_room()
+  for interruption in Interruption.all {
+    tab.key_down("right")
+    pass_time(tab, 100ms)
+    if interruption == :lost_gpu { tab.lose_gpu(missing_for: 1s) }
+    tab.key_up("right")
+    for key in ["x", "space", "t", "g"] { tab.press(key) }
+    press_at(tab, 70, 30)
+    tab.click("Throw a sock")
+    if interruption == :start_over { tab.click("Start over") }
+    if interruption == :next_room { tab.click("Skip this room") }
+
+    pass_time(tab, 3.5s)
+    expect tally(tab).socks_and_hugs() == "2 socks, 0 hugs"
+    expect advice(tab).contains("to dangle a foot")
+  }
 }
