@@ -1,5 +1,8 @@
 import test_tabs { BrowserTab, css }
-import ./looking { is_near, look, open_room, pass_time, press_at, run, sight_at, tally }
+import ./looking {
+  Tally, is_near, look, open_room, pass_time, press_at, rosettes_by_the_number, run, sight_at,
+  tally,
+}
 
 with test_tabs
 
@@ -84,4 +87,30 @@ test "a visit in which Show me was on for a moment is practice, and the next one
   try_again(tab)
   expect not tab.is_visible("Practice visit")
   expect cross(tab, [5, 7, 7, 6, 4])[1..4] == ["A new best time!", "Tea New!", "Tiptoe New!"]
+}
+
+test "R and ? do nothing while the arrival shows, and starting over afterward keeps the rosettes" {
+  set_time_limit(30m)
+  tab = open_room()
+  _ = cross(tab, [5, 7, 7, 6, 4])
+  for key in ["r", "?"] { tab.press(key) }
+  pass_time(tab, 1s)
+  expect tab.is_visible("You reached the kitchen!") and tab.count(css(".help")) == 0
+  expect tally(tab).clock == "0:35"
+
+  for key in ["escape", "r"] { tab.press(key) }
+  pass_time(tab, 300ms)
+  expect tally(tab) == Tally {} and rosettes_by_the_number(tab) == "Rosettes: Tea, Tiptoe"
+}
+
+test "a marble that's fetched from behind the footstool is brought to the kitchen on tiptoe" {
+  set_time_limit(40m)
+  tab = open_room()
+  run(tab, [10])
+  press_at(tab, 73, 112)
+  pass_time(tab, 10s)
+  press_at(tab, 77, 166)
+  pass_time(tab, 5s)
+  expect cross(tab, [12, 12, 12, 12]).has("Tiptoe New!")
+  expect tab.texts(css(".arrival dd"))[1..] == ["0", "2", "1 of 3"]
 }

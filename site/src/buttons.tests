@@ -1,8 +1,8 @@
 // What presses a button, and what mustn't.
 import test_tabs { BrowserTab, css }
 import ./looking {
-  advice, hold, is_guided, next_perch, open_room, pass_time, point_at, run, save_crossing, slide_to,
-  tab_to, tally,
+  Tally, advice, hold, is_guided, next_perch, open_room, pass_time, point_at, run, save_crossing,
+  slide_to, tab_to, tally,
 }
 
 with test_tabs
@@ -210,4 +210,54 @@ test "a press on the clock, or one that just misses a button, doesn't dash for t
     pass_time(tab, 1s)
     expect tally(tab).hugs == "0 hugs"
   }
+}
+
+test "Enter on Previous room starts that room afresh, and Space then dashes there" {
+  set_time_limit(15m)
+  tab = open_room("/?room=3")
+  tab.press("t")
+  pass_time(tab, 1s)
+  tab_to(tab, "Previous room")
+  tab.press("enter")
+  pass_time(tab, 300ms)
+  expect tab.address() == "/?room=2" and tally(tab) == Tally {}
+
+  tab.press("space")
+  pass_time(tab, 1.5s)
+  expect tab.address() == "/?room=2" and tally(tab).hugs == "1 hug"
+}
+
+fn slide_off_in_dialog(tab: BrowserTab, button: Str, onto: Str) {
+  tab.hover(button)
+  tab.pointer_down()
+  tab.hover(onto)
+  tab.pointer_up()
+}
+
+test "a cancelled click on Try again leaves the arrival showing, and Space then presses it" {
+  set_time_limit(30m)
+  tab = open_room()
+  run(tab, [5, 7, 7, 6, 4])
+  pass_time(tab, 2s)
+  slide_off_in_dialog(tab, "Try again", css(".arrival h2"))
+  pass_time(tab, 300ms)
+  expect tab.is_visible("You reached the kitchen!")
+
+  tab.press("space")
+  pass_time(tab, 300ms)
+  expect tab.count(css("dialog")) == 0 and tab.address() == "/?room=1" and tally(tab) == Tally {}
+}
+
+test "a cancelled click on Forget it all forgets nothing, but Space then presses it" {
+  set_time_limit(15m)
+  tab = open_room("/?room=1")
+  save_crossing(tab, 2)
+  move_focus(tab, :question)
+  slide_off_in_dialog(tab, "Forget it all", css("dialog h2", text: "Forget everything?"))
+  pass_time(tab, 300ms)
+  expect tab.texts(css(".cards strong")) == ["Room 2"]
+
+  tab.press("space")
+  pass_time(tab, 300ms)
+  expect tab.is_visible("0 rosettes from 0 rooms")
 }

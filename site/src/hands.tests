@@ -1,8 +1,8 @@
 // In the first room, the sofa's right edge is at 46, and a foot reaches from there to 63.
 import test_tabs { BrowserTab, css }
 import ./looking {
-  advice, has_foot_out, hold, is_near, look, next_perch, open_room, pass_time, point_at, press_at,
-  run, slide_to, tally, touch_at,
+  Tally, advice, has_foot_out, hold, is_near, is_running, look, next_perch, open_room, pass_time,
+  point_at, press_at, run, slide_to, tally, touch_at,
 }
 
 with test_tabs
@@ -214,4 +214,51 @@ test "letting go of the arrows one at a time doesn't spoil a dash" {
   press_at(tab, 101, 190)
   pass_time(tab, 1s)
   expect tally(tab).hugs == "0 hugs" and next_perch(tab) == "steamer trunk"
+}
+
+test "a click outside the walls does nothing, but a right click there throws a sock" {
+  set_time_limit(15m)
+  tab = open_room()
+  press_at(tab, 100, -20)
+  pass_time(tab, 1.5s)
+  expect tally(tab) == Tally {}
+
+  tab.right_click(css("canvas"))
+  pass_time(tab, 1.5s)
+  expect tally(tab) == Tally { socks: "1 sock", clock: "0:01" }
+  look(tab)
+  expect is_near(tab, :green, 100, 0)
+}
+
+test "an arrow that goes down in a hug has to be pressed again" {
+  set_time_limit(15m)
+  tab = open_room()
+  tab.press("space")
+  pass_time(tab, 1s)
+  tab.key_down("right")
+  for _ in 0..25 {
+    pass_time(tab, 200ms)
+    tab.key_repeat("right")
+  }
+
+  expect advice(tab).contains("Press the white target")
+  tab.key_up("right")
+  hold(tab, "right", 2s)
+  expect next_perch(tab) == "footstool" and tally(tab).hugs == "1 hug"
+}
+
+test "a tap of an arrow takes over from a dash, and leaves you on the boards to be hugged" {
+  set_time_limit(30m)
+  (taps, hugs, next) = each((true, "1 hug", "footstool"), (false, "0 hugs", "steamer trunk"))
+  tab = open_room()
+  hold(tab, "left", 12s)
+  tab.press("space")
+  pass_time(tab, 900ms)
+  expect is_running(tab)
+  if taps { hold(tab, "right", 100ms) }
+  pass_time(tab, 6s)
+  expect tally(tab).hugs == hugs
+
+  hold(tab, "left", 1s)
+  expect next_perch(tab) == next
 }
