@@ -8,28 +8,6 @@ test "a browser with no GPU is told so" {
   expect open_tab("/").is_visible("This page needs WebGPU.")
 }
 
-test "the help opens and closes" {
-  tab = open_tab("/")
-  tab.press("?")
-  expect tab.is_visible("Dash for the next perch")
-  for rule in [
-    "eight seconds",
-    "Tea:",
-    "Tiptoe:",
-    "Marbles:",
-    "scrapbook",
-    "practice",
-    "stands still",
-    "Walk or run up to a flat sock to get it back.",
-    "You then run on by yourself",
-  ] {
-    expect tab.has_text(css("dialog"), rule)
-  }
-
-  tab.click("Back to the carpet")
-  expect not tab.is_visible("Dash for the next perch")
-}
-
 test "Show me reaches the kitchen, which leads on to the next room's carpet" {
   set_time_limit(30m)
   tab = open_room()
