@@ -1,6 +1,8 @@
 // Passes the browser's events on to the session, as gestures.
 import browser
 import shading { Vec2, vec2 }
+import widgets/shortcuts
+import ./focus
 import ./gestures { Pointer }
 import ./keys
 import ./session
@@ -65,7 +67,21 @@ fn move(event: browser.PointerEvent) {
 
 pub fn release(event: PointerEvent) { end_press(pointer_of(event)) }
 
-pub fn hear_key(event: KeyEvent, is_down: Bool) {
+var listener = shortcuts.Listener()
+
+pub fn press_key(event: KeyEvent) {
+  if focus.would_press_button(event.key) { return }
+  hear_key(event, is_down: true)
+  if session.is_paused { return }
+
+  action = keys.action_for(edit @listener, event) else return
+  focus.give_to_room()
+  session.perform(action)
+}
+
+pub fn release_key(event: KeyEvent) { hear_key(event, is_down: false) }
+
+fn hear_key(event: KeyEvent, is_down: Bool) {
   if keys.gesture_for(event, is_down) is some(gesture) { session.hear(gesture) }
 }
 

@@ -7,11 +7,6 @@ import ./session
 import ./status
 import ./weaves/design { Design }
 
-fn enter(seed: u32) {
-  Window.focus("room")
-  session.enter(seed)
-}
-
 pub view Heading() {
   <header>
     <h1>"The Carpet Loves You"</h1>
@@ -36,7 +31,7 @@ view Rooms(seed: u32) {
       class="ghost icon"
       aria-label="Previous room"
       disabled={seed <= 1}
-      on.click={enter(seed - 1)}
+      on.click={session.enter(seed - 1)}
     >
       <Icon name={icons.chevron_left}/>
     </button>
@@ -49,7 +44,7 @@ view Rooms(seed: u32) {
         <small>{Design(seed).style.title}</small>
       }
     </h2>
-    <button class="ghost icon" aria-label="Skip this room" on.click={enter(seed +% 1)}>
+    <button class="ghost icon" aria-label="Skip this room" on.click={session.enter_next_room()}>
       <Icon name={icons.chevron_right}/>
     </button>
   </nav>

@@ -5,6 +5,7 @@ import router
 import ./controls { Steering }
 import ./gestures { Gesture, Hands }
 import ./keeping
+import ./keys { Action }
 import ./picture/camera { Camera, Clearing }
 import ./picture/scene { Scene }
 import ./rules/floor { ticks_per_second }
@@ -49,8 +50,6 @@ pub fn enter_next_room() {
 
 pub fn start_over() { (@wants_fresh_start, @arrival) = (true, none) }
 
-pub fn toggle_close_up() { @is_close_up = not @is_close_up }
-
 pub live is_paused = @reading is not none
 
 pub fn pause_for(reading: Reading) {
@@ -68,6 +67,21 @@ pub fn hear(gesture: Gesture) {
   }
 
   if made is some(input) { @inputs.push(input) }
+}
+
+// Does what a key or a button asks for.
+pub fn perform(action: Action) {
+  match action {
+    :dash => hear(:dash)
+    :rest => hear(:rest)
+    :aim => hear(:toggle_aiming)
+    :throw => hear(:throw)
+    :guide => hear(:toggle_guide)
+    :close_up => @is_close_up = not @is_close_up
+    :start_over => start_over()
+    :scrapbook => pause_for(:scrapbook)
+    :help => pause_for(:help)
+  }
 }
 
 // A browser may take its GPU away, as after a long sleep, and then have none for a while.
