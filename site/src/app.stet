@@ -5,7 +5,7 @@ import widgets/dialog
 import widgets/tooltips
 import ./album { Album }
 import ./arrival { Arrival }
-import ./hands
+import ./events
 import ./help { Help }
 import ./hud
 import ./keeping
@@ -16,18 +16,14 @@ import ./session
 claim before keeping.forget_everything() { dialog.confirm returned true }
 
 view Page() {
-  <main class="dark" on.keydown={hands.press_key(event)} on.keyup={hands.release_key(event)}>
+  <main class="dark" on.keydown={events.press_key(event)} on.keyup={events.release_key(event)}>
     <canvas
       id="room"
       tabindex="-1"
       role="img"
       aria-label="A sitting room from above. A patterned carpet lies between your sofa and the kitchen."
       on.mount={await session.run(element)}
-      on.pointerdown={hands.press(event)}
-      on.mousedown={hands.press_button(event)}
       on.contextmenu={event.prevent_default()}
-      on.pointerup={hands.release(event)}
-      on.pointercancel={hands.release(event)}
     ></canvas>
     if session.hands.is_aiming { <hud.Sights/> }
     <hud.Heading/>

@@ -16,13 +16,14 @@ pub table Arrow | x: F32 | y: F32 {
 // A mouse, a pen or a finger. Its `spot` on the canvas runs from (0, 0) to (1, 1).
 pub data Pointer { id: Int, spot: Vec2 }
 
-// A `move` is over the room. A `hover` may be over anything, such as a dialog or a button.
+// A pointer that moves makes one gesture: a `move` over the room, or a `hover` where it can't drag,
+// such as over a dialog or a button.
 pub type Gesture =
   | press(Pointer)
   | move(Pointer)
   | hover(spot: Vec2)
-  | release(Pointer)
-  | right_click(Pointer)
+  | release(pointer_id: Int)
+  | right_click(spot: Vec2)
   | hold(arrow: Arrow, with_shift: Bool)
   | repeat(Arrow)
   | let_go(arrow: Arrow, with_shift: Bool)
@@ -76,11 +77,11 @@ pub fn Hands.make(edit self, gesture: Gesture, camera: Camera) -> Input? {
       if @is_at_pointer or not @is_aiming { @point_at(spot) }
       none
     }
-    :release(pointer) => {
-      if @grip == :pointer(pointer.id) { @grip = :nothing }
+    :release(id) => {
+      if @grip == :pointer(id) { @grip = :nothing }
       none
     }
-    :right_click(pointer) => @throw_at(pointer.spot, camera)
+    :right_click(spot) => @throw_at(spot, camera)
     :hold(arrow, _) | :repeat(arrow) if @is_aiming and @may_repeat.has(arrow) => {
       @nudge_aim(arrow, camera)
       none

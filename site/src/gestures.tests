@@ -85,7 +85,7 @@ fn gesture_for(motion: Motion) -> Gesture {
     :order(:rest) => :rest
     :order(:toggle_guide) => :toggle_guide
     :move(finger) => :move(pointer_at(221, 100, id: finger))
-    :release(finger) => :release(pointer_at(221, 100, id: finger))
+    :release(finger) => :release(finger)
     :hold(arrow) => :hold(arrow, with_shift: false)
     :let_go(arrow) => :let_go(arrow, with_shift: false)
     :shift(is_down) => :shift(is_down)
