@@ -25,7 +25,7 @@ view Page() {
       on.mount={await session.run(element)}
       on.contextmenu={event.prevent_default()}
     ></canvas>
-    if session.hands.is_aiming { <hud.Sights/> }
+    if session.hands.aim.is_being_taken { <hud.Sights/> }
     <hud.Heading/>
     if session.has_gpu == false {
       <p class="apology">"This page needs WebGPU."</p>
@@ -43,7 +43,7 @@ view Page() {
 view Buttons() {
   <div class="row">
     <button
-      aria-pressed={session.hands.is_aiming}
+      aria-pressed={session.hands.aim.is_being_taken}
       disabled={session.status.socks_left == 0}
       on.click={session.perform(:aim)}
     >

@@ -22,14 +22,14 @@ pub fn press_key(event: KeyEvent) {
 pub fn release_key(event: KeyEvent) { hear_key(event, is_down: false) }
 
 fn hear_key(event: KeyEvent, is_down: Bool) {
-  if keys.gesture_for(event, is_down) is some(gesture) { session.hear(gesture) }
+  if keys.gesture_for(event, is_down) is some(gesture) { session.hear(:arrows(gesture)) }
 }
 
 // A key that's let go in another window is never reported.
 task release_keys {
   loop {
     await Window.wait_for(["blur"])
-    session.hear(:leave_window)
+    session.hear(:arrows(:leave_window))
   }
 }
 
@@ -55,26 +55,26 @@ task follow_pointers {
 // The canvas holds the pointer only for a press, so buttons can be clicked while the right is down.
 fn press(event: browser.PointerEvent) {
   canvas().set_pointer_capture(event.pointer_id)
-  session.hear(:press(pointer_of(event)))
+  session.hear(:pointer(:press(pointer_of(event))))
 }
 
 fn release(event: browser.PointerEvent) {
   id = event.pointer_id
   if canvas().has_pointer_capture(id) { canvas().release_pointer_capture(id) }
-  session.hear(:release(id))
+  session.hear(:pointer(:release(id)))
 }
 
 // Nothing is dragged in a pause, or by the move that begins a press. A finger that isn't on the
 // room isn't pointing at it.
 fn move(event: browser.PointerEvent) {
   if is_on_canvas(event) and not session.is_paused and not adds_a_press(event) {
-    session.hear(:move(pointer_of(event)))
+    session.hear(:pointer(:move(pointer_of(event))))
   } else if event.pointer_type != "touch" {
-    session.hear(:hover(spot_of(event)))
+    session.hear(:pointer(:hover(spot_of(event))))
   }
 }
 
-fn right_click(event: MouseEvent) { session.hear(:right_click(spot_of(event))) }
+fn right_click(event: MouseEvent) { session.hear(:pointer(:right_click(spot_of(event)))) }
 
 const right_button = 2
 

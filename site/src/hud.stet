@@ -54,7 +54,7 @@ pub view Advice() {
   <div class="advice">
     <p role="status" data-longest={status.lesson}>
       <span>
-        if session.hands.is_aiming {
+        if session.hands.aim.is_being_taken {
           "Press where the sock should land."
         } else {
           {session.status.advice}
@@ -74,8 +74,8 @@ pub view Advice() {
 pub view Sights() {
   <div class="sights">
     <div
-      style.left="{session.hands.pointed_at.x * 100}%"
-      style.top="{session.hands.pointed_at.y * 100}%"
+      style.left="{session.hands.aim.spot.x * 100}%"
+      style.top="{session.hands.aim.spot.y * 100}%"
     >
       <Icon name={icons.crosshair}/>
       <small>"Arrows, then T"</small>

@@ -1,6 +1,6 @@
 // What each key means.
 import widgets/shortcuts { Command, Listener }
-import ./gestures { Arrow, Gesture }
+import ./gestures { Arrow, ArrowGesture }
 
 pub type Action = dash | rest | aim | throw | guide | close_up | start_over | scrapbook | help
 
@@ -36,7 +36,7 @@ table arrow_for(code: Str) -> Arrow? {
   else                   => none
 }
 
-pub fn gesture_for(key: KeyEvent, is_down: Bool) -> Gesture? {
+pub fn gesture_for(key: KeyEvent, is_down: Bool) -> ArrowGesture? {
   if key.key == "Shift" and not key.repeat { return :shift(is_down: key.shift) }
 
   // Some keyboards have a command's letter where an American one has W, A, S or D.

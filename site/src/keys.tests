@@ -1,6 +1,6 @@
 import shading { vec2 }
 import ./controls { Steering }
-import ./gestures { Hands }
+import ./hands { Hands }
 import ./picture/camera { Camera }
 import ./rules/floor
 
@@ -46,7 +46,7 @@ test "you steer by the keys that are down now, in whatever order they came" (tog
     }
 
     if gesture_for(event, is_down: down.has(key)) is some(gesture) {
-      if hands.make(gesture, Camera {}) is some(:steer(latest)) { steering = latest }
+      if hands.make(:arrows(gesture), Camera {}) is some(:steer(latest)) { steering = latest }
     }
 
     expect steering.across == Int(down.has(:right)) - Int(down.has(:left))
@@ -75,7 +75,7 @@ fn tap(edit hands: Hands, key: Key, times: Int, camera: Camera) {
   event = KeyEvent { key: key.code, code: key.code }
   for _ in 0..times {
     for is_down in [true, false] {
-      if gesture_for(event, is_down) is some(gesture) { _ = hands.make(gesture, camera) }
+      if gesture_for(event, is_down) is some(gesture) { _ = hands.make(:arrows(gesture), camera) }
     }
   }
 }
@@ -89,13 +89,14 @@ test "while you aim, each tap of an arrow moves the throw five knots that way in
 ) {
   lens = Camera { window: if is_tall { vec2(552, 968) } else { vec2(968, 552) } }
   var hands = Hands()
-  _ = hands.make(:toggle_aiming, lens)
+  _ = hands.make(:command(:toggle_aiming), lens)
   tap(edit hands, if right < 0 { :left } else { :right }, right.abs(), lens)
   tap(edit hands, if down < 0 { :up } else { :down }, down.abs(), lens)
 
   pixels = vec2(F32(right), F32(down)) * 5 / lens.pixel()
   wanted = lens.point_under(vec2(0.5, 0.5) + pixels / lens.window)
-  expect hands.make(:throw, lens) is some(:throw(at)) and floor.distance(at, wanted) < floor.knot
+  expect hands.make(:command(:throw), lens) is some(:throw(at))
+    and floor.distance(at, wanted) < floor.knot
 }
 
 // A keyboard, and where it has left your steering and your aim.
@@ -113,9 +114,9 @@ fn Typist.send(edit self, key: Key, is_down: Bool, is_paused: Bool = false) {
   event = KeyEvent { key: name, code: key.code, shift: @down.has(:shift), repeat }
   gesture = gesture_for(event, is_down) else return
   made = if is_paused {
-    @hands.make_while_paused(gesture, Camera {})
+    @hands.make_while_paused(:arrows(gesture), Camera {})
   } else {
-    @hands.make(gesture, Camera {})
+    @hands.make(:arrows(gesture), Camera {})
   }
 
   if made is some(:steer(latest)) { @steering = latest }
@@ -129,7 +130,7 @@ test "keys that go down in a pause might as well not have, however they repeat o
 ) {
   var idle = Typist {}
   for key in before { idle.send(key, is_down: not idle.down.has(key)) }
-  if is_aiming { _ = idle.hands.make(:toggle_aiming, Camera {}) }
+  if is_aiming { _ = idle.hands.make(:command(:toggle_aiming), Camera {}) }
   idle.hands.pause()
 
   var busy = copy idle
@@ -137,6 +138,6 @@ test "keys that go down in a pause might as well not have, however they repeat o
   for (key, repeats) in afterward {
     if idle.down.has(key) { idle.send(key, is_down: repeats) }
     if busy.down.has(key) { busy.send(key, is_down: repeats) }
-    expect (busy.steering, busy.hands.pointed_at) == (idle.steering, idle.hands.pointed_at)
+    expect (busy.steering, busy.hands.aim.spot) == (idle.steering, idle.hands.aim.spot)
   }
 }

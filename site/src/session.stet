@@ -3,7 +3,8 @@ import browser
 import gpu
 import router
 import ./controls { Steering }
-import ./gestures { Gesture, Hands }
+import ./gestures { Gesture }
+import ./hands { Hands }
 import ./keeping
 import ./keys { Action }
 import ./picture/camera { Camera, Clearing }
@@ -72,11 +73,11 @@ pub fn hear(gesture: Gesture) {
 // Does what a key or a button asks for.
 pub fn perform(action: Action) {
   match action {
-    :dash => hear(:dash)
-    :rest => hear(:rest)
-    :aim => hear(:toggle_aiming)
-    :throw => hear(:throw)
-    :guide => hear(:toggle_guide)
+    :dash => hear(:command(:dash))
+    :rest => hear(:command(:rest))
+    :aim => hear(:command(:toggle_aiming))
+    :throw => hear(:command(:throw))
+    :guide => hear(:command(:toggle_guide))
     :close_up => @is_close_up = not @is_close_up
     :start_over => start_over()
     :scrapbook => pause_for(:scrapbook)

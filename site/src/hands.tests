@@ -27,28 +27,28 @@ fn Play.has_landed(self) -> Bool { @visit.game.player.perch == 1 and @visit.game
 test "a mouse that's still down from dangling a foot doesn't steer Space's dash" {
   set_time_limit(2m)
   var play = Play()
-  play.make(:press(pointer_at(24, 195)), ticks: 270)
-  play.make(:dash, ticks: 21)
-  play.make(:move(pointer_at(25, 195)), ticks: 45)
+  play.make(:pointer(:press(pointer_at(24, 195))), ticks: 270)
+  play.make(:command(:dash), ticks: 21)
+  play.make(:pointer(:move(pointer_at(25, 195))), ticks: 45)
   expect play.has_landed()
 }
 
 test "a press on the footstool dashes for it, though an arrow is still held from dangling a foot" {
   set_time_limit(2m)
   var play = Play()
-  play.make(:hold(:down, with_shift: false), ticks: 300)
-  play.make(:press(pointer_at(101, 140)), ticks: 60)
+  play.make(:arrows(:hold(:down, with_shift: false)), ticks: 300)
+  play.make(:pointer(:press(pointer_at(101, 140))), ticks: 60)
   expect play.has_landed()
 }
 
 test "Show me goes on when you let go of a key that was down before it, or your mouse wobbles" {
   var play = Play()
   (before, after): (Gesture, Gesture) = each(
-    (:hold(:down, with_shift: false), :let_go(:down, with_shift: false)),
-    (:press(pointer_at(70, 80)), :move(pointer_at(71, 80))),
+    (:arrows(:hold(:down, with_shift: false)), :arrows(:let_go(:down, with_shift: false))),
+    (:pointer(:press(pointer_at(70, 80))), :pointer(:move(pointer_at(71, 80)))),
   )
   play.make(before, ticks: 5)
-  play.make(:toggle_guide, ticks: 5)
+  play.make(:command(:toggle_guide), ticks: 5)
   play.make(after, ticks: 5)
   expect play.visit.guide is not none
 }
@@ -56,11 +56,11 @@ test "Show me goes on when you let go of a key that was down before it, or your 
 test "an arrow that's let go after Space in the kitchen stops steering" {
   set_time_limit(3m)
   var play = Play()
-  play.make(:toggle_guide)
+  play.make(:command(:toggle_guide))
   while not play.visit.game.has_arrived() { play.visit.tick() }
-  play.make(:hold(:up, with_shift: false), ticks: 2)
-  play.make(:dash)
-  play.make(:let_go(:up, with_shift: false), ticks: 2)
+  play.make(:arrows(:hold(:up, with_shift: false)), ticks: 2)
+  play.make(:command(:dash))
+  play.make(:arrows(:let_go(:up, with_shift: false)), ticks: 2)
   stopped_at = play.visit.game.player.at
   pass(edit play.visit, 10)
   expect play.visit.game.player.at == stopped_at
@@ -80,16 +80,16 @@ type Motion =
 
 fn gesture_for(motion: Motion) -> Gesture {
   match motion {
-    :order(:press(finger)) => :press(pointer_at(220, 100, id: finger))
-    :order(:dash) => :dash
-    :order(:rest) => :rest
-    :order(:toggle_guide) => :toggle_guide
-    :move(finger) => :move(pointer_at(221, 100, id: finger))
-    :release(finger) => :release(finger)
-    :hold(arrow) => :hold(arrow, with_shift: false)
-    :let_go(arrow) => :let_go(arrow, with_shift: false)
-    :shift(is_down) => :shift(is_down)
-    :blur => :leave_window
+    :order(:press(finger)) => :pointer(:press(pointer_at(220, 100, id: finger)))
+    :order(:dash) => :command(:dash)
+    :order(:rest) => :command(:rest)
+    :order(:toggle_guide) => :command(:toggle_guide)
+    :move(finger) => :pointer(:move(pointer_at(221, 100, id: finger)))
+    :release(finger) => :pointer(:release(finger))
+    :hold(arrow) => :arrows(:hold(arrow, with_shift: false))
+    :let_go(arrow) => :arrows(:let_go(arrow, with_shift: false))
+    :shift(is_down) => :arrows(:shift(is_down))
+    :blur => :arrows(:leave_window)
   }
 }
 
@@ -140,8 +140,9 @@ test "a press is at what's under the pointer, and is never lost if that's floor"
 ) {
   (lens, pointer) = (camera_for(viewing), pointer_across(x, y))
   under = lens.under(pointer.spot)
-  var hands = Hands { is_aiming }
-  match hands.make(:press(pointer), lens) {
+  var hands = Hands()
+  if is_aiming { _ = hands.make(:command(:toggle_aiming), lens) }
+  match hands.make(:pointer(:press(pointer)), lens) {
     some(:press(at) | :throw(at)) => expect (camera.in_knots(at) - under).length() < 15
     else => expect not (0 <= under.x <= 450 and 0 <= under.y <= 200)
   }
@@ -149,9 +150,10 @@ test "a press is at what's under the pointer, and is never lost if that's floor"
 
 test "T throws at what's under the pointer now, though the view has zoomed since it last moved" {
   var hands = Hands()
-  _ = hands.make(:move(pointer_at(150, 60)), wide)
+  _ = hands.make(:pointer(:move(pointer_at(150, 60))), wide)
   close_up = camera_for(Viewing { width: 968, height: 552, zooms_in: true })
-  expect hands.make(:throw, close_up) == :throw(close_up.point_under(pointer_at(150, 60).spot))
+  expect hands.make(:command(:throw), close_up)
+    == :throw(close_up.point_under(pointer_at(150, 60).spot))
 }
 
 test "what a gesture means depends on the view now, and not on any earlier one" (
@@ -166,7 +168,7 @@ test "what a gesture means depends on the view now, and not on any earlier one" 
     _ = steady.make(gesture_for(motion), camera_for(now))
   }
 
-  gesture = last.map(gesture_for) else :throw
+  gesture = last.map(gesture_for) else :command(:throw)
   expect zoomed.make(gesture, camera_for(now)) == steady.make(gesture, camera_for(now))
 }
 
@@ -191,7 +193,7 @@ test "whatever your hands do in a pause, you then steer by just the arrows that 
 test "a Shift that goes down in a pause doesn't step you off the edge, and a drag doesn't go on" {
   var hands = Hands()
   _ = go_through(edit hands, [:hold(:left), :hold(:up)])
-  expect hands.make_while_paused(:let_go(:up, with_shift: true), wide)
+  expect hands.make_while_paused(:arrows(:let_go(:up, with_shift: true)), wide)
     == :steer(Steering { across: -1, down: 0 })
 
   _ = go_through(edit hands, [:order(:press(1))])
