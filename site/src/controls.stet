@@ -10,8 +10,9 @@ const counter = 428 * knot
 
 pub type Sign = Int where -1 <= it <= 1
 
-// The way that the arrow keys point. With `leaps`, they take you over a perch's edge.
-pub data Steering { across: Sign, down: Sign, leaps: Bool = false }
+// The way that the arrow keys point. With `leaps`, they take you over a perch's edge. If they point
+// nowhere, there's no Steering.
+pub data Steering { across: Sign, down: Sign, leaps: Bool = false } where across != 0 or down != 0
 
 // An order stands until the next, so a foot stays dangled while you line up your dash.
 // While `is_running_on`, it's a run that you didn't choose, and any perch ends it.
@@ -71,9 +72,7 @@ pub fn Controls.give(edit self, order: Order) { self = Controls { order } }
 
 pub fn Controls.stop_steering(edit self) { @steering = none }
 
-pub fn Controls.steer(edit self, steering: Steering) {
-  @steering = if steering.across == 0 and steering.down == 0 { none } else { steering }
-}
+pub fn Controls.steer(edit self, steering: Steering) { @steering = steering }
 
 pub fn Controls.next_order(edit self, game: Game) -> Order {
   // You land as you would from a dash for this perch.

@@ -126,7 +126,7 @@ fn Hands.steer(edit self, held: [Arrow], camera: Camera, leaps: Bool) -> Input {
     (sign(held, :left, :right), sign(held, :up, :down))
   }
 
-  :steer(Steering { across, down, leaps })
+  if across == 0 and down == 0 { :stop_steering } else { :steer(Steering { across, down, leaps }) }
 }
 
 fn sign(held: [Arrow], less: Arrow, more: Arrow) -> Sign {

@@ -184,10 +184,9 @@ test "whatever your hands do in a pause, you then steer by just the arrows that 
     still_down.retain(arrow => motion != :let_go(arrow) and motion != :blur)
   }
 
-  at_rest = Input.steer(Steering { across: 0, down: 0 })
   wanted = go_through(edit steady, still_down.map(arrow => Motion.hold(arrow)))
-  expect heard.all(input => input is :steer(_))
-  expect (heard.last() else at_rest) == (wanted.last() else at_rest)
+  expect heard.all(input => input is :steer(_) | :stop_steering)
+  expect (heard.last() else :stop_steering) == (wanted.last() else :stop_steering)
 }
 
 test "a Shift that goes down in a pause doesn't step you off the edge, and a drag doesn't go on" {

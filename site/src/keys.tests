@@ -3,6 +3,7 @@ import ./controls { Steering }
 import ./hands { Hands }
 import ./picture/camera { Camera }
 import ./rules/floor
+import ./visit { Input }
 
 fn key_of(command: Command<Action>) -> KeyEvent {
   KeyEvent { key: if command.keys == "space" { " " } else { command.keys } }
@@ -35,8 +36,13 @@ table Key | code: Str {
   shift   | "ShiftLeft"
 }
 
+fn keep_track(edit steering: Steering?, input: Input?) {
+  if input is some(:steer(latest)) { steering = latest }
+  if input == :stop_steering { steering = none }
+}
+
 test "you steer by the keys that are down now, in whatever order they came" (toggled: List<Key>) {
-  var hands = Hands(), down = Set<Key>(), steering = Steering { across: 0, down: 0 }
+  var hands = Hands(), down = Set<Key>(), steering: Steering? = none
   for key in toggled {
     if down.has(key) { _ = down.swap_remove(key) } else { _ = down.add(key) }
     event = KeyEvent {
@@ -46,12 +52,12 @@ test "you steer by the keys that are down now, in whatever order they came" (tog
     }
 
     if gesture_for(event, is_down: down.has(key)) is some(gesture) {
-      if hands.make(:arrows(gesture), Camera {}) is some(:steer(latest)) { steering = latest }
+      keep_track(edit steering, hands.make(:arrows(gesture), Camera {}))
     }
 
-    expect steering.across == Int(down.has(:right)) - Int(down.has(:left))
-    expect steering.down == Int(down.has(:down)) - Int(down.has(:up))
-    expect steering.leaps == down.has(:shift) or (steering.across, steering.down) == (0, 0)
+    expect (steering?.across else 0) == Int(down.has(:right)) - Int(down.has(:left))
+    expect (steering?.down else 0) == Int(down.has(:down)) - Int(down.has(:up))
+    expect steering?.leaps == down.has(:shift) or steering is none
   }
 }
 
@@ -100,11 +106,7 @@ test "while you aim, each tap of an arrow moves the throw five knots that way in
 }
 
 // A keyboard, and where it has left your steering and your aim.
-type Typist {
-  hands: Hands = Hands(),
-  down: List<Key> = [],
-  steering: Steering = Steering { across: 0, down: 0 },
-}
+type Typist { hands: Hands = Hands(), down: List<Key> = [], steering: Steering? = none }
 
 fn Typist.send(edit self, key: Key, is_down: Bool, is_paused: Bool = false) {
   repeat = is_down and @down.has(key)
@@ -119,7 +121,7 @@ fn Typist.send(edit self, key: Key, is_down: Bool, is_paused: Bool = false) {
     @hands.make(:arrows(gesture), Camera {})
   }
 
-  if made is some(:steer(latest)) { @steering = latest }
+  keep_track(edit @steering, made)
 }
 
 test "keys that go down in a pause might as well not have, however they repeat or come up" (

@@ -2,7 +2,6 @@
 import browser
 import gpu
 import router
-import ./controls { Steering }
 import ./gestures { Gesture }
 import ./hands { Hands }
 import ./keeping
@@ -154,7 +153,7 @@ fn tick(edit visit: Visit) {
 fn forget_gestures(edit visit: Visit) {
   @hands.start_afresh()
   @inputs.clear()
-  if visit.controls.steering is not none { visit.hear(:steer(Steering { across: 0, down: 0 })) }
+  if visit.controls.steering is not none { visit.hear(:stop_steering) }
 }
 
 // How the words wrap depends on the window, the font and the device, so only the browser knows.

@@ -13,6 +13,7 @@ pub type Input =
   | press(Point)
   | drag(Point)
   | steer(Steering)
+  | stop_steering
   | dash
   | rest
   | throw(Point)
@@ -20,9 +21,8 @@ pub type Input =
 
 fn Input.starts_the_clock(self) -> Bool {
   match self {
-    :press(_) | :dash | :throw(_) | :toggle_guide => true
-    :steer(steering) => steering.across != 0 or steering.down != 0
-    :drag(_) | :rest => false
+    :press(_) | :steer(_) | :dash | :throw(_) | :toggle_guide => true
+    :drag(_) | :stop_steering | :rest => false
   }
 }
 
@@ -112,11 +112,7 @@ pub fn Visit.hear(edit self, input: Input) {
   // No input moves the clock's hands, and only these start it.
   claim @race.ticks == old @race.ticks
   claim @race.has_started
-    == (old @race.has_started or match input {
-      :press(_) | :dash | :throw(_) | :toggle_guide => true
-      :steer(steering) => (steering.across, steering.down) != (0, 0)
-      else => false
-    })
+    == (old @race.has_started or input is :press(_) | :steer(_) | :dash | :throw(_) | :toggle_guide)
 
   claim @race.is_practice
     == (old @race.is_practice or (input == :toggle_guide and not @game.has_arrived()))
@@ -131,6 +127,7 @@ pub fn Visit.hear(edit self, input: Input) {
     :drag(at) if @game.player.is_on_floor => @steer_for(at)
     :drag(at) => @controls.drag_foot(at)
     :steer(steering) => @controls.steer(steering)
+    :stop_steering => @controls.stop_steering()
     :dash => @controls.dash(@game)
     :rest => @controls.give(:stay)
     :toggle_guide => {

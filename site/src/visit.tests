@@ -1,5 +1,4 @@
 import random
-import ./controls { Sign }
 import ./playing { dash, knots, pass }
 import ./rules/floor { knot }
 import ./rules/room { Hop }
@@ -58,7 +57,7 @@ test "you're hugged on your first step off the sofa, onto the resting carpet or 
 test "the arrow keys stop at the edge with a foot out, unless they leap" {
   var visit = Visit(1)
   act(edit visit, :steer(Steering { across: 1, down: 0 }), 40)
-  act(edit visit, :steer(Steering { across: 0, down: 0 }), 5)
+  act(edit visit, :stop_steering, 5)
   expect visit.game.player.toe == knots(63, 116) and visit.game.hugs == 0
   act(edit visit, :steer(Steering { across: 1, down: 0, leaps: true }), 5)
   expect visit.game.hugs == 1
@@ -70,14 +69,20 @@ fn has_foot_well_placed(game: Game) -> Bool {
   room.is_safe_hop(perches, you.perch, hop)
 }
 
-const round_the_perch: List<(Sign, Sign)> = [(0, -1), (-1, 0), (0, 1), (1, 0), (0, 0)]
+const round_the_perch: List<Input> = [
+  :steer(Steering { across: 0, down: -1 }),
+  :steer(Steering { across: -1, down: 0 }),
+  :steer(Steering { across: 0, down: 1 }),
+  :steer(Steering { across: 1, down: 0 }),
+  :stop_steering,
+]
 
 test "the arrow keys and Space cross a room, with no pointer" {
   set_time_limit(3m)
   var visit = Visit(each(1, 12))
   for from in 0..visit.game.room.hops.size {
-    for (across, down) in round_the_perch {
-      visit.hear(:steer(Steering { across, down }))
+    for input in round_the_perch {
+      visit.hear(input)
       for _ in 0..60 {
         if not has_foot_well_placed(visit.game) { visit.tick() }
       }

@@ -1,4 +1,3 @@
-import ../controls { Steering }
 import ../playing { hold_left, knots, left, pass, run }
 import ../visit { Input, Visit }
 import ./furnishing
@@ -12,7 +11,7 @@ test "the kettle takes eight seconds for each hop" {
 
 test "the clock waits for a press, a dash, an arrow, a throw or Show me" {
   var visit = Visit(1)
-  for input in [Input.rest, :drag(on_the_carpet), :steer(Steering { across: 0, down: 0 })] {
+  for input in [Input.rest, :drag(on_the_carpet), :stop_steering] {
     visit.hear(input)
     pass(edit visit, 5)
   }

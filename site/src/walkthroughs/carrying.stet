@@ -1,5 +1,4 @@
 // The proof that a run which turns by itself at a marble never takes you off a perch afterward.
-import ../controls { Steering }
 import ../rules/crossing
 import ../rules/floor { Point, distance, knot }
 import ../rules/luring { is_perched }
@@ -59,7 +58,7 @@ fn go_through(edit visit: Visit, number: Size, happening: Happening) {
     :tick => visit.tick()
     :wobble(at) => if distance(visit.marbles[number].at, at) <= 8 * knot { visit.hear(:drag(at)) }
     :throw(at) => visit.hear(:throw(at))
-    :let_go_of_arrows => visit.hear(:steer(Steering { across: 0, down: 0 }))
+    :let_go_of_arrows => visit.hear(:stop_steering)
   }
 
   proof left_alone.dash_keeps_its_goal(before.room.perches[perch], before.player.at)
