@@ -3,10 +3,13 @@ import ./rules/floor { Point, knot }
 import ./rules/game { Game }
 import ./rules/perch { find_underfoot }
 import ./rules/player { Order }
-import ./rules/room
 
 // You stop short of the kitchen counter.
 const counter = 428 * knot
+
+// A run into the kitchen ends in a stroll to here, which takes you well in from the threshold but
+// not right up to the counter.
+const strolling_stop = counter - 8 * knot
 
 pub type Sign = Int where -1 <= it <= 1
 
@@ -14,16 +17,23 @@ pub type Sign = Int where -1 <= it <= 1
 // nowhere, there's no Steering.
 pub data Steering { across: Sign, down: Sign, leaps: Bool = false } where across != 0 or down != 0
 
-// An order stands until the next, so a foot stays dangled while you line up your dash.
-// While `is_running_on`, it's a run that you didn't choose, and any perch ends it.
+// What you're doing: what you were told to, or running on by yourself until you reach any perch.
+pub type Course = told(Order) | running_on(goal: Point)
+
+// A course stands until the next, so a foot stays dangled while you line up your dash.
 pub type Controls {
-  pub readonly order: Order = :stay,
+  pub readonly course: Course = :told(:stay),
   pub readonly steering: Steering? = none,
-  pub readonly is_running_on: Bool = false,
 }
-  claim if @is_running_on { @order is :run(_) }
 
 pub fn Controls.new() -> Controls { Controls {} }
+
+pub fn Controls.order(self) -> Order {
+  match @course {
+    :told(order) => order
+    :running_on(goal) => :run(goal)
+  }
+}
 
 // Pressing on another perch runs for it, and pressing anywhere else dangles a foot that way.
 pub fn Controls.press(edit self, game: Game, at: Point) {
@@ -38,15 +48,22 @@ fn destination(game: Game, at: Point) -> Point? {
   if game.has_arrived() or game.is_hugged() { return none }
   if find_underfoot(game.room.perches, at) is some(number) {
     is_there_already = number == game.player.perch and not game.player.is_on_floor
-    return if is_there_already { none } else { game.room.perches[number].core_near(game.player.at) }
+    return if is_there_already { none } else { landing_on(game, number) }
   }
 
   if game.player.is_on_floor { at } else { none }
 }
 
+// A run for a perch goes in from its edge, to the nearest part of its core.
+fn landing_on(game: Game, perch: Size) -> Point {
+  proved require perch < game.room.perches.size
+
+  game.room.perches[perch].core_near(game.player.at)
+}
+
 // Dragging moves a dangled foot, but never takes you off a perch.
 pub fn Controls.drag_foot(edit self, at: Point) {
-  if @order is :reach(_) { @order = reach_for(at) }
+  if @course is :told(:reach(_)) { @course = :told(reach_for(at)) }
 }
 
 fn reach_for(at: Point) -> Order { :reach(Point { ..at, x: min(at.x, counter) }) }
@@ -58,38 +75,31 @@ pub fn Controls.dash(edit self, game: Game) {
 }
 
 pub fn Controls.run_on(edit self, game: Game) {
-  spec next = game.player.perch + 1
-  proved require game.player.is_on_floor and not game.is_hugged()
-  claim @is_running_on and @steering is none
-  claim @order == :run(game.room.perches[next].core_near(game.player.at))
+  spec next = game.room.perches[game.player.perch + 1]
+  proved require game.player.is_on_floor
+  claim @course == :running_on(next.core_near(game.player.at)) and @steering is none
 
-  proof room.one_perch_holds(game.room, next, game.room.perches[next].centre)
-  @dash(game)
-  @is_running_on = true
+  self = Controls { course: :running_on(landing_on(game, game.player.perch + 1)) }
 }
 
-pub fn Controls.give(edit self, order: Order) { self = Controls { order } }
+pub fn Controls.give(edit self, order: Order) { self = Controls { course: :told(order) } }
 
 pub fn Controls.stop_steering(edit self) { @steering = none }
 
 pub fn Controls.steer(edit self, steering: Steering) { @steering = steering }
 
 pub fn Controls.next_order(edit self, game: Game) -> Order {
-  // You land as you would from a dash for this perch.
-  if @is_running_on and not game.player.is_on_floor {
-    landing = game.room.perches[game.player.perch].core_near(game.player.at)
-    (@order, @is_running_on) = (:run(landing), false)
-  }
-
   if game.is_hugged() {
     @give(:stay)
-  } else if game.has_arrived() and @order is :run(_) {
-    @order = :reach(Point { ..game.player.at, x: counter - 8 * knot })
+  } else if game.has_arrived() and @order() is :run(_) {
+    @course = :told(:reach(Point { ..game.player.at, x: strolling_stop }))
   } else if @steering is some(steering) {
-    (@order, @is_running_on) = (steering.order(game), false)
+    @course = :told(steering.order(game))
+  } else if @course is :running_on(_) and not game.player.is_on_floor {
+    @course = :told(:run(landing_on(game, game.player.perch)))
   }
 
-  @order
+  @order()
 }
 
 fn Steering.order(self, game: Game) -> Order {

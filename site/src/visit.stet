@@ -82,10 +82,7 @@ pub fn Visit.is_lesson(self) -> Bool { @seed == 1 }
 
 // This order stands, and neither the guide, an arrow key nor a landing will replace it.
 pub spec fn Visit.is_told(self, order: Order) -> Bool {
-  @guide is none
-    and @controls.steering is none
-    and not @controls.is_running_on
-    and @controls.order == order
+  @guide is none and @controls.steering is none and @controls.course == :told(order)
 }
 
 // The same marbles are in the room, and none has left your pocket.
@@ -176,15 +173,14 @@ spec fn Visit.has_fetched(self, order: Order) -> Bool {
 
 pub fn Visit.tick(edit self) {
   spec decided = (old self).decided()
-  claim @game.is_one_tick_from(old @game, decided.controls.order) and @guide == decided.guide
+  claim @game.is_one_tick_from(old @game, decided.controls.order()) and @guide == decided.guide
 
   // The order stands, unless it has fetched a marble. Then you turn for the next perch.
-  claim if not @has_fetched(decided.controls.order) { @controls == decided.controls }
-  claim if @has_fetched(decided.controls.order) {
-    @controls.is_running_on
-      and @controls.steering is none
-      and @controls.order
-        == :run(@game.room.perches[@game.player.perch + 1].core_near(@game.player.at))
+  claim if not @has_fetched(decided.controls.order()) { @controls == decided.controls }
+  claim if @has_fetched(decided.controls.order()) {
+    @controls.steering is none
+      and @controls.course
+        == :running_on(@game.room.perches[@game.player.perch + 1].core_near(@game.player.at))
   }
 
   claim @marbles.size == old @marbles.size
@@ -209,7 +205,9 @@ pub fn Visit.tick(edit self) {
   for edit marble in @marbles { marble.follow(@game) }
   @race.follow(@game, @marbles)
 
-  if @marbles.any(marble => marble.whereabouts == :carried and @controls.order == :run(marble.at)) {
+  if @marbles.any(
+    marble => marble.whereabouts == :carried and @controls.order() == :run(marble.at)
+  ) {
     @controls.run_on(@game)
   }
 }

@@ -139,7 +139,7 @@ test "a marble can't be pressed until it shows, and is then fetched on the way t
   var visit = Visit(1)
   spot = visit.marbles[0].at
   act(edit visit, :press(spot), 1)
-  expect visit.controls.order is :reach(_)
+  expect visit.controls.order() is :reach(_)
 
   act(edit visit, :press(knots(0, 170)), 330)
   act(edit visit, :press(spot), 25)
@@ -168,7 +168,7 @@ test "of two marbles that lie side by side, you run for the one that you pressed
   by_hand.gather_heap(edit visit, knots(93, 108))
   for marble in copy visit.marbles[1..] {
     visit.hear(:press(marble.at))
-    expect visit.controls.order == :run(marble.at)
+    expect visit.controls.order() == :run(marble.at)
   }
 }
 

@@ -90,7 +90,7 @@ pub fn press_perch(edit visit: Visit, number: Size) {
   proved require number < visit.game.room.perches.size
   claim identical(visit.game, game) and identical(visit.marbles, old visit.marbles)
   claim if is_perched(game, number) or game.is_hugged() or game.has_arrived() {
-    visit.guide is none and visit.controls.steering is none and visit.controls.order is :reach(_)
+    visit.guide is none and visit.controls.steering is none and visit.controls.order() is :reach(_)
   } else {
     visit.is_told(:run(game.room.perches[number].core_near(game.player.at)))
   }

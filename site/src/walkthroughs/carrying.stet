@@ -31,16 +31,19 @@ pub fn run_on(edit visit: Visit, number: Size, happenings: [Happening]) -> Size?
 
 spec fn is_on_way(visit: Visit, number: Size) -> Bool {
   marble = visit.marbles.get(number) else return false
-  visit.game.is_hugged() or (visit.controls.is_running_on and marble.whereabouts == :carried)
+  visit.game.is_hugged()
+    or (visit.controls.course is :running_on(_) and marble.whereabouts == :carried)
 }
 
 spec fn will_stay(visit: Visit, perch: Size) -> Bool {
   game = visit.game
   is_perched(game, perch)
-    and (visit.controls.is_running_on or game.has_arrived() or match visit.controls.order {
-      :run(goal) => goal == game.room.perches[perch].core_near(game.player.at)
-      else => true
-    })
+    and (visit.controls.course is :running_on(_)
+      or game.has_arrived()
+      or match visit.controls.order() {
+        :run(goal) => goal == game.room.perches[perch].core_near(game.player.at)
+        else => true
+      })
 }
 
 fn go_through(edit visit: Visit, number: Size, happening: Happening) {
@@ -53,7 +56,7 @@ fn go_through(edit visit: Visit, number: Size, happening: Happening) {
   claim if not old visit.game.player.is_on_floor { is_perched(visit.game, perch) }
 
   spec before = visit.game
-  spec order = visit.decided().controls.order
+  spec order = visit.decided().controls.order()
   match happening {
     :tick => visit.tick()
     :wobble(at) => if distance(visit.marbles[number].at, at) <= 8 * knot { visit.hear(:drag(at)) }

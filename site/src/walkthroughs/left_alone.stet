@@ -14,10 +14,10 @@ import ../visit { Visit }
 pub fn is_idle(visit: Visit) -> Bool {
   game = visit.game
   perch = game.room.perches[game.player.perch]
-  stays_on_perch = match visit.controls.order {
+  stays_on_perch = match visit.controls.order() {
     :stay => true
     :reach(aim) => perch.holds(aim)
-    :run(_) if visit.controls.is_running_on => true
+    :run(_) if visit.controls.course is :running_on(_) => true
     :run(goal) => game.has_arrived() or goal == perch.core_near(game.player.at)
   }
 
@@ -38,7 +38,7 @@ pub fn walk_away(edit visit: Visit) {
 
     spec before = visit
     tick(edit visit)
-    proof peace.keeps_calming(before.game, visit.game, before.decided().controls.order, ticks)
+    proof peace.keeps_calming(before.game, visit.game, before.decided().controls.order(), ticks)
   }
 }
 
@@ -63,7 +63,7 @@ spec fn is_same_game(visit: Visit, start: Visit) -> Bool {
 // How far your foot may still go while it's stretched out. In the kitchen, a run becomes a stroll.
 spec fn way_in(visit: Visit) -> Int {
   if visit.game.is_hugged() { return 0 }
-  match visit.controls.order {
+  match visit.controls.order() {
     :reach(aim) => distance(visit.game.player.toe, aim)
     :run(_) if visit.game.has_arrived() => floor.diagonal + floor.least_progress
     else => 0
@@ -83,7 +83,7 @@ fn let_foot_come_in(edit visit: Visit) {
 
 fn tick(edit visit: Visit) {
   proved require is_idle(visit)
-  claim visit.game.is_one_tick_from(old visit.game, (old visit).decided().controls.order)
+  claim visit.game.is_one_tick_from(old visit.game, (old visit).decided().controls.order())
   claim is_idle(visit) and is_same_game(visit, old visit)
   claim way_in(visit) <= max(way_in(old visit) - floor.least_progress, 0)
   claim old visit.game.is_hugged() or not visit.game.player.is_on_floor
@@ -91,7 +91,7 @@ fn tick(edit visit: Visit) {
 
   spec before = visit.game
   spec perch = before.room.perches[before.player.perch]
-  spec order = visit.decided().controls.order
+  spec order = visit.decided().controls.order()
   visit.tick()
   prove before.is_hugged() or order is not :run(_) or not before.has_arrived()
   proof dash_keeps_its_goal(perch, before.player.at)

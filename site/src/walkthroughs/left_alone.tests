@@ -21,7 +21,7 @@ test "if you land a dash, throw a sock and walk away, the pattern comes back" {
   var visit = dangle_foot(300)
   dash(edit visit)
   visit.hear(:throw(knots(200, 20)))
-  expect is_idle(visit) and visit.controls.order is :run(_)
+  expect is_idle(visit) and visit.controls.order() is :run(_)
 
   walk_away(edit visit)
   expect visit.game.carpet.places == Visit(1).game.carpet.places and visit.game.player.perch == 1
