@@ -1,17 +1,15 @@
 // The proof that a run which turns by itself at a marble never takes you off a perch afterward.
-import ../rules/crossing
 import ../rules/floor { Point, distance, knot }
 import ../rules/luring { is_perched }
-import ../rules/room
 import ../visit { Visit }
-import ./left_alone
+import ./staying { will_stay }
 
 // What may happen without your giving a new order. A `wobble` is a drag on the marble's place.
 pub type Happening = tick | wobble(Point) | throw(Point) | let_go_of_arrows
 
 // This plays one tick of a run for a marble. If that picks it up, it goes through what happens
 // next, and returns the first perch that you stand on.
-pub fn run_on(edit visit: Visit, number: Size, happenings: [Happening]) -> Size? {
+pub fn carry_to_perch(edit visit: Visit, number: Size, happenings: [Happening]) -> Size? {
   proved require number < visit.marbles.size and visit.is_told(:run(visit.marbles[number].at))
   claim if result is some(first) { is_perched(visit.game, first) }
 
@@ -20,7 +18,11 @@ pub fn run_on(edit visit: Visit, number: Size, happenings: [Happening]) -> Size?
 
   var first: Size? = none
   for happening in happenings {
-    invariant if first is some(perch) { will_stay(visit, perch) } else { is_on_way(visit, number) }
+    invariant if first is some(perch) {
+      is_perched(visit.game, perch) and will_stay(visit)
+    } else {
+      is_on_way(visit, number)
+    }
 
     go_through(edit visit, number, happening)
     if first is none and not visit.game.player.is_on_floor { first = visit.game.player.perch }
@@ -35,24 +37,13 @@ spec fn is_on_way(visit: Visit, number: Size) -> Bool {
     or (visit.controls.course is :running_on(_) and marble.whereabouts == :carried)
 }
 
-spec fn will_stay(visit: Visit, perch: Size) -> Bool {
-  game = visit.game
-  is_perched(game, perch)
-    and (visit.controls.course is :running_on(_)
-      or game.has_arrived()
-      or match visit.controls.order() {
-        :run(goal) => goal == game.room.perches[perch].core_near(game.player.at)
-        else => true
-      })
-}
-
 fn go_through(edit visit: Visit, number: Size, happening: Happening) {
   spec perch = old visit.game.player.perch
   proved require visit.guide is none and visit.controls.steering is none
   proved require number < visit.marbles.size
-  proved require is_on_way(visit, number) or will_stay(visit, visit.game.player.perch)
+  proved require is_on_way(visit, number) or will_stay(visit)
   claim visit.guide is none and visit.controls.steering is none
-  claim is_on_way(visit, number) or will_stay(visit, visit.game.player.perch)
+  claim is_on_way(visit, number) or will_stay(visit)
   claim if not old visit.game.player.is_on_floor { is_perched(visit.game, perch) }
 
   spec before = visit.game
@@ -64,11 +55,9 @@ fn go_through(edit visit: Visit, number: Size, happening: Happening) {
     :let_go_of_arrows => visit.hear(:stop_steering)
   }
 
-  proof left_alone.dash_keeps_its_goal(before.room.perches[perch], before.player.at)
   proof {
     if happening == :tick and not before.player.is_on_floor and order is :run(goal) {
-      crossing.runs_one_step(before, visit.game, goal)
-      room.one_perch_holds(before.room, perch, visit.game.player.at)
+      staying.walks_in(before, visit.game, goal)
     }
   }
 }

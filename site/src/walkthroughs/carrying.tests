@@ -12,7 +12,7 @@ test "whatever happens on the way back with a marble, you stay on the first perc
   happenings = List.filled(90, Happening.tick).flat_map(tick => [tick] + meanwhile)
   var first: Size? = none
   while visit.marbles[number].whereabouts == :lying and visit.game.hugs == 0 {
-    first = run_on(edit visit, number, happenings)
+    first = carry_to_perch(edit visit, number, happenings)
   }
 
   expect first == perch and visit.game.player.perch == perch and visit.game.hugs == 0

@@ -1,27 +1,20 @@
 // The proof that the pattern comes back when you take your hands off the controls. Your last order
 // still stands then, so it has to be shown never to put a foot out again.
-import ../rules/crossing
 import ../rules/floor { Point, distance }
 import ../rules/game { Game }
 import ../rules/peace { is_calming }
-import ../rules/perch { Perch }
 import ../rules/player { Order }
-import ../rules/room
 import ../rules/settling { longest_walk }
 import ../visit { Visit }
+import ./staying { will_stay }
 
-// Show me is off or has finished, and you're in a hug, or else on a perch that you won't leave.
+// This asks more than `will_stay`: no foot will be put out, no arrow steers, and Show me is off or
+// has finished. A hug will do too, since it ends on a perch with no order.
 pub fn is_idle(visit: Visit) -> Bool {
   game = visit.game
   perch = game.room.perches[game.player.perch]
-  stays_on_perch = match visit.controls.order() {
-    :stay => true
-    :reach(aim) => perch.holds(aim)
-    :run(_) if visit.controls.course is :running_on(_) => true
-    :run(goal) => game.has_arrived() or goal == perch.core_near(game.player.at)
-  }
-
-  is_at_ease = not game.player.is_on_floor and visit.controls.steering is none and stays_on_perch
+  will_dangle = visit.controls.order() is :reach(aim) and not perch.holds(aim)
+  is_at_ease = will_stay(visit) and not will_dangle and visit.controls.steering is none
   (visit.guide is none or game.has_arrived()) and (game.is_hugged() or is_at_ease)
 }
 
@@ -47,13 +40,6 @@ pub fn pull_foot_in(edit visit: Visit) {
   claim if not old visit.game.player.is_on_floor { is_idle(visit) }
 
   visit.hear(:rest)
-}
-
-// So does a dash that lands on the perch that it was for, since it makes for the nearest part of
-// that perch all the way.
-pub proof fn dash_keeps_its_goal(perch: Perch, at: Point) {
-  spec goal = perch.core_near(at)
-  claim perch.core_near(floor.step(at, goal, player.pace)) == goal
 }
 
 spec fn is_same_game(visit: Visit, start: Visit) -> Bool {
@@ -90,17 +76,16 @@ fn tick(edit visit: Visit) {
   claim if way_in(old visit) == 0 { not visit.game.player.is_dangling() }
 
   spec before = visit.game
-  spec perch = before.room.perches[before.player.perch]
   spec order = visit.decided().controls.order()
   visit.tick()
   prove before.is_hugged() or order is not :run(_) or not before.has_arrived()
-  proof dash_keeps_its_goal(perch, before.player.at)
   proof {
-    if not before.is_hugged() { stays_on_perch(before, visit.game, order) }
+    if not before.is_hugged() { takes_idle_step(before, visit.game, order) }
   }
 }
 
-proof fn stays_on_perch(before: Game, after: Game, order: Order) {
+// This is one tick of an idle visit. Its order has been chosen, so any run is for this perch.
+proof fn takes_idle_step(before: Game, after: Game, order: Order) {
   spec perch = before.room.perches[before.player.perch]
 
   require not before.player.is_on_floor and after.is_one_tick_from(before, order)
@@ -111,6 +96,7 @@ proof fn stays_on_perch(before: Game, after: Game, order: Order) {
   }
 
   claim not after.player.is_on_floor and after.player.perch == before.player.perch
+  claim if order is :run(goal) { goal == perch.core_near(after.player.at) }
   claim if order is :reach(aim) {
     floor.is_good_step(before.player.toe, after.player.toe, aim, player.pace)
       and (after.player.toe != aim or not after.player.is_dangling())
@@ -122,8 +108,5 @@ proof fn stays_on_perch(before: Game, after: Game, order: Order) {
     prove before.room.perches[before.player.perch].reach_for(aim) == aim
   }
 
-  if order is :run(goal) {
-    crossing.runs_one_step(before, after, goal)
-    room.one_perch_holds(before.room, before.player.perch, after.player.at)
-  }
+  if order is :run(goal) { staying.walks_in(before, after, goal) }
 }
