@@ -34,7 +34,7 @@ pub fn is_ready(game: Game, aim: Point) -> Bool {
 
   lure = game.room.perches[game.player.perch].reach_for(aim)
   if game.player.toe != lure or not game.player.is_dangling() { return false }
-  if game.socks.any(thrown => thrown.age < sock.worn_out) { return false }
+  if game.socks.any(thrown => thrown.age < sock.flat_age) { return false }
 
   lures = game.lures()
   prove lures == [lure]

@@ -19,7 +19,7 @@ fn picture(tab: BrowserTab) -> List<TestColor> {
   List.filled_by(23 * 10, n => colour_at(tab, 4 + n % 23 * 20, 16 + n / 23 * 20))
 }
 
-// The sock is worn out after 9.7 seconds, and by 11 the heap is on its way home.
+// The sock is flat after 9.7 seconds, and by 11 the heap is on its way home.
 test "a game that's paused with a sock out, or in a hug, goes on just as one that never was" {
   set_time_limit(40m)
   shown = each(Reading.all)

@@ -93,7 +93,7 @@ pub spec fn Visit.keeps_marbles(self, before: Visit) -> Bool {
   }
 }
 
-// Any input takes over from the guide.
+// Any input stops a guide that's playing. If none is, `toggle_guide` starts one.
 pub fn Visit.hear(edit self, input: Input) {
   claim if input is :throw(_) {
     @game.has_thrown_a_sock(old @game)
@@ -197,13 +197,13 @@ pub fn Visit.tick(edit self) {
   }
 
   // The exceptions are the counts of ticks and hugs, which could overflow in ten billion years.
-  claim never panics except [Race.follow, Game.play]
+  claim never panics except [Race.step, Game.play]
   claim terminates
 
   order = @choose_order()
   @game.step(order)
-  for edit marble in @marbles { marble.follow(@game) }
-  @race.follow(@game, @marbles)
+  for edit marble in @marbles { marble.step(@game) }
+  @race.step(@game, @marbles)
 
   if @marbles.any(
     marble => marble.whereabouts == :carried and @controls.order() == :run(marble.at)

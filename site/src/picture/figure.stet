@@ -63,8 +63,8 @@ pub fn Figure.pieces(self, game: Game, time: F32) -> List<Piece> {
   flail = if game.is_hugged() { sin(time * 22) * 4 } else { sin(time * 2.3) * (0.5 + dangle) }
   spread = if game.is_hugged() { 1 } else { dangle }
 
-  parts = leg(-1, left_foot, has_sock: game.socks.size < 1)
-    + leg(1, right_foot, has_sock: game.socks.size < 2)
+  parts = leg(-1, left_foot, has_sock: game.socks_on() >= 2)
+    + leg(1, right_foot, has_sock: game.socks_on() >= 1)
     + arm(-1, swing + flail, spread)
     + arm(1, -swing - flail, spread)
     + head_and_shoulders(-dangle * 2)

@@ -7,12 +7,12 @@ import shading {
 import ./paint { cover, outside_box, outside_heart, shadow_fall }
 
 // The last two also cut a shape out of the box.
-pub type Finish = smooth | cloth | stripes | gingham | wood | knit | buttoned | ring | heart
+pub type Surface = smooth | cloth | stripes | gingham | wood | knit | buttoned | ring | heart
 
-pub data Material { finish: Finish, colour: Rgb, accent: Rgb }
+pub data Material { surface: Surface, colour: Rgb, accent: Rgb }
 
-pub fn Material.new(finish: Finish, colour: u32, accent: u32? = none) -> Material {
-  Material { finish, colour: srgb(colour), accent: accent.map(srgb) else (srgb(colour) * 0.5) }
+pub fn Material.new(surface: Surface, colour: u32, accent: u32? = none) -> Material {
+  Material { surface, colour: srgb(colour), accent: accent.map(srgb) else (srgb(colour) * 0.5) }
 }
 
 // `height` is how far it stands above what's under it, and `plumpness` how far in its edges curve.
@@ -91,7 +91,7 @@ fn Piece.local(self, at: Vec2) -> Vec2 { (at - @at).rotate(vec2(@facing.x, -@fac
 
 fn Piece.outside(self, at: Vec2) -> F32 {
   edge = outside_box(@local(at), @half_size, @rounding)
-  match @material.finish {
+  match @material.surface {
     :ring => abs(edge) - 0.45
     :heart => outside_heart(@local(at) / @half_size) * @half_size.x
     else => edge
@@ -110,7 +110,7 @@ fn Piece.colour_at(self, at: Vec2, pixel: F32) -> Rgba {
 }
 
 fn Material.colour_at(self, at: Vec2, pixel: F32) -> Rgb {
-  accent: F32 = match @finish {
+  accent: F32 = match @surface {
     :smooth | :ring | :heart => 0
     :cloth => noise(at * 2) * 0.25 + noise(at * 0.15) * 0.35
     :stripes => stripe(at.x * 2.6, pixel * 2.6)

@@ -1,6 +1,6 @@
 // A thrown sock tumbles through the air, is tossed about on its heap, and ends up flat and grey.
 import shading { direction, saturate, sin, smoothstep, vec2 }
-import ../rules/sock { Sock, flight, worn_out }
+import ../rules/sock { Sock, flat_age, flight }
 import ./camera { in_knots }
 import ./figure { sock_wool }
 import ./piece { Material, Piece, sausage }
@@ -9,10 +9,10 @@ const loved_flat = Material(:stripes, 0xcfcac0, accent: 0x8fa383)
 
 // `between` is how much of a tick has passed since the latest one.
 pub fn pieces_of(sock: Sock, between: F32) -> List<Piece> {
-  age = min(F32(sock.age) + between, F32(worn_out))
+  age = min(F32(sock.age) + between, F32(flat_age))
   flown = saturate(age / F32(flight))
   altitude = 4 * flown * (1 - flown)
-  freshness = smoothstep(F32(worn_out), F32(worn_out - 60), age)
+  freshness = smoothstep(F32(flat_age), F32(flat_age - 60), age)
   at = in_knots(sock.from).mix(in_knots(sock.to), flown)
   facing = direction(flown * 9 + sin(age * 0.4) * 0.35 * freshness)
 

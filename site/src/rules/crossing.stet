@@ -66,7 +66,7 @@ pub spec fn is_dashing(game: Game, from: Size, ticks: Ticks) -> Bool {
     and not game.is_hugged()
     and game.player.warm_spot == lure
     and game.player.warmth > player.head_start - ticks
-    and sock.are_as_old_as(game.socks, sock.worn_out)
+    and sock.are_as_old_as(game.socks, sock.flat_age)
     and has_bare_ring(game.carpet, Ring.after(lure, ticks))
     and room.is_safe_dash(game.room.perches, dash, game.player.at, ticks)
 }

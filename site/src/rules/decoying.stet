@@ -15,7 +15,7 @@ pub spec fn has_decoy(game: Game, route: Route, ticks: Size) -> Bool {
     and game.socks[0].age == ticks
     and game.player.warm_spot == route.lure
     and game.player.warmth > player.head_start - ticks
-    and every older in 1..game.socks.size { game.socks[older].age == sock.worn_out }
+    and every older in 1..game.socks.size { game.socks[older].age == sock.flat_age }
 }
 
 pub spec fn is_on_errand(game: Game, route: Route, runner: Runner, ticks: Size) -> Bool {

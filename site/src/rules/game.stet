@@ -187,7 +187,7 @@ pub fn Game.step(edit self, order: Order) {
 
   // Nor do you ever lose a decoy that you were counting on.
   claim every before in old @socks {
-    if before.age + 1 < sock.worn_out { @socks.has(Sock { ..before, age: before.age + 1 }) }
+    if before.age + 1 < sock.flat_age { @socks.has(Sock { ..before, age: before.age + 1 }) }
   }
 
   // Nothing that happens to you moves a tuft by more than its own step, or replaces one.

@@ -64,11 +64,11 @@ test "bare floor is safe until the tufts come back for you" {
   expect game.hugs == 1
 }
 
-test "a sock is preferred to a foot until it's worn out" {
+test "a sock is preferred to a foot until it's flat" {
   var game = start(:red)
   (decoy, aim) = (Point { x: 120 * knot, y: 40 * knot }, Point { x: 24 * knot, y: 200 * knot })
   game.throw_sock(decoy)
-  keep_on(edit game, :reach(aim), sock.worn_out)
+  keep_on(edit game, :reach(aim), sock.flat_age)
   expect crowd_at(game, decoy) > 40_000 and crowd_at(game, game.player.toe) < 1000
   keep_on(edit game, :reach(aim), 150)
   expect crowd_at(game, decoy) < 1000 and crowd_at(game, game.player.toe) > 20_000

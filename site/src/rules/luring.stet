@@ -37,7 +37,7 @@ pub spec fn is_poised(game: Game, lure: Point) -> Bool {
 // Your foot is the only lure, and every tuft has come to rest.
 pub spec fn has_gathered(game: Game, lure: Point) -> Bool {
   is_poised(game, lure)
-    and sock.are_as_old_as(game.socks, sock.worn_out)
+    and sock.are_as_old_as(game.socks, sock.flat_age)
     and is_settling(game.carpet, [lure], 2 * longest_walk)
 }
 

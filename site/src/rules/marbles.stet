@@ -106,7 +106,8 @@ pub spec fn Marble.follows(self, before: Marble, game: Game) -> Bool {
     and (@whereabouts == :pocketed) == is_won
 }
 
-pub fn Marble.follow(edit self, game: Game) {
+// Call this after each of the game's ticks.
+pub fn Marble.step(edit self, game: Game) {
   claim @follows(old self, game)
 
   @whereabouts = match @whereabouts {

@@ -1,5 +1,5 @@
 // The proof that a game that's left alone gets its pattern back. Any hug has to end first, the warm
-// spot has to cool, and the socks have to wear out.
+// spot has to cool, and the socks have to go flat.
 import ./floor
 import ./game { Game, hug_length }
 import ./player { Order }
@@ -22,7 +22,7 @@ pub fn stay_put(edit game: Game) {
   }
 }
 
-// A sock outlasts every other lure, so the walk home is counted from when the last one wears out.
+// A sock outlasts every other lure, so the walk home is counted from when the last one is flat.
 pub spec fn is_calming(game: Game, ticks: Int) -> Bool {
   is_letting_go = if game.is_hugged() {
     game.hug_left <= hug_length - ticks
@@ -32,7 +32,7 @@ pub spec fn is_calming(game: Game, ticks: Int) -> Bool {
 
   is_letting_go
     and sock.are_as_old_as(game.socks, ticks)
-    and is_settling(game.carpet, [], ticks - sock.worn_out)
+    and is_settling(game.carpet, [], ticks - sock.flat_age)
 }
 
 // Any order will do, if it keeps both of your feet on the perch.
@@ -43,9 +43,9 @@ pub proof fn keeps_calming(before: Game, after: Game, order: Order, ticks: Int) 
 
   prove sock.are_as_old_as(after.socks, ticks + 1)
 
-  if ticks >= sock.worn_out {
+  if ticks >= sock.flat_age {
     prove every thrown in after.socks { not thrown.is_tempting() }
     prove after.lures() == []
-    settling.keeps_settling(before.carpet, after.carpet, [], ticks - sock.worn_out)
+    settling.keeps_settling(before.carpet, after.carpet, [], ticks - sock.flat_age)
   }
 }

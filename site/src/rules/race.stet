@@ -45,7 +45,7 @@ pub fn Race.make_practice(edit self) {
 pub fn Race.has_boiled(self, room: Room) -> Bool { @ticks >= boiling_time(room) }
 
 // Call this after each of the game's ticks.
-pub fn Race.follow(edit self, game: Game, marbles: [Marble]) {
+pub fn Race.step(edit self, game: Game, marbles: [Marble]) {
   proved require marbles.size == marble_count
 
   if @finish is not none { return }
