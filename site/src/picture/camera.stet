@@ -1,10 +1,8 @@
 // What the window shows. The picture is measured in knots, from the carpet's top left corner.
 import shading { Camera2d, Vec2, mix, vec2 }
 import ../rules/floor { Point, knot }
-import ./house
+import ./house { middle }
 import ./paint { ease }
-
-const middle = vec2(226, 100)
 
 // The band that the page's words leave clear. The canvas's own top is 0, and its bottom is 1.
 pub data Clearing { top: F32 = 0, bottom: F32 = 1 }

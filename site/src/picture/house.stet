@@ -2,7 +2,7 @@
 import shading { Rgb, Vec2, abs, floor, fract, modulo, noise, rgb, sin, smoothstep, srgb, vec2 }
 import ./paint { cover, outside_box }
 
-const middle = vec2(226, 100)
+pub const middle = vec2(226, 100)
 const half_size = vec2(229, 103)
 const wall_thickness: F32 = 6.5
 const sill: F32 = 402

@@ -1,7 +1,6 @@
 // A safe way to fetch a marble, at the cost of one sock.
-import math { tau }
 import ./floor { Point, distance }
-import ./furnishing { beside }
+import ./furnishing { aim_around, aims_to_try }
 import ./perch { Perch, find_underfoot }
 import ./player { grasp }
 import ./room { Ring, Ticks }
@@ -18,8 +17,8 @@ pub fn find(perches: [Perch], marble: Point) -> Errand? {
   claim if result is some(errand) { is_safe(perches, marble, errand) }
 
   for from, perch in perches {
-    for turn in 0..48 {
-      aim = perch.reach_for(beside(perch.centre, F64(turn) * tau / 48.0, 80))
+    for turn in 0..aims_to_try {
+      aim = aim_around(perch, turn)
       for refuge in max(from - 1, 0)..from + 2 {
         errand = Errand { from, aim, refuge }
         if is_safe(perches, marble, errand) { return errand }

@@ -65,15 +65,25 @@ fn connect(take perches: List<Perch>) -> Room? {
 // Tries dangling a foot all around the perch, and picks the safe place with the shortest run.
 fn find_hop(perches: [Perch], from: Size) -> Hop? {
   (here, next) = (perches[from], perches[from + 1])
-  hops = List.filled_by(48, turn => {
-    aim = here.reach_for(beside(here.centre, F64(turn) * tau / 48.0, 80))
+  hops = List.filled_by(aims_to_try, turn => {
+    aim = aim_around(here, turn)
     Hop { aim, landing: next.core_near(here.stand_near(aim)) }
   })
 
   hops.filter(hop => is_safe_hop(perches, from, hop)).min_by(hop => distance(hop.aim, hop.landing))
 }
 
-pub fn beside(from: Point, angle: F64, knots: Int) -> Point {
+pub const aims_to_try = 48
+
+// From the centre of any piece of furniture, this many knots is farther than a foot can reach.
+const beyond_reach = 80
+
+// The places to try dangling a foot are spread evenly all around a perch, at full stretch.
+pub fn aim_around(perch: Perch, turn: Int) -> Point {
+  perch.reach_for(beside(perch.centre, F64(turn) * tau / F64(aims_to_try), beyond_reach))
+}
+
+fn beside(from: Point, angle: F64, knots: Int) -> Point {
   length = F64(knots * knot)
   Point.nearest(
     from.x + (angle.cos() * length).to_int_clamped(),

@@ -80,11 +80,16 @@ fn hide(edit rng: Rng, room: Room, from: Size, detour: Int) -> Marble? {
   Marble.checked(room, middle)
 }
 
+// A resting carpet has nearly 30 tufts this near to a marble. It shows once about two thirds of
+// them have gone, so that a few stragglers don't stop you pressing it.
+const covering = 3 * knot
+const tufts_to_hide = 10
+
 // Whether a press is on this marble, which has to be out from under the tufts.
 pub fn Marble.is_pressed(self, game: Game, at: Point) -> Bool {
   @whereabouts == :lying
     and distance(@at, at) <= grasp
-    and game.carpet.places.count(tuft => distance(tuft, @at) <= 3 * knot) < 10
+    and game.carpet.places.count(tuft => distance(tuft, @at) <= covering) < tufts_to_hide
 }
 
 pub fn Marble.is_pocketed(self) -> Bool { @whereabouts == :pocketed }
