@@ -201,13 +201,13 @@ pub fn Visit.tick(edit self) {
   claim terminates
 
   order = @choose_order()
+  prove @race.has_started or order == :stay
   @game.step(order)
+  prove @race.has_started or @game.player == old @game.player
   for edit marble in @marbles { marble.step(@game) }
   @race.step(@game, @marbles)
 
-  if @marbles.any(
-    marble => marble.whereabouts == :carried and @controls.order() == :run(marble.at)
-  ) {
+  if @marbles.any(marble => marble.whereabouts == :carried and order == :run(marble.at)) {
     @controls.run_on(@game)
   }
 }

@@ -60,4 +60,7 @@ fn go_through(edit visit: Visit, number: Size, happening: Happening) {
       staying.walks_in(before, visit.game, goal)
     }
   }
+
+  prove before.player.is_on_floor or will_stay(visit)
+  prove if before.is_hugged() { visit.game.is_hugged() or will_stay(visit) }
 }
