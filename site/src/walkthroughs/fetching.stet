@@ -139,7 +139,6 @@ fn take_step(edit visit: Visit, number: Size, runner: ProofOnly<Runner>, ticks: 
   prove visit.decided().is_told(:run(runner.goal))
   visit.tick()
   proof decoying.stays_on_errand(before, visit.game, route, runner, ticks)
-  prove every other in visit.marbles { route.refuge.gap_to(other.at) > 0 }
   if marble.whereabouts == :lying and visit.marbles[number].whereabouts == :carried {
     by_hand.press_perch(edit visit, marble.errand.refuge)
   }

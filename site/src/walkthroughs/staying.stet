@@ -36,6 +36,7 @@ pub proof fn walks_in(before: Game, after: Game, goal: Point) {
   claim is_perched(after, before.player.perch) and goal == perch.core_near(after.player.at)
   claim not after.player.is_dangling()
 
+  // The goal stays put, and the step toward it lands on no other perch.
   dash_keeps_its_goal(perch, before.player.at)
   crossing.runs_one_step(before, after, goal)
   room.one_perch_holds(before.room, before.player.perch, after.player.at)
