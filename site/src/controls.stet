@@ -29,6 +29,10 @@ pub type Controls {
 pub fn Controls.new() -> Controls { Controls {} }
 
 pub fn Controls.order(self) -> Order {
+  // Other claims go by this as the code does, so a slip here mustn't change both.
+  claim if @course is :told(order) { result == order }
+  claim if @course is :running_on(goal) { result == :run(goal) }
+
   match @course {
     :told(order) => order
     :running_on(goal) => :run(goal)
@@ -77,7 +81,8 @@ pub fn Controls.dash(edit self, game: Game) {
 pub fn Controls.run_on(edit self, game: Game) {
   spec next = game.room.perches[game.player.perch + 1]
   proved require game.player.is_on_floor
-  claim @course == :running_on(next.core_near(game.player.at)) and @steering is none
+  claim @course == :running_on(next.core_near(game.player.at))
+  claim @steering is none
 
   self = Controls { course: :running_on(landing_on(game, game.player.perch + 1)) }
 }

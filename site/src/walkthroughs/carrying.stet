@@ -63,4 +63,7 @@ fn go_through(edit visit: Visit, number: Size, happening: Happening) {
 
   prove before.player.is_on_floor or will_stay(visit)
   prove if before.is_hugged() { visit.game.is_hugged() or will_stay(visit) }
+  prove if before.player.is_on_floor and not before.is_hugged() {
+    visit.controls.course is :running_on(_)
+  }
 }
