@@ -1,116 +1,136 @@
 # The Carpet Loves You
 
-The carpet is eighty thousand affectionate tufts who want to hug your feet. You're on the sofa, and you need to reach the kitchen. Lure them aside, and run across the boards that they leave bare.
+This is a game for a browser that has WebGPU. The carpet is eighty thousand affectionate tufts who want to hug your feet. You're on the sofa, and you need to reach the kitchen. Lure the tufts aside, and run across the boards that they leave bare.
 
-    stet run    # serves it at http://127.0.0.1:8080, for a browser that has WebGPU
+## Cross a room
 
-- **Press the carpet** to dangle a foot that way. It stays out until you do something else.
-- **Press the next perch**, or Space, to dash for it. Drag or use the arrow keys to steer. On a perch the arrows walk and dangle, and with Shift they step off the edge.
-- **Right-click**, or use the button, to throw one of your two socks. It's a decoy for nine seconds. T throws one at the pointer, or where you've aimed with the arrows after the button. A sock flies 150 knots at most.
-- **Get a sock back** once those nine seconds have left it flat. Walk or run to within eight knots of it, on the floor or on a perch, and it's on your foot at once, to throw again as good as new. That's measured from where you stand, so a dangled foot fetches nothing. You pick none up in a hug, but a later hug doesn't take one away.
-- **Read the pattern.** Reds sprint, and hear from far away. Blues dawdle, and those that don't hear you are left as islands. Golds follow a red or a blue neighbour.
-- **Press a marble** that shows, if you'll risk a detour. Three are lost under each carpet. With it in hand you run on by yourself toward the next perch, and stop on the first perch that you reach, unless you press, dash or steer. A run that stops on a perch walks in from its edge.
-- **Show me** crosses the room for you, and **Look closer** shows the tufts' faces.
+    stet run
 
-Each room's number is its seed, as in `?room=7`, and gives it its furniture and one of five weaves. With no room in the address, the game starts in the lowest that you haven't crossed, counting from 1.
+Then open http://127.0.0.1:8080/?room=1.
 
-## The kettle and the scrapbook
+1. Hold the Left arrow for ten seconds. You dangle a foot, and the carpet stampedes to it.
+2. Press Space, and let go of Left. You dash over bare boards to the footstool.
+3. Once you've landed, do the same again, until your fifth hop reaches the kitchen.
 
-**The kettle** boils when the clock reaches eight seconds for each hop. Play goes on, and the tufts take no notice. The clock waits at 0:00 for your first press inside the walls, dash, steering arrow, throw or Show me. A hug doesn't stop it.
-
-A visit is judged once, as you reach the kitchen. Each room has three **rosettes**:
-
-- **Tea:** you arrived before the kettle boiled. A tie loses. Socks and hugs are allowed.
-- **Tiptoe:** you had no hug, and threw no sock, not even one that you got back.
-- **Marbles:** each of the room's three has been brought to the kitchen, in one visit or over several. Those that you've collected still lie there, but are pearly.
-
-Once Show me has been on, the visit is practice, and records nothing. Nor does one that you abandon. Tiptoe and Marbles can be won in every room. **Tea isn't promised for every room, and nor is crossing by the arrows alone.**
-
-**The scrapbook** (B) lists each room that you've crossed, with its rosettes, marbles and best time, and choosing one starts it afresh. The browser keeps it, and tabs share it. Nothing in it is lost or made worse, short of "Forget everything". While it or the help is open, everything stands still.
-
-**Back in the room** from the help, the scrapbook or the arrival, the keys play the game, with no click needed first. The key or click that closed it does nothing else.
-
-**A button** is pressed by a finished click or tap on it. A key presses one of those round the room only once you've moved to it by keyboard, so after a cancelled click or a right click the keys play the game. Inside a dialog, a cancelled click gives that button the focus, so Space then presses it, even if it's "Forget it all". A key presses only the button that had the focus as it went down, so one that's held as a dialog opens presses nothing in it.
-
-**The help** (?) opens at its first line, and its words scroll above "Back to the carpet". The arrows, Page Up, Page Down, Home and End scroll them while that button keeps the focus.
+The arrival shows about 57 seconds, 0 hugs and 2 socks still on. The first time, the Tiptoe rosette is "New!". Tea is "Not this time", since this room's kettle boils after 40 seconds.
 
 ## The rules
 
-The rules are in site/src/rules, in whole numbers, and the page runs that same code on every tuft. A *knot* is the distance between two tufts at rest, a *tick* is one step of the game, and a *perch* is a piece of furniture or the kitchen. These are proved:
+A *perch* is a piece of furniture or the kitchen. A *knot* is the distance between two tufts at rest. A *tick* is one step of the game, and there are 30 to a second.
 
-- **Tufts never appear or disappear.** After every tick and every input there are the same 80,000, each with its own colour and home, and none has moved as much as three knots (carpet.stet, game.stet). Each one's home is a knot of its own, and its colour is the design's there, except that a gold may be woven as red, to give other golds a leader (loom.stet).
-- **A gold follows another tuft.** It makes for its leader, a red or a blue neighbour, whenever that one has heard something, and otherwise for home (carpet.stet).
-- **You lose only when one that's out in the open touches you.** A hug starts exactly when you're on the floor, and a tuft's middle is within four knots of your feet and under no piece of furniture. A piece covers just the places where you could stand on it. The kitchen isn't furniture, so a tuft on its threshold counts (game.stet).
-- **You're on the floor exactly when no perch is under you.** A hug holds you for three seconds, and ends with you in the middle of the perch that you last stood on (game.stet). No two perches overlap (room.stet).
-- **There are always two socks,** each on your foot or out in the room. Unless you have none on or are in a hug, a throw puts one out, as good as new. It doesn't move you or a tuft, or change the count of hugs. Nothing else takes a sock off your foot (game.stet, visit.stet).
-- **A sock comes back exactly when it's flat and in reach, outside a hug.** It's flat after two thirds of a second in the air and nine seconds on the ground, and in reach when you stand within eight knots of it. Every other sock stays where it is. Picking one up changes neither your step nor the count of your throws (game.stet).
-- **An ignored carpet restores its pattern perfectly.** However the tufts are scattered, each is exactly on its own knot:
-  - after 67 seconds with nothing to lure them (settling.stet);
+### Rooms and the carpet
+
+A room's number is its seed, and gives it its furniture and one of five weaves. If the address has no room, or one that makes no sense, the game starts in the lowest that you haven't crossed, counting from 1, and puts that in the address. A reload restarts the room.
+
+Reds sprint, and hear from far away. Blues dawdle, and those that don't hear you are left as islands. Golds follow a neighbour. They all run under the furniture. A tuft hears what's near its home, and prefers the newest sock, then a dangled foot, then running feet. The heap takes two thirds of a second to notice that a foot has gone, which is your head start.
+
+### Moving and being hugged
+
+Press the carpet to dangle a foot that way. It's out of the tufts' reach, and stays there until you do something else, such as press X to pull it in. Press the next perch, or Space, to dash for it, and steer by dragging or by the arrows. An arrow takes over from a dash. On a perch the arrows walk and dangle, and with Shift they step off the edge. A run that stops on a perch walks in from its edge.
+
+A hug starts when you're on the floor, and a tuft's middle is within four knots of your feet and under no furniture. The kitchen isn't furniture, so a tuft on its threshold counts. The hug holds you for three seconds, and ends with you in the middle of the perch that you last stood on. It doesn't reset the carpet. You pick up nothing in a hug, or on the step that gets you hugged.
+
+Show me (G) crosses the room for you, and R starts the room over.
+
+### Socks
+
+You have two socks to throw as decoys, each for 150 knots at most. A right click or T throws one at the mouse, even if that last moved over a dialog or a button. After "Throw a sock", your next press throws one, or you can aim by the arrows and press T. An aim that's being taken by the keys ignores a mouse over a dialog or a button, but a move over the room takes it over.
+
+A sock is flat after two thirds of a second in the air and nine seconds on the ground, and lies there until you pick it up, leave the room or start over. Stand within eight knots of a flat sock, on the floor or on a perch, and it's on your foot at once, as good as new. That includes where a hug puts you back. A dangled foot fetches nothing, and a sock that's thrown from the kitchen may land out of reach. A press on a sock is an ordinary press. Show me makes no detour for one, though it picks up any that it passes.
+
+### Marbles
+
+Three marbles are lost under each carpet. Press one that shows to run for it. A press near two goes for the nearer. With it in hand you run on by yourself toward the next perch, and stop on the first perch that you reach, unless you press, dash or steer. A hug before then makes you drop it.
+
+### The kettle and the rosettes
+
+The clock waits at 0:00 for your first press inside the walls, dash, steering arrow, throw or Show me. It then runs until the kitchen, even in a hug. The kettle boils when it reaches eight seconds for each hop, but play goes on, and the tufts take no notice.
+
+A visit is judged once, as you reach the kitchen, and "Socks still on" is what you wore then. Each room has three rosettes:
+
+- **Tea** is for arriving before the kettle boils. A tie loses. Socks and hugs are allowed.
+- **Tiptoe** is for having no hug and throwing no sock, not even one that you got back.
+- **Marbles** is for bringing all three to the kitchen, in one visit or over several. Each later arrival shows it as won, though not as new. Marbles that you've collected still lie there, but are pearly.
+
+Once Show me has been on before the kitchen, the visit is practice, and records nothing. Nor does a visit that you abandon.
+
+### The scrapbook
+
+The scrapbook (B) lists each room that you've crossed, with its rosettes, marbles and best time, and choosing one starts it afresh. Times are kept and compared in tenths, so 35.6 never beats 35.6. The browser keeps the scrapbook, and tabs share it. Nothing in it is lost or made worse, short of "Forget everything".
+
+Each crossing is saved by itself, and is never rewritten. One that can't be saved still shows, and is saved with the next if the page stays open. "Forget everything" in another tab doesn't reach it. One that can't be read is left alone. The game waits five seconds at most for the scrapbook before it chooses a room.
+
+### Presses
+
+Of several fingers, a mouse and the arrows, only what was pressed last drags or steers, and a press that throws a sock does neither. Space, X and Show me take over from whatever is still down. A middle click is a press, and a press works as usual while another of the mouse's buttons is down.
+
+A press outside the walls does nothing, though a right click there throws a sock. Whatever you press before a room is shown, or while the GPU is lost, is forgotten.
+
+### Buttons and held keys
+
+A button is pressed by a finished click or tap, and a finger can't tap one while another is down. A key presses a button round the room only once you've moved to it by keyboard, so after a cancelled click or a right click the keys play the game. Inside a dialog, a cancelled click gives that button the focus, so Space then presses it, even if it's "Forget it all".
+
+A held key runs its command once. It presses only the button that had the focus as it went down, so it presses nothing in a dialog that opens meanwhile. An arrow that's held right through a pause goes on steering, but one that goes down in a pause or a hug has to be pressed again. A Shift that goes down in a pause counts only for arrows that are pressed afterward. The Shift that you hold for ? counts as Shift.
+
+### Dialogs
+
+The help (?) and the scrapbook pause everything, and end a drag. The help opens at its first line. The arrows, Page Up, Page Down, Home and End scroll its words, while "Back to the carpet" stays below them and keeps the focus. While the arrival shows, R and ? do nothing.
+
+Once a dialog has closed, the keys play the game, with no click needed first. The key or click that closed it does nothing else, but if the second half of a double click lands on the carpet, it's a press there.
+
+### The picture
+
+Look closer (Z) shows the tufts' faces. A few tufts are drawn larger than the rest, and those in a heap bounce, but neither changes who touches you. The house moves and shrinks only as far as it must to clear the words, and holds still when the advice changes. The words may lie over a close-up or a hug, and leave no room for the house in a window much smaller than 320 by 260.
+
+## What's proved
+
+`stet prove` proves these of the same code that the page runs.
+
+- **Tufts never appear or disappear.** After every tick and input there are the same 80,000, each with its own colour and home, and none has moved as much as three knots (carpet.stet, game.stet). Each home is a knot of its own. Each colour is the design's there, except that a gold may be woven as red, to give other golds a leader (loom.stet).
+- **A gold makes for its leader,** a red or a blue neighbour, whenever that one has heard something, and otherwise for home (carpet.stet).
+- **You lose only when a tuft really touches you.** Hugs start and end exactly as the rules say. A piece of furniture covers just the places where you could stand on it, you're on the floor exactly when no perch is under you, and no two perches overlap (game.stet, room.stet).
+- **There are always two socks,** each on your foot or out. Unless you have none on or are in a hug, a throw puts out a fresh one, and moves neither you nor a tuft, nor the count of hugs. Nothing else takes a sock off. One comes back exactly when it's flat and in reach outside a hug, which changes neither your step nor the count of throws, and any other stays where it is (game.stet, visit.stet).
+- **An ignored carpet restores its pattern perfectly,** however it was scattered:
+  - after 67 seconds with nothing to lure it (settling.stet);
   - after 77 seconds in which you keep still with your feet in, starting on a perch or in a hug, whatever you've just dangled or thrown (peace.stet);
-  - 144 seconds after you let go of the controls, with Show me off. You have to be in a hug or on a perch. On a perch, your last move has to be X, a walk that puts no foot out, a dash that was aimed at that perch, or a run that turned by itself at a marble (left_alone.stet). A foot that you leave dangling goes on luring them.
-- **Every room can be crossed without a sock,** and without a hug, on any carpet (crossing.stet). Whatever has happened so far, each perch has a right place to dangle a foot. Press or drag it there, wait until the carpet is still, and press the next perch or Space (by_hand.stet). A foot that's dangled anywhere else may not clear the way.
+  - 144 seconds after you let go of the controls in a hug or on a perch, with Show me off. On a perch, your last move has to be X, a walk that puts no foot out, a dash that was aimed at that perch, or running on from a marble (left_alone.stet). A foot that you leave dangling goes on luring the tufts.
+- **Every room can be crossed with no sock and no hug,** on any carpet (crossing.stet). Whatever has happened so far, each perch has a right place to dangle a foot. Press or drag it there, wait until the carpet is still, and press the next perch or Space (by_hand.stet). A foot that's anywhere else may not clear the way.
 - **Show me crosses every room** in that way, if it's started on a perch and left to play (guided.stet). Started on the floor, it may be hugged. Either way, it dashes from a perch only once the carpet is still (guide.stet).
-- **Each marble can be fetched.** From the start of any room, presses and one throw bring any one of its marbles to the kitchen, with no hug (fetching.stet).
-- **A run that turns by itself at a marble never takes you off a perch.** As you pick up the marble that you ran for, you turn for the next perch (visit.stet). Until you give another order, you stay on the first perch that you stand on, even if you throw, let go of the arrows or drag within eight knots of the marble's place (carrying.stet). You may be hugged before you reach one.
-- **The clock gives no head start.** Only a press, a dash, a steering arrow, a throw or Show me starts it, and until then neither you nor a tuft has moved. After that it counts every tick until the kitchen (visit.stet).
-- **A visit earns just what the rules above say.** It's judged on the tick that reaches the kitchen, by the clock, hugs, throws, socks and marbles of that moment, and nothing afterward changes that (visit.stet). It counts unless Show me was pressed before then (scrapbook.stet). A rosette or a time is called new exactly when it improves on the room's entry (verdict.stet).
-- **The scrapbook is the best of the crossings that were saved,** in whatever order they came. Every rosette, marble and best time that they earned is in it, and all that a room's entry has was earned in that room. So one more crossing makes nothing worse, and changes no other room. The rooms are listed in order, and the one to start in is the lowest that's missing (scrapbook.stet). "Forget everything" runs only after a yes (app.stet).
-- **Tiptoe and Marbles can be won in every room.** Every room has three marbles (marbles.stet). One visit's presses and keys win Tiptoe, and three visits' win Marbles (winning.stet).
+- **Running on from a marble never takes you off a perch.** You turn as you pick up the marble that you ran for (visit.stet), and may be hugged on the way. Until your next order you stay on the first perch that you stand on, even if you throw, let go of the arrows or drag within eight knots of the marble's place (carrying.stet).
+- **Tiptoe and Marbles can be won in every room** (winning.stet). Each room has three marbles (marbles.stet), and from its start, presses and one throw bring any one of them to the kitchen with no hug (fetching.stet).
+- **The clock gives no head start.** It starts and runs as the rules say, and until it starts neither you nor a tuft has moved (visit.stet).
+- **A visit earns just what the rules say,** or is practice, and nothing after its arrival changes that (visit.stet, scrapbook.stet). A rosette or a time is called new exactly when it improves on the room's entry (verdict.stet).
+- **The scrapbook is the best of the saved crossings,** in whatever order they came. It has every rosette, marble and best time that they earned, and nothing else, each under its own room, so one more crossing makes nothing worse. The rooms are listed in order, and the one to start in is the lowest that's missing (scrapbook.stet). "Forget everything" runs only after a yes (app.stet).
 - **The rules never crash on an input, and never crash or hang on a tick,** short of a 64-bit count overflowing (visit.stet).
 
-This is where those proofs stop:
+### Where the proofs stop
 
 - They're about rooms that have been made. Each arrangement of furniture and each marble's place is checked as it's chosen, and another is tried if it fails. If none passes, the one spare room is used, with its own three marbles.
-- They're about the rules, and start from inputs such as "a press at this place on the floor". Turning your clicks and keys into those inputs is only tested, and so are the picture and the words on the page.
-- Saving, reading and erasing crossings are only tested, and so is finding the entry that a visit is compared with. So the scrapbook's rules, and what's called new, are proved only of the crossings that the page has read.
-- The proofs that you can cross, fetch a marble or win a rosette play perfectly. They press exact places at the very edge of what's safe, turn at a marble on an exact tick, and may wait 200 seconds on a perch. Nothing says how much slack a hand has.
+- They start from inputs such as "a press at this place on the floor", and from the crossings that the page has read. They count time in ticks, and take each perch's shape from the code.
+- Those that cross, fetch a marble or win a rosette play perfectly. They press exact places at the very edge of what's safe, turn at a marble on an exact tick, and may wait 200 seconds on a perch. Nothing says how much slack a hand has.
+- **Tea isn't promised for every room, and nor is crossing by the arrows alone,** or getting all three marbles in one visit.
 - Distances are by the game's own measure. It's proved never to be less than a ruler's, so nothing touches you from farther than four knots. That it's at most 2.2 percent more is only tested, and a sock that's 7.9 knots away by a ruler can be out of reach.
-- Times are counted in ticks, 30 to a second, and each perch's shape is taken from the code.
 
-These are only tested:
+## What's only tested
 
-- Much less patience is needed. Show me crosses six rooms, with every weave among them, in under two minutes each, and so do presses in two. In five of the six, the carpet is seen to be perfect again 20 seconds later.
-- The arrow keys and Space alone cross two rooms. All three marbles can be had in one visit to the first room. Nothing says either of every room.
-- Well-timed dashes win Tea and Tiptoe together in each of rooms 1 to 5. Nothing says that Tea can be won in the others.
-- Seeds give rooms without a panic, and without falling back on the spare room.
-- That the page saves a crossing once, on arrival, and shows what's saved: after a reload, in two tabs, when two cross the same room at once, and after "Forget everything". It plays on, and says so, when storage is full, damaged, refused or silent.
-- Pausing. A game that's paused with a sock out or in a hug, while keys are pressed, ends with the same tally as one that wasn't, and the same colours at 230 places in the picture. Generated keys that go down in a pause, and repeat or come up after it, change neither your steering nor your aim.
-- That the keys play once you're back in the room. Five ways of opening the help or the scrapbook are each tried with six ways of closing it. Choosing a room, and five ways of leaving the arrival, are each tried once.
-- That the keys play after a cancelled click. On each button round the room, a mouse and a finger slide off, a touch is interrupted, and the right button is clicked. A phone's long press is only imitated.
-- That T throws at where the mouse is, after it has moved over each dialog or a button.
-- That a held key presses nothing. Space, Enter and Escape are each held as the help, the scrapbook or its question opens, or a button gets the focus, and Space as the arrival opens.
-- The scrapbook's words, total and swatches, by keyboard and in a phone's window. With 500 rooms it opens in about a quarter of a second of the page's own work. Painting it takes over a second the first time if the browser paints through a software GPU.
-- That a press on a sock is an ordinary press, that Show me makes no detour for one, and that the tally, the picture and the arrival show the socks that you've got back.
-- That a press, Space or steering is still obeyed once you have a marble, even if it takes you across a perch.
-- The first room's targets. A press on the middle of each, or on any of eight places round its rim, clears the way once the carpet is still.
-- That the page turns a mouse, keys and fingers into the right inputs, and ticks at the right rate. Generated sequences of gestures try what's still held down, Shift, the zoom and presses outside the house. On Chromium's emulated touch screen, the tests press, drag, steer and throw, with one finger and with two. A script tries each order in which two of a mouse's three buttons go down and up.
-- How fast each colour really goes, how far a sock flies, that it tempts until it's flat and does so again when it's thrown again, the perches' shapes and the weaves.
-- The picture. Tests with a GPU compare it with the pattern and the furniture's places, and look for bare boards, the heap, you, socks, marbles and pearls, hearts, chalk, and the kettle's steam and flame. That GPU is software, so the frame rate on a real one hasn't been measured.
-- The layout. In the ordinary view, the whole house and every word and button are in the window, and none lies on the house. That's tried in 24 windows, from 320 by 260 up. In a much smaller one, the words leave no room for the house. In 16 windows, no button lies on the help's or the scrapbook's words as they're scrolled, and the help's button stays in view.
+`stet test --scripts` tests the rest, in about half an hour. It uses Chromium with a software GPU and emulated touch, so the frame rate on a real GPU hasn't been measured, and a phone's long press is only imitated.
 
-## Choices where the brief is silent
-
-- Tufts run under the furniture, and can't touch you until the tick when they come out. A dangled foot is out of their reach.
-- A tuft hears what's near its home. It prefers the newest sock, then a dangled foot, then running feet. The heap takes two thirds of a second to notice that a foot has gone, which is your head start.
-- A thrown sock lies where it landed until you pick it up, leave the room or start over. One that's thrown from the kitchen may land out of reach, which is by the game's own measure. A hug doesn't reset the carpet.
-- The step that gets you hugged picks up no sock, just as it picks up no marble. When the hug ends, you get any flat sock that's in reach of the middle of your perch.
-- A press on a sock is an ordinary press, and Show me makes no detour for one, though it picks up any that it passes. "Socks still on" is what you wore as you reached the kitchen.
-- Of several fingers, a mouse and the arrows, only what was pressed last drags or steers, and a press that throws a sock does neither. Space, X and Show me take over from whatever is still down. A held key runs its command once.
-- An arrow takes over from a dash, and one that goes down in a hug has to be pressed again. The Shift that you hold for ? counts as Shift. R and ? do nothing while the arrival shows.
-- A press presses, drags and lets go as usual while another of the mouse's buttons is down, and a middle click is a press. A finger can't tap a button while another is down.
-- T throws at the mouse even if it moved over a dialog or a button. An aim that's being taken by the keys ignores a mouse over a dialog or a button, but a move over the room takes it over.
-- Only the first half of a double click closes a dialog. If the second lands on the carpet, it's a press there.
-- A press outside the walls does nothing, though a right click there throws a sock. A press near two marbles goes for the nearer. Whatever you press before a room is shown, or while the GPU is lost, is forgotten.
-- A reload restarts the room, so the room that the game chooses is put in the address. An address whose room makes no sense counts as having none.
-- Times are kept and compared in tenths, as they're shown, so 35.6 never beats 35.6.
-- Once a room's three marbles are collected, each later arrival shows Marbles as won, though not as new. Show me in the kitchen comes too late to make a visit practice.
-- Each crossing is saved by itself and never rewritten, and the scrapbook is added up from them. One that can't be saved still shows, and is saved with the next if the page stays open. "Forget everything" in another tab doesn't reach it. One that can't be read is left alone. The game waits five seconds at most for the scrapbook before it chooses a room.
-- An arrow that's held right through a pause goes on steering. One that goes down in a pause has to be pressed again, and a Shift that does counts only for arrows that are pressed afterward. A drag ends when the pause begins.
-- A few tufts are drawn larger than the rest, so that their faces show, and those in a heap bounce. Neither changes who touches you.
-- The house moves and shrinks only as far as it must to clear the words, and holds still when the advice changes. The words may lie over a close-up or a hug.
+- **Ordinary play needs much less patience than the proofs.** In the rooms that are tried, Show me or presses cross in under two minutes, the carpet is perfect 20 seconds after Show me, and the arrows and Space are enough to cross. Well-timed dashes win Tea and Tiptoe together in rooms 1 to 5. In room 1, a press on the middle or the rim of each white target clears the way, and one visit can fetch all three marbles.
+- **Seeds give rooms** without a panic, and without falling back on the spare room. The perches and the weaves have the right shapes.
+- **The smaller rules of play hold,** such as each colour's speed, how far a sock flies and how long it tempts, that neither a press nor Show me makes for a sock, and that you can still give orders with a marble in hand.
+- **The page turns a mouse, keys and fingers into the right inputs,** and ticks at the right rate. That covers aiming, presses, buttons, held keys and dialogs, and that a paused game goes on just like one that never was.
+- **The page saves a crossing once, and compares a visit with the right entry.** It shows what's saved after a reload, in tabs that play at once, and after "Forget everything". It plays on, and says so, when storage is full, damaged, refused or silent. A scrapbook of 500 rooms opens in about a quarter of a second of the page's own work, though a software GPU takes over a second to paint it the first time.
+- **The picture and the words show what's happening.** The tests compare the picture with the pattern and the furniture's places, look for the things in the room, and read back the advice, the tally, the arrival and the scrapbook.
+- **The layout fits the window.** In the ordinary view, the whole house and every word and button show, and none lies on the house. No button lies on the help's or the scrapbook's words as they scroll.
 
 ## The code
 
-Beside rules/, weaves/ designs the patterns and picture/ draws everything. visit.stet joins a game to its controls and its race, hands.stet, gestures.stet and keys.stet turn what hands do into its inputs, session.stet runs the frames, and keeping.stet saves the scrapbook. app.stet, hud.stet, arrival.stet, album.stet and prizes.stet are the page, whose dialogs are drawn through overlay.stet so that the room gets the keys back. walkthroughs/ isn't part of the page: it plays a visit by its inputs, to prove what a player can do.
+The code is in site/src. Tests are named for the file that they try, or for a subject that spans several, as buttons.tests is. playing.tests and looking.tests have the helpers that tests share.
+
+- rules/ has the rules, in whole numbers. weaves/ designs the patterns, and picture/ draws everything.
+- events.stet and keys.stet turn the browser's events into gestures, hands.stet turns those into inputs, and visit.stet plays the inputs. focus.stet decides whether the room or a button gets the keys.
+- session.stet runs the frames, and keeping.stet saves the scrapbook.
+- app.stet is the page, and hud.stet has the words round the room. The dialogs are help.stet, album.stet and arrival.stet.
+- walkthroughs/ isn't part of the page. It plays a visit by its inputs, to prove what a player can do.
 
 The page uses Stet's look, icons, dialog, tooltips and shortcuts. It leaves out extra/zoomable, which takes over the dragging and the arrow keys that the game is played with, and toasts, since the advice has to stay for as long as it applies. The scrapbook is a grid of picture cards in one fixed order, so it leaves out extra/data_table, which is for sorting and filtering rows, and a loop's `row_height`, which can't do a grid.
